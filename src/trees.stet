@@ -1,0 +1,39 @@
+// What's recorded of a drive's folder tree.
+import system { FileTime }
+import ./contents { Block, Contents }
+
+pub type Mode = Int where 0 <= it <= 0o7777
+pub type OwnerId = Int where 0 <= it < 0xffff_ffff
+
+pub data File { contents: Contents }
+
+pub type Kind =
+  | folder
+  | file(File)
+  | symlink(target: List<u8>)
+  | pipe
+  | special  // a socket or a device
+
+pub data Entry {
+  path: Text,  // relative to the top of the drive, which is ""
+  kind: Kind,
+  mode: Mode,
+  user: OwnerId,
+  group: OwnerId,
+  modified: FileTime,
+  hard_link_to: Text? = none,  // the first path with the same inode
+}
+
+// Each folder comes before what's in it.
+pub data Tree { entries: List<Entry> = [] }
+
+pub fn Entry.blocks(self) -> [Block] {
+  if @kind is :file(file) { file.contents.blocks } else { [] }
+}
+
+// Returns each different block once, in the order of the files.
+pub fn Tree.blocks(self) -> Set<Block> {
+  var blocks = Set<Block>()
+  for entry in @entries { blocks.extend(entry.blocks()) }
+  blocks
+}
