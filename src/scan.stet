@@ -1,25 +1,52 @@
-// Finds what's on a drive now.
+// Finds what's on a drive now, reading only the files that may have changed since it was recorded.
 import file_details
 import file_trees { WalkEntry }
 import io
-import system
+import system { FileTime }
 import unix { Metadata }
-import ./contents { BlockSize, Contents }
+import ./contents { BlockSize, Checksum, Contents }
 import ./trees { Entry, File, Kind, Tree }
 
 // If there are failures, the tree is incomplete. Their paths are relative to its top.
 pub data Scan { tree: Tree = Tree {}, failures: List<io.Error> = [] }
 
+// The coarsest clock that a file system has, which is FAT's.
+const clock_tick = 2s
+
+// The recorded files, by each of the ways to recognize one.
+type Known {
+  by_path: Map<Text, Size> = Map(),
+  by_inode: Map<Int, Size> = Map(),
+  checksums: Set<Checksum> = Set(),
+}
+
+fn Known.of(recorded: Tree) -> Known {
+  var known = Known {}
+  for index, entry in recorded.entries {
+    :file(file) = entry.kind else continue
+    known.by_path[entry.path] = index
+    _ = known.by_inode.get_or_insert(file.inode, index)
+    known.checksums.add(file.contents.checksum)
+  }
+
+  known
+}
+
 type Scanner {
   block_size: BlockSize,
+  recorded: read Tree,
+  known: Known,
+  settled_before: FileTime,
   tree: Tree,
   // the first entry of each device and inode with many names
   linked: Map<(Int, Int), Size> = Map(),
 }
 
-pub fn scan(top: io.Folder, block_size: BlockSize) -> Scan {
+pub fn scan(top: io.Folder, recorded: Tree, block_size: BlockSize) -> Scan {
   tree = Tree { entries: [entry_of("", :folder, file_details.metadata_of(top))] }
-  var scanner = Scanner { block_size, tree }, failures = List<io.Error>()
+  settled_before = FileTime.of(Clock.now() - clock_tick)
+  var scanner = Scanner { block_size, recorded, known: Known.of(recorded), settled_before, tree }
+  var failures = List<io.Error>()
   file_trees.walk_in(top, found => {
     // The file system owns this folder, and only root can read it.
     if found.relative_path == "lost+found".bytes and found.event is :found(:folder) { return :skip }
@@ -54,7 +81,7 @@ fn Scanner.add(edit self, found: WalkEntry) {
 
   kind: Kind = match metadata.kind {
     :folder => :folder
-    :file => :file(@examine(found, metadata) else return)
+    :file => :file(@examine(found, path, metadata) else return)
     :link => :symlink(file_trees.link_target_of(found))
     :pipe => :pipe
     :socket | :char_device | :block_device | :unknown => :special
@@ -64,7 +91,47 @@ fn Scanner.add(edit self, found: WalkEntry) {
   @tree.entries.push(entry_of(path, kind, metadata))
 }
 
-fn Scanner.examine(self, found: WalkEntry, metadata: Metadata) -> File? {
-  file = try file_trees.open_entry(found)
-  File { contents: Contents.read(file, metadata.size, @block_size) }
+// Returns the record of a file with this size and modification time, under this name or another.
+fn Scanner.lookalike(self, path: Str, metadata: Metadata) -> (Str, read File)? {
+  for candidate in [@known.by_path.get(path), @known.by_inode.get(metadata.inode)] {
+    entry = @recorded.entries[candidate else continue]
+    if entry.kind is :file(file)
+        and file.contents.size == metadata.size
+        and entry.modified == metadata.modified {
+      return (entry.path, file)
+    }
+  }
+
+  none
 }
+
+fn Scanner.examine(self, found: WalkEntry, path: Str, metadata: Metadata) -> File? {
+  Metadata { inode, changed, .. } = metadata
+  lookalike = @lookalike(path, metadata)
+
+  // Some file systems renumber their inodes at each mount, so the last name has to match too.
+  if lookalike is some((old_path, was))
+      and was.standing is :settled
+      and was.inode == inode
+      and was.changed == changed
+      and last_name(old_path) == last_name(path) {
+    return was
+  }
+
+  file = try file_trees.open_entry(found)
+  contents = Contents.read(file, metadata.size, @block_size)
+  if lookalike is some((_, was))
+      and not @known.checksums.has(contents.checksum)
+      and file.stat().modified == metadata.modified {
+    return File { contents: was.contents, inode, changed, standing: :damaged }
+  }
+
+  File {
+    contents,
+    inode,
+    changed,
+    standing: if changed < @settled_before { :settled } else { :fresh },
+  }
+}
+
+fn last_name(path: Str) -> Str { path.cut_last('/').1 else path }

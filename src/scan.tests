@@ -1,11 +1,15 @@
 import codec
+import sha256
 import system { FakeDisk }
+import tasks
 
 with Fs, Disk, FileInfo, FileControl = FakeDisk.new()
 
-fn scan_drive() -> Scan { scan(io.Folder.open_to_read("drive"), 4096) }
+fn scan_drive(recorded: Tree = Tree {}) -> Scan {
+  scan(io.Folder.open_to_read("drive"), recorded, 4096)
+}
 
-fn paths(tree: Tree) -> List<Text> { tree.entries.map(entry => copy entry.path) }
+fn paths_in(tree: Tree) -> List<Text> { tree.entries.map(entry => copy entry.path) }
 
 test "a file is cut into blocks, and has its SHA-256" {
   Fs.files["drive/abc"] = "abc".bytes
@@ -29,7 +33,7 @@ test "links, pipes and modes are recorded, and lost+found isn't" {
   file_details.make_symlink("a", "drive/soft")
   tree = scan_drive().tree
 
-  expect paths(tree) == ["", "a", "a/file", "hard", "pipe", "soft"]
+  expect paths_in(tree) == ["", "a", "a/file", "hard", "pipe", "soft"]
   expect tree.entries[2].mode == 0o4751
   expect tree.entries[3].hard_link_to == "a/file"
   expect tree.entries[4].kind is :pipe
@@ -42,5 +46,64 @@ test "what can't be read is a failure, and the scan goes on" {
   found = scan_drive()
 
   expect found.failures.map(e => e.unquoted()) == ["a: access is denied", "b: access is denied"]
-  expect paths(found.tree).has("c")
+  expect paths_in(found.tree).has("c")
+}
+
+fn file_at(tree: Tree, path: Str) -> File {
+  entry = tree.entries.first_where(entry => entry.path == path) else panic("no entry")
+  :file(file) = entry.kind else panic("not a file")
+  file
+}
+
+// Records a drive whose files have been left alone for a while.
+fn settled_drive() -> Tree {
+  Fs.files["drive/a/one"] = "one".bytes
+  Fs.files["drive/a/two"] = "two".bytes
+  _ = tasks.sleep(1m)
+  scan_drive().tree
+}
+
+test "an unchanged file isn't read again, even if its folder is renamed" {
+  recorded = settled_drive()
+  reads = Disk.read_at_yielding.calls.size
+  expect reads > 0
+  io.rename("drive/a", "drive/b")
+
+  expect file_at(scan_drive(recorded).tree, "b/one") == file_at(recorded, "a/one")
+  expect Disk.read_at_yielding.calls.size == reads
+}
+
+test "a file that was read just after a change is read again" {
+  Fs.files["drive/one"] = "one".bytes
+  recorded = scan_drive().tree
+  reads = Disk.read_at_yielding.calls.size
+  _ = tasks.sleep(1m)
+
+  expect file_at(recorded, "one").standing is :fresh
+  expect file_at(scan_drive(recorded).tree, "one").standing is :settled
+  expect Disk.read_at_yielding.calls.size > reads
+}
+
+test "new contents under the old size and time are damage, until the file is touched" {
+  recorded = settled_drive()
+  time = recorded.entries[2].modified
+  io.open_to_write("drive/a/one").write_at(0, "ONE")
+  file_details.set_times("drive/a/one", time, time)
+  name: Str = each("one", "renamed")
+  io.rename("drive/a/one", "drive/a/{name}")
+
+  again = scan_drive(scan_drive(recorded).tree).tree
+  expect file_at(again, "a/{name}").standing is :damaged
+  expect file_at(again, "a/{name}").contents == file_at(recorded, "a/one").contents
+
+  file_details.set_times("drive/a/{name}", FileTime.of(Clock.now()), time)
+  expect file_at(scan_drive(again).tree, "a/{name}").contents.checksum == sha256.sha256("ONE")
+}
+
+test "two files with the same size and time can swap names" {
+  recorded = settled_drive()
+  expect io.swap("drive/a/one", "drive/a/two")
+  file = file_at(scan_drive(recorded).tree, "a/one")
+
+  expect file.standing is not :damaged and file.contents == file_at(recorded, "a/two").contents
 }

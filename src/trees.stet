@@ -5,7 +5,13 @@ import ./contents { Block, Contents }
 pub type Mode = Int where 0 <= it <= 0o7777
 pub type OwnerId = Int where 0 <= it < 0xffff_ffff
 
-pub data File { contents: Contents }
+// How far a file's recorded contents can be taken for what's on the drive.
+pub type Standing =
+  | settled  // they're right for as long as the file's size, times and inode stay the same
+  | fresh    // it was read so soon after a change that another might not have moved its times
+  | damaged  // it holds something else, though nobody seems to have written to it
+
+pub data File { contents: Contents, inode: Int, changed: FileTime, standing: Standing }
 
 pub type Kind =
   | folder
