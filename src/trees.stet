@@ -37,9 +37,22 @@ pub fn Entry.blocks(self) -> [Block] {
   if @kind is :file(file) { file.contents.blocks } else { [] }
 }
 
+pub spec fn has_block(entries: [Entry], block: Block) -> Bool {
+  any entry in entries { entry.blocks().has(block) }
+}
+
 // Returns each different block once, in the order of the files.
 pub fn Tree.blocks(self) -> Set<Block> {
+  claim every block: Block { result.has(block) == has_block(@entries, block) }
+
   var blocks = Set<Block>()
-  for entry in @entries { blocks.extend(entry.blocks()) }
+  for done, entry in @entries {
+    invariant every block: Block { blocks.has(block) == has_block(@entries[..done], block) }
+
+    blocks.extend(entry.blocks())
+  }
+
   blocks
 }
+
+pub data Drive { name: Text, folder: Text, tree: Tree = Tree {} }
