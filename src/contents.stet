@@ -3,8 +3,7 @@ import io
 import sha256 { Sha256 }
 
 // Whole pages, so that a torn write to one block of parity can't reach the next.
-pub type BlockSize = Int
-  where 4096 <= it <= 1 << 26 and it % 4096 == 0, "must be a multiple of 4K, from 4K to 64M"
+pub type BlockSize = Int where 4096 <= it <= 1 << 26 and it % 4096 == 0
 
 // A block is identified by what it holds, and not by the file that it's in. That's why a rename,
 // or a copy within a drive, makes no difference to parity.

@@ -4,6 +4,7 @@ import ./contents { Block, Contents }
 
 pub type Mode = Int where 0 <= it <= 0o7777
 pub type OwnerId = Int where 0 <= it < 0xffff_ffff
+pub type Time = FileTime where 0 <= it.subsecond_nanos < 1_000_000_000
 
 // How far a file's recorded contents can be taken for what's on the drive.
 pub type Standing =
@@ -11,7 +12,7 @@ pub type Standing =
   | fresh    // it was read so soon after a change that another might not have moved its times
   | damaged  // it holds something else, though nobody seems to have written to it
 
-pub data File { contents: Contents, inode: Int, changed: FileTime, standing: Standing }
+pub data File { contents: Contents, inode: Int, changed: Time, standing: Standing }
 
 pub type Kind =
   | folder
@@ -26,7 +27,7 @@ pub data Entry {
   mode: Mode,
   user: OwnerId,
   group: OwnerId,
-  modified: FileTime,
+  modified: Time,
   hard_link_to: Text? = none,  // the first path with the same inode
 }
 

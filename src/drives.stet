@@ -1,0 +1,48 @@
+// Which folders the spare protects.
+import io
+import system
+import ./catalog { Catalog }
+import ./report { Refusal, shown, warn }
+import ./spare { Spare }
+import ./trees { Drive }
+
+// The operator named this folder, when the drive was added.
+fn path_of(drive: Drive) -> Path { system.any_path(drive.folder) }
+
+pub fn add(spare_path: Path, name: Str, folder: Path) {
+  spare = Spare.open_to_edit(spare_path)
+  var catalog = spare.load()
+  if catalog.drives.any(drive => drive.name == name) {
+    fail Refusal { message: "there's already a drive named {shown(name)}" }
+  }
+
+  catalog.drives.push(Drive { name, folder: io.real_path(folder) })
+  check_apart(catalog, catalog.drives.size - 1, spare_path)
+  spare.save(catalog)
+}
+
+// Parity only helps if one failure takes one drive. Sharing a file system is allowed, with a
+// warning, so that the program can be tried out on any folders.
+fn check_apart(catalog: Catalog, number: Size, spare_path: Path) {
+  folder = path_of(catalog.drives[number])
+  device = io.Folder.open_to_read(folder).stat()?.device
+  var others: List<(Text, Path)> = [("the spare", spare_path)]
+  for other, drive in catalog.drives {
+    if other != number { others.push(("drive {shown(drive.name)}", path_of(drive))) }
+  }
+
+  for (title, path) in others {
+    if io.is_within(folder, path) or io.is_within(path, folder) {
+      fail Refusal { message: "{shown(folder.display())} overlaps {title}" }
+    }
+  }
+
+  for (title, path) in others {
+    if io.stat(path)?.device == device {
+      warn(
+        "{shown(folder.display())} is on the same file system as {title}, so both may fail at once"
+      )
+      return
+    }
+  }
+}
