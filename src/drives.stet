@@ -9,6 +9,8 @@ import ./trees { Drive }
 // The operator named this folder, when the drive was added.
 fn path_of(drive: Drive) -> Path { system.any_path(drive.folder) }
 
+pub fn open(drive: Drive) -> io.Folder { io.Folder.open_to_read(path_of(drive)) }
+
 pub fn add(spare_path: Path, name: Str, folder: Path) {
   spare = Spare.open_to_edit(spare_path)
   var catalog = spare.load()

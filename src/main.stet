@@ -5,11 +5,13 @@ import io
 import ./drives
 import ./report { Refusal, warn }
 import ./spare { Spare }
+import ./update
 
 // Keeps parity for several drives on one spare, and rebuilds any one of them from the others.
 type Command =
   | init(spare: cli.File, Init)                              // set up a folder on the spare drive
   | add(spare: cli.File, name: DriveName, folder: cli.File)  // add a drive to protect
+  | update(spare: cli.File, Update)                          // bring the parity up to date
 
 type DriveName = Text where not it.is_empty() and not it.contains("/"), "can't be blank or have a /"
 
@@ -19,14 +21,20 @@ data Init {
 
 type BlockKib = Int where 4 <= it <= 65_536 and it % 4 == 0, "must be a multiple of 4, up to 65536"
 
+data Update {
+  batch: update.Batch?,  // save progress every N blocks, which need room on the spare meanwhile
+}
+
 Command is cli.Cli
 Init is cli.Cli
+Update is cli.Cli
 
 // Returns whether all is well.
 fn run(command: Command) -> Bool {
   match command {
     :init(spare, options) => Spare.create(spare.path(), options.block_kib * 1024)
     :add(spare, name, folder) => drives.add(spare.path(), name, folder.path())
+    :update(spare, options) => return update.run(spare.path(), options.batch)
   }
 
   true

@@ -1,5 +1,8 @@
 // These tests run the real main on a simulated machine.
-import server/scenarios { CommandResult, main_host, read_file_bytes, run_command, write_file }
+import file_details
+import io
+import random
+import server/scenarios { wait, CommandResult, main_host, read_file_bytes, run_command, write_file }
 
 // Runs a command that has to succeed, and returns what it prints.
 fn ok(arguments: Str) -> Text {
@@ -67,5 +70,100 @@ test "a damaged catalog is replaced from its copy" with scenarios {
 
     for name in ["catalog", "catalog.copy"] { write_file("spare/{name}", "noise") }
     expect run_command("add spare e d").stderr.contains("no catalog that can be read")
+  })
+}
+
+// Returns this many bytes, in blocks that no other seed's have.
+fn noise(seed: Int, size: Size) -> List<u8> {
+  var rng = random.new(seed)
+  List.filled_by(size, _ => u8(rng.below(256)))
+}
+
+// Writes a file a little later than anything that's happened so far.
+fn put(path: Str, contents: [u8]) {
+  wait(1s)
+  main_host().edit_disk(disk => disk.write_file(path, contents))
+}
+
+fn on_disk(change: fn()) { main_host().run_function(change) }
+
+// Runs a scene in which these files have been protected, in three stripes.
+fn with_archive(scene: fn()) {
+  with_station(() => {
+    put("a/manuals/pump", noise(1, 9000))
+    put("b/log", noise(2, 5000))
+    put("b/notes", "cold")
+    put("c/stores", noise(3, 100))
+    wait(1m)
+    expect ok("update spare").ends_with("3 blocks of parity written\n")
+    scene()
+  })
+}
+
+// Changes a byte of a file, and leaves its size and modification time.
+fn decay(path: Path, at: Size) {
+  on_disk(() => {
+    file = io.open_to_write(path)
+    time = file.stat().modified
+    byte = file.read_exact(at, 1) else panic("past the end")
+    file.write_at(at, [~byte[0]])
+    file_details.set_times(path, time, time)
+  })
+}
+
+test "parity is the exclusive or of the drives' blocks" with scenarios {
+  with_station(() => {
+    put("a/file", [1, 2, 3])
+    put("c/file", [5])
+    _ = ok("update spare")
+    expect read_file_bytes("spare/parity") == [4, 2, 3]
+  })
+}
+
+test "renaming files and folders leaves the parity alone" with scenarios {
+  with_archive(() => {
+    before = read_file_bytes("spare/parity")
+    on_disk(() => {
+      io.rename("a/manuals", "a/books")
+      io.rename("c/stores", "c/supplies")
+      _ = io.swap("b/log", "b/notes")
+    })
+
+    expect ok("update spare").ends_with("0 blocks of parity written\n")
+    expect read_file_bytes("spare/parity") == before
+  })
+}
+
+test "an edit rewrites only the stripes of the blocks that it changed" with scenarios {
+  with_archive(() => {
+    put("a/manuals/pump", noise(1, 9000) + [0])
+    expect ok("update spare").ends_with("1 block of parity written\n")
+  })
+}
+
+test "a file that can't be read stops the update" with scenarios {
+  with_archive(() => {
+    before = read_file_bytes("spare/catalog")
+    on_disk(() => file_details.chmod("b/log", 0))
+
+    expect run_command("update spare") == refusal(
+      "b/log: access is denied\nspare-drive: some files can't be read, so nothing was updated"
+    )
+    expect read_file_bytes("spare/catalog") == before
+  })
+}
+
+test "a stripe with a damaged block is left as it is, and that's reported" with scenarios {
+  with_archive(() => {
+    before = read_file_bytes("spare/parity")
+    decay("b/log", 4100)
+    put("c/urgent", "fuel")
+    result = run_command("update spare")
+
+    expect result.exit_code == 1
+    expect result.stdout.ends_with(
+      "damaged: b/log\nunprotected: c/urgent\n0 blocks of parity written\n"
+    )
+    expect read_file_bytes("spare/parity") == before
   })
 }

@@ -6,6 +6,7 @@ import ./report { Refusal, shown, warn }
 
 // There are two copies, since one bad sector in the only catalog would make all the parity useless.
 const catalog_names: List<Text> = ["catalog", "catalog.copy"]
+const parity_name = "parity"
 
 // The catalog and the parity give away what's in every file.
 const private_mode = 0o600
@@ -27,7 +28,7 @@ pub fn Spare.open_to_edit(path: Path) -> Spare {
 
 pub fn Spare.create(path: Path, block_size: BlockSize) {
   spare = Spare.locked(io.Folder.open_or_create(path), shared: false)
-  for name in catalog_names {
+  for name in catalog_names + [parity_name] {
     if spare.folder.exists(name) {
       fail Refusal { message: "{shown(spare.folder.name_of(name))} already exists" }
     }
@@ -58,4 +59,10 @@ pub fn Spare.load(self) -> Catalog {
 pub fn Spare.save(self, catalog: Catalog) {
   encoded = catalog.encode()
   for name in catalog_names { @folder.save(name, encoded, mode: private_mode) }
+}
+
+pub fn Spare.sync(self) { @folder.sync() }
+
+pub fn Spare.open_parity_to_write(self) -> io.File {
+  @folder.open_to_write(parity_name, mode: private_mode)
 }

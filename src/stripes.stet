@@ -65,6 +65,17 @@ fn placed(stripes: [Stripe?]) -> Set<Member> {
 // A stale stripe has a block that its drive no longer holds, so it can't rebuild the others.
 fn Stripe.is_stale(self, held: Set<Member>) -> Bool { @members.any(member => not held.has(member)) }
 
+// Returns the blocks that could be rebuilt from what the drives hold.
+pub fn protected(stripes: [Stripe?], drives: [Drive]) -> Set<Member> {
+  held = members_of(drives)
+  var members = Set<Member>()
+  for slot in stripes {
+    if slot is some(stripe) and not stripe.is_stale(held) { members.extend(stripe.members) }
+  }
+
+  members
+}
+
 // The blocks that need a stripe, in a queue for each drive.
 type Waiting { queues: List<Deque<Block>> }
 

@@ -1,6 +1,7 @@
 // What's recorded of a drive's folder tree.
 import system { FileTime }
 import ./contents { Block, Contents }
+import ./report { shown }
 
 pub type Mode = Int where 0 <= it <= 0o7777
 pub type OwnerId = Int where 0 <= it < 0xffff_ffff
@@ -38,6 +39,8 @@ pub fn Entry.blocks(self) -> [Block] {
   if @kind is :file(file) { file.contents.blocks } else { [] }
 }
 
+pub fn Entry.is_damaged(self) -> Bool { @kind is :file(file) and file.standing is :damaged }
+
 pub spec fn has_block(entries: [Entry], block: Block) -> Bool {
   any entry in entries { entry.blocks().has(block) }
 }
@@ -57,3 +60,6 @@ pub fn Tree.blocks(self) -> Set<Block> {
 }
 
 pub data Drive { name: Text, folder: Text, tree: Tree = Tree {} }
+
+// Returns how a report names a path on this drive.
+pub fn Drive.title_of(self, path: Str) -> Text { shown("{@name}/{path}") }

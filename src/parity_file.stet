@@ -1,0 +1,73 @@
+// The parity file, which has a slot of one block for each stripe.
+//
+// Parity is never changed in place. A stripe's new parity goes in a slot that the saved catalog
+// doesn't use, and takes effect when the next catalog is saved. So whenever the power fails, the
+// catalog and the parity agree.
+import io
+import ./catalog { Catalog }
+import ./contents { Block }
+import ./spare { Spare }
+import ./stripes { Job, Stripe }
+import ./trees { Drive }
+
+pub type Writer {
+  file: io.File,
+  pub readonly catalog: Catalog,
+  is_taken: List<Bool>,  // by the saved catalog, or by a stripe that's been written since
+  search_from: Size = 0,
+}
+
+pub fn Writer.open(spare: Spare, take catalog: Catalog) -> Writer {
+  var writer = Writer { file: spare.open_parity_to_write(), catalog, is_taken: [] }
+
+  // An earlier run may have stopped before its catalog was durable, or between the two copies.
+  // What it left at the end of the parity goes first, since that may have filled the spare.
+  spare.sync()
+  writer.release_slots()
+  spare.save(writer.catalog)
+  writer
+}
+
+pub fn Writer.write(edit self, take job: Job, parity: [u8]) {
+  require parity.size <= @catalog.block_size
+
+  if job.members.size > 0 {
+    slot = @take_free_slot()
+    @file.write_at(slot * @catalog.block_size, parity)
+    @catalog.stripes.grow_to(slot + 1, none)
+    @catalog.stripes[slot] = Stripe { members: job.members, parity: Block.of(parity) }
+  }
+
+  if job.replaces is some(slot) { @catalog.stripes[slot] = none }
+}
+
+fn Writer.take_free_slot(edit self) -> Size {
+  while @is_taken.get(@search_from) == true { @search_from += 1 }
+  @is_taken.grow_to(@search_from + 1, false)
+  @is_taken[@search_from] = true
+  @search_from
+}
+
+// Makes what's been written take effect, as the parity of these drives.
+pub fn Writer.commit(edit self, spare: Spare, drives: [Drive]) {
+  // The catalog never names parity that isn't on the disk yet.
+  claim before Spare.save(_, _) { io.File.sync returned _ }
+
+  // The parity that it replaces is kept until the catalog is saved.
+  claim before Writer.release_slots(_) { Spare.save returned _ }
+
+  @file.sync()
+  @catalog.drives = copy drives
+  spare.save(@catalog)
+  @release_slots()
+}
+
+// Frees the slots that the catalog doesn't use, which has to be the one that's saved.
+fn Writer.release_slots(edit self) {
+  while @catalog.stripes.last() is some(none) { _ = @catalog.stripes.pop() }
+  @is_taken = @catalog.stripes.map(stripe => stripe is not none)
+  @search_from = 0
+
+  end = @catalog.stripes.size * @catalog.block_size
+  if @file.size() > end { @file.resize(end) }
+}

@@ -1,0 +1,90 @@
+// Finds blocks on the drives, and gives out only those that match their checksums.
+import io
+import ./contents { Block }
+import ./drives
+import ./report { shown }
+import ./stripes { Member }
+import ./trees { Drive, Tree }
+
+type Place { file: Size, offset: Size }
+
+// The places that should hold a block. The first few have turned out not to.
+type Copies { places: List<Place> = [], failed: Size = 0 }
+
+type Source {
+  name: Text,
+  top: io.Folder?,  // none if the drive can't be opened
+  paths: List<Text> = [],
+  copies: Map<Block, Copies> = Map(),
+  latest: (Size, io.File)? = none,  // the file that was read last, which is still open
+}
+
+pub type Sources { by_drive: List<Source> }
+
+pub fn Sources.new(all: [Drive]) -> Sources {
+  var by_drive = List<Source>()
+  for drive in all {
+    top: io.Folder? = drives.open(drive) catch _ { none }
+    var source = Source { name: drive.name, top }
+    source.learn(drive.tree)
+    by_drive.push(source)
+  }
+
+  Sources { by_drive }
+}
+
+fn Source.learn(edit self, tree: Tree) {
+  for entry in tree.entries {
+    if entry.blocks().is_empty() { continue }
+    var offset = 0
+    for block in entry.blocks() {
+      @copies.get_or_insert(block, Copies {}).places.push(Place { file: @paths.size, offset })
+      offset += block.size
+    }
+
+    @paths.push(entry.path)
+  }
+}
+
+// Returns none if the member's drive has no good copy of it, whatever the reason.
+pub fn Sources.read(edit self, member: Member) -> List<u8>? {
+  claim if result is some(bytes) { Block.of(bytes) == member.block }
+
+  edit source = @by_drive[member.drive]
+  while source.next_place(member.block) is some(place) {
+    found = source.read_at(place, member.block.size) catch _ { none }
+    if found is some(bytes) and Block.of(bytes) == member.block { return found }
+    source.copies.get_or_insert(member.block, Copies {}).failed += 1
+  }
+
+  none
+}
+
+fn Source.next_place(self, block: Block) -> Place? {
+  copies = try @copies.get(block)
+  copies.places.get(copies.failed)
+}
+
+fn Source.read_at(edit self, place: Place, size: Size) -> List<u8>? {
+  if @latest?.0 != place.file {
+    top = try @top
+    @latest = (place.file, top.open(@paths[place.file]))
+  }
+
+  (_, file) = @latest else panic("it was just opened")
+  file.read_exact(place.offset, size)
+}
+
+// Names each file in which a block wasn't what it should be.
+pub fn Sources.failed_files(self) -> Set<Text> {
+  var names = Set<Text>()
+  for source in @by_drive {
+    for _, copies in source.copies {
+      for place in copies.places[..copies.failed] {
+        names.add(shown("{source.name}/{source.paths[place.file]}"))
+      }
+    }
+  }
+
+  names
+}

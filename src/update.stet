@@ -1,0 +1,99 @@
+// Brings the parity up to date with the drives.
+import ./catalog { Catalog }
+import ./drives
+import ./parity
+import ./parity_file { Writer }
+import ./report { Refusal, shown, warn }
+import ./scan
+import ./sources { Sources }
+import ./spare { Spare }
+import ./stripes { Job, Member }
+import ./trees { Drive }
+
+pub type Batch = Int where it >= 1
+
+// Returns whether every file is now protected.
+pub fn run(spare_path: Path, batch: Batch?) -> Bool {
+  spare = Spare.open_to_edit(spare_path)
+  recorded = spare.load()
+  current = scan_all(recorded)
+
+  var writer = Writer.open(spare, recorded), sources = Sources(current)
+  jobs = stripes.plan(writer.catalog.stripes, current)
+  batch_size = batch else default_batch(max(jobs.size, writer.catalog.stripes.size))
+  var written = 0
+  for done, job in jobs {
+    if done > 0 and done % batch_size == 0 { writer.commit(spare, current) }
+    if carry_out(job, edit sources, edit writer) { written += 1 }
+  }
+
+  writer.commit(spare, current)
+  problems = problems_of(writer.catalog, sources)
+  for line in problems { Console.print(line) }
+  Console.print("{written.with_noun("block", "blocks")} of parity written")
+  problems.is_empty()
+}
+
+// Each batch takes that much extra room on the spare, and ends by saving the whole catalog.
+fn default_batch(stripe_count: Size) -> Batch { max(stripe_count / 32, 256) }
+
+// Refuses if anything can't be read, since it would be taken for having been removed.
+fn scan_all(recorded: Catalog) -> List<Drive> {
+  var current = List<Drive>(), failures = 0
+  for drive in recorded.drives {
+    found = scan.scan(drives.open(drive), drive.tree, recorded.block_size)
+    for failure in found.failures { warn("{shown(drive.name)}/{failure.unquoted()}") }
+    failures += found.failures.size
+    current.push(Drive { name: drive.name, folder: drive.folder, tree: found.tree })
+  }
+
+  if failures > 0 {
+    fail Refusal { message: "some files can't be read, so nothing was updated" }
+  }
+
+  current
+}
+
+// Returns whether it wrote any parity.
+fn carry_out(job: Job, edit sources: Sources, edit writer: Writer) -> Bool {
+  var old_members = List<Member>()
+  if job.replaces is some(slot) and writer.catalog.stripes[slot] is some(stripe) {
+    old_members = stripe.members
+  }
+
+  var members = List<Member>(), blocks = List<List<u8>>()
+  for member in job.members {
+    match take sources.read(member) {
+      some(bytes) => {
+        members.push(member)
+        blocks.push(bytes)
+      }
+
+      // The old parity may be the only way to get this block back, so it stays.
+      none if old_members.has(member) => return false
+
+      // A new block that has changed since the scan waits for the next update.
+      none => {}
+    }
+  }
+
+  if members == old_members { return false }
+  writer.write(Job { replaces: job.replaces, members }, parity.combine(blocks))
+  blocks.size > 0
+}
+
+fn problems_of(catalog: Catalog, sources: Sources) -> List<Text> {
+  var damaged = sources.failed_files(), unprotected = List<Text>()
+  protected = stripes.protected(catalog.stripes, catalog.drives)
+  for number, drive in catalog.drives {
+    for entry in drive.tree.entries {
+      name = drive.title_of(entry.path)
+      if entry.is_damaged() { damaged.add(name) }
+      if not entry.blocks().all(block => protected.has(Member { drive: number, block })) {
+        unprotected.push(name)
+      }
+    }
+  }
+
+  damaged.keys().map(name => "damaged: {name}") + unprotected.map(name => "unprotected: {name}")
+}
