@@ -22,19 +22,21 @@ data Init {
 type BlockKib = Int where 4 <= it <= 65_536 and it % 4 == 0, "must be a multiple of 4, up to 65536"
 
 data Update {
+  // accept that this drive has been emptied, and stop protecting what it had
+  allow_empty: List<Text>,
   batch: update.Batch?,  // save progress every N blocks, which need room on the spare meanwhile
 }
 
 Command is cli.Cli
 Init is cli.Cli
-Update is cli.Cli
+Update is cli.Cli { allow_empty as "--allow-empty NAME" }
 
 // Returns whether all is well.
 fn run(command: Command) -> Bool {
   match command {
     :init(spare, options) => Spare.create(spare.path(), options.block_kib * 1024)
     :add(spare, name, folder) => drives.add(spare.path(), name, folder.path())
-    :update(spare, options) => return update.run(spare.path(), options.batch)
+    :update(spare, options) => return update.run(spare.path(), options.batch, options.allow_empty)
   }
 
   true

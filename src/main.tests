@@ -167,3 +167,58 @@ test "a stripe with a damaged block is left as it is, and that's reported" with 
     expect read_file_bytes("spare/parity") == before
   })
 }
+
+fn spare_files() -> List<List<u8>?> {
+  ["catalog", "catalog.copy", "parity"].map(name => read_file_bytes("spare/{name}"))
+}
+
+// Removes everything from a drive, as if it weren't mounted.
+fn wipe(drive: Str) {
+  on_disk(() => for name in io.list_names("./{drive}") { io.remove_tree("./{drive}/{name}") })
+}
+
+type Remains = nothing | lost_and_found | folders | truncated_files | stray_file
+
+test "a drive that appears empty stops the update" with scenarios {
+  with_archive(() => {
+    before = spare_files()
+    put("a/new", "this waits too")
+    wipe("b")
+    match each(Remains.all) {
+      :nothing => {}
+      :lost_and_found => put("b/lost+found/1234", "cold")
+      :folders => on_disk(() => io.make_folders("b/log"))
+      :truncated_files => for name in ["log", "notes"] { put("b/{name}", "") }
+      :stray_file => put("b/stray", "written to the mount point")
+    }
+
+    result = run_command("update spare --allow-empty c")
+    expect result.exit_code == 2 and result.stderr.contains("drive b appears empty")
+    expect spare_files() == before
+
+    _ = ok("update spare --allow-empty b")
+    _ = ok("update spare")
+  })
+}
+
+test "a drive whose folder is gone stops the update" with scenarios {
+  with_archive(() => {
+    put("d/file", "soon gone")
+    _ = ok("add spare d d")
+    _ = ok("update spare")
+    on_disk(() => io.remove_tree("d"))
+
+    expect run_command("update spare").stderr.contains("drive d appears empty")
+    expect run_command("update spare --allow-empty e") == refusal("there's no drive named e")
+    expect run_command("update spare --allow-empty d").exit_code == 0
+  })
+}
+
+test "a drive isn't empty when its only file is edited or renamed" with scenarios {
+  with_archive(() => {
+    put("c/stores", "counted again")
+    _ = ok("update spare")
+    on_disk(() => io.rename("c/stores", "c/supplies"))
+    _ = ok("update spare")
+  })
+}

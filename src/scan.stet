@@ -42,7 +42,7 @@ type Scanner {
   linked: Map<(Int, Int), Size> = Map(),
 }
 
-pub fn scan(top: io.Folder, recorded: Tree, block_size: BlockSize) -> Scan {
+pub fn scan_tree(top: io.Folder, recorded: Tree, block_size: BlockSize) -> Scan {
   tree = Tree { entries: [entry_of("", :folder, file_details.metadata_of(top))] }
   settled_before = FileTime.of(Clock.now() - clock_tick)
   var scanner = Scanner { block_size, recorded, known: Known.of(recorded), settled_before, tree }

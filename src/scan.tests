@@ -6,7 +6,7 @@ import tasks
 with Fs, Disk, FileInfo, FileControl = FakeDisk.new()
 
 fn scan_drive(recorded: Tree = Tree {}) -> Scan {
-  scan(io.Folder.open_to_read("drive"), recorded, 4096)
+  scan_tree(io.Folder.open_to_read("drive"), recorded, 4096)
 }
 
 fn paths_in(tree: Tree) -> List<Text> { tree.entries.map(entry => copy entry.path) }

@@ -1,10 +1,10 @@
 // Brings the parity up to date with the drives.
 import ./catalog { Catalog }
 import ./drives
+import ./emptiness { refuse_if_emptied }
 import ./parity
 import ./parity_file { Writer }
 import ./report { Refusal, shown, warn }
-import ./scan
 import ./sources { Sources }
 import ./spare { Spare }
 import ./stripes { Job, Member }
@@ -13,10 +13,30 @@ import ./trees { Drive }
 pub type Batch = Int where it >= 1
 
 // Returns whether every file is now protected.
-pub fn run(spare_path: Path, batch: Batch?) -> Bool {
+pub fn run(spare_path: Path, batch: Batch?, allowed_empty: [Text]) -> Bool {
+  // Nothing on the spare changes until the drives have been checked against the saved catalog, and
+  // the drives that are saved are the ones that were checked.
+  claim before Writer.open(_, _) { refuse_if_emptied returned _ }
+  claim never uses files except [
+    files.read,
+    Spare.open_to_edit,
+    Writer.open,
+    Writer.write,
+    Writer.commit,
+  ]
+  claim before refuse_if_emptied(was, _, allowed) {
+    allowed == allowed_empty and last Spare.load returned saved and was == saved.drives
+  }
+
+  claim before Writer.commit(_, _, drives) {
+    any refuse_if_emptied(_, now, _) returned _ { now == drives }
+  }
+
   spare = Spare.open_to_edit(spare_path)
   recorded = spare.load()
+  for name in allowed_empty { _ = recorded.drive_number(name) }
   current = scan_all(recorded)
+  refuse_if_emptied(recorded.drives, current, allowed_empty)
 
   var writer = Writer.open(spare, recorded), sources = Sources(current)
   jobs = stripes.plan(writer.catalog.stripes, current)
@@ -41,7 +61,7 @@ fn default_batch(stripe_count: Size) -> Batch { max(stripe_count / 32, 256) }
 fn scan_all(recorded: Catalog) -> List<Drive> {
   var current = List<Drive>(), failures = 0
   for drive in recorded.drives {
-    found = scan.scan(drives.open(drive), drive.tree, recorded.block_size)
+    found = drives.scan(drive, recorded.block_size)
     for failure in found.failures { warn("{shown(drive.name)}/{failure.unquoted()}") }
     failures += found.failures.size
     current.push(Drive { name: drive.name, folder: drive.folder, tree: found.tree })
