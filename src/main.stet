@@ -3,6 +3,7 @@
 import cli
 import io
 import ./drives
+import ./rebuild
 import ./report { Refusal, warn }
 import ./spare { Spare }
 import ./update
@@ -12,6 +13,7 @@ type Command =
   | init(spare: cli.File, Init)                              // set up a folder on the spare drive
   | add(spare: cli.File, name: DriveName, folder: cli.File)  // add a drive to protect
   | update(spare: cli.File, Update)                          // bring the parity up to date
+  | rebuild(spare: cli.File, name: Text, Rebuild)            // rebuild a drive in a new folder
 
 type DriveName = Text where not it.is_empty() and not it.contains("/"), "can't be blank or have a /"
 
@@ -27,8 +29,13 @@ data Update {
   batch: update.Batch?,  // save progress every N blocks, which need room on the spare meanwhile
 }
 
+data Rebuild {
+  into: cli.File,  // a folder that's new or empty
+}
+
 Command is cli.Cli
 Init is cli.Cli
+Rebuild is cli.Cli { into as "--into FOLDER" }
 Update is cli.Cli { allow_empty as "--allow-empty NAME" }
 
 // Returns whether all is well.
@@ -37,6 +44,7 @@ fn run(command: Command) -> Bool {
     :init(spare, options) => Spare.create(spare.path(), options.block_kib * 1024)
     :add(spare, name, folder) => drives.add(spare.path(), name, folder.path())
     :update(spare, options) => return update.run(spare.path(), options.batch, options.allow_empty)
+    :rebuild(spare, name, options) => return rebuild.run(spare.path(), name, options.into.path())
   }
 
   true

@@ -1,8 +1,10 @@
 // These tests run the real main on a simulated machine.
+import crc
 import file_details
 import io
 import random
 import server/scenarios { wait, CommandResult, main_host, read_file_bytes, run_command, write_file }
+import ./catalog { Catalog }
 
 // Runs a command that has to succeed, and returns what it prints.
 fn ok(arguments: Str) -> Text {
@@ -220,5 +222,98 @@ test "a drive isn't empty when its only file is edited or renamed" with scenario
     _ = ok("update spare")
     on_disk(() => io.rename("c/stores", "c/supplies"))
     _ = ok("update spare")
+  })
+}
+
+// Describes everything in a folder that a rebuild has to bring back.
+fn listing(top: Str) -> List<Text> {
+  main_host().run_function(() => {
+    folder = io.Folder.open_to_read("./{top}")
+    var lines = List<Text>(), first_names = Map<Int, Text>()
+    for entry in folder.walk("", _ => true) {
+      details = file_details.metadata_in(folder, entry.name) else panic("it was just listed")
+      contents: List<u8> = match details.kind {
+        :file => folder.read(entry.name)
+        :link => file_details.link_target_in(folder, entry.name)
+        else => []
+      }
+
+      first_name = first_names.get_or_insert(details.inode, entry.name)
+      lines.push(
+        "{entry.name} = {first_name} {details.kind} {details.mode} {details.user}:{details.group} "
+          + "{details.modified} {crc.crc32(0, contents)}"
+      )
+    }
+
+    lines
+  })
+}
+
+fn names_in(folder: Str) -> List<Text> {
+  main_host().run_function(() => io.list_names("./{folder}"))
+}
+
+test "any one drive comes back with its names, links, modes, owners and times" with scenarios {
+  with_archive(() => {
+    put("a/manuals/empty", "")
+    put("a/manuals/zeros", List.filled(9000, u8(0)))
+    on_disk(() => {
+      io.make_folders("a/bare")
+      file_details.make_hard_link("a/manuals/pump", "a/pump")
+      file_details.make_symlink("manuals/nowhere", "a/link")
+      file_details.make_pipe("a/pipe", 0o640)
+      file_details.chown("a/pump", 7, 8)
+      file_details.chmod("a/pump", 0o4755)
+      file_details.chmod("a/manuals", 0o555)
+    })
+
+    _ = ok("update spare")
+    drive: Str = each("a", "b", "c")
+    before = listing(drive)
+    on_disk(() => file_details.chmod("a/manuals", 0o755))
+    wipe(drive)
+
+    expect ok("rebuild spare {drive} --into new") == "{before.size} rebuilt, 0 lost\n"
+    expect listing("new") == before
+  })
+}
+
+test "a file whose parity can't be used is named, and the others are rebuilt" with scenarios {
+  with_archive(() => {
+    wipe("b")
+    damaged: Path = each("a/manuals/pump", "spare/parity")
+    decay(damaged, 4100)
+    reason = if damaged.display() == "spare/parity" {
+      "its parity is damaged"
+    } else {
+      "it needs a/manuals/pump, which is changed, gone or unreadable"
+    }
+
+    expect run_command("rebuild spare b --into new")
+      == CommandResult { exit_code: 1, stdout: "lost: b/log: {reason}\n1 rebuilt, 1 lost\n" }
+    expect names_in("new") == ["notes"]
+  })
+}
+
+test "a file that doesn't match its checksum is refused, even if its blocks do" with scenarios {
+  with_archive(() => {
+    var catalog = Catalog.decode(read_file_bytes("spare/catalog") else []) else panic("no catalog")
+    if edit catalog.drives[2].tree.entries[1].kind is :file(file) { file.contents.checksum[0] ^= 1 }
+    write_file("spare/catalog", catalog.encode())
+
+    expect run_command("rebuild spare c --into new").stdout
+      == "lost: c/stores: it doesn't match its checksum\n0 rebuilt, 1 lost\n"
+    expect names_in("new") == []
+  })
+}
+
+test "a rebuild needs a recorded drive and an empty folder" with scenarios {
+  with_station(() => {
+    expect run_command("rebuild spare a --into new")
+      == refusal("no update has recorded anything on drive a")
+    put("b/file", "keep")
+    _ = ok("update spare")
+    expect run_command("rebuild spare a --into b") == refusal("b isn't empty")
+    expect run_command("rebuild spare x --into new") == refusal("there's no drive named x")
   })
 }

@@ -75,6 +75,12 @@ fn Source.read_at(edit self, place: Place, size: Size) -> List<u8>? {
   file.read_exact(place.offset, size)
 }
 
+// Returns a file that should have the block, if the drive is recorded as having one.
+pub fn Sources.path_of(self, member: Member) -> Str? {
+  source = @by_drive[member.drive]
+  source.paths[(try source.copies.get(member.block)).places[0].file]
+}
+
 // Names each file in which a block wasn't what it should be.
 pub fn Sources.failed_files(self) -> Set<Text> {
   var names = Set<Text>()

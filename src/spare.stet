@@ -22,6 +22,10 @@ fn Spare.locked(take folder: io.Folder, shared: Bool) -> Spare {
   Spare { folder, lock }
 }
 
+pub fn Spare.open_to_read(path: Path) -> Spare {
+  Spare.locked(io.Folder.open_to_read(path), shared: true)
+}
+
 pub fn Spare.open_to_edit(path: Path) -> Spare {
   Spare.locked(io.Folder.open_to_edit(path), shared: false)
 }
@@ -62,6 +66,8 @@ pub fn Spare.save(self, catalog: Catalog) {
 }
 
 pub fn Spare.sync(self) { @folder.sync() }
+
+pub fn Spare.open_parity(self) -> io.File { @folder.open(parity_name) }
 
 pub fn Spare.open_parity_to_write(self) -> io.File {
   @folder.open_to_write(parity_name, mode: private_mode)

@@ -1,0 +1,62 @@
+// Computes the blocks of a lost drive from the parity and the other drives.
+import io
+import ./catalog { Catalog }
+import ./contents { Block }
+import ./parity
+import ./report { warn }
+import ./sources { Sources }
+import ./spare { Spare }
+import ./stripes { Member }
+
+// Why something can't be rebuilt.
+pub data Lost { reason: Text }
+
+pub type Recovery {
+  catalog: read Catalog,
+  drive: Size,
+  slots: Map<Block, Size>,
+  parity_file: io.File?,
+  sources: Sources,
+}
+
+pub fn Recovery.new(spare: Spare, catalog: Catalog, drive: Size) -> Recovery {
+  var slots = Map<Block, Size>()
+  for slot in 0..catalog.stripes.size {
+    stripe = catalog.stripes[slot] else continue
+    for member in stripe.members {
+      if member.drive == drive { slots[member.block] = slot }
+    }
+  }
+
+  parity_file: io.File? = spare.open_parity() catch e {
+    warn(e.unquoted())
+    none
+  }
+
+  Recovery { catalog, drive, slots, parity_file, sources: Sources(catalog.drives) }
+}
+
+pub fn Recovery.block(edit self, block: Block) -> List<u8> {
+  slot = @slots.get(block) else fail Lost { reason: "no update has protected all of it" }
+  stripe = @catalog.stripes[slot] else panic("only slots that are in use are listed")
+  var others = List<List<u8>>()
+  for member in stripe.members {
+    if member.drive == @drive { continue }
+    others.push(@sources.read(member) else fail @lacking(member))
+  }
+
+  // Only as much parity as the block is long has to be sound.
+  file = @parity_file else fail Lost { reason: "its parity can't be read" }
+  stored = file.read_exact(slot * @catalog.block_size, block.size) catch _ { none }
+  bytes =
+    parity.solve(stored else fail Lost { reason: "its parity can't be read" }, others, block.size)
+  if Block.of(bytes) != block { fail Lost { reason: "its parity is damaged" } }
+  bytes
+}
+
+fn Recovery.lacking(self, member: Member) -> Lost {
+  drive = @catalog.drives[member.drive]
+  path = @sources.path_of(member)
+    else return Lost { reason: "it needs a file that was removed from {drive.title_of("")}" }
+  Lost { reason: "it needs {drive.title_of(path)}, which is changed, gone or unreadable" }
+}

@@ -1,0 +1,137 @@
+// The new folder that a drive is rebuilt in.
+import file_details
+import io
+import system { FsError }
+import unix { FileControl }
+import ./contents { Block, BlockSize, Contents }
+import ./recovery { Lost }
+import ./report { Refusal, shown }
+import ./trees { Entry }
+
+// This folder is there for as long as the rebuild is incomplete, and holds the file being written.
+pub const unfinished = ".spare-drive-unfinished"
+const draft = "{unfinished}/draft"
+
+pub type Target { top: io.Folder, block_size: BlockSize }
+
+// The folder may be the top of a new file system. Everything stays private until it has its mode.
+pub fn Target.create(path: Path, block_size: BlockSize) -> Target {
+  top = io.Folder.open_or_create(path)
+  if top.exists(unfinished) {
+    fail Refusal {
+      message: "{shown(top.name)} holds an unfinished rebuild. Empty it, and try again",
+    }
+  }
+
+  if top.list_names().any(name => name != "lost+found") {
+    fail Refusal { message: "{shown(top.name)} isn't empty" }
+  }
+
+  top.make_folders(unfinished, mode: 0o700)
+
+  // If modes can't be set here, that's reported when the recorded one is.
+  file_details.set_metadata(top, mode: 0o700) catch io.Error {
+    reason: :denied | :unsupported,
+    ..,
+  } {}
+
+  Target { top, block_size }
+}
+
+pub fn Target.add(self, entry: Entry, find: fn(Block) -> List<u8> fails Lost) {
+  match entry.kind {
+    :folder => @top.make_folders(entry.path, mode: 0o700, durable: false)
+    :file(file) => @add_file(entry.path, file.contents, find)
+    :symlink(target) => @top.with_parent(entry.path, (parent, name) => {
+      made = FileControl.any_link_in(target, parent.handle, system.raw_name_bytes(name))
+      if made is :failed(reason) { fail reason }
+    })
+    :pipe => @top.with_parent(entry.path, (parent, name) => {
+      made = FileControl.make_pipe_in(parent.handle, system.raw_name_bytes(name), 0o600)
+      if made is :failed(reason) { fail reason }
+    })
+    :special => fail Lost { reason: "sockets and devices aren't rebuilt" }
+  }
+}
+
+pub fn Target.add_hard_link(self, path: Str, to: Str) {
+  file_details.make_hard_link_in(@top, to, path)
+}
+
+fn Target.add_file(self, path: Str, recorded: Contents, find: fn(Block) -> List<u8> fails Lost) {
+  // The file only gets its name if what was read back from it has the recorded checksum.
+  claim before io.Folder.rename_new(_, _, _, _, _) {
+    last Contents.read returned found and found.checksum == recorded.checksum
+  }
+
+  claim if succeeds { io.Folder.rename_new returned _ }
+
+  @top.remove(draft, durable: false)
+  file = @top.create_new(draft, replacing: none, mode: 0o600)
+  var size = 0
+  for block in recorded.blocks {
+    bytes = find(block)
+
+    // A block of zeros becomes a hole, so that a sparse file still fits.
+    if bytes.any(byte => byte != 0) { file.write_at(size, bytes) }
+    size += bytes.size
+  }
+
+  file.resize(size)
+  file.close()
+  found = Contents.read(@top.open(draft), size, @block_size)
+  if found.checksum != recorded.checksum { fail Lost { reason: "it doesn't match its checksum" } }
+  @top.rename_new(draft, path, durable: false)
+}
+
+// Returns what it wasn't able to set.
+pub fn Target.set_details(self, entry: Entry) -> List<Text> {
+  var missed = List<Text>(), mode = Int(entry.mode)
+  if not is_possible(() => {
+    file_details.set_metadata(@top, entry.path, user: entry.user, group: entry.group)
+  }) {
+    missed.push("owner")
+
+    // The program would run as whoever rebuilt it.
+    if entry.kind is :file(_) and (mode & 0o6000) != 0 {
+      mode &= 0o1777
+      missed.push("set-ID bits")
+    }
+  }
+
+  if not is_possible(() => file_details.set_metadata(@top, entry.path, modified: entry.modified)) {
+    missed.push("time")
+  }
+
+  if entry.kind is not :symlink(_)
+      and not is_possible(() => file_details.set_metadata(@top, entry.path, mode: mode)) {
+    missed.push("mode")
+  }
+
+  missed
+}
+
+// Returns false if the change can't be made to this name.
+pub fn is_possible(change: fn() fails io.Error) -> Bool {
+  change() catch e {
+    if is_about_one_name(e.reason) { return false } else { fail e }
+  }
+
+  true
+}
+
+// Other failures, such as a full disk, would go for the rest of the tree too.
+pub fn is_about_one_name(reason: FsError) -> Bool {
+  reason is :denied | :unsupported | :invalid | :too_large | :exists | :missing | :not_folder
+    | :link
+}
+
+// Makes the tree durable, and only then marks it as complete.
+pub fn Target.finish(self) {
+  claim before io.Folder.remove_tree(_, _, _) { io.Folder.sync_tree returned _ }
+
+  @top.sync_tree()
+  @top.remove_tree(unfinished)
+}
+
+pub fn Target.sync_top(self) { @top.sync() }
