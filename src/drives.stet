@@ -35,6 +35,16 @@ pub fn add(spare_path: Path, name: Str, folder: Path) {
   spare.save(catalog)
 }
 
+// Says where a drive is now. Its record stays, so the next update finds its files unchanged.
+pub fn relocate(spare_path: Path, name: Str, folder: Path) {
+  spare = Spare.open_to_edit(spare_path)
+  var catalog = spare.load()
+  number = catalog.drive_number(name)
+  catalog.drives[number].folder = io.real_path(folder)
+  check_apart(catalog, number, spare_path)
+  spare.save(catalog)
+}
+
 // Parity only helps if one failure takes one drive. Sharing a file system is allowed, with a
 // warning, so that the program can be tried out on any folders.
 fn check_apart(catalog: Catalog, number: Size, spare_path: Path) {

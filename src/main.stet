@@ -14,6 +14,7 @@ type Command =
   | add(spare: cli.File, name: DriveName, folder: cli.File)  // add a drive to protect
   | update(spare: cli.File, Update)                          // bring the parity up to date
   | rebuild(spare: cli.File, name: Text, Rebuild)            // rebuild a drive in a new folder
+  | relocate(spare: cli.File, name: Text, folder: cli.File)  // say where a drive is now
 
 type DriveName = Text where not it.is_empty() and not it.contains("/"), "can't be blank or have a /"
 
@@ -30,12 +31,13 @@ data Update {
 }
 
 data Rebuild {
-  into: cli.File,  // a folder that's new or empty
+  into: cli.File,    // a folder that's new or empty
+  only: List<Text>,  // rebuild just this file or folder, given by its path within the drive
 }
 
 Command is cli.Cli
 Init is cli.Cli
-Rebuild is cli.Cli { into as "--into FOLDER" }
+Rebuild is cli.Cli { into as "--into FOLDER", only as "--only PATH" }
 Update is cli.Cli { allow_empty as "--allow-empty NAME" }
 
 // Returns whether all is well.
@@ -43,8 +45,10 @@ fn run(command: Command) -> Bool {
   match command {
     :init(spare, options) => Spare.create(spare.path(), options.block_kib * 1024)
     :add(spare, name, folder) => drives.add(spare.path(), name, folder.path())
+    :relocate(spare, name, folder) => drives.relocate(spare.path(), name, folder.path())
     :update(spare, options) => return update.run(spare.path(), options.batch, options.allow_empty)
-    :rebuild(spare, name, options) => return rebuild.run(spare.path(), name, options.into.path())
+    :rebuild(spare, name, options) =>
+      return rebuild.run(spare.path(), name, options.into.path(), options.only)
   }
 
   true

@@ -317,3 +317,85 @@ test "a rebuild needs a recorded drive and an empty folder" with scenarios {
     expect run_command("rebuild spare x --into new") == refusal("there's no drive named x")
   })
 }
+
+test "a rebuild finds files that have moved or grown since the update" with scenarios {
+  with_archive(() => {
+    before = listing("a")
+    wipe("a")
+    put("c/moved", noise(2, 5000))
+    put("c/stores", noise(3, 100) + "one more line".bytes)
+    on_disk(() => {
+      io.remove("b/log")
+      io.rename("b/notes", "b/renamed")
+    })
+
+    _ = ok("rebuild spare a --into new")
+    expect listing("new") == before
+  })
+}
+
+test "what parity can't rebuild is taken from what's left of the drive" with scenarios {
+  with_archive(() => {
+    before = listing("a")
+    decay("a/manuals/pump", 0)
+    on_disk(() => io.remove("b/notes"))
+
+    _ = ok("rebuild spare a --into new")
+    expect listing("new") == before
+  })
+}
+
+test "when two drives are lost, only the files that share stripes are" with scenarios {
+  with_archive(() => {
+    for drive in ["b", "c"] { wipe(drive) }
+    expect run_command("rebuild spare b --into new").stdout
+      == "lost: b/log: it needs c/stores, which is changed, gone or unreadable\n1 rebuilt, 1 lost\n"
+    expect read_file_bytes("new/notes") == "cold".bytes
+  })
+}
+
+test "a rebuilt drive takes over with no change to the parity" with scenarios {
+  with_archive(() => {
+    before = read_file_bytes("spare/parity")
+    wipe("a")
+    _ = ok("rebuild spare a --into new")
+    expect run_command("relocate spare a b") == refusal("/here/b overlaps drive b")
+    _ = ok("relocate spare a new")
+    _ = ok("update spare")
+    expect read_file_bytes("spare/parity") == before
+
+    wipe("b")
+    _ = ok("rebuild spare b --into newer")
+  })
+}
+
+test "a rebuild that was cut short isn't taken for the drive" with scenarios {
+  with_archive(() => {
+    wipe("b")
+    main_host().edit_disk(disk => { disk.free_bytes = 4500 })
+    expect run_command("rebuild spare b --into b").exit_code == 2
+    main_host().edit_disk(disk => { disk.free_bytes = 1 << 30 })
+
+    expect run_command("update spare")
+      == refusal("drive b holds an unfinished rebuild, so nothing was updated")
+    expect run_command("rebuild spare b --into b")
+      == refusal("b holds an unfinished rebuild. Empty it, and try again")
+  })
+}
+
+test "one file can be rebuilt alone, even if it's a second name of another" with scenarios {
+  with_archive(() => {
+    on_disk(() => {
+      io.make_folders("a/shelf")
+      file_details.make_hard_link("a/manuals/pump", "a/shelf/pump")
+    })
+
+    _ = ok("update spare")
+    decay("a/shelf/pump", 5)
+
+    expect run_command("rebuild spare a --into new --only shel") == refusal("a/shel isn't recorded")
+    expect ok("rebuild spare a --into new --only shelf/pump") == "2 rebuilt, 0 lost\n"
+    expect names_in("new") == ["shelf"]
+    expect read_file_bytes("new/shelf/pump") == noise(1, 9000)
+  })
+}

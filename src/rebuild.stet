@@ -15,14 +15,21 @@ type Rebuild {
   inexact: Size = 0,
 }
 
-// Returns whether everything came back as it was.
-pub fn run(spare_path: Path, name: Str, into: Path) -> Bool {
+// Returns whether everything came back as it was. If `only` is empty, that's the whole tree.
+pub fn run(spare_path: Path, name: Str, into: Path, only: [Text]) -> Bool {
   spare = Spare.open_to_read(spare_path)
   catalog = spare.load()
   number = catalog.drive_number(name)
   drive = catalog.drives[number]
   top = drive.tree.entries.first()
     else fail Refusal { message: "no update has recorded anything on drive {shown(name)}" }
+
+  chosen = only.map(path => path.trim_prefix("./").trim_suffix("/"))
+  for path in chosen {
+    if not drive.tree.entries.any(entry => entry.path == path) {
+      fail Refusal { message: "{drive.title_of(path)} isn't recorded" }
+    }
+  }
 
   var rebuild = Rebuild {
     drive,
@@ -32,7 +39,9 @@ pub fn run(spare_path: Path, name: Str, into: Path) -> Bool {
 
   var rebuilt = List<read Entry>()
   for entry in drive.tree.entries[1..] {
-    if rebuild.add(entry) { rebuilt.push(entry) }
+    is_chosen = chosen.is_empty()
+      or chosen.any(path => is_within(entry.path, path) or is_within(path, entry.path))
+    if is_chosen and rebuild.add(entry) { rebuilt.push(entry) }
   }
 
   // A folder's mode may keep us out of it, and its time moves with each change, so it comes last.
@@ -44,6 +53,13 @@ pub fn run(spare_path: Path, name: Str, into: Path) -> Bool {
   Console.print("{rebuilt.size} rebuilt, {rebuild.lost} lost")
   rebuild.lost == 0 and rebuild.inexact == 0
 }
+
+fn is_within(path: Str, folder: Str) -> Bool {
+  folder.is_empty() or (path.strip_prefix(folder) is some(rest) and (rest == "" or rest[0] == '/'))
+}
+
+expect is_within("a/b", "a") and is_within("a", "a") and is_within("a", "")
+expect not is_within("ab", "a") and not is_within("a", "a/b")
 
 // Returns whether the entry was rebuilt, and names it if it wasn't.
 fn Rebuild.add(edit self, entry: Entry) -> Bool {

@@ -17,6 +17,7 @@ pub type Recovery {
   slots: Map<Block, Size>,
   parity_file: io.File?,
   sources: Sources,
+  has_rescanned: Bool = false,
 }
 
 pub fn Recovery.new(spare: Spare, catalog: Catalog, drive: Size) -> Recovery {
@@ -36,13 +37,26 @@ pub fn Recovery.new(spare: Spare, catalog: Catalog, drive: Size) -> Recovery {
   Recovery { catalog, drive, slots, parity_file, sources: Sources(catalog.drives) }
 }
 
+// Parity comes first, so that a failing drive is read as little as possible.
 pub fn Recovery.block(edit self, block: Block) -> List<u8> {
+  @compute(block) catch lost { @find(Member { drive: @drive, block }) else fail lost }
+}
+
+fn Recovery.find(edit self, member: Member) -> List<u8>? {
+  found = @sources.read_anywhere(member)
+  if found is not none or @has_rescanned { return found }
+  @sources.rescan(@catalog.drives, @catalog.block_size)
+  @has_rescanned = true
+  @sources.read_anywhere(member)
+}
+
+fn Recovery.compute(edit self, block: Block) -> List<u8> {
   slot = @slots.get(block) else fail Lost { reason: "no update has protected all of it" }
   stripe = @catalog.stripes[slot] else panic("only slots that are in use are listed")
   var others = List<List<u8>>()
   for member in stripe.members {
     if member.drive == @drive { continue }
-    others.push(@sources.read(member) else fail @lacking(member))
+    others.push(@find(member) else fail @lacking(member))
   }
 
   // Only as much parity as the block is long has to be sound.

@@ -1,10 +1,11 @@
 // Finds blocks on the drives, and gives out only those that match their checksums.
 import io
-import ./contents { Block }
+import ./contents { Block, BlockSize }
 import ./drives
 import ./report { shown }
+import ./scan { scan_tree }
 import ./stripes { Member }
-import ./trees { Drive, Tree }
+import ./trees { Drive, Entry }
 
 type Place { file: Size, offset: Size }
 
@@ -26,24 +27,43 @@ pub fn Sources.new(all: [Drive]) -> Sources {
   for drive in all {
     top: io.Folder? = drives.open(drive) catch _ { none }
     var source = Source { name: drive.name, top }
-    source.learn(drive.tree)
+    for entry in drive.tree.entries { source.learn(entry) }
     by_drive.push(source)
   }
 
   Sources { by_drive }
 }
 
-fn Source.learn(edit self, tree: Tree) {
-  for entry in tree.entries {
-    if entry.blocks().is_empty() { continue }
-    var offset = 0
-    for block in entry.blocks() {
-      @copies.get_or_insert(block, Copies {}).places.push(Place { file: @paths.size, offset })
-      offset += block.size
-    }
-
-    @paths.push(entry.path)
+fn Source.learn(edit self, entry: Entry) {
+  if entry.blocks().is_empty() { return }
+  var offset = 0
+  for block in entry.blocks() {
+    @copies.get_or_insert(block, Copies {}).places.push(Place { file: @paths.size, offset })
+    offset += block.size
   }
+
+  @paths.push(entry.path)
+}
+
+// Learns where the blocks are now, since files may have moved after they were recorded. What can't
+// be read just isn't found.
+pub fn Sources.rescan(edit self, recorded: [Drive], block_size: BlockSize) {
+  for number, drive in recorded {
+    edit source = @by_drive[number]
+    top = source.top else continue
+    found = scan_tree(top, drive.tree, block_size) catch _ { continue }
+    for entry in found.tree.entries { source.learn(entry) }
+  }
+}
+
+// Like `read`, but tries the other drives too.
+pub fn Sources.read_anywhere(edit self, member: Member) -> List<u8>? {
+  if @read(member) is some(bytes) { return bytes }
+  for drive in 0..@by_drive.size {
+    if @read(Member { drive, block: member.block }) is some(bytes) { return bytes }
+  }
+
+  none
 }
 
 // Returns none if the member's drive has no good copy of it, whatever the reason.

@@ -39,9 +39,19 @@ pub fn Target.create(path: Path, block_size: BlockSize) -> Target {
 }
 
 pub fn Target.add(self, entry: Entry, find: fn(Block) -> List<u8> fails Lost) {
+  // A file is only reported as added once it's been accepted, as the recorded file of that name.
+  claim if succeeds and entry.kind is :file(file) {
+    any Target.accept_draft(_, path, recorded) returned _ {
+      path == entry.path and recorded == file.contents
+    }
+  }
+
   match entry.kind {
     :folder => @top.make_folders(entry.path, mode: 0o700, durable: false)
-    :file(file) => @add_file(entry.path, file.contents, find)
+    :file(file) => {
+      @write_draft(file.contents.blocks, find)
+      @accept_draft(entry.path, file.contents)
+    }
     :symlink(target) => @top.with_parent(entry.path, (parent, name) => {
       made = FileControl.any_link_in(target, parent.handle, system.raw_name_bytes(name))
       if made is :failed(reason) { fail reason }
@@ -58,18 +68,11 @@ pub fn Target.add_hard_link(self, path: Str, to: Str) {
   file_details.make_hard_link_in(@top, to, path)
 }
 
-fn Target.add_file(self, path: Str, recorded: Contents, find: fn(Block) -> List<u8> fails Lost) {
-  // The file only gets its name if what was read back from it has the recorded checksum.
-  claim before io.Folder.rename_new(_, _, _, _, _) {
-    last Contents.read returned found and found.checksum == recorded.checksum
-  }
-
-  claim if succeeds { io.Folder.rename_new returned _ }
-
+fn Target.write_draft(self, blocks: [Block], find: fn(Block) -> List<u8> fails Lost) {
   @top.remove(draft, durable: false)
   file = @top.create_new(draft, replacing: none, mode: 0o600)
   var size = 0
-  for block in recorded.blocks {
+  for block in blocks {
     bytes = find(block)
 
     // A block of zeros becomes a hole, so that a sparse file still fits.
@@ -79,7 +82,18 @@ fn Target.add_file(self, path: Str, recorded: Contents, find: fn(Block) -> List<
 
   file.resize(size)
   file.close()
-  found = Contents.read(@top.open(draft), size, @block_size)
+}
+
+fn Target.accept_draft(self, path: Str, recorded: Contents) {
+  // The file only gets its name if what was read back from it has the recorded checksum.
+  claim before io.Folder.rename_new(_, _, _, _, _) {
+    last Contents.read returned found and found.checksum == recorded.checksum
+  }
+
+  claim if succeeds { io.Folder.rename_new returned _ }
+
+  file = @top.open(draft)
+  found = Contents.read(file, file.size(), @block_size)
   if found.checksum != recorded.checksum { fail Lost { reason: "it doesn't match its checksum" } }
   @top.rename_new(draft, path, durable: false)
 }

@@ -8,6 +8,7 @@ import ./report { Refusal, shown, warn }
 import ./sources { Sources }
 import ./spare { Spare }
 import ./stripes { Job, Member }
+import ./target
 import ./trees { Drive }
 
 pub type Batch = Int where it >= 1
@@ -62,6 +63,12 @@ fn scan_all(recorded: Catalog) -> List<Drive> {
   var current = List<Drive>(), failures = 0
   for drive in recorded.drives {
     found = drives.scan(drive, recorded.block_size)
+    if found.tree.entries.any(entry => entry.path == target.unfinished) {
+      fail Refusal {
+        message: "drive {shown(drive.name)} holds an unfinished rebuild, so nothing was updated",
+      }
+    }
+
     for failure in found.failures { warn("{shown(drive.name)}/{failure.unquoted()}") }
     failures += found.failures.size
     current.push(Drive { name: drive.name, folder: drive.folder, tree: found.tree })
