@@ -19,7 +19,7 @@ spec fn holds_data(tree: Tree) -> Bool {
 
 // Stray files on a bare mount point don't make it any less empty, so one of the recorded files has
 // to be left, by its name or by its contents.
-fn appears_empty(was: Tree, now: Tree) -> Bool {
+pub fn appears_empty(was: Tree, now: Tree) -> Bool {
   claim if is_wiped(was, now) { result }
 
   if is_bare(now) and not is_bare(was) { return true }

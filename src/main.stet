@@ -1,19 +1,21 @@
 // The command line. A run exits with 0 if all is well, with 1 if it finished but named something
-// that's lost, damaged or unprotected, and with 2 if it stopped.
+// that's lost, damaged or not yet protected, and with 2 if it stopped.
 import cli
 import io
 import ./drives
 import ./rebuild
 import ./report { Refusal, warn }
 import ./spare { Spare }
+import ./status
 import ./update
 
 // Keeps parity for several drives on one spare, and rebuilds any one of them from the others.
 type Command =
-  | init(spare: cli.File, Init)                              // set up a folder on the spare drive
+  | init(spare: cli.File, Init)  // set up a folder on the spare drive
   | add(spare: cli.File, name: DriveName, folder: cli.File)  // add a drive to protect
-  | update(spare: cli.File, Update)                          // bring the parity up to date
-  | rebuild(spare: cli.File, name: Text, Rebuild)            // rebuild a drive in a new folder
+  | update(spare: cli.File, Update)  // bring the parity up to date
+  | status(spare: cli.File)  // list what has changed since the last update
+  | rebuild(spare: cli.File, name: Text, Rebuild)  // rebuild a drive in a new folder
   | relocate(spare: cli.File, name: Text, folder: cli.File)  // say where a drive is now
 
 type DriveName = Text where not it.is_empty() and not it.contains("/"), "can't be blank or have a /"
@@ -46,6 +48,7 @@ fn run(command: Command) -> Bool {
     :init(spare, options) => Spare.create(spare.path(), options.block_kib * 1024)
     :add(spare, name, folder) => drives.add(spare.path(), name, folder.path())
     :relocate(spare, name, folder) => drives.relocate(spare.path(), name, folder.path())
+    :status(spare) => return status.run(spare.path())
     :update(spare, options) => return update.run(spare.path(), options.batch, options.allow_empty)
     :rebuild(spare, name, options) =>
       return rebuild.run(spare.path(), name, options.into.path(), options.only)

@@ -399,3 +399,44 @@ test "one file can be rebuilt alone, even if it's a second name of another" with
     expect read_file_bytes("new/shelf/pump") == noise(1, 9000)
   })
 }
+
+test "status lists the changes, and update counts them" with scenarios {
+  with_archive(() => {
+    expect ok("status spare") == "everything is protected\n"
+    put("a/two\nlines", "new")
+    put("c/stores", "counted again")
+    on_disk(() => {
+      io.rename("a/manuals/pump", "a/pump")
+      io.remove("b/notes")
+      file_details.chmod("b/log", 0o600)
+    })
+
+    before = spare_files()
+    expect run_command("status spare") == CommandResult {
+      exit_code: 1,
+      stdout: """
+        moved: a/manuals/pump -> a/pump
+        added: a/two\\x0alines
+        changed: b/log
+        removed: b/notes
+        changed: c/stores
+        3 blocks of parity out of date
+
+        """,
+    }
+
+    expect spare_files() == before
+
+    expect ok("update spare") == """
+      a: 1 added, 0 changed, 1 moved, 0 removed
+      b: 0 added, 1 changed, 0 moved, 1 removed
+      c: 0 added, 1 changed, 0 moved, 0 removed
+      3 blocks of parity written
+
+      """
+    expect ok("status spare") == "everything is protected\n"
+
+    wipe("c")
+    expect run_command("status spare").stdout.starts_with("empty: c\n")
+  })
+}

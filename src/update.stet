@@ -1,5 +1,6 @@
 // Brings the parity up to date with the drives.
 import ./catalog { Catalog }
+import ./changes
 import ./drives
 import ./emptiness { refuse_if_emptied }
 import ./parity
@@ -38,6 +39,11 @@ pub fn run(spare_path: Path, batch: Batch?, allowed_empty: [Text]) -> Bool {
   for name in allowed_empty { _ = recorded.drive_number(name) }
   current = scan_all(recorded)
   refuse_if_emptied(recorded.drives, current, allowed_empty)
+
+  for number, drive in current {
+    found = changes.between(recorded.drives[number].tree, drive.tree)
+    Console.print("{shown(drive.name)}: {changes.summary(found)}")
+  }
 
   var writer = Writer.open(spare, recorded), sources = Sources(current)
   jobs = stripes.plan(writer.catalog.stripes, current)

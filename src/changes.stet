@@ -1,0 +1,64 @@
+// Describes how a tree differs from its record. Parity doesn't depend on any of this.
+import ./contents { Checksum }
+import ./trees { Entry, Tree }
+
+pub type Change = added(Text) | changed(Text) | moved(from: Text, to: Text) | removed(Text)
+
+pub fn between(was: Tree, now: Tree) -> List<Change> {
+  var gone = Map<Str, Size>(), changes = List<Change>(), arrived = List<read Entry>()
+  for index, entry in was.entries { gone[entry.path] = index }
+  for entry in now.entries {
+    match gone.swap_remove(entry.path) {
+      some(index) => if differs(was.entries[index], entry) { changes.push(:changed(entry.path)) }
+      none => arrived.push(entry)
+    }
+  }
+
+  var origins = Map<Checksum, List<Text>>()
+  for entry in reverse was.entries {
+    if gone.has(entry.path) and checksum_of(entry) is some(checksum) {
+      origins.get_or_insert(checksum, []).push(entry.path)
+    }
+  }
+
+  for entry in arrived {
+    if checksum_of(entry) is some(checksum)
+        and origins.get_or_insert(checksum, []).pop() is some(from) {
+      _ = gone.swap_remove(from)
+      changes.push(:moved(from, entry.path))
+    } else if entry.path != "" {
+      changes.push(:added(entry.path))
+    }
+  }
+
+  for entry in was.entries {
+    if gone.has(entry.path) and entry.path != "" { changes.push(:removed(entry.path)) }
+  }
+
+  changes
+}
+
+fn checksum_of(entry: Entry) -> Checksum? {
+  if entry.kind is :file(file) { file.contents.checksum } else { none }
+}
+
+// A folder's time moves with whatever happens in it, which is reported by itself.
+fn differs(was: Entry, now: Entry) -> Bool {
+  has_same_contents = if was.kind is :file(_) {
+    checksum_of(was) == checksum_of(now)
+  } else {
+    was.kind == now.kind
+  }
+
+  not has_same_contents
+    or (was.mode, was.user, was.group) != (now.mode, now.user, now.group)
+    or (was.modified != now.modified and was.kind is not :folder)
+}
+
+pub fn summary(changes: [Change]) -> Text {
+  added = changes.count(change => change is :added(_))
+  changed = changes.count(change => change is :changed(_))
+  moved = changes.count(change => change is :moved(_, _))
+  removed = changes.count(change => change is :removed(_))
+  "{added} added, {changed} changed, {moved} moved, {removed} removed"
+}

@@ -1,0 +1,53 @@
+// Reports what an update would find, and changes nothing.
+import ./changes { Change }
+import ./drives
+import ./emptiness
+import ./report { shown }
+import ./spare { Spare }
+import ./stripes
+import ./trees { Drive }
+
+// Returns whether the spare is up to date, with nothing damaged.
+pub fn run(spare_path: Path) -> Bool {
+  claim never uses files except [files.read, Spare.open_to_read]
+
+  spare = Spare.open_to_read(spare_path)
+  recorded = spare.load()
+  var current = List<Drive>(), lines = List<Text>()
+  for drive in recorded.drives {
+    found = drives.scan(drive, recorded.block_size)
+    for failure in found.failures {
+      lines.push("unreadable: {shown(drive.name)}/{failure.unquoted()}")
+    }
+
+    if emptiness.appears_empty(drive.tree, found.tree) {
+      lines.push("empty: {shown(drive.name)}")
+    } else {
+      for change in changes.between(drive.tree, found.tree) { lines.push(describe(change, drive)) }
+    }
+
+    for entry in found.tree.entries {
+      if entry.is_damaged() { lines.push("damaged: {drive.title_of(entry.path)}") }
+    }
+
+    current.push(Drive { name: drive.name, folder: drive.folder, tree: found.tree })
+  }
+
+  due = stripes.plan(recorded.stripes, current).size
+  if due > 0 {
+    lines.push("{due.with_noun("block", "blocks")} of parity out of date")
+  }
+
+  for line in lines { Console.print(line) }
+  if lines.is_empty() { Console.print("everything is protected") }
+  lines.is_empty()
+}
+
+fn describe(change: Change, drive: Drive) -> Text {
+  match change {
+    :added(path) => "added: {drive.title_of(path)}"
+    :changed(path) => "changed: {drive.title_of(path)}"
+    :moved(from, to) => "moved: {drive.title_of(from)} -> {drive.title_of(to)}"
+    :removed(path) => "removed: {drive.title_of(path)}"
+  }
+}
