@@ -4,7 +4,7 @@ import system
 import ./catalog { Catalog }
 import ./contents { BlockSize }
 import ./report { Refusal, shown, warn }
-import ./scan { Scan, scan_tree }
+import ./scan { Depth, Scan, scan_tree }
 import ./spare { Spare }
 import ./trees { Drive }
 
@@ -14,13 +14,13 @@ fn path_of(drive: Drive) -> Path { system.any_path(drive.folder) }
 pub fn open(drive: Drive) -> io.Folder { io.Folder.open_to_read(path_of(drive)) }
 
 // A drive whose folder is missing has a tree with no entries.
-pub fn scan(drive: Drive, block_size: BlockSize) -> Scan {
+pub fn scan(drive: Drive, block_size: BlockSize, depth: Depth) -> Scan {
   top = open(drive) catch io.Error { reason: :missing, .. } {
     warn("drive {shown(drive.name)} is missing from {shown(drive.folder)}")
     return Scan {}
   }
 
-  scan_tree(top, drive.tree, block_size)
+  scan_tree(top, drive.tree, block_size, depth)
 }
 
 pub fn add(spare_path: Path, name: Str, folder: Path) {

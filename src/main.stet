@@ -5,6 +5,7 @@ import io
 import ./drives
 import ./rebuild
 import ./report { Refusal, warn }
+import ./scan { Depth }
 import ./spare { Spare }
 import ./status
 import ./update
@@ -15,6 +16,7 @@ type Command =
   | add(spare: cli.File, name: DriveName, folder: cli.File)  // add a drive to protect
   | update(spare: cli.File, Update)  // bring the parity up to date
   | status(spare: cli.File)  // list what has changed since the last update
+  | check(spare: cli.File)  // like status, but read everything, to find damage
   | rebuild(spare: cli.File, name: Text, Rebuild)  // rebuild a drive in a new folder
   | relocate(spare: cli.File, name: Text, folder: cli.File)  // say where a drive is now
 
@@ -30,6 +32,7 @@ data Update {
   // accept that this drive has been emptied, and stop protecting what it had
   allow_empty: List<Text>,
   batch: update.Batch?,  // save progress every N blocks, which need room on the spare meanwhile
+  repair: Bool,          // read all the parity, and rewrite any that is damaged
 }
 
 data Rebuild {
@@ -48,8 +51,12 @@ fn run(command: Command) -> Bool {
     :init(spare, options) => Spare.create(spare.path(), options.block_kib * 1024)
     :add(spare, name, folder) => drives.add(spare.path(), name, folder.path())
     :relocate(spare, name, folder) => drives.relocate(spare.path(), name, folder.path())
-    :status(spare) => return status.run(spare.path())
-    :update(spare, options) => return update.run(spare.path(), options.batch, options.allow_empty)
+    :status(spare) => return status.run(spare.path(), :quick)
+    :check(spare) => return status.run(spare.path(), :thorough)
+    :update(spare, options) => {
+      depth: Depth = if options.repair { :thorough } else { :quick }
+      return update.run(spare.path(), options.batch, options.allow_empty, depth)
+    }
     :rebuild(spare, name, options) =>
       return rebuild.run(spare.path(), name, options.into.path(), options.only)
   }

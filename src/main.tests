@@ -440,3 +440,47 @@ test "status lists the changes, and update counts them" with scenarios {
     expect run_command("status spare").stdout.starts_with("empty: c\n")
   })
 }
+
+test "check names a damaged file, which stays rebuildable through an update" with scenarios {
+  with_archive(() => {
+    expect ok("check spare") == "everything is protected\n"
+    decay("b/log", 4999)
+
+    expect run_command("check spare") == CommandResult { exit_code: 1, stdout: "damaged: b/log\n" }
+    expect run_command("update spare").exit_code == 1
+    _ = ok("rebuild spare b --into new")
+    expect read_file_bytes("new/log") == noise(2, 5000)
+
+    on_disk(() => file_details.copy_with_times("new/log", "b/log"))
+    expect ok("update spare").ends_with("0 blocks of parity written\n")
+    _ = ok("check spare")
+  })
+}
+
+test "check finds damaged parity, and update --repair mends it" with scenarios {
+  with_archive(() => {
+    decay("spare/parity", 4100)
+    expect run_command("check spare") == CommandResult {
+      exit_code: 1,
+      stdout: "1 block of parity damaged, which update --repair mends\n",
+    }
+
+    expect ok("update spare --repair").ends_with("1 block of parity written\n")
+    _ = ok("check spare")
+  })
+}
+
+test "any update rewrites parity that's missing or cut off" with scenarios {
+  with_archive(() => {
+    is_missing = each(true, false)
+    on_disk(() => if is_missing {
+      io.remove("spare/parity")
+    } else {
+      io.open_to_write("spare/parity").resize(5000)
+    })
+
+    expect run_command("status spare").exit_code == 1
+    _ = ok("update spare")
+    _ = ok("check spare")
+  })
+}

@@ -6,9 +6,31 @@
 import io
 import ./catalog { Catalog }
 import ./contents { Block }
+import ./scan { Depth }
 import ./spare { Spare }
 import ./stripes { Job, Stripe }
 import ./trees { Drive }
+
+// Returns the slots whose parity is cut off, or, in a thorough look, unreadable or wrong.
+pub fn damaged_slots(spare: Spare, catalog: Catalog, depth: Depth) -> List<Size> {
+  opened: io.File? = spare.open_parity() catch io.Error { reason: :missing, .. } { none }
+  size = opened?.size() else 0
+  var damaged = List<Size>()
+  for slot in 0..catalog.stripes.size {
+    stripe = catalog.stripes[slot] else continue
+    at = slot * catalog.block_size
+    is_sound = at + stripe.parity.size <= size
+      and (depth is :quick or (opened is some(file) and holds(file, at, stripe.parity)))
+    if not is_sound { damaged.push(slot) }
+  }
+
+  damaged
+}
+
+fn holds(file: io.File, at: Int, block: Block) -> Bool {
+  found = file.read_exact(at, block.size) catch _ { return false }
+  found is some(bytes) and Block.of(bytes) == block
+}
 
 pub type Writer {
   file: io.File,

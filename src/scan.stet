@@ -10,6 +10,9 @@ import ./trees { Entry, File, Kind, Tree }
 // If there are failures, the tree is incomplete. Their paths are relative to its top.
 pub data Scan { tree: Tree = Tree {}, failures: List<io.Error> = [] }
 
+// A quick look trusts sizes and times, and a thorough one reads every byte.
+pub type Depth = quick | thorough
+
 // The coarsest clock that a file system has, which is FAT's.
 const clock_tick = 2s
 
@@ -34,6 +37,7 @@ fn Known.of(recorded: Tree) -> Known {
 
 type Scanner {
   block_size: BlockSize,
+  depth: Depth,
   recorded: read Tree,
   known: Known,
   settled_before: FileTime,
@@ -42,10 +46,23 @@ type Scanner {
   linked: Map<(Int, Int), Size> = Map(),
 }
 
-pub fn scan_tree(top: io.Folder, recorded: Tree, block_size: BlockSize) -> Scan {
+pub fn scan_tree(
+  top: io.Folder,
+  recorded: Tree,
+  block_size: BlockSize,
+  depth: Depth = :quick,
+) -> Scan {
   tree = Tree { entries: [entry_of("", :folder, file_details.metadata_of(top))] }
   settled_before = FileTime.of(Clock.now() - clock_tick)
-  var scanner = Scanner { block_size, recorded, known: Known.of(recorded), settled_before, tree }
+  var scanner = Scanner {
+    block_size,
+    depth,
+    recorded,
+    known: Known.of(recorded),
+    settled_before,
+    tree,
+  }
+
   var failures = List<io.Error>()
   file_trees.walk_in(top, found => {
     // The file system owns this folder, and only root can read it.
@@ -110,7 +127,8 @@ fn Scanner.examine(self, found: WalkEntry, path: Str, metadata: Metadata) -> Fil
   lookalike = @lookalike(path, metadata)
 
   // Some file systems renumber their inodes at each mount, so the last name has to match too.
-  if lookalike is some((old_path, was))
+  if @depth is :quick
+      and lookalike is some((old_path, was))
       and was.standing is :settled
       and was.inode == inode
       and was.changed == changed

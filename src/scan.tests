@@ -107,3 +107,12 @@ test "two files with the same size and time can swap names" {
 
   expect file.standing is not :damaged and file.contents == file_at(recorded, "a/two").contents
 }
+
+test "a thorough scan reads even the files that look unchanged" {
+  var recorded = settled_drive()
+  if edit recorded.entries[2].kind is :file(file) { file.contents.checksum[0] ^= 1 }
+  top = io.Folder.open_to_read("drive")
+
+  expect not scan_tree(top, recorded, 4096, :quick).tree.entries[2].is_damaged()
+  expect scan_tree(top, recorded, 4096, :thorough).tree.entries[2].is_damaged()
+}

@@ -2,20 +2,22 @@
 import ./changes { Change }
 import ./drives
 import ./emptiness
+import ./parity_file
 import ./report { shown }
+import ./scan { Depth }
 import ./spare { Spare }
 import ./stripes
 import ./trees { Drive }
 
 // Returns whether the spare is up to date, with nothing damaged.
-pub fn run(spare_path: Path) -> Bool {
+pub fn run(spare_path: Path, depth: Depth) -> Bool {
   claim never uses files except [files.read, Spare.open_to_read]
 
   spare = Spare.open_to_read(spare_path)
   recorded = spare.load()
   var current = List<Drive>(), lines = List<Text>()
   for drive in recorded.drives {
-    found = drives.scan(drive, recorded.block_size)
+    found = drives.scan(drive, recorded.block_size, depth)
     for failure in found.failures {
       lines.push("unreadable: {shown(drive.name)}/{failure.unquoted()}")
     }
@@ -31,6 +33,13 @@ pub fn run(spare_path: Path) -> Bool {
     }
 
     current.push(Drive { name: drive.name, folder: drive.folder, tree: found.tree })
+  }
+
+  damaged = parity_file.damaged_slots(spare, recorded, depth).size
+  if damaged > 0 {
+    lines.push(
+      "{damaged.with_noun("block", "blocks")} of parity damaged, which update --repair mends"
+    )
   }
 
   due = stripes.plan(recorded.stripes, current).size

@@ -6,6 +6,7 @@ import ./emptiness { refuse_if_emptied }
 import ./parity
 import ./parity_file { Writer }
 import ./report { Refusal, shown, warn }
+import ./scan { Depth }
 import ./sources { Sources }
 import ./spare { Spare }
 import ./stripes { Job, Member }
@@ -15,7 +16,7 @@ import ./trees { Drive }
 pub type Batch = Int where it >= 1
 
 // Returns whether every file is now protected.
-pub fn run(spare_path: Path, batch: Batch?, allowed_empty: [Text]) -> Bool {
+pub fn run(spare_path: Path, batch: Batch?, allowed_empty: [Text], parity_depth: Depth) -> Bool {
   // Nothing on the spare changes until the drives have been checked against the saved catalog, and
   // the drives that are saved are the ones that were checked.
   claim before Writer.open(_, _) { refuse_if_emptied returned _ }
@@ -35,7 +36,7 @@ pub fn run(spare_path: Path, batch: Batch?, allowed_empty: [Text]) -> Bool {
   }
 
   spare = Spare.open_to_edit(spare_path)
-  recorded = spare.load()
+  var recorded = spare.load()
   for name in allowed_empty { _ = recorded.drive_number(name) }
   current = scan_all(recorded)
   refuse_if_emptied(recorded.drives, current, allowed_empty)
@@ -43,6 +44,11 @@ pub fn run(spare_path: Path, batch: Batch?, allowed_empty: [Text]) -> Bool {
   for number, drive in current {
     found = changes.between(recorded.drives[number].tree, drive.tree)
     Console.print("{shown(drive.name)}: {changes.summary(found)}")
+  }
+
+  // Once a damaged stripe is forgotten, its blocks are planned for like new ones.
+  for slot in parity_file.damaged_slots(spare, recorded, parity_depth) {
+    recorded.stripes[slot] = none
   }
 
   var writer = Writer.open(spare, recorded), sources = Sources(current)
@@ -68,7 +74,7 @@ fn default_batch(stripe_count: Size) -> Batch { max(stripe_count / 32, 256) }
 fn scan_all(recorded: Catalog) -> List<Drive> {
   var current = List<Drive>(), failures = 0
   for drive in recorded.drives {
-    found = drives.scan(drive, recorded.block_size)
+    found = drives.scan(drive, recorded.block_size, :quick)
     if found.tree.entries.any(entry => entry.path == target.unfinished) {
       fail Refusal {
         message: "drive {shown(drive.name)} holds an unfinished rebuild, so nothing was updated",
