@@ -3,7 +3,10 @@ import crc
 import file_details
 import io
 import random
-import server/scenarios { wait, CommandResult, main_host, read_file_bytes, run_command, write_file }
+import server/scenarios {
+  check_all_or_nothing, check_concurrent, power_loss, wait, CommandResult, main_host,
+  read_file_bytes, run_command, write_file,
+}
 import ./catalog { Catalog }
 
 // Runs a command that has to succeed, and returns what it prints.
@@ -482,5 +485,145 @@ test "any update rewrites parity that's missing or cut off" with scenarios {
     expect run_command("status spare").exit_code == 1
     _ = ok("update spare")
     _ = ok("check spare")
+  })
+}
+
+// Wipes a drive, rebuilds it in the same place, and expects it to be just as it was.
+fn lose_and_rebuild(drive: Str) {
+  before = listing(drive)
+  wipe(drive)
+  _ = ok("rebuild spare {drive} --into {drive}")
+  expect listing(drive) == before
+}
+
+// There are few names and few different blocks, so that steps often meet.
+type TestDrive = a | b | c
+type FileName = one | two | three
+type Seed = u8 where it < 4
+data Spot { drive: TestDrive, name: FileName }
+
+type Step =
+  | write(Spot, first: Seed?, second: Seed?, tail: Seed)
+  | remove(Spot)
+  | move(Spot, to: Spot)
+  | link(Spot, to: FileName)
+  | update(batch: Seed)
+  | lose(TestDrive)
+
+fn Spot.path(self) -> Path { "./{@drive.name}/{@name.name}" }
+
+fn update_all(batch: Int) {
+  _ = ok("update spare --batch {batch} --allow-empty a --allow-empty b --allow-empty c")
+}
+
+fn take_step(step: Step) {
+  wait(1s)
+  match step {
+    :write(spot, first, second, tail) => {
+      blocks = [first, second].filter_map(seed => noise(try seed, 4096))
+      on_disk(() => io.save(spot.path(), blocks.join([]) + noise(0, tail)))
+    }
+    :remove(spot) => on_disk(() => io.remove(spot.path()))
+    :move(from, to) =>
+      on_disk(() => if io.exists(from.path()) { file_details.move(from.path(), to.path()) })
+    :link(spot, name) => on_disk(() => {
+      other = Spot { drive: spot.drive, name }.path()
+      if io.exists(spot.path()) and not io.exists(other) {
+        file_details.make_hard_link(spot.path(), other)
+      }
+    })
+    :update(batch) => update_all(batch + 1)
+    :lose(drive) => {
+      update_all(2)
+      lose_and_rebuild(drive.name)
+    }
+  }
+}
+
+test "after any history, each drive comes back as it was" (steps: List<Step>) with scenarios {
+  set_time_limit(120s)
+  with_archive(() => {
+    for step in steps { take_step(step) }
+    for drive in TestDrive.all { take_step(:lose(drive)) }
+    _ = ok("update spare")
+    _ = ok("check spare")
+  })
+}
+
+test "whatever cuts an update short, the files that didn't change come back" with scenarios {
+  set_time_limit(120s)
+  with_archive(() => {
+    put("b/log", noise(4, 9000))
+    put("c/new", noise(5, 9000))
+    var exit_code = 0
+    simulate(() => { exit_code = run_command("update spare --batch 1").exit_code })
+    power_loss()
+    if exit_code == 0 { _ = ok("status spare") }
+    expect not run_command("check spare").stdout.contains("damaged")
+
+    wipe("b")
+    result = run_command("rebuild spare b --into b")
+    expect read_file_bytes("b/notes") == "cold".bytes
+    match read_file_bytes("b/log") {
+      some(log) => expect log == noise(2, 5000) or log == noise(4, 9000)
+      none => expect result.stdout.contains("lost: b/log: no update has protected all of it")
+    }
+
+    // The next update finishes the work.
+    _ = ok("update spare")
+    power_loss()
+    lose_and_rebuild("c")
+  })
+}
+
+// This leaves out errors, since an update goes on past a block that it can't read, and names the
+// file. The test above has them.
+test "a crash leaves an update of one batch either done or undone" with scenarios {
+  set_time_limit(120s)
+  with_archive(() => {
+    put("b/log", noise(4, 9000))
+    on_disk(() => io.remove("b/notes"))
+    check_all_or_nothing("update spare", reads: ["check spare"], except: [:error], ignored_files: [
+      "spare/catalog", "spare/catalog.copy", "spare/parity",
+    ])
+  })
+}
+
+test "whatever cuts a rebuild short, it doesn't pass for a whole one" with scenarios {
+  set_time_limit(120s)
+  with_archive(() => {
+    before = listing("b")
+    wipe("b")
+    var exit_code = 0
+    simulate(() => {
+      exit_code = run_command("rebuild spare b --into b").exit_code
+    })
+
+    power_loss()
+
+    if exit_code == 0 { expect listing("b") == before }
+    if exit_code != 1 and listing("b") != before {
+      expect run_command("update spare").exit_code == 2
+    }
+  })
+}
+
+table Concurrent | arguments: Str {
+  update         | "update spare"
+  add            | "add spare d d"
+  check          | "check spare"
+}
+
+test "two commands at once act as if one ran after the other" with scenarios {
+  set_time_limit(120s)
+  with_archive(() => {
+    put("b/log", noise(4, 100))
+    put("d/file", "new")
+    check_concurrent(
+      each(Concurrent.all).arguments,
+      each(Concurrent.all).arguments,
+      reads: ["check spare"],
+      busy: ["in use by another run"],
+    )
   })
 }

@@ -45,7 +45,7 @@ pub fn Recovery.block(edit self, block: Block) -> List<u8> {
 fn Recovery.find(edit self, member: Member) -> List<u8>? {
   found = @sources.read_anywhere(member)
   if found is not none or @has_rescanned { return found }
-  @sources.rescan(@catalog.drives, @catalog.block_size)
+  @sources.rescan(@catalog.block_size)
   @has_rescanned = true
   @sources.read_anywhere(member)
 }

@@ -2,7 +2,6 @@
 import io
 import ./contents { Block, BlockSize }
 import ./drives
-import ./report { shown }
 import ./scan { scan_tree }
 import ./stripes { Member }
 import ./trees { Drive, Entry }
@@ -13,8 +12,7 @@ type Place { file: Size, offset: Size }
 type Copies { places: List<Place> = [], failed: Size = 0 }
 
 type Source {
-  name: Text,
-  top: io.Folder?,  // none if the drive can't be opened
+  drive: read Drive,
   paths: List<Text> = [],
   copies: Map<Block, Copies> = Map(),
   latest: (Size, io.File)? = none,  // the file that was read last, which is still open
@@ -25,8 +23,7 @@ pub type Sources { by_drive: List<Source> }
 pub fn Sources.new(all: [Drive]) -> Sources {
   var by_drive = List<Source>()
   for drive in all {
-    top: io.Folder? = drives.open(drive) catch _ { none }
-    var source = Source { name: drive.name, top }
+    var source = Source { drive }
     for entry in drive.tree.entries { source.learn(entry) }
     by_drive.push(source)
   }
@@ -47,11 +44,9 @@ fn Source.learn(edit self, entry: Entry) {
 
 // Learns where the blocks are now, since files may have moved after they were recorded. What can't
 // be read just isn't found.
-pub fn Sources.rescan(edit self, recorded: [Drive], block_size: BlockSize) {
-  for number, drive in recorded {
-    edit source = @by_drive[number]
-    top = source.top else continue
-    found = scan_tree(top, drive.tree, block_size) catch _ { continue }
+pub fn Sources.rescan(edit self, block_size: BlockSize) {
+  for edit source in @by_drive {
+    found = scan_tree(drives.open(source.drive), source.drive.tree, block_size) catch _ { continue }
     for entry in found.tree.entries { source.learn(entry) }
   }
 }
@@ -72,7 +67,11 @@ pub fn Sources.read(edit self, member: Member) -> List<u8>? {
 
   edit source = @by_drive[member.drive]
   while source.next_place(member.block) is some(place) {
-    found = source.read_at(place, member.block.size) catch _ { none }
+    // A tired drive may fail once and then work, so it gets a second try.
+    found = source.read_at(place, member.block.size) catch _ {
+      source.read_at(place, member.block.size) catch _ { none }
+    }
+
     if found is some(bytes) and Block.of(bytes) == member.block { return found }
     source.copies.get_or_insert(member.block, Copies {}).failed += 1
   }
@@ -87,8 +86,7 @@ fn Source.next_place(self, block: Block) -> Place? {
 
 fn Source.read_at(edit self, place: Place, size: Size) -> List<u8>? {
   if @latest?.0 != place.file {
-    top = try @top
-    @latest = (place.file, top.open(@paths[place.file]))
+    @latest = (place.file, drives.open(@drive).open(@paths[place.file]))
   }
 
   (_, file) = @latest else panic("it was just opened")
@@ -107,7 +105,7 @@ pub fn Sources.failed_files(self) -> Set<Text> {
   for source in @by_drive {
     for _, copies in source.copies {
       for place in copies.places[..copies.failed] {
-        names.add(shown("{source.name}/{source.paths[place.file]}"))
+        names.add(source.drive.title_of(source.paths[place.file]))
       }
     }
   }
