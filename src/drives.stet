@@ -1,4 +1,5 @@
 // Which folders the spare protects.
+import cores
 import io
 import system
 import ./catalog { Catalog }
@@ -13,8 +14,13 @@ fn path_of(drive: Drive) -> Path { system.any_path(drive.folder) }
 
 pub fn open(drive: Drive) -> io.Folder { io.Folder.open_to_read(path_of(drive)) }
 
+// Scans the drives side by side, since each is a disk of its own.
+pub fn scan_all(catalog: Catalog, depth: Depth) -> List<Scan> {
+  cores.map(catalog.drives, drive => scan(drive, catalog.block_size, depth))
+}
+
 // A drive whose folder is missing has a tree with no entries.
-pub fn scan(drive: Drive, block_size: BlockSize, depth: Depth) -> Scan {
+fn scan(drive: Drive, block_size: BlockSize, depth: Depth) -> Scan {
   top = open(drive) catch io.Error { reason: :missing, .. } {
     warn("drive {shown(drive.name)} is missing from {shown(drive.folder)}")
     return Scan {}

@@ -16,8 +16,8 @@ pub fn run(spare_path: Path, depth: Depth) -> Bool {
   spare = Spare.open_to_read(spare_path)
   recorded = spare.load()
   var current = List<Drive>(), lines = List<Text>()
-  for drive in recorded.drives {
-    found = drives.scan(drive, recorded.block_size, depth)
+  for number, found in take drives.scan_all(recorded, depth) {
+    drive = recorded.drives[number]
     for failure in found.failures {
       lines.push("unreadable: {shown(drive.name)}/{failure.unquoted()}")
     }

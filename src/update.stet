@@ -38,7 +38,7 @@ pub fn run(spare_path: Path, batch: Batch?, allowed_empty: [Text], parity_depth:
   spare = Spare.open_to_edit(spare_path)
   var recorded = spare.load()
   for name in allowed_empty { _ = recorded.drive_number(name) }
-  current = scan_all(recorded)
+  current = current_drives(recorded)
   refuse_if_emptied(recorded.drives, current, allowed_empty)
 
   for number, drive in current {
@@ -71,10 +71,10 @@ pub fn run(spare_path: Path, batch: Batch?, allowed_empty: [Text], parity_depth:
 fn default_batch(stripe_count: Size) -> Batch { max(stripe_count / 32, 256) }
 
 // Refuses if anything can't be read, since it would be taken for having been removed.
-fn scan_all(recorded: Catalog) -> List<Drive> {
+fn current_drives(recorded: Catalog) -> List<Drive> {
   var current = List<Drive>(), failures = 0
-  for drive in recorded.drives {
-    found = drives.scan(drive, recorded.block_size, :quick)
+  for number, found in take drives.scan_all(recorded, :quick) {
+    drive = recorded.drives[number]
     if found.tree.entries.any(entry => entry.path == target.unfinished) {
       fail Refusal {
         message: "drive {shown(drive.name)} holds an unfinished rebuild, so nothing was updated",
