@@ -51,6 +51,15 @@ pub fn relocate(spare_path: Path, name: Str, folder: Path) {
   spare.save(catalog)
 }
 
+// The spare may have been moved or mounted elsewhere since the drives were added.
+pub fn check_spare_is_outside(catalog: Catalog, spare_path: Path) {
+  for drive in catalog.drives {
+    if io.is_within(spare_path, path_of(drive)) {
+      fail Refusal { message: "the spare is inside drive {shown(drive.name)}" }
+    }
+  }
+}
+
 // Parity only helps if one failure takes one drive. Sharing a file system is allowed, with a
 // warning, so that the program can be tried out on any folders.
 fn check_apart(catalog: Catalog, number: Size, spare_path: Path) {

@@ -627,3 +627,44 @@ test "two commands at once act as if one ran after the other" with scenarios {
     )
   })
 }
+
+test "a spare that has ended up inside a drive stops the update" with scenarios {
+  with_archive(() => {
+    write_file("b/spare/catalog", read_file_bytes("spare/catalog") else panic("no catalog"))
+    expect run_command("update b/spare") == refusal("the spare is inside drive b")
+  })
+}
+
+test "a hard link or an owner that can't be restored is named, and set-ID is dropped"
+    with scenarios {
+  with_archive(() => {
+    on_disk(() => {
+      file_details.chmod("c/stores", 0o4755)
+      file_details.make_hard_link("c/stores", "c/twin")
+      file_details.make_folder("new", 0o700)
+      for path in ["c", "new"] { file_details.chown("./{path}", 1000, 1000) }
+    })
+
+    _ = ok("update spare")
+    wipe("c")
+    main_host().edit_disk(disk => {
+      (disk.user, disk.group, disk.supports_links) = (1000, 1000, false)
+    })
+
+    expect run_command("rebuild spare c --into new") == CommandResult {
+      exit_code: 1,
+      stdout: """
+        inexact: c/twin: couldn't restore its hard link
+        inexact: c/twin: couldn't restore its owner, set-ID bits
+        inexact: c/stores: couldn't restore its owner, set-ID bits
+        2 rebuilt, 0 lost
+
+        """,
+    }
+
+    expect read_file_bytes("new/twin") == noise(3, 100)
+    on_disk(() => {
+      expect file_details.metadata("new/stores", false)?.mode == 0o755
+    })
+  })
+}

@@ -31,13 +31,14 @@ pub fn run(spare_path: Path, batch: Batch?, allowed_empty: [Text], parity_depth:
     allowed == allowed_empty and last Spare.load returned saved and was == saved.drives
   }
 
-  claim before Writer.commit(_, _, drives) {
-    any refuse_if_emptied(_, now, _) returned _ { now == drives }
+  claim before Writer.commit(_, _, committed) {
+    any refuse_if_emptied(_, now, _) returned _ { now == committed }
   }
 
   spare = Spare.open_to_edit(spare_path)
   var recorded = spare.load()
   for name in allowed_empty { _ = recorded.drive_number(name) }
+  drives.check_spare_is_outside(recorded, spare_path)
   current = current_drives(recorded)
   refuse_if_emptied(recorded.drives, current, allowed_empty)
 
