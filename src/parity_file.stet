@@ -39,7 +39,16 @@ pub type Writer {
   search_from: Size = 0,
 }
 
+spec fn Writer.reserves(self, slot: Int) -> Bool { @is_taken.get(slot) == true }
+
+// Every slot that the catalog uses is out of reach of a write.
+spec fn Writer.reserves_all_stripes(self) -> Bool {
+  every slot in 0..@catalog.stripes.size { @catalog.stripes[slot] is none or @reserves(slot) }
+}
+
 pub fn Writer.open(spare: Spare, take catalog: Catalog) -> Writer {
+  claim if succeeds { result.reserves_all_stripes() }
+
   var writer = Writer { file: spare.open_parity_to_write(), catalog, is_taken: [] }
 
   // An earlier run may have stopped before its catalog was durable, or between the two copies.
@@ -52,6 +61,19 @@ pub fn Writer.open(spare: Spare, take catalog: Catalog) -> Writer {
 
 pub fn Writer.write(edit self, take job: Job, parity: [u8]) {
   require parity.size <= @catalog.block_size
+
+  // It writes inside one slot that wasn't taken, and frees none, not even the one that it replaces.
+  claim before io.File.write_at(_, at, bytes) {
+    at % old @catalog.block_size == 0
+      and bytes.size <= old @catalog.block_size
+      and not (old self).reserves(at / old @catalog.block_size)
+  }
+
+  claim every slot in 0..(old @is_taken).size {
+    if (old self).reserves(slot) { @reserves(slot) }
+  }
+
+  claim if (old self).reserves_all_stripes() { @reserves_all_stripes() }
 
   if job.members.size > 0 {
     slot = @take_free_slot()
@@ -72,6 +94,8 @@ fn Writer.take_free_slot(edit self) -> Size {
 
 // Makes what's been written take effect, as the parity of these drives.
 pub fn Writer.commit(edit self, spare: Spare, drives: [Drive]) {
+  claim if succeeds { @reserves_all_stripes() }
+
   // The catalog never names parity that isn't on the disk yet.
   claim before Spare.save(_, _) { io.File.sync returned _ }
 
