@@ -29,11 +29,7 @@ pub fn combine(blocks: [List<u8>]) -> List<u8> {
   claim every at: Int { byte_at(result, at) == column(blocks, at) }
 
   var parity = List<u8>()
-  for done, block in blocks {
-    invariant every at: Int { byte_at(parity, at) == column(blocks[..done], at) }
-
-    add(edit parity, block)
-  }
+  for block in blocks { add(edit parity, block) }
 
   parity
 }

@@ -39,11 +39,7 @@ fn members_of(drives: [Drive]) -> Set<Member> {
   claim every member: Member { result.has(member) == is_held(drives, member) }
 
   var members = Set<Member>()
-  for number, drive in drives {
-    invariant every member: Member { members.has(member) == is_held(drives[..number], member) }
-
-    add_members(edit members, number, drive.tree.blocks())
-  }
+  for number, drive in drives { add_members(edit members, number, drive.tree.blocks()) }
 
   members
 }
@@ -53,9 +49,7 @@ fn placed(stripes: [Stripe?]) -> Set<Member> {
   claim every member: Member { result.has(member) == is_placed(stripes, member) }
 
   var members = Set<Member>()
-  for done, slot in stripes {
-    invariant every member: Member { members.has(member) == is_placed(stripes[..done], member) }
-
+  for slot in stripes {
     if slot is some(stripe) { members.extend(stripe.members) }
   }
 

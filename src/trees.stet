@@ -50,11 +50,7 @@ pub fn Tree.blocks(self) -> Set<Block> {
   claim every block: Block { result.has(block) == has_block(@entries, block) }
 
   var blocks = Set<Block>()
-  for done, entry in @entries {
-    invariant every block: Block { blocks.has(block) == has_block(@entries[..done], block) }
-
-    blocks.extend(entry.blocks())
-  }
+  for entry in @entries { blocks.extend(entry.blocks()) }
 
   blocks
 }
