@@ -1,4 +1,5 @@
 // A file's contents, as a row of blocks that are known by their checksums.
+import codec
 import io
 import sha256 { Sha256 }
 
@@ -15,6 +16,8 @@ pub fn Block.of(bytes: [u8]) -> Block {
   checksum.copy_from(digest[..16])
   Block { size: bytes.size, checksum }
 }
+
+expect codec.hex(Block.of("abc").checksum) == "ba7816bf8f01cfea414140de5dae2223"
 
 // The SHA-256 of a whole file.
 pub type Checksum = [u8; 32]
