@@ -7,6 +7,7 @@ import server/scenarios {
   check_all_or_nothing, check_concurrent, power_loss, wait, CommandResult, main_host,
   read_file_bytes, run_command, write_file,
 }
+import system { FileTime }
 import ./catalog { Catalog }
 
 // Runs a command that has to succeed, and returns what it prints.
@@ -20,18 +21,18 @@ fn refusal(message: Str) -> CommandResult {
   CommandResult { exit_code: 2, stderr: "spare-drive: {message}\n" }
 }
 
-// Runs a scene with the empty drives a, b and c, and a spare, each on a file system of its own.
-fn with_station(scene: fn()) {
+// Runs a scene with empty drives and a spare, each on a file system of its own.
+fn with_station(drive_names: [Text] = ["a", "b", "c"], scene: fn()) {
   scenarios.run(main, autostart: false, () => {
     main_host().edit_disk(
-      disk => for name in ["a", "b", "c", "spare"] {
+      disk => for name in drive_names + ["spare"] {
         disk.folders[name] = true
         disk.mount(name)
       }
     )
 
     _ = ok("init spare --block-kib 4")
-    for name in ["a", "b", "c"] { _ = ok("add spare {name} {name}") }
+    for name in drive_names { _ = ok("add spare {name} {name}") }
     scene()
   })
 }
@@ -666,5 +667,102 @@ test "a hard link or an owner that can't be restored is named, and set-ID is dro
     on_disk(() => {
       expect file_details.metadata("new/stores", false)?.mode == 0o755
     })
+  })
+}
+
+const january = "jan: diesel 86 drums\n"
+const january_decayed = "jan: diesel 8X drums\n"
+const february = "feb: diesel 90 drums\n"
+
+// Writes a file and gives it the time that all such files have, as a copy from a disc would.
+fn put_dated(path: Str, contents: [u8]) {
+  put(path, contents)
+  noon = FileTime.from_seconds(1_775_044_800)
+  on_disk(() => file_details.set_metadata(io.Folder.open_to_edit("."), path, modified: noon))
+}
+
+// Changes what a file holds, with nothing written to it, so that none of its times moves.
+fn decay_silently(path: Str, contents: [u8]) {
+  main_host().edit_disk(disk => { disk.files[path] = contents })
+}
+
+fn with_fuel_records(scene: fn()) {
+  with_station(["a", "b"], () => {
+    put("a/keep", "keep\n")
+    put_dated("a/jan.txt", january)
+    put("b/pump", "pump manual\n")
+    put("b/gen", "gen manual\n")
+    wait(1m)
+    _ = ok("update spare")
+    scene()
+  })
+}
+
+// Loses drive a, and returns what a file of it comes back with.
+fn rebuilt_text(path: Str) -> Text? {
+  wipe("a")
+  _ = ok("rebuild spare a --into new")
+  scenarios.read_file("new/{path}")
+}
+
+fn inode_of(path: Path) -> Int? { main_host().run_function(() => io.stat(path)?.inode) }
+
+test "a new file isn't taken for a removed one with its size, time and inode" with scenarios {
+  with_fuel_records(() => {
+    inode = inode_of("a/jan.txt")
+    on_disk(() => io.remove("a/jan.txt"))
+    put_dated("a/feb.txt", february)
+    expect inode_of("a/feb.txt") == inode
+
+    expect run_command(each("status spare", "check spare")) == CommandResult {
+      exit_code: 1,
+      stdout: "added: a/feb.txt\nremoved: a/jan.txt\n1 block of parity out of date\n",
+    }
+
+    expect ok("update spare") == """
+      a: 1 added, 0 changed, 0 moved, 1 removed
+      b: 0 added, 0 changed, 0 moved, 0 removed
+      1 block of parity written
+
+      """
+    if each(true, false) {
+      expect rebuilt_text("feb.txt") == february
+    } else {
+      wipe("b")
+      expect ok("rebuild spare b --into new") == "2 rebuilt, 0 lost\n"
+    }
+  })
+}
+
+test "a file that was named as damaged stays rebuildable when it's renamed" with scenarios {
+  with_fuel_records(() => {
+    put_dated("a/jan.txt", january_decayed)
+    named = run_command("update spare")
+    expect named.exit_code == 1 and named.stdout.contains("damaged: a/jan.txt\n")
+
+    on_disk(() => io.rename("a/jan.txt", "a/old.txt"))
+    renamed = run_command("update spare")
+    expect renamed.exit_code == 1
+    expect renamed.stdout.ends_with("damaged: a/old.txt\n0 blocks of parity written\n")
+    expect rebuilt_text("old.txt") == january
+  })
+}
+
+test "decay is found in a file whose folder alone was renamed" with scenarios {
+  with_fuel_records(() => {
+    on_disk(() => {
+      io.make_folders("a/fuel")
+      io.rename("a/jan.txt", "a/fuel/jan.txt")
+    })
+
+    wait(each(5s, 0s))
+    _ = ok("update spare")
+    decay_silently("a/fuel/jan.txt", january_decayed)
+    on_disk(() => io.rename("a/fuel", "a/diesel"))
+
+    expect run_command("check spare").stdout.ends_with("damaged: a/diesel/jan.txt\n")
+    expect run_command("update spare").stdout.ends_with("\n0 blocks of parity written\n")
+    expect run_command("check spare").stdout == "damaged: a/diesel/jan.txt\n"
+    expect rebuilt_text("diesel/jan.txt") == january
   })
 }
