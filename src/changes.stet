@@ -16,13 +16,13 @@ pub fn between(was: Tree, now: Tree) -> List<Change> {
 
   var origins = Map<Checksum, List<Text>>()
   for entry in reverse was.entries {
-    if gone.has(entry.path) and checksum_of(entry) is some(checksum) {
+    if gone.has(entry.path) and entry.checksum() is some(checksum) {
       origins.get_or_insert(checksum, []).push(entry.path)
     }
   }
 
   for entry in arrived {
-    if checksum_of(entry) is some(checksum)
+    if entry.checksum() is some(checksum)
         and origins.get_or_insert(checksum, []).pop() is some(from) {
       _ = gone.swap_remove(from)
       changes.push(:moved(from, entry.path))
@@ -38,14 +38,10 @@ pub fn between(was: Tree, now: Tree) -> List<Change> {
   changes
 }
 
-fn checksum_of(entry: Entry) -> Checksum? {
-  if entry.kind is :file(file) { file.contents.checksum } else { none }
-}
-
 // A folder's time moves with whatever happens in it, which is reported by itself.
 fn differs(was: Entry, now: Entry) -> Bool {
   has_same_contents = if was.kind is :file(_) {
-    checksum_of(was) == checksum_of(now)
+    was.checksum() == now.checksum()
   } else {
     was.kind == now.kind
   }

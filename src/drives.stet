@@ -3,11 +3,11 @@ import cores
 import io
 import system
 import ./catalog { Catalog }
-import ./contents { BlockSize }
+import ./contents { BlockSize, Checksum, Contents }
 import ./report { Refusal, shown, warn }
 import ./scan { Depth, Scan, scan_tree }
 import ./spare { Spare }
-import ./trees { Drive }
+import ./trees { Drive, Entry }
 
 // The operator named this folder, when the drive was added.
 fn path_of(drive: Drive) -> Path { system.any_path(drive.folder) }
@@ -27,6 +27,32 @@ fn scan(drive: Drive, block_size: BlockSize, depth: Depth) -> Scan {
   }
 
   scan_tree(top, drive.tree, block_size, depth)
+}
+
+// Records what these files hold, if they've decayed, so that they're still known after a rename.
+pub fn note_damage(edit drive: Drive, paths: Set<Text>, block_size: BlockSize) {
+  claim drive.is_same_but_for_standing(old drive)
+
+  for index in 0..drive.tree.entries.size {
+    entry = drive.tree.entries[index]
+    if entry.is_damaged() or not paths.has(entry.first_name()) { continue }
+
+    // One that can't be read has been named all the same, and its record stays as it is.
+    holds = decayed_checksum(drive, entry, block_size) catch _ { none }
+    if holds is some(checksum) and edit drive.tree.entries[index].kind is :file(file) {
+      file.standing = :damaged_to(checksum)
+    }
+  }
+}
+
+// Returns none if the file is as recorded, or has been edited.
+fn decayed_checksum(drive: Drive, entry: Entry, block_size: BlockSize) -> Checksum? {
+  :file(was) = entry.kind else return none
+  file = open(drive).open(entry.path)
+  found = Contents.read(file, was.contents.size, block_size)
+  stat = file.stat()
+  is_edited = stat.size != was.contents.size or stat.modified != entry.modified
+  if is_edited or found.checksum == was.contents.checksum { none } else { found.checksum }
 }
 
 pub fn add(spare_path: Path, name: Str, folder: Path) {

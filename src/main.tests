@@ -928,3 +928,37 @@ test "among files of one size and time, each comes back with its own contents" (
   set_time_limit(120s)
   expect_right_contents(mishaps)
 }
+
+test "histories that are too long to be drawn often" with scenarios {
+  one = Page { shelf: :left, name: :one }
+  two = Page { shelf: :left, name: :two }
+  free = Page { shelf: :left, name: :three }
+  histories: List<List<Mishap>> = [
+    // A new file gets the inode of a damaged one, or of one with its last name.
+    [:overwrite(one), :update, :replace(one, free)],
+    [:rename(one, free), :update, :replace(free, Page { shelf: :top, name: :three })],
+    // A damaged file takes the place of another.
+    [:overwrite(one), :update, :rename(one, two)],
+    [:decay(one), :rename_shelf(:left, :right)],
+    // Sound files each move along by one name.
+    [:rename(two, free), :rename(one, two)],
+  ]
+
+  expect_right_contents(histories[each(0..histories.size)])
+}
+
+test "decay that an update meets as it writes parity is remembered through a rename"
+    with scenarios {
+  with_archive(() => {
+    decay_silently("b/log", noise(2, 4999) + [0])
+    put("c/urgent", "fuel")
+    expect run_command("update spare").stdout.contains("damaged: b/log\n")
+
+    on_disk(() => io.rename("b/log", "b/old"))
+    expect run_command("update spare").stdout
+      .ends_with("damaged: b/old\nunprotected: c/urgent\n0 blocks of parity written\n")
+    wipe("b")
+    _ = ok("rebuild spare b --into new")
+    expect read_file_bytes("new/old") == noise(2, 5000)
+  })
+}

@@ -63,7 +63,7 @@ expect not is_within("ab", "a") and not is_within("a", "a/b")
 
 // Returns whether the entry was rebuilt, and names it if it wasn't.
 fn Rebuild.add(edit self, entry: Entry) -> Bool {
-  first_name = entry.hard_link_to else entry.path
+  first_name = entry.first_name()
   if @linkable.get(first_name) is some(other) {
     if target.is_possible(() => @target.add_hard_link(entry.path, other)) { return true }
     @report_inexact(entry, "hard link")

@@ -4,7 +4,8 @@ import file_trees { WalkEntry }
 import io
 import system { FileTime }
 import unix { Metadata }
-import ./contents { BlockSize, Checksum, Contents }
+import ./contents { BlockSize, Contents }
+import ./known { Known, Suspicion }
 import ./trees { Entry, File, Kind, Tree }
 
 // If there are failures, the tree is incomplete. Their paths are relative to its top.
@@ -16,34 +17,15 @@ pub type Depth = quick | thorough
 // The coarsest clock that a file system has, which is FAT's.
 const clock_tick = 2s
 
-// The recorded files, by each of the ways to recognize one.
-type Known {
-  by_path: Map<Text, Size> = Map(),
-  by_inode: Map<Int, Size> = Map(),
-  checksums: Set<Checksum> = Set(),
-}
-
-fn Known.of(recorded: Tree) -> Known {
-  var known = Known {}
-  for index, entry in recorded.entries {
-    :file(file) = entry.kind else continue
-    known.by_path[entry.path] = index
-    _ = known.by_inode.get_or_insert(file.inode, index)
-    known.checksums.add(file.contents.checksum)
-  }
-
-  known
-}
-
 type Scanner {
   block_size: BlockSize,
   depth: Depth,
-  recorded: read Tree,
   known: Known,
   settled_before: FileTime,
   tree: Tree,
   // the first entry of each device and inode with many names
   linked: Map<(Int, Int), Size> = Map(),
+  suspects: Map<Text, Suspicion> = Map(),  // the files that may be damaged, by their first names
 }
 
 pub fn scan_tree(
@@ -54,14 +36,7 @@ pub fn scan_tree(
 ) -> Scan {
   tree = Tree { entries: [entry_of("", :folder, file_details.metadata_of(top))] }
   settled_before = FileTime.of(Clock.now() - clock_tick)
-  var scanner = Scanner {
-    block_size,
-    depth,
-    recorded,
-    known: Known.of(recorded),
-    settled_before,
-    tree,
-  }
+  var scanner = Scanner { block_size, depth, known: Known.of(recorded), settled_before, tree }
 
   var failures = List<io.Error>()
   file_trees.walk_in(top, found => {
@@ -76,6 +51,7 @@ pub fn scan_tree(
     :enter
   })
 
+  scanner.known.mark_damage(edit scanner.tree, scanner.suspects)
   Scan { tree: take scanner.tree, failures }
 }
 
@@ -92,6 +68,14 @@ fn Scanner.add(edit self, found: WalkEntry) {
   has_other_names = metadata.links > 1 and metadata.kind is not :folder
   if has_other_names and @linked.get(identity) is some(index) {
     first = @tree.entries[index]
+
+    // Any of its names may be the one that was recorded. Its own record counts before another's.
+    if first.checksum() is some(holds)
+        and @known.suspicion(path, metadata, holds) is some(suspicion)
+        and (not @suspects.has(first.path) or suspicion.was.inode == metadata.inode) {
+      @suspects[first.path] = suspicion
+    }
+
     @tree.entries.push(Entry { ..first, path, hard_link_to: first.path })
     return
   }
@@ -108,42 +92,17 @@ fn Scanner.add(edit self, found: WalkEntry) {
   @tree.entries.push(entry_of(path, kind, metadata))
 }
 
-// Returns the record of a file with this size and modification time, under this name or another.
-fn Scanner.lookalike(self, path: Str, metadata: Metadata) -> (Str, read File)? {
-  for candidate in [@known.by_path.get(path), @known.by_inode.get(metadata.inode)] {
-    entry = @recorded.entries[candidate else continue]
-    if entry.kind is :file(file)
-        and file.contents.size == metadata.size
-        and entry.modified == metadata.modified {
-      return (entry.path, file)
-    }
-  }
-
-  none
-}
-
-fn Scanner.examine(self, found: WalkEntry, path: Str, metadata: Metadata) -> File? {
-  Metadata { inode, changed, .. } = metadata
-  lookalike = @lookalike(path, metadata)
-
-  // Some file systems renumber their inodes at each mount, so the last name has to match too.
-  if @depth is :quick
-      and lookalike is some((old_path, was))
-      and was.standing is :settled
-      and was.inode == inode
-      and was.changed == changed
-      and last_name(old_path) == last_name(path) {
-    return was
-  }
+fn Scanner.examine(edit self, found: WalkEntry, path: Str, metadata: Metadata) -> File? {
+  if @depth is :quick and @known.unchanged(path, metadata) is some(was) { return was }
 
   file = try file_trees.open_entry(found)
   contents = Contents.read(file, metadata.size, @block_size)
-  if lookalike is some((_, was))
-      and not @known.checksums.has(contents.checksum)
+  if @known.suspicion(path, metadata, contents.checksum) is some(suspicion)
       and file.stat().modified == metadata.modified {
-    return File { contents: was.contents, inode, changed, standing: :damaged }
+    @suspects[path] = suspicion
   }
 
+  Metadata { inode, changed, .. } = metadata
   File {
     contents,
     inode,
@@ -151,5 +110,3 @@ fn Scanner.examine(self, found: WalkEntry, path: Str, metadata: Metadata) -> Fil
     standing: if changed < @settled_before { :settled } else { :fresh },
   }
 }
-
-fn last_name(path: Str) -> Str { path.cut_last('/').1 else path }

@@ -87,13 +87,13 @@ test "a file that was read just after a change is read again" {
 test "new contents under the old size and time are damage, until the file is touched" {
   recorded = settled_drive()
   time = recorded.entries[2].modified
-  io.open_to_write("drive/a/one").write_at(0, "ONE")
-  file_details.set_times("drive/a/one", time, time)
+  overwrite("drive/a/one", "ONE")
+  named = scan_drive(recorded).tree
   name: Str = each("one", "renamed")
   io.rename("drive/a/one", "drive/a/{name}")
 
-  again = scan_drive(scan_drive(recorded).tree).tree
-  expect file_at(again, "a/{name}").standing is :damaged
+  again = scan_drive(scan_drive(named).tree).tree
+  expect file_at(again, "a/{name}").standing == :damaged_to(sha256.sha256("ONE"))
   expect file_at(again, "a/{name}").contents == file_at(recorded, "a/one").contents
 
   file_details.set_times("drive/a/{name}", FileTime.of(Clock.now()), time)
@@ -105,7 +105,7 @@ test "two files with the same size and time can swap names" {
   expect io.swap("drive/a/one", "drive/a/two")
   file = file_at(scan_drive(recorded).tree, "a/one")
 
-  expect file.standing is not :damaged and file.contents == file_at(recorded, "a/two").contents
+  expect file.standing is :fresh | :settled and file.contents == file_at(recorded, "a/two").contents
 }
 
 test "a thorough scan reads even the files that look unchanged" {
@@ -115,4 +115,86 @@ test "a thorough scan reads even the files that look unchanged" {
 
   expect not scan_tree(top, recorded, 4096, :quick).tree.entries[2].is_damaged()
   expect scan_tree(top, recorded, 4096, :thorough).tree.entries[2].is_damaged()
+}
+
+// Writes to a file in place, and puts its time back.
+fn overwrite(path: Path, contents: Str) {
+  time = io.open(path).stat().modified
+  io.open_to_write(path).write_at(0, contents)
+  file_details.set_times(path, time, time)
+}
+
+fn damaged_in(tree: Tree) -> List<Text> {
+  tree.entries.filter(entry => entry.is_damaged()).map(entry => copy entry.path)
+}
+
+test "a file that decays, and is renamed before it's been named, is taken as new" {
+  recorded = settled_drive()
+  overwrite("drive/a/one", "ONE")
+  io.rename("drive/a/one", each("drive/a/renamed", "drive/one"))
+  tree = scan_drive(recorded).tree
+
+  expect damaged_in(tree) == []
+  expect tree.entries.any(entry => entry.checksum() == sha256.sha256("ONE"))
+}
+
+test "a file is damaged even if it has come to hold the same as another" {
+  recorded = settled_drive()
+  overwrite("drive/a/one", "two")
+  named = scan_drive(recorded).tree
+  expect damaged_in(named) == ["a/one"]
+
+  io.remove("drive/a/two")
+  expect file_at(scan_drive(named).tree, "a/one").contents == file_at(recorded, "a/one").contents
+}
+
+test "a copy of a damaged file is recorded with what it holds" {
+  recorded = settled_drive()
+  overwrite("drive/a/one", "ONE")
+  named = scan_drive(recorded).tree
+  file_details.copy_with_times("drive/a/one", "drive/a/copy")
+
+  expect damaged_in(scan_drive(named).tree) == ["a/one"]
+}
+
+test "a new hard link doesn't hide damage, whichever name comes first" {
+  recorded = settled_drive()
+  overwrite("drive/a/one", "ONE")
+  name: Str = each("before", "then")
+  file_details.make_hard_link("drive/a/one", "drive/a/{name}")
+  tree = scan_drive(recorded).tree
+
+  expect Set.of(damaged_in(tree)) == Set.of(["a/{name}", "a/one"])
+  expect file_at(tree, "a/{name}").contents == file_at(recorded, "a/one").contents
+}
+
+test "a sound file isn't damaged by being linked over one with its size and time" {
+  recorded = settled_drive()
+  (kept, replaced): (Str, Str) = each(("one", "two"), ("two", "one"))
+  io.remove("drive/a/{replaced}")
+  file_details.make_hard_link("drive/a/{kept}", "drive/a/{replaced}")
+  tree = scan_drive(recorded).tree
+
+  expect damaged_in(tree) == []
+  expect file_at(tree, "a/{replaced}").contents == file_at(recorded, "a/{kept}").contents
+}
+
+test "files can swap names even if their inodes have been renumbered" {
+  var recorded = settled_drive()
+  for edit entry in recorded.entries {
+    if edit entry.kind is :file(file) { file.inode += 100 }
+  }
+
+  expect io.swap("drive/a/one", "drive/a/two")
+  expect damaged_in(scan_drive(recorded).tree) == []
+}
+
+test "a renamed file is sound, even if a copy with another time takes its old name" {
+  _ = settled_drive()
+  io.save("drive/a/copy", "one")
+  recorded = scan_drive().tree
+  io.rename("drive/a/one", "drive/a/two")
+  io.rename("drive/a/copy", "drive/a/one")
+
+  expect damaged_in(scan_drive(recorded).tree) == []
 }

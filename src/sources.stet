@@ -99,16 +99,14 @@ pub fn Sources.path_of(self, member: Member) -> Str? {
   source.paths[(try source.copies.get(member.block)).places[0].file]
 }
 
-// Names each file in which a block wasn't what it should be.
-pub fn Sources.failed_files(self) -> Set<Text> {
-  var names = Set<Text>()
-  for source in @by_drive {
+// Returns, for each drive, the files in which a block wasn't what it should be.
+pub fn Sources.into_failed_paths(take self) -> List<Set<Text>> {
+  @by_drive.map(source => {
+    var paths = Set<Text>()
     for _, copies in source.copies {
-      for place in copies.places[..copies.failed] {
-        names.add(source.drive.title_of(source.paths[place.file]))
-      }
+      for place in copies.places[..copies.failed] { paths.add(source.paths[place.file]) }
     }
-  }
 
-  names
+    paths
+  })
 }

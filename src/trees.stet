@@ -1,6 +1,6 @@
 // What's recorded of a drive's folder tree.
 import system { FileTime }
-import ./contents { Block, Contents }
+import ./contents { Block, Checksum, Contents }
 import ./report { shown }
 
 pub type Mode = Int where 0 <= it <= 0o7777
@@ -11,7 +11,9 @@ pub type Time = FileTime where 0 <= it.subsecond_nanos < 1_000_000_000
 pub type Standing =
   | settled  // they're right for as long as the file's size, times and inode stay the same
   | fresh    // it was read so soon after a change that another might not have moved its times
-  | damaged  // it holds something else, though nobody seems to have written to it
+  | damaged  // only in older catalogs, which don't say what it holds instead
+  // It holds what has this checksum instead, though nobody seems to have written to it.
+  | damaged_to(Checksum)
 
 pub data File { contents: Contents, inode: Int, changed: Time, standing: Standing }
 
@@ -39,7 +41,15 @@ pub fn Entry.blocks(self) -> [Block] {
   if @kind is :file(file) { file.contents.blocks } else { [] }
 }
 
-pub fn Entry.is_damaged(self) -> Bool { @kind is :file(file) and file.standing is :damaged }
+pub fn Entry.checksum(self) -> Checksum? {
+  if @kind is :file(file) { file.contents.checksum } else { none }
+}
+
+pub fn Entry.first_name(self) -> Str { @hard_link_to else @path }
+
+pub fn Entry.is_damaged(self) -> Bool {
+  @kind is :file(file) and file.standing is :damaged | :damaged_to(_)
+}
 
 pub spec fn has_block(entries: [Entry], block: Block) -> Bool {
   any entry in entries { entry.blocks().has(block) }
@@ -59,3 +69,18 @@ pub data Drive { name: Text, folder: Text, tree: Tree = Tree {} }
 
 // Returns how a report names a path on this drive.
 pub fn Drive.title_of(self, path: Str) -> Text { shown("{@name}/{path}") }
+
+pub spec fn Drive.is_same_but_for_standing(self, other: Drive) -> Bool {
+  (@name, @folder, @tree.entries.size) == (other.name, other.folder, other.tree.entries.size)
+    and every at in 0..@tree.entries.size {
+      @tree.entries[at].is_same_but_for_standing(other.tree.entries[at])
+    }
+}
+
+spec fn Entry.is_same_but_for_standing(self, other: Entry) -> Bool {
+  if @kind is :file(file) and other.kind is :file(theirs) {
+    Entry { ..self, kind: :file(File { ..file, standing: theirs.standing }) } == other
+  } else {
+    self == other
+  }
+}

@@ -18,7 +18,7 @@ pub type Batch = Int where it >= 1
 // Returns whether every file is now protected.
 pub fn run(spare_path: Path, batch: Batch?, allowed_empty: [Text], parity_depth: Depth) -> Bool {
   // Nothing on the spare changes until the drives have been checked against the saved catalog, and
-  // the drives that are saved are the ones that were checked.
+  // the drives that are saved are the ones that were checked, but for damage that's noted since.
   claim before Writer.open(_, _) { refuse_if_emptied returned _ }
   claim never uses files except [
     files.read,
@@ -32,14 +32,14 @@ pub fn run(spare_path: Path, batch: Batch?, allowed_empty: [Text], parity_depth:
   }
 
   claim before Writer.commit(_, _, committed) {
-    any refuse_if_emptied(_, now, _) returned _ { now == committed }
+    any refuse_if_emptied(_, now, _) returned _ { have_same_records(now, committed) }
   }
 
   spare = Spare.open_to_edit(spare_path)
   var recorded = spare.load()
   for name in allowed_empty { _ = recorded.drive_number(name) }
   drives.check_spare_is_outside(recorded, spare_path)
-  current = current_drives(recorded)
+  var current = current_drives(recorded)
   refuse_if_emptied(recorded.drives, current, allowed_empty)
 
   for number, drive in current {
@@ -61,11 +61,21 @@ pub fn run(spare_path: Path, batch: Batch?, allowed_empty: [Text], parity_depth:
     if carry_out(job, edit sources, edit writer) { written += 1 }
   }
 
+  failed = sources.into_failed_paths()
+  for number, paths in failed {
+    drives.note_damage(edit current[number], paths, writer.catalog.block_size)
+  }
+
   writer.commit(spare, current)
-  problems = problems_of(writer.catalog, sources)
+  problems = problems_of(writer.catalog, failed)
   for line in problems { Console.print(line) }
   Console.print("{written.with_noun("block", "blocks")} of parity written")
   problems.is_empty()
+}
+
+spec fn have_same_records(checked: [Drive], committed: [Drive]) -> Bool {
+  committed.size == checked.size
+    and every at in 0..checked.size { committed[at].is_same_but_for_standing(checked[at]) }
 }
 
 // Each batch takes that much extra room on the spare, and ends by saving the whole catalog.
@@ -122,8 +132,12 @@ fn carry_out(job: Job, edit sources: Sources, edit writer: Writer) -> Bool {
   blocks.size > 0
 }
 
-fn problems_of(catalog: Catalog, sources: Sources) -> List<Text> {
-  var damaged = sources.failed_files(), unprotected = List<Text>()
+fn problems_of(catalog: Catalog, failed: [Set<Text>]) -> List<Text> {
+  var damaged = Set<Text>(), unprotected = List<Text>()
+  for number, paths in failed {
+    for path in paths { damaged.add(catalog.drives[number].title_of(path)) }
+  }
+
   protected = stripes.protected(catalog.stripes, catalog.drives)
   for number, drive in catalog.drives {
     for entry in drive.tree.entries {

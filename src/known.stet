@@ -1,0 +1,114 @@
+// Matches the files on a drive with their records, to tell which are unchanged and which damaged.
+//
+// A size, a modification time and an inode don't identify a file. Copies from one disc can share
+// the first two, and a new file often gets the inode of one that was just removed.
+import unix { Metadata }
+import ./contents { Checksum }
+import ./trees { Entry, File, Time, Tree }
+
+// The recorded files, by each of the ways to recognize one.
+pub type Known {
+  recorded: read Tree,
+  by_path: Map<Text, Size> = Map(),
+  by_last_change: Map<(Int, Time), Size> = Map(),  // with the inode
+  by_damage: Map<(Int, Checksum), Size> = Map(),   // with the inode
+}
+
+pub fn Known.of(recorded: Tree) -> Known {
+  var known = Known { recorded }
+  for index, entry in recorded.entries {
+    :file(file) = entry.kind else continue
+    known.by_path[entry.path] = index
+    _ = known.by_last_change.get_or_insert((file.inode, file.changed), index)
+    if file.standing is :damaged_to(holds) { known.by_damage[(file.inode, holds)] = index }
+  }
+
+  known
+}
+
+data Record { path: Str, file: read File }
+
+// Returns this record, if it has the file's size and modification time.
+fn Known.lookalike(self, index: Size?, metadata: Metadata) -> Record? {
+  entry = @recorded.entries[try index]
+  :file(file) = entry.kind else return none
+  if file.contents.size != metadata.size or entry.modified != metadata.modified { return none }
+  Record { path: entry.path, file }
+}
+
+fn Known.at_path(self, path: Str, metadata: Metadata) -> Record? {
+  @lookalike(@by_path.get(path), metadata)
+}
+
+fn Known.at_last_change(self, metadata: Metadata) -> Record? {
+  @lookalike(@by_last_change.get((metadata.inode, Time(metadata.changed))), metadata)
+}
+
+// Whether it's the recorded file, and nothing has been done to it, though its folder may have been
+// renamed. Some file systems renumber their inodes at each mount, so the last name has to match
+// too.
+fn Record.is_untouched(self, path: Str, metadata: Metadata) -> Bool {
+  @file.inode == metadata.inode
+    and @file.changed == metadata.changed
+    and last_name(@path) == last_name(path)
+}
+
+fn last_name(path: Str) -> Str { path.cut_last('/').1 else path }
+
+// Returns the record of a file that a quick scan needn't read.
+pub fn Known.unchanged(self, path: Str, metadata: Metadata) -> File? {
+  record = try (@at_path(path, metadata) else @at_last_change(metadata))
+  if record.file.standing is not :settled or not record.is_untouched(path, metadata) { return none }
+  record.file
+}
+
+// A record that a file differs from. Unless it's surely of this very file, another recorded file
+// may have been renamed into its place.
+pub data Suspicion { was: File, is_same_file: Bool }
+
+// Returns the record that a file should have matched, given the checksum of what it holds.
+pub fn Known.suspicion(self, path: Str, metadata: Metadata, holds: Checksum) -> Suspicion? {
+  same_file =
+    @lookalike(@by_damage.get((metadata.inode, holds)), metadata) else @untouched(path, metadata)
+  record = try (same_file else @at_path(path, metadata))
+  if record.file.contents.checksum == holds { return none }
+  Suspicion { was: record.file, is_same_file: same_file is not none }
+}
+
+fn Known.untouched(self, path: Str, metadata: Metadata) -> Record? {
+  record = try @at_last_change(metadata)
+  if record.is_untouched(path, metadata) { record } else { none }
+}
+
+// Marks the suspects as damaged, under all their names, except for those that turn out to be sound
+// recorded files. That takes the whole tree. Suspects are given by their first names.
+pub fn Known.mark_damage(self, edit tree: Tree, suspects: Map<Text, Suspicion>) {
+  if suspects.is_empty() { return }
+
+  var stayed = Set<Size>(), sound = Set<Text>()
+  for entry in tree.entries {
+    index = @by_path.get(entry.path) else continue
+    was = @recorded.entries[index]
+    if was.checksum() == entry.checksum() and was.modified == entry.modified {
+      stayed.add(index)
+      sound.add(entry.first_name())
+    }
+  }
+
+  var departed = Set<(Checksum, Time)>()
+  for index, entry in @recorded.entries {
+    if not stayed.has(index) and entry.checksum() is some(checksum) {
+      departed.add((checksum, entry.modified))
+    }
+  }
+
+  for edit entry in tree.entries {
+    suspicion = suspects.get(entry.first_name()) else continue
+    holds = entry.checksum() else panic("only files are suspected")
+    was_renamed_here = not suspicion.is_same_file and departed.has((holds, entry.modified))
+    if was_renamed_here or sound.has(entry.first_name()) { continue }
+    if edit entry.kind is :file(file) {
+      file = File { ..file, contents: suspicion.was.contents, standing: :damaged_to(holds) }
+    }
+  }
+}
