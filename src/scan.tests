@@ -198,3 +198,17 @@ test "a renamed file is sound, even if a copy with another time takes its old na
 
   expect damaged_in(scan_drive(recorded).tree) == []
 }
+
+// A file that's put in `files` has the same whole second for all its times, as one on FAT has.
+test "where times of change say nothing, a new file isn't taken for one whose folder was renamed" {
+  Fs.files["drive/a/one"] = "one".bytes
+  _ = tasks.sleep(1m)
+  recorded = scan_drive().tree
+  io.rename("drive/a", "drive/b")
+  Fs.files["drive/b/one"] = "new".bytes
+  file = file_at(scan_drive(recorded).tree, "b/one")
+
+  was = file_at(recorded, "a/one")
+  expect (file.inode, file.changed) == (was.inode, was.changed)
+  expect file.contents.checksum == sha256.sha256("new")
+}
