@@ -4,7 +4,7 @@
 // the first two, and a new file often gets the inode of one that was just removed.
 import unix { Metadata }
 import ./contents { Checksum }
-import ./trees { Entry, File, Time, Tree }
+import ./trees { Entry, File, Standing, Time, Tree }
 
 // The recorded files, by each of the ways to recognize one.
 pub type Known {
@@ -40,8 +40,21 @@ fn Known.at_path(self, path: Str, metadata: Metadata) -> Record? {
   @lookalike(@by_path.get(path), metadata)
 }
 
-fn Known.at_last_change(self, metadata: Metadata) -> Record? {
-  @lookalike(@by_last_change.get((metadata.inode, Time(metadata.changed))), metadata)
+// Returns the record of this very file, if at most its folder has been renamed.
+fn Known.untouched(self, path: Str, metadata: Metadata) -> Record? {
+  index = @by_last_change.get((metadata.inode, Time(metadata.changed)))
+  record = try @lookalike(index, metadata)
+  is_same_file = record.is_untouched(path, metadata)
+    and is_change_time_unique(record.file.changed, Time(metadata.modified), record.file.standing)
+  if is_same_file { record } else { none }
+}
+
+// Whether a later file with the same inode would have another time of change. With a coarse clock,
+// that needs the tick to have passed. FAT's clocks are coarse, at 10 ms or more, and it gives the
+// modification time as the time of change, so a copy can have any.
+fn is_change_time_unique(changed: Time, modified: Time, standing: Standing) -> Bool {
+  is_coarse = changed.subsecond_nanos % 10_000_000 == 0
+  not is_coarse or (standing is :settled and changed != modified)
 }
 
 // Whether it's the recorded file, and nothing has been done to it, though its folder may have been
@@ -57,7 +70,7 @@ fn last_name(path: Str) -> Str { path.cut_last('/').1 else path }
 
 // Returns the record of a file that a quick scan needn't read.
 pub fn Known.unchanged(self, path: Str, metadata: Metadata) -> File? {
-  record = try (@at_path(path, metadata) else @at_last_change(metadata))
+  record = try (@at_path(path, metadata) else @untouched(path, metadata))
   if record.file.standing is not :settled or not record.is_untouched(path, metadata) { return none }
   record.file
 }
@@ -73,11 +86,6 @@ pub fn Known.suspicion(self, path: Str, metadata: Metadata, holds: Checksum) -> 
   record = try (same_file else @at_path(path, metadata))
   if record.file.contents.checksum == holds { return none }
   Suspicion { was: record.file, is_same_file: same_file is not none }
-}
-
-fn Known.untouched(self, path: Str, metadata: Metadata) -> Record? {
-  record = try @at_last_change(metadata)
-  if record.is_untouched(path, metadata) { record } else { none }
 }
 
 // Marks the suspects as damaged, under all their names, except for those that turn out to be sound

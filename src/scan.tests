@@ -59,6 +59,10 @@ fn file_at(tree: Tree, path: Str) -> File {
 fn settled_drive() -> Tree {
   Fs.files["drive/a/one"] = "one".bytes
   Fs.files["drive/a/two"] = "two".bytes
+
+  // This gives them times of change that differ from their modification times, unlike FAT's.
+  _ = tasks.sleep(1s)
+  for name in ["one", "two"] { file_details.chmod("drive/a/{name}", 0o640) }
   _ = tasks.sleep(1m)
   scan_drive().tree
 }
