@@ -2,7 +2,9 @@
 //
 // A size, a modification time and an inode don't identify a file. Copies from one disc can share
 // the first two, and a new file often gets the inode of one that was just removed.
-import unix { Metadata }
+import io
+import system { FileTime }
+import unix { FileInfo, Metadata }
 import ./contents { Checksum }
 import ./trees { Entry, File, Standing, Time, Tree }
 
@@ -11,7 +13,8 @@ pub type Known {
   recorded: read Tree,
   by_path: Map<Text, Size> = Map(),
   by_last_change: Map<(Int, Time), Size> = Map(),  // with the inode
-  by_damage: Map<(Int, Checksum), Size> = Map(),   // with the inode
+  by_damage: Map<(Int, Checksum), Size> = Map(),  // with the inode
+  older_damage: Map<Int, Size> = Map(),  // by inode, where the catalog doesn't say what it holds
 }
 
 pub fn Known.of(recorded: Tree) -> Known {
@@ -21,6 +24,7 @@ pub fn Known.of(recorded: Tree) -> Known {
     known.by_path[entry.path] = index
     _ = known.by_last_change.get_or_insert((file.inode, file.changed), index)
     if file.standing is :damaged_to(holds) { known.by_damage[(file.inode, holds)] = index }
+    if file.standing is :damaged { known.older_damage[file.inode] = index }
   }
 
   known
@@ -73,6 +77,22 @@ pub fn Known.unchanged(self, path: Str, metadata: Metadata) -> File? {
   record = try (@at_path(path, metadata) else @untouched(path, metadata))
   if record.file.standing is not :settled or not record.is_untouched(path, metadata) { return none }
   record.file
+}
+
+// Fills in what a damaged file holds, if an older catalog left that out. It's the recorded file if
+// it has the inode, and had already been created by then.
+pub fn Known.learn_older_damage(edit self, file: io.File, metadata: Metadata, holds: Checksum) {
+  index = @older_damage.get(metadata.inode) else return
+  record = @lookalike(index, metadata) else return
+  created = match FileInfo.id_of(file.handle) {
+    :ok(identity) => identity.created else return
+    :unsupported => return
+    :failed(reason) => fail file.error(reason)
+  }
+
+  if FileTime.from_nanos(created) <= record.file.changed {
+    @by_damage[(metadata.inode, holds)] = index
+  }
 }
 
 // A record that a file differs from. Unless it's surely of this very file, another recorded file

@@ -97,6 +97,7 @@ fn Scanner.examine(edit self, found: WalkEntry, path: Str, metadata: Metadata) -
 
   file = try file_trees.open_entry(found)
   contents = Contents.read(file, metadata.size, @block_size)
+  @known.learn_older_damage(file, metadata, contents.checksum)
   if @known.suspicion(path, metadata, contents.checksum) is some(suspicion)
       and file.stat().modified == metadata.modified {
     @suspects[path] = suspicion

@@ -2,6 +2,7 @@ import codec
 import sha256
 import system { FakeDisk }
 import tasks
+import unix { FileIdentity }
 
 with Fs, Disk, FileInfo, FileControl = FakeDisk.new()
 
@@ -215,4 +216,33 @@ test "where times of change say nothing, a new file isn't taken for one whose fo
   was = file_at(recorded, "a/one")
   expect (file.inode, file.changed) == (was.inode, was.changed)
   expect file.contents.checksum == sha256.sha256("new")
+}
+
+// Records a drive with the damaged file a/one, as an older catalog would have it.
+fn older_damaged_drive() -> Tree {
+  recorded = settled_drive()
+  overwrite("drive/a/one", "ONE")
+  var named = scan_drive(recorded).tree
+  if edit named.entries[2].kind is :file(file) { file.standing = :damaged }
+  _ = tasks.sleep(1m)
+  named
+}
+
+test "a file that an older catalog has as damaged stays so, and is brought up to date" {
+  recorded = older_damaged_drive()
+  FileInfo.id_of.answer_next(:unsupported)
+  file = file_at(scan_drive(recorded).tree, "a/one")
+
+  expect file.standing == :damaged_to(sha256.sha256("ONE"))
+  expect file.contents.checksum == sha256.sha256("one")
+}
+
+test "under another name, it's told from a new file by when it was created" {
+  recorded = older_damaged_drive()
+  named_at = file_at(recorded, "a/one").changed.to_nanos() else panic("out of range")
+  io.rename("drive/a/one", "drive/a/other")
+  (created, expected): (Int?, Str) = each((named_at, "one"), (named_at + 1, "ONE"), (none, "ONE"))
+  FileInfo.id_of.answer_next(:ok(FileIdentity { mount: 1, created }))
+
+  expect file_at(scan_drive(recorded).tree, "a/other").contents.checksum == sha256.sha256(expected)
 }
