@@ -48,7 +48,7 @@ fn Known.at_path(self, path: Str, metadata: Metadata) -> Record? {
 fn Known.untouched(self, path: Str, metadata: Metadata) -> Record? {
   index = @by_last_change.get((metadata.inode, Time(metadata.changed)))
   record = try @lookalike(index, metadata)
-  is_same_file = record.is_untouched(path, metadata)
+  is_same_file = record.looks_untouched(path, metadata)
     and is_change_time_unique(record.file.changed, Time(metadata.modified), record.file.standing)
   if is_same_file { record } else { none }
 }
@@ -61,10 +61,8 @@ fn is_change_time_unique(changed: Time, modified: Time, standing: Standing) -> B
   not is_coarse or (standing is :settled and changed != modified)
 }
 
-// Whether it's the recorded file, and nothing has been done to it, though its folder may have been
-// renamed. Some file systems renumber their inodes at each mount, so the last name has to match
-// too.
-fn Record.is_untouched(self, path: Str, metadata: Metadata) -> Bool {
+// Some file systems renumber their inodes at each mount, so the last name has to match too.
+fn Record.looks_untouched(self, path: Str, metadata: Metadata) -> Bool {
   @file.inode == metadata.inode
     and @file.changed == metadata.changed
     and last_name(@path) == last_name(path)
@@ -75,7 +73,10 @@ fn last_name(path: Str) -> Str { path.cut_last('/').1 else path }
 // Returns the record of a file that a quick scan needn't read.
 pub fn Known.unchanged(self, path: Str, metadata: Metadata) -> File? {
   record = try (@at_path(path, metadata) else @untouched(path, metadata))
-  if record.file.standing is not :settled or not record.is_untouched(path, metadata) { return none }
+  if record.file.standing is not :settled or not record.looks_untouched(path, metadata) {
+    return none
+  }
+
   record.file
 }
 
