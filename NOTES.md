@@ -1,24 +1,40 @@
 # Notes
 
 ## Open questions
-- **A file's contents changed, but its size and modification time didn't.** Is that decay or an edit?
-  The spec doesn't say, and the two can look alike. It's taken as damage, since that loses nothing:
-  the recorded version stays protected, and the file is named. `touch` accepts it as an edit.
-- **How empty is "empty"?** A mount point with a few stray files in it is as dangerous as a bare one.
-  So a drive also counts as empty when none of its recorded files is left, by name or by contents.
+- **Is a file damaged if a sound one with the same size and time is renamed onto its path?** It then
+  differs from the record for its path. But calling that damage would drop the renamed file from the
+  parity, against rule 3. So it's taken as a rename, and reported as changed.
 
 ## Rules that must always hold
-1. If I lose one drive, I get back everything that was on it at the last update, with its names,
+1. After an update that exits with 0, any one drive comes back as it then was, with its names,
    links and modes, as long as the other drives still hold what they held then.
 2. I'm never handed a wrong file. A rebuilt file gets its name only if it matches its recorded
-   checksum, and every file that I don't get back is named.
-3. Renaming a file never rewrites parity.
+   checksum, and every file that I don't get back is named. A rebuild never gives me a removed
+   file's contents under a new file's name.
+3. Renaming a sound file never rewrites parity.
 4. A drive that suddenly appears empty stops the update before anything on the spare changes.
 5. An update that's cut short, even by a power failure, never costs me a file that I haven't changed.
-6. Damage on a drive never spreads into the parity that could repair it.
+6. Damage on a drive never spreads into the parity that could repair it, within the limit below.
 7. Nothing that's on my drives is ever changed or removed.
 
 ## Other rules
+- A file is damaged when it differs from the record for its own path, while its size and modification
+  time are as recorded for that path. The recorded version stays protected, and `touch` accepts the
+  new one as an edit. A file with several names is damaged under all of them.
+- A file is also damaged if it has decayed and its folder alone was renamed, or if an update has named
+  it as damaged and it's been renamed since.
+- Any other file is recorded with what it really holds, even if a removed file had the same size, time
+  and last name.
+- **The limit:** a file that decays unnoticed, and is then itself renamed before an update has named
+  it, can't be told from a new one, and is taken as new. So run `check` before renaming many files.
+  The same goes for a damaged file that decays further and is renamed before the next update.
+- Renaming a folder counts as renaming a file in it if that file's mode, owner, times or links have
+  also been set since the last update, or if the file system's times of change are too coarse to tell
+  files apart, as on FAT.
+- A spare from before damaged files' checksums were kept gets them at its next update. Until then, a
+  renamed damaged file is known by its time of creation, and is taken as new if it has none.
+- A drive also counts as empty when none of its recorded files is left, by name or by contents, even
+  if it has stray files.
 - A drive whose folder is missing, or whose files have all been cut to nothing, counts as empty.
 - A file or folder that can't be read while the drives are scanned stops the whole update, since it
   would otherwise be taken as removed.
