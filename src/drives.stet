@@ -31,7 +31,12 @@ fn scan(drive: Drive, block_size: BlockSize, depth: Depth) -> Scan {
 
 // Records what these files hold, if they've decayed, so that they're still known after a rename.
 pub fn note_damage(edit drive: Drive, paths: Set<Text>, block_size: BlockSize) {
-  claim drive.is_same_but_for_standing(old drive)
+  claim drive.is_same_but_for_new_damage(old drive)
+
+  // No other file is touched.
+  claim every at, was in (old drive).tree.entries {
+    paths.has(was.first_name()) or drive.tree.entries[at] == was
+  }
 
   for index in 0..drive.tree.entries.size {
     entry = drive.tree.entries[index]
@@ -47,6 +52,10 @@ pub fn note_damage(edit drive: Drive, paths: Set<Text>, block_size: BlockSize) {
 
 // Returns none if the file is as recorded, or has been edited.
 fn decayed_checksum(drive: Drive, entry: Entry, block_size: BlockSize) -> Checksum? {
+  claim if succeeds and result is some(holds) {
+    holds != entry.checksum() and last Contents.read returned found and found.checksum == holds
+  }
+
   :file(was) = entry.kind else return none
   file = open(drive).open(entry.path)
   found = Contents.read(file, was.contents.size, block_size)

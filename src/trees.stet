@@ -70,17 +70,20 @@ pub data Drive { name: Text, folder: Text, tree: Tree = Tree {} }
 // Returns how a report names a path on this drive.
 pub fn Drive.title_of(self, path: Str) -> Text { shown("{@name}/{path}") }
 
-pub spec fn Drive.is_same_but_for_standing(self, other: Drive) -> Bool {
-  (@name, @folder, @tree.entries.size) == (other.name, other.folder, other.tree.entries.size)
+// Nothing differs, except that some files that were taken as sound are now damaged.
+pub spec fn Drive.is_same_but_for_new_damage(self, was: Drive) -> Bool {
+  (@name, @folder, @tree.entries.size) == (was.name, was.folder, was.tree.entries.size)
     and every at in 0..@tree.entries.size {
-      @tree.entries[at].is_same_but_for_standing(other.tree.entries[at])
+      @tree.entries[at] == was.tree.entries[at]
+        or @tree.entries[at].is_newly_damaged(was.tree.entries[at])
     }
 }
 
-spec fn Entry.is_same_but_for_standing(self, other: Entry) -> Bool {
-  if @kind is :file(file) and other.kind is :file(theirs) {
-    Entry { ..self, kind: :file(File { ..file, standing: theirs.standing }) } == other
-  } else {
-    self == other
-  }
+spec fn Entry.is_newly_damaged(self, was: Entry) -> Bool {
+  was.kind is :file(sound)
+    and sound.standing is :settled | :fresh
+    and @kind is :file(file)
+    and file.standing is :damaged_to(holds)
+    and holds != sound.contents.checksum
+    and self == Entry { ..was, kind: :file(File { ..sound, standing: file.standing }) }
 }

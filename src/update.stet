@@ -75,7 +75,7 @@ pub fn run(spare_path: Path, batch: Batch?, allowed_empty: [Text], parity_depth:
 
 spec fn have_same_records(checked: [Drive], committed: [Drive]) -> Bool {
   committed.size == checked.size
-    and every at in 0..checked.size { committed[at].is_same_but_for_standing(checked[at]) }
+    and every at in 0..checked.size { committed[at].is_same_but_for_new_damage(checked[at]) }
 }
 
 // Each batch takes that much extra room on the spare, and ends by saving the whole catalog.
