@@ -34,7 +34,8 @@
 - A spare from before damaged files' checksums were kept gets them at its next update. Until then, a
   renamed damaged file is known by its time of creation, and is taken as new if it has none.
 - A drive also counts as empty when none of its recorded files is left, by name or by contents, even
-  if it has stray files.
+  if it has stray files. Empty files, links and pipes only count as its files if it had no data, and
+  folders never do.
 - A drive whose folder is missing, or whose files have all been cut to nothing, counts as empty.
 - A file or folder that can't be read while the drives are scanned stops the whole update, since it
   would otherwise be taken as removed.

@@ -1,7 +1,7 @@
 // Stops an update from taking a lost or unmounted drive for one whose files were all removed.
 import ./contents { Checksum }
 import ./report { Refusal, shown }
-import ./trees { Drive, Entry, Tree }
+import ./trees { Drive, Entry, Kind, Tree }
 
 // The first entry is the top folder itself.
 fn is_bare(tree: Tree) -> Bool { tree.entries.size <= 1 }
@@ -17,32 +17,104 @@ spec fn holds_data(tree: Tree) -> Bool {
   any entry in tree.entries { entry.kind is :file(file) and file.contents.size > 0 }
 }
 
+// A drive is known by its files with data. If it had none, it's known by all but its folders.
+spec fn counts(entry: Entry, had_data: Bool) -> Bool {
+  if had_data {
+    entry.kind is :file(file) and file.contents.size > 0
+  } else {
+    entry.kind is not :folder
+  }
+}
+
+// The two have the same name or the same contents.
+spec fn is_alike(was: Entry, now: Entry) -> Bool {
+  was.path == now.path
+    or if was.kind is :file(recorded) and now.kind is :file(found) {
+      recorded.contents.checksum == found.contents.checksum
+    } else {
+      was.kind == now.kind
+    }
+}
+
+spec fn is_any_file_left(was: Tree, now: Tree, had_data: Bool) -> Bool {
+  any found in now.entries {
+    counts(found, had_data)
+      and any recorded in was.entries { counts(recorded, had_data) and is_alike(recorded, found) }
+  }
+}
+
+// Nothing is left, or none of its files is, whatever stray ones it has.
+spec fn is_emptied(was: Tree, now: Tree) -> Bool {
+  had_files = any entry in was.entries { entry.kind is not :folder }
+  (was.entries.size > 1 and now.entries.size <= 1)
+    or (had_files and not is_any_file_left(was, now, holds_data(was)))
+}
+
 // Stray files on a bare mount point don't make it any less empty, so one of the recorded files has
 // to be left, by its name or by its contents.
 pub fn appears_empty(was: Tree, now: Tree) -> Bool {
+  claim result == is_emptied(was, now)
   claim if is_wiped(was, now) { result }
 
-  if is_bare(now) and not is_bare(was) { return true }
-  if not was.entries.any(has_data) { return false }
+  // A drive that's as it was recorded never stops an update.
+  claim if now == was { not result }
 
-  var paths = Set<Text>(), checksums = Set<Checksum>()
-  for entry in was.entries {
-    if has_data(entry) and entry.kind is :file(file) {
-      paths.add(entry.path)
-      checksums.add(file.contents.checksum)
+  if is_bare(now) and not is_bare(was) { return true }
+  was.entries.any(entry => entry.kind is not :folder)
+    and not finds_any_file(was, now, was.entries.any(has_data))
+}
+
+fn finds_any_file(was: Tree, now: Tree, had_data: Bool) -> Bool {
+  claim result == is_any_file_left(was, now, had_data)
+
+  var paths = Set<Text>(), checksums = Set<Checksum>(), others = Set<Kind>()
+  for at, entry in was.entries {
+    invariant every path: Text {
+      paths.has(path)
+        == any seen in was.entries[..at] { counts(seen, had_data) and seen.path == path }
+    }
+
+    invariant every checksum: Checksum {
+      checksums.has(checksum) == any seen in was.entries[..at] {
+        counts(seen, had_data) and seen.kind is :file(file) and file.contents.checksum == checksum
+      }
+    }
+
+    invariant every kind: Kind {
+      others.has(kind) == any seen in was.entries[..at] {
+        counts(seen, had_data) and seen.kind is not :file(_) and seen.kind == kind
+      }
+    }
+
+    if not is_telling(entry, had_data) { continue }
+    paths.add(entry.path)
+    if entry.checksum() is some(checksum) {
+      checksums.add(checksum)
+    } else {
+      others.add(entry.kind)
     }
   }
 
-  not now.entries.any(entry => {
-    has_data(entry)
-      and entry.kind is :file(file)
-      and (paths.has(entry.path) or checksums.has(file.contents.checksum))
+  now.entries.any(entry => {
+    is_telling(entry, had_data)
+      and (paths.has(entry.path) or match entry.checksum() {
+        some(checksum) => checksums.has(checksum)
+        none => others.has(entry.kind)
+      })
   })
+}
+
+fn is_telling(entry: Entry, had_data: Bool) -> Bool {
+  if had_data { has_data(entry) } else { entry.kind is not :folder }
 }
 
 // `allowed` names the drives that the user has emptied on purpose.
 pub fn refuse_if_emptied(was: [Drive], now: [Drive], allowed: [Text]) {
   require was.size == now.size
+  claim succeeds == every at in 0..was.size {
+    allowed.has(was[at].name) or not is_emptied(was[at].tree, now[at].tree)
+  }
+
   claim if succeeds {
     every at in 0..was.size {
       allowed.has(was[at].name) or not is_wiped(was[at].tree, now[at].tree)

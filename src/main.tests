@@ -229,6 +229,23 @@ test "a drive isn't empty when its only file is edited or renamed" with scenario
   })
 }
 
+test "a stray file doesn't hide the loss of a drive of links and empty files" with scenarios {
+  with_station(() => {
+    put("a/index/done", "")
+    on_disk(() => file_details.make_symlink("/manuals/pump", "a/index/pump"))
+    _ = ok("update spare")
+    on_disk(() => io.rename("a/index", "a/contents"))
+    _ = ok("update spare")
+
+    before = spare_files()
+    wipe("a")
+    put("a/stray", "written to the mount point")
+    result = run_command("update spare")
+    expect result.exit_code == 2 and result.stderr.contains("drive a appears empty")
+    expect spare_files() == before
+  })
+}
+
 // Describes everything in a folder that a rebuild has to bring back.
 fn listing(top: Str) -> List<Text> {
   main_host().run_function(() => {
