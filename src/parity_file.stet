@@ -79,7 +79,7 @@ pub fn Writer.write(edit self, take job: Job, parity: [u8]) {
     slot = @take_free_slot()
     @file.write_at(slot * @catalog.block_size, parity)
     @catalog.stripes.grow_to(slot + 1, none)
-    @catalog.stripes[slot] = Stripe { members: job.members, parity: Block.of(parity) }
+    @catalog.stripes[slot] = Stripe(job.members, Block.of(parity))
   }
 
   if job.replaces is some(slot) { @catalog.stripes[slot] = none }

@@ -1,16 +1,41 @@
 // Decides which blocks share their parity.
+import bytes { Bytes }
 import ./contents { Block }
 import ./trees { Drive, has_block }
 
 // A block of the drive with this number.
 pub data Member { drive: Size, block: Block }
 
-// At most one block from each drive, and the checksum of their parity. Stripes are numbered by
-// their slot in the parity file.
-pub data Stripe { members: List<Member>, parity: Block }
+// Some blocks, and the checksum of their parity. Stripes are numbered by their slot in the parity
+// file.
+pub type Stripe { pub readonly members: List<Member>, pub readonly parity: Block }
+  // Losing a drive takes at most one block from a stripe.
+  // allow(slow-guard): it only has as many members as there are drives.
+  claim are_on_different_drives(@members)
+
+pub Stripe is Bytes
+
+pub fn Stripe.new(take members: List<Member>, parity: Block) -> Stripe {
+  proved require are_on_different_drives(members)
+
+  Stripe { members, parity }
+}
+
+pub spec fn are_on_different_drives(members: [Member]) -> Bool {
+  every later in 0..members.size {
+    every earlier in 0..later { members[earlier].drive != members[later].drive }
+  }
+}
 
 // A stripe to write. If it has no members, the one that it replaces is just dropped.
-pub data Job { replaces: Size?, members: List<Member> }
+pub type Job { pub readonly replaces: Size?, pub readonly members: List<Member> }
+  claim are_on_different_drives(@members)
+
+pub fn Job.new(replaces: Size?, take members: List<Member>) -> Job {
+  proved require are_on_different_drives(members)
+
+  Job { replaces, members }
+}
 
 spec fn is_held(drives: [Drive], member: Member) -> Bool {
   member.drive < drives.size and has_block(drives[member.drive].tree.entries, member.block)
@@ -82,6 +107,7 @@ fn Waiting.new(members: Set<Member>, drive_count: Size) -> Waiting {
 // Adds the next block of each drive that has none among the members.
 fn Waiting.fill(edit self, take members: List<Member>) -> List<Member> {
   claim every member in old members { result.has(member) }
+  claim if are_on_different_drives(old members) { are_on_different_drives(result) }
 
   for drive in 0..@queues.size {
     if members.any(member => member.drive == drive) { continue }

@@ -9,7 +9,7 @@ import ./report { Refusal, shown, warn }
 import ./scan { Depth }
 import ./sources { Sources }
 import ./spare { Spare }
-import ./stripes { Job, Member }
+import ./stripes { Job, Member, are_on_different_drives }
 import ./target
 import ./trees { Drive }
 
@@ -112,7 +112,10 @@ fn carry_out(job: Job, edit sources: Sources, edit writer: Writer) -> Bool {
   }
 
   var members = List<Member>(), blocks = List<List<u8>>()
-  for member in job.members {
+  for at, member in job.members {
+    invariant are_on_different_drives(members)
+    invariant every kept in members { job.members[..at].has(kept) }
+
     match take sources.read(member) {
       some(bytes) => {
         members.push(member)
@@ -128,7 +131,7 @@ fn carry_out(job: Job, edit sources: Sources, edit writer: Writer) -> Bool {
   }
 
   if members == old_members { return false }
-  writer.write(Job { replaces: job.replaces, members }, parity.combine(blocks))
+  writer.write(Job(job.replaces, members), parity.combine(blocks))
   blocks.size > 0
 }
 
