@@ -37,16 +37,16 @@ pub fn Job.new(replaces: Size?, take members: List<Member>) -> Job {
   Job { replaces, members }
 }
 
-spec fn is_held(drives: [Drive], member: Member) -> Bool {
+pub spec fn is_held(drives: [Drive], member: Member) -> Bool {
   member.drive < drives.size and has_block(drives[member.drive].tree.entries, member.block)
 }
 
-spec fn is_placed(stripes: [Stripe?], member: Member) -> Bool {
+pub spec fn is_placed(stripes: [Stripe?], member: Member) -> Bool {
   any slot in stripes { slot is some(stripe) and stripe.members.has(member) }
 }
 
 // The parity covers just what the drives hold.
-spec fn is_current(stripes: [Stripe?], drives: [Drive]) -> Bool {
+pub spec fn is_current(stripes: [Stripe?], drives: [Drive]) -> Bool {
   every member: Member { is_placed(stripes, member) == is_held(drives, member) }
 }
 
@@ -98,7 +98,13 @@ pub fn protected(stripes: [Stripe?], drives: [Drive]) -> Set<Member> {
 // The blocks that need a stripe, in a queue for each drive.
 type Waiting { queues: List<Deque<Block>> }
 
+spec fn Waiting.has(self, member: Member) -> Bool {
+  member.drive < @queues.size and @queues[member.drive].items().has(member.block)
+}
+
 fn Waiting.new(members: Set<Member>, drive_count: Size) -> Waiting {
+  claim every member: Member { result.has(member) == members.has(member) }
+
   var queues = List.filled(drive_count, Deque<Block>())
   for member in members { queues[member.drive].push_back(member.block) }
   Waiting { queues }
@@ -109,12 +115,29 @@ fn Waiting.fill(edit self, take members: List<Member>) -> List<Member> {
   claim every member in old members { result.has(member) }
   claim if are_on_different_drives(old members) { are_on_different_drives(result) }
 
+  // Blocks only move from the queues to the result, and none is left waiting if that's empty.
+  claim every member: Member {
+    (@has(member) or result.has(member)) == ((old self).has(member) or (old members).has(member))
+  }
+
+  claim every member: Member {
+    if @has(member) { (old self).has(member) and not result.is_empty() }
+  }
+
   for drive in 0..@queues.size {
+    invariant not members.is_empty() or every done in 0..drive { @queues[done].size == 0 }
+
     if members.any(member => member.drive == drive) { continue }
     if @queues[drive].pop_front() is some(block) { members.push(Member { drive, block }) }
   }
 
   members
+}
+
+// The job has no block that's gone, and has each that's left of the stripe that it replaces.
+pub spec fn is_safe(job: Job, stripes: [Stripe?], drives: [Drive]) -> Bool {
+  keeps_what_is_held(job, stripes, drives)
+    and every member in job.members { is_held(drives, member) }
 }
 
 spec fn keeps_what_is_held(job: Job, stripes: [Stripe?], drives: [Drive]) -> Bool {
@@ -124,12 +147,48 @@ spec fn keeps_what_is_held(job: Job, stripes: [Stripe?], drives: [Drive]) -> Boo
   }
 }
 
+pub spec fn replace_different_slots(jobs: [Job]) -> Bool {
+  every later in 0..jobs.size {
+    every earlier in 0..later {
+      jobs[earlier].replaces is none or jobs[earlier].replaces != jobs[later].replaces
+    }
+  }
+}
+
+pub spec fn is_planned(jobs: [Job], member: Member) -> Bool {
+  any job in jobs { job.members.has(member) }
+}
+
+pub spec fn is_replaced(jobs: [Job], slot: Int) -> Bool {
+  any job in jobs { job.replaces is some(replaced) and replaced == slot }
+}
+
+// Each block on the drives is in a stripe or in a job.
+pub spec fn covers_new_blocks(jobs: [Job], stripes: [Stripe?], drives: [Drive]) -> Bool {
+  every member: Member {
+    if is_held(drives, member) { is_placed(stripes, member) or is_planned(jobs, member) }
+  }
+}
+
+pub spec fn is_stale(slot: Stripe?, drives: [Drive]) -> Bool {
+  slot is some(stripe) and any member in stripe.members { not is_held(drives, member) }
+}
+
+pub spec fn replaces_stale_stripes(jobs: [Job], stripes: [Stripe?], drives: [Drive]) -> Bool {
+  every slot in 0..stripes.size {
+    if is_stale(stripes[slot], drives) { is_replaced(jobs, slot) }
+  }
+}
+
 // Returns the stripes to write, so that the parity covers just what the drives hold.
 pub fn plan(stripes: [Stripe?], drives: [Drive]) -> List<Job> {
-  claim if is_current(stripes, drives) { result.is_empty() }
+  claim result.is_empty() == is_current(stripes, drives)
 
   // A block that its drive still holds is never dropped from its stripe.
-  claim every job in result { keeps_what_is_held(job, stripes, drives) }
+  claim every job in result { is_safe(job, stripes, drives) }
+  claim replace_different_slots(result)
+  claim covers_new_blocks(result, stripes, drives)
+  claim replaces_stale_stripes(result, stripes, drives)
 
   held = members_of(drives)
   covered = placed(stripes)
@@ -139,20 +198,58 @@ pub fn plan(stripes: [Stripe?], drives: [Drive]) -> List<Job> {
   var waiting = Waiting(uncovered, drives.size), jobs = List<Job>()
 
   // Stale stripes go first. They have to be rewritten anyway, so new blocks cost least there.
-  for wants_stale in [true, false] {
+  for pass, wants_stale in [true, false] {
+    invariant is_under_way(jobs, waiting, stripes, drives)
+    invariant every job in jobs {
+      job.replaces is some(at) and pass > 0 and (pass > 1 or is_stale(stripes[at], drives))
+    }
+
+    invariant pass == 0 or replaces_stale_stripes(jobs, stripes, drives)
+
     for slot in 0..stripes.size {
+      invariant is_under_way(jobs, waiting, stripes, drives)
+      invariant every job in jobs {
+        job.replaces is some(at)
+          and if is_stale(stripes[at], drives) == wants_stale { at < slot } else { not wants_stale }
+      }
+
+      invariant every at in 0..stripes.size {
+        if is_stale(stripes[at], drives) and (at < slot or not wants_stale) {
+          is_replaced(jobs, at)
+        }
+      }
+
       stripe = stripes[slot] else continue
+      prove stripe.is_stale(held) == is_stale(stripes[slot], drives)
       if stripe.is_stale(held) != wants_stale { continue }
       members = waiting.fill(stripe.members.filter(member => held.has(member)))
+      prove every member in members { is_held(drives, member) }
       if members != stripe.members { jobs.push(Job { replaces: slot, members }) }
     }
   }
 
   loop {
+    invariant is_under_way(jobs, waiting, stripes, drives)
+    invariant replaces_stale_stripes(jobs, stripes, drives)
+
     members = waiting.fill([])
     if members.is_empty() { return jobs }
     jobs.push(Job { replaces: none, members })
   }
+}
+
+// The jobs so far are sound, and the new blocks that they don't have are still waiting.
+spec fn is_under_way(jobs: [Job], waiting: Waiting, stripes: [Stripe?], drives: [Drive]) -> Bool {
+  (every job in jobs { is_safe(job, stripes, drives) })
+    and replace_different_slots(jobs)
+    and (every member: Member {
+      if waiting.has(member) { is_held(drives, member) }
+    })
+    and every member: Member {
+      if is_held(drives, member) {
+        is_placed(stripes, member) or is_planned(jobs, member) or waiting.has(member)
+      }
+    }
 }
 
 // Each entry of one drive has the same blocks as some entry of the other, whatever its name.
