@@ -16,6 +16,7 @@ simd fn mix(edit target: [u8], block: [u8]) {
 }
 
 fn add(edit parity: List<u8>, block: [u8]) {
+  claim parity.size == max(old parity.size, block.size)
   claim every at: Int {
     byte_at(parity, at) == byte_at(old parity, at) ^ byte_at(block, at)
   }
@@ -27,6 +28,8 @@ fn add(edit parity: List<u8>, block: [u8]) {
 // Returns the parity of the blocks, which is as long as the longest of them.
 pub fn combine(blocks: [List<u8>]) -> List<u8> {
   claim every at: Int { byte_at(result, at) == column(blocks, at) }
+  claim result.is_empty() or any block in blocks { block.size == result.size }
+  claim every block in blocks { block.size <= result.size }
 
   var parity = List<u8>()
   for block in blocks { add(edit parity, block) }

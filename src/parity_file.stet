@@ -6,9 +6,10 @@
 import io
 import ./catalog { Catalog }
 import ./contents { Block }
+import ./parity
 import ./scan { Depth }
 import ./spare { Spare }
-import ./stripes { Job, Stripe }
+import ./stripes { Job, Member, Stripe, stripe_at }
 import ./trees { Drive }
 
 // Returns the slots whose parity is cut off, or, in a thorough look, unreadable or wrong.
@@ -38,18 +39,20 @@ pub type Writer {
   is_taken: List<Bool>,  // by the saved catalog, or by a stripe that's been written since
   search_from: Size = 0,
 }
+  // Every slot that the catalog uses is out of reach of a write.
+  claim every slot in 0..@catalog.stripes.size {
+    @catalog.stripes[slot] is none or @is_taken.get(slot) == true
+  }
 
 spec fn Writer.reserves(self, slot: Int) -> Bool { @is_taken.get(slot) == true }
 
-// Every slot that the catalog uses is out of reach of a write.
-spec fn Writer.reserves_all_stripes(self) -> Bool {
-  every slot in 0..@catalog.stripes.size { @catalog.stripes[slot] is none or @reserves(slot) }
+fn slots_in_use(catalog: Catalog) -> List<Bool> {
+  catalog.stripes.map(stripe => stripe is not none)
 }
 
 pub fn Writer.open(spare: Spare, take catalog: Catalog) -> Writer {
-  claim if succeeds { result.reserves_all_stripes() }
-
-  var writer = Writer { file: spare.open_parity_to_write(), catalog, is_taken: [] }
+  is_taken = slots_in_use(catalog)
+  var writer = Writer { file: spare.open_parity_to_write(), catalog, is_taken }
 
   // An earlier run may have stopped before its catalog was durable, or between the two copies.
   // What it left at the end of the parity goes first, since that may have filled the spare.
@@ -59,8 +62,30 @@ pub fn Writer.open(spare: Spare, take catalog: Catalog) -> Writer {
   writer
 }
 
-pub fn Writer.write(edit self, take job: Job, parity: [u8]) {
-  require parity.size <= @catalog.block_size
+// Each block has the size and the checksum of the member in its position.
+pub spec fn are_blocks_of(members: [Member], blocks: [List<u8>]) -> Bool {
+  blocks.size == members.size
+    and every at in 0..members.size { Block.of(blocks[at]) == members[at].block }
+}
+
+pub fn Writer.write(edit self, job: Job, blocks: [List<u8>]) {
+  proved require are_blocks_of(job.members, blocks)
+  require blocks.all(block => block.size <= @catalog.block_size)
+  require if job.replaces is some(slot) {
+    @catalog.stripes.get(slot) is some(some(_))
+  } else {
+    true
+  }
+
+  // What it writes is the parity of the members that it records, in the slot that it records.
+  claim before io.File.write_at(_, _, bytes) { bytes == parity.combine(blocks) }
+  claim if succeeds and job.members.size > 0 {
+    any io.File.write_at(_, at, bytes) returned _ {
+      stripe_at(@catalog.stripes, at / @catalog.block_size) is some(stripe)
+        and stripe.members == job.members
+        and stripe.parity == Block.of(bytes)
+    }
+  }
 
   // It writes inside one slot that wasn't taken, and frees none, not even the one that it replaces.
   claim before io.File.write_at(_, at, bytes) {
@@ -73,13 +98,12 @@ pub fn Writer.write(edit self, take job: Job, parity: [u8]) {
     if (old self).reserves(slot) { @reserves(slot) }
   }
 
-  claim if (old self).reserves_all_stripes() { @reserves_all_stripes() }
-
   if job.members.size > 0 {
+    combined = parity.combine(blocks)
     slot = @take_free_slot()
-    @file.write_at(slot * @catalog.block_size, parity)
+    @file.write_at(slot * @catalog.block_size, combined)
     @catalog.stripes.grow_to(slot + 1, none)
-    @catalog.stripes[slot] = Stripe(job.members, Block.of(parity))
+    @catalog.stripes[slot] = Stripe(job.members, Block.of(combined))
   }
 
   if job.replaces is some(slot) { @catalog.stripes[slot] = none }
@@ -94,8 +118,6 @@ fn Writer.take_free_slot(edit self) -> Size {
 
 // Makes what's been written take effect, as the parity of these drives.
 pub fn Writer.commit(edit self, spare: Spare, drives: [Drive]) {
-  claim if succeeds { @reserves_all_stripes() }
-
   // The catalog never names parity that isn't on the disk yet.
   claim before Spare.save(_, _) { io.File.sync returned _ }
 
@@ -110,8 +132,15 @@ pub fn Writer.commit(edit self, spare: Spare, drives: [Drive]) {
 
 // Frees the slots that the catalog doesn't use, which has to be the one that's saved.
 fn Writer.release_slots(edit self) {
+  // No stripe's parity is cut off.
+  claim before io.File.resize(_, end) {
+    every slot, stripe in (old @catalog).stripes {
+      stripe is none or (slot + 1) * old @catalog.block_size <= end
+    }
+  }
+
   while @catalog.stripes.last() is some(none) { _ = @catalog.stripes.pop() }
-  @is_taken = @catalog.stripes.map(stripe => stripe is not none)
+  @is_taken = slots_in_use(@catalog)
   @search_from = 0
 
   end = @catalog.stripes.size * @catalog.block_size

@@ -37,6 +37,10 @@ pub fn Job.new(replaces: Size?, take members: List<Member>) -> Job {
   Job { replaces, members }
 }
 
+pub spec fn stripe_at(stripes: [Stripe?], slot: Int) -> Stripe? {
+  if 0 <= slot < stripes.size { stripes[slot] } else { none }
+}
+
 pub spec fn is_held(drives: [Drive], member: Member) -> Bool {
   member.drive < drives.size and has_block(drives[member.drive].tree.entries, member.block)
 }

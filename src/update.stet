@@ -3,7 +3,6 @@ import ./catalog { Catalog }
 import ./changes
 import ./drives
 import ./emptiness { refuse_if_emptied }
-import ./parity
 import ./parity_file { Writer }
 import ./report { Refusal, shown, warn }
 import ./scan { Depth }
@@ -131,7 +130,7 @@ fn carry_out(job: Job, edit sources: Sources, edit writer: Writer) -> Bool {
   }
 
   if members == old_members { return false }
-  writer.write(Job(job.replaces, members), parity.combine(blocks))
+  writer.write(Job(job.replaces, members), blocks)
   blocks.size > 0
 }
 
