@@ -9,7 +9,7 @@ import ./contents { Block }
 import ./parity
 import ./scan { Depth }
 import ./spare { Spare }
-import ./stripes { Job, Member, Stripe, stripe_at }
+import ./stripes { Job, Member, Stripe, are_same, is_carried_out, stripe_at }
 import ./trees { Drive }
 
 // Returns the slots whose parity is cut off, or, in a thorough look, unreadable or wrong.
@@ -51,6 +51,11 @@ fn slots_in_use(catalog: Catalog) -> List<Bool> {
 }
 
 pub fn Writer.open(spare: Spare, take catalog: Catalog) -> Writer {
+  claim if succeeds { are_same(result.catalog.stripes, (old catalog).stripes) }
+  claim before Spare.save(_, saved) {
+    saved.drives == (old catalog).drives and are_same(saved.stripes, (old catalog).stripes)
+  }
+
   is_taken = slots_in_use(catalog)
   var writer = Writer { file: spare.open_parity_to_write(), catalog, is_taken }
 
@@ -87,6 +92,9 @@ pub fn Writer.write(edit self, job: Job, blocks: [List<u8>]) {
     }
   }
 
+  // The job's stripe takes the place of the one that it replaces, and the others stay as they are.
+  claim if succeeds { is_carried_out(job, old @catalog.stripes, @catalog.stripes) }
+
   // It writes inside one slot that wasn't taken, and frees none, not even the one that it replaces.
   claim before io.File.write_at(_, at, bytes) {
     at % old @catalog.block_size == 0
@@ -118,6 +126,20 @@ fn Writer.take_free_slot(edit self) -> Size {
 
 // Makes what's been written take effect, as the parity of these drives.
 pub fn Writer.commit(edit self, spare: Spare, drives: [Drive]) {
+  claim before Spare.save(_, saved) {
+    saved.drives == drives and saved.stripes == old @catalog.stripes
+  }
+
+  claim if succeeds {
+    @catalog.drives == drives and are_same(@catalog.stripes, old @catalog.stripes)
+  }
+
+  claim if succeeds {
+    last Spare.save(_, saved) returned _
+      and saved.drives == drives
+      and saved.stripes == old @catalog.stripes
+  }
+
   // The catalog never names parity that isn't on the disk yet.
   claim before Spare.save(_, _) { io.File.sync returned _ }
 
@@ -132,6 +154,8 @@ pub fn Writer.commit(edit self, spare: Spare, drives: [Drive]) {
 
 // Frees the slots that the catalog doesn't use, which has to be the one that's saved.
 fn Writer.release_slots(edit self) {
+  claim are_same(@catalog.stripes, old @catalog.stripes) and @catalog.drives == old @catalog.drives
+
   // No stripe's parity is cut off.
   claim before io.File.resize(_, end) {
     every slot, stripe in (old @catalog).stripes {

@@ -41,6 +41,29 @@ pub spec fn stripe_at(stripes: [Stripe?], slot: Int) -> Stripe? {
   if 0 <= slot < stripes.size { stripes[slot] } else { none }
 }
 
+// They differ at most in how many free slots they end with.
+pub spec fn are_same(stripes: [Stripe?], others: [Stripe?]) -> Bool {
+  (every slot in 0..stripes.size { stripes[slot] == stripe_at(others, slot) })
+    and every slot in 0..others.size { others[slot] == stripe_at(stripes, slot) }
+}
+
+// The stripe that the job replaces is gone, its own is in a slot that was free, and nothing else
+// has changed.
+pub spec fn is_carried_out(job: Job, was: [Stripe?], now: [Stripe?]) -> Bool {
+  was.size <= now.size
+    and (job.members.is_empty()
+      or any slot in 0..now.size { now[slot] is some(stripe) and stripe.members == job.members })
+    and every slot in 0..now.size {
+      if job.replaces == slot {
+        now[slot] is none
+      } else if stripe_at(was, slot) is not none {
+        now[slot] == was[slot]
+      } else {
+        now[slot] is none or (now[slot] is some(stripe) and stripe.members == job.members)
+      }
+    }
+}
+
 pub spec fn is_held(drives: [Drive], member: Member) -> Bool {
   member.drive < drives.size and has_block(drives[member.drive].tree.entries, member.block)
 }

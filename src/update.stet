@@ -4,11 +4,12 @@ import ./changes
 import ./drives
 import ./emptiness { refuse_if_emptied }
 import ./parity_file { Writer }
+import ./progress { are_safe, is_attempted, loses_nothing }
 import ./report { Refusal, shown, warn }
 import ./scan { Depth }
 import ./sources { Sources }
 import ./spare { Spare }
-import ./stripes { Job, Member, are_on_different_drives }
+import ./stripes { Job, Member, Stripe, are_on_different_drives, is_held, is_placed }
 import ./target
 import ./trees { Drive }
 
@@ -34,6 +35,15 @@ pub fn run(spare_path: Path, batch: Batch?, allowed_empty: [Text], parity_depth:
     any refuse_if_emptied(_, now, _) returned _ { have_same_records(now, committed) }
   }
 
+  // No catalog that it saves, even on its way to a crash, leaves out of the parity a block that was
+  // in a sound stripe and that the drives are still recorded with. A damaged file's blocks are
+  // such.
+  claim before Spare.save(_, saved) {
+    last Spare.load returned loaded
+      and last parity_file.damaged_slots returned unsound
+      and keeps_sound_stripes(loaded.stripes, unsound, saved)
+  }
+
   spare = Spare.open_to_edit(spare_path)
   var recorded = spare.load()
   for name in allowed_empty { _ = recorded.drive_number(name) }
@@ -47,18 +57,18 @@ pub fn run(spare_path: Path, batch: Batch?, allowed_empty: [Text], parity_depth:
   }
 
   // Once a damaged stripe is forgotten, its blocks are planned for like new ones.
-  for slot in parity_file.damaged_slots(spare, recorded, parity_depth) {
+  unsound = parity_file.damaged_slots(spare, recorded, parity_depth)
+  spec loaded = recorded
+  for done, slot in unsound {
+    invariant recorded.stripes.size == loaded.stripes.size and every at in 0..loaded.stripes.size {
+      recorded.stripes[at] == if unsound[..done].has(at) { none } else { loaded.stripes[at] }
+    }
+
     recorded.stripes[slot] = none
   }
 
   var writer = Writer.open(spare, recorded), sources = Sources(current)
-  jobs = stripes.plan(writer.catalog.stripes, current)
-  batch_size = batch else default_batch(max(jobs.size, writer.catalog.stripes.size))
-  var written = 0
-  for done, job in jobs {
-    if done > 0 and done % batch_size == 0 { writer.commit(spare, current) }
-    if carry_out(job, edit sources, edit writer) { written += 1 }
-  }
+  written = write_stripes(edit writer, edit sources, spare, current, batch)
 
   failed = sources.into_failed_paths()
   for number, paths in failed {
@@ -70,6 +80,53 @@ pub fn run(spare_path: Path, batch: Batch?, allowed_empty: [Text], parity_depth:
   for line in problems { Console.print(line) }
   Console.print("{written.with_noun("block", "blocks")} of parity written")
   problems.is_empty()
+}
+
+// Commits all but the last batch, and returns how many blocks of parity it wrote.
+fn write_stripes(
+  edit writer: Writer,
+  edit sources: Sources,
+  spare: Spare,
+  current: [Drive],
+  batch: Batch?,
+) -> Int {
+  claim before Writer.commit(_, _, committed) { committed == current }
+  claim before Spare.save(_, saved) {
+    saved.drives == current and loses_nothing(old writer.catalog.stripes, saved.stripes, current)
+  }
+
+  claim if succeeds {
+    loses_nothing(old writer.catalog.stripes, writer.catalog.stripes, current)
+  }
+
+  spec at_first = writer.catalog.stripes
+  jobs = stripes.plan(writer.catalog.stripes, current)
+  batch_size = batch else default_batch(max(jobs.size, writer.catalog.stripes.size))
+  var written = 0
+  for done, job in jobs {
+    invariant are_safe(jobs[done..], writer.catalog.stripes, current)
+    invariant loses_nothing(at_first, writer.catalog.stripes, current)
+
+    spec uncommitted = writer.catalog.stripes
+    if done > 0 and done % batch_size == 0 { writer.commit(spare, current) }
+    spec before = writer.catalog.stripes
+    proof progress.free_slots_change_nothing(jobs[done..], uncommitted, before, current)
+
+    if carry_out(job, edit sources, edit writer) { written += 1 }
+    proof progress.attempting_is_safe(jobs[done..], before, writer.catalog.stripes, current)
+  }
+
+  written
+}
+
+spec fn keeps_sound_stripes(loaded: [Stripe?], unsound: [Size], saved: Catalog) -> Bool {
+  every slot in 0..loaded.size {
+    if loaded[slot] is some(stripe) and not unsound.has(slot) {
+      every member in stripe.members {
+        if is_held(saved.drives, member) { is_placed(saved.stripes, member) }
+      }
+    }
+  }
 }
 
 spec fn have_same_records(checked: [Drive], committed: [Drive]) -> Bool {
@@ -105,6 +162,10 @@ fn current_drives(recorded: Catalog) -> List<Drive> {
 
 // Returns whether it wrote any parity.
 fn carry_out(job: Job, edit sources: Sources, edit writer: Writer) -> Bool {
+  claim if succeeds {
+    is_attempted(job, old writer.catalog.stripes, writer.catalog.stripes)
+  }
+
   var old_members = List<Member>()
   if job.replaces is some(slot) and writer.catalog.stripes[slot] is some(stripe) {
     old_members = stripe.members
@@ -114,6 +175,9 @@ fn carry_out(job: Job, edit sources: Sources, edit writer: Writer) -> Bool {
   for at, member in job.members {
     invariant are_on_different_drives(members)
     invariant every kept in members { job.members[..at].has(kept) }
+    invariant every seen in job.members[..at] {
+      if old_members.has(seen) { members.has(seen) }
+    }
 
     match take sources.read(member) {
       some(bytes) => {
