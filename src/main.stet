@@ -65,6 +65,12 @@ fn run(command: Command) -> Bool {
 }
 
 fn main() -> u8 {
+  // It only exits with 0 if an update or a rebuild has said that all is well.
+  claim if result == 0 { update.run never returned false and update.run never failed }
+  claim if result == 0 {
+    rebuild.run never returned false and rebuild.run never failed
+  }
+
   command = cli.read<Command>("spare-drive") catch e { return cli.report(e) }
   is_well = run(command) catch e {
     match e {

@@ -48,4 +48,26 @@ pub proof fn free_slots_change_nothing(
   require are_same(now, was)
   claim every member: Member { is_placed(now, member) == is_placed(was, member) }
   claim if are_safe(jobs, was, drives) { are_safe(jobs, now, drives) }
+  claim if are_enough(jobs, was, drives) { are_enough(jobs, now, drives) }
+}
+
+// Doing all of these jobs would bring the parity up to date.
+pub spec fn are_enough(jobs: [Job], stripes: [Stripe?], drives: [Drive]) -> Bool {
+  covers_new_blocks(jobs, stripes, drives) and replaces_stale_stripes(jobs, stripes, drives)
+}
+
+// All of the job's blocks are in a stripe, and no other stripe is new or is in the one's place.
+pub spec fn is_done(job: Job, was: [Stripe?], now: [Stripe?]) -> Bool {
+  (every member in job.members { is_placed(now, member) }) and every slot in 0..now.size {
+    if now[slot] is some(stripe) {
+      stripe.members == job.members or (job.replaces != slot and now[slot] == stripe_at(was, slot))
+    }
+  }
+}
+
+pub proof fn doing_is_enough(jobs: [Job], was: [Stripe?], now: [Stripe?], drives: [Drive]) {
+  require jobs.size > 0, are_safe(jobs, was, drives), loses_nothing(was, now, drives)
+  claim if are_enough(jobs, was, drives) and is_done(jobs[0], was, now) {
+    are_enough(jobs[1..], now, drives)
+  }
 }

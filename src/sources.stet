@@ -3,8 +3,8 @@ import io
 import ./contents { Block, BlockSize }
 import ./drives
 import ./scan { scan_tree }
-import ./stripes { Member }
-import ./trees { Drive, Entry }
+import ./stripes { Member, is_held }
+import ./trees { Drive, Entry, has_block }
 
 type Place { file: Size, offset: Size }
 
@@ -20,11 +20,51 @@ type Source {
 
 pub type Sources { by_drive: List<Source> }
 
+spec fn Source.knows(self, block: Block) -> Bool {
+  @copies.get(block) is some(copies) and copies.places.size > 0
+}
+
+spec fn Source.has_failed(self) -> Bool {
+  any _, copies in @copies { copies.failed > 0 }
+}
+
+// It has somewhere to look for each block on the drives.
+pub spec fn Sources.knows_all(self, all: [Drive]) -> Bool {
+  every member: Member {
+    if is_held(all, member) { @knows(member) }
+  }
+}
+
+pub spec fn Sources.knows(self, member: Member) -> Bool {
+  member.drive < @by_drive.size and @by_drive[member.drive].knows(member.block)
+}
+
+// Some file didn't have a block that it should have had.
+pub spec fn Sources.has_failed(self) -> Bool {
+  any source in @by_drive { source.has_failed() }
+}
+
 pub fn Sources.new(all: [Drive]) -> Sources {
+  claim result.knows_all(all)
+
   var by_drive = List<Source>()
-  for drive in all {
+  for number, drive in all {
+    invariant by_drive.size == number
+    invariant every member: Member {
+      if member.drive < number and is_held(all, member) {
+        by_drive[member.drive].knows(member.block)
+      }
+    }
+
     var source = Source { drive }
-    for entry in drive.tree.entries { source.learn(entry) }
+    for at, entry in drive.tree.entries {
+      invariant every block: Block {
+        if has_block(drive.tree.entries[..at], block) { source.knows(block) }
+      }
+
+      source.learn(entry)
+    }
+
     by_drive.push(source)
   }
 
@@ -32,6 +72,10 @@ pub fn Sources.new(all: [Drive]) -> Sources {
 }
 
 fn Source.learn(edit self, entry: Entry) {
+  claim every block: Block {
+    if (old self).knows(block) or entry.blocks().has(block) { @knows(block) }
+  }
+
   if entry.blocks().is_empty() { return }
   var offset = 0
   for block in entry.blocks() {
@@ -64,6 +108,15 @@ pub fn Sources.read_anywhere(edit self, member: Member) -> List<u8>? {
 // Returns none if the member's drive has no good copy of it, whatever the reason.
 pub fn Sources.read(edit self, member: Member) -> List<u8>? {
   claim if result is some(bytes) { Block.of(bytes) == member.block }
+
+  // A block that can't be read is remembered, so that its file can be named.
+  claim if (old self).has_failed() or (result is none and (old self).knows(member)) {
+    @has_failed()
+  }
+
+  claim every other: Member {
+    if (old self).knows(other) { @knows(other) }
+  }
 
   edit source = @by_drive[member.drive]
   while source.next_place(member.block) is some(place) {
@@ -101,12 +154,28 @@ pub fn Sources.path_of(self, member: Member) -> Str? {
 
 // Returns, for each drive, the files in which a block wasn't what it should be.
 pub fn Sources.into_failed_paths(take self) -> List<Set<Text>> {
-  @by_drive.map(source => {
-    var paths = Set<Text>()
-    for _, copies in source.copies {
-      for place in copies.places[..copies.failed] { paths.add(source.paths[place.file]) }
-    }
+  claim if (old self).has_failed() {
+    any paths in result { not paths.is_empty() }
+  }
 
-    paths
-  })
+  @by_drive.map(source => source.failed_paths())
+}
+
+fn Source.failed_paths(self) -> Set<Text> {
+  claim if @has_failed() { not result.is_empty() }
+
+  var paths = Set<Text>()
+  for _, copies in @copies {
+    invariant paths.size > 0
+      or every block, seen in @copies { _rest.has(block) or seen.failed == 0 }
+
+    spec had = paths.size
+    for at, place in copies.places[..copies.failed] {
+      invariant paths.size >= had and (at == 0 or paths.size > 0)
+
+      paths.add(@paths[place.file])
+    }
+  }
+
+  paths
 }

@@ -293,5 +293,6 @@ pub proof fn renaming_rewrites_nothing(stripes: [Stripe?], was: [Drive], now: [D
     has_all_contents(now[at], was[at]) and has_all_contents(was[at], now[at])
   }
 
+  claim is_current(stripes, now)
   claim plan(stripes, now).is_empty()
 }

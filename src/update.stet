@@ -4,12 +4,12 @@ import ./changes
 import ./drives
 import ./emptiness { refuse_if_emptied }
 import ./parity_file { Writer }
-import ./progress { are_safe, is_attempted, loses_nothing }
+import ./progress { are_enough, are_safe, is_attempted, is_done, loses_nothing }
 import ./report { Refusal, shown, warn }
 import ./scan { Depth }
 import ./sources { Sources }
 import ./spare { Spare }
-import ./stripes { Job, Member, Stripe, are_on_different_drives, is_held, is_placed }
+import ./stripes { Job, Member, Stripe, are_on_different_drives, is_current, is_held, is_placed }
 import ./target
 import ./trees { Drive }
 
@@ -42,6 +42,21 @@ pub fn run(spare_path: Path, batch: Batch?, allowed_empty: [Text], parity_depth:
     last Spare.load returned loaded
       and last parity_file.damaged_slots returned unsound
       and keeps_sound_stripes(loaded.stripes, unsound, saved)
+  }
+
+  // If all is well, the saved parity covers just what the drives hold, and no file is damaged.
+  claim if succeeds and result {
+    last Spare.save(_, saved) returned _
+      and is_current(saved.stripes, saved.drives)
+      and has_no_damage(saved.drives)
+  }
+
+  // Parity that's sound and up to date isn't written again.
+  claim before Writer.write(_, _, _) {
+    last Spare.load returned loaded
+      and last parity_file.damaged_slots returned unsound
+      and last current_drives returned found
+      and not (unsound.is_empty() and is_current(loaded.stripes, found))
   }
 
   spare = Spare.open_to_edit(spare_path)
@@ -99,6 +114,14 @@ fn write_stripes(
     loses_nothing(old writer.catalog.stripes, writer.catalog.stripes, current)
   }
 
+  claim if succeeds and (old sources).knows_all(current) {
+    sources.has_failed() or is_current(writer.catalog.stripes, current)
+  }
+
+  // Parity that's up to date isn't written again.
+  claim before Writer.write(_, _, _) { not is_current(old writer.catalog.stripes, current) }
+
+  spec knew_all = sources.knows_all(current)
   spec at_first = writer.catalog.stripes
   jobs = stripes.plan(writer.catalog.stripes, current)
   batch_size = batch else default_batch(max(jobs.size, writer.catalog.stripes.size))
@@ -106,6 +129,10 @@ fn write_stripes(
   for done, job in jobs {
     invariant are_safe(jobs[done..], writer.catalog.stripes, current)
     invariant loses_nothing(at_first, writer.catalog.stripes, current)
+    invariant if knew_all {
+      sources.knows_all(current)
+        and (sources.has_failed() or are_enough(jobs[done..], writer.catalog.stripes, current))
+    }
 
     spec uncommitted = writer.catalog.stripes
     if done > 0 and done % batch_size == 0 { writer.commit(spare, current) }
@@ -114,6 +141,7 @@ fn write_stripes(
 
     if carry_out(job, edit sources, edit writer) { written += 1 }
     proof progress.attempting_is_safe(jobs[done..], before, writer.catalog.stripes, current)
+    proof progress.doing_is_enough(jobs[done..], before, writer.catalog.stripes, current)
   }
 
   written
@@ -126,6 +154,12 @@ spec fn keeps_sound_stripes(loaded: [Stripe?], unsound: [Size], saved: Catalog) 
         if is_held(saved.drives, member) { is_placed(saved.stripes, member) }
       }
     }
+  }
+}
+
+spec fn has_no_damage(all: [Drive]) -> Bool {
+  every drive in all {
+    every entry in drive.tree.entries { not entry.is_damaged() }
   }
 }
 
@@ -166,6 +200,15 @@ fn carry_out(job: Job, edit sources: Sources, edit writer: Writer) -> Bool {
     is_attempted(job, old writer.catalog.stripes, writer.catalog.stripes)
   }
 
+  claim if succeeds and knows_members(old sources, job) {
+    sources.has_failed() or is_done(job, old writer.catalog.stripes, writer.catalog.stripes)
+  }
+
+  claim if (old sources).has_failed() { sources.has_failed() }
+  claim every member: Member {
+    if (old sources).knows(member) { sources.knows(member) }
+  }
+
   var old_members = List<Member>()
   if job.replaces is some(slot) and writer.catalog.stripes[slot] is some(stripe) {
     old_members = stripe.members
@@ -174,6 +217,15 @@ fn carry_out(job: Job, edit sources: Sources, edit writer: Writer) -> Bool {
   var members = List<Member>(), blocks = List<List<u8>>()
   for at, member in job.members {
     invariant are_on_different_drives(members)
+    invariant if knows_members(old sources, job) {
+      sources.has_failed() or members == job.members[..at]
+    }
+
+    invariant if (old sources).has_failed() { sources.has_failed() }
+    invariant every other: Member {
+      if (old sources).knows(other) { sources.knows(other) }
+    }
+
     invariant every kept in members { job.members[..at].has(kept) }
     invariant every seen in job.members[..at] {
       if old_members.has(seen) { members.has(seen) }
@@ -198,15 +250,39 @@ fn carry_out(job: Job, edit sources: Sources, edit writer: Writer) -> Bool {
   blocks.size > 0
 }
 
+spec fn knows_members(sources: Sources, job: Job) -> Bool {
+  every member in job.members { sources.knows(member) }
+}
+
 fn problems_of(catalog: Catalog, failed: [Set<Text>]) -> List<Text> {
+  claim if result.is_empty() {
+    (every paths in failed { paths.is_empty() }) and has_no_damage(catalog.drives)
+  }
+
   var damaged = Set<Text>(), unprotected = List<Text>()
   for number, paths in failed {
-    for path in paths { damaged.add(catalog.drives[number].title_of(path)) }
+    invariant damaged.size > 0 or every seen in failed[..number] { seen.is_empty() }
+
+    spec had = damaged.size
+    for path in paths {
+      invariant damaged.size >= had
+        and (damaged.size > 0 or every other in paths { _rest.has(other) })
+      invariant damaged.size > 0 or _rest.size() == paths.size
+
+      damaged.add(catalog.drives[number].title_of(path))
+    }
   }
 
   protected = stripes.protected(catalog.stripes, catalog.drives)
   for number, drive in catalog.drives {
-    for entry in drive.tree.entries {
+    invariant damaged.size > 0
+      or ((every paths in failed { paths.is_empty() }) and has_no_damage(catalog.drives[..number]))
+
+    spec had = damaged.size
+    for at, entry in drive.tree.entries {
+      invariant damaged.size >= had
+      invariant damaged.size > 0 or every seen in drive.tree.entries[..at] { not seen.is_damaged() }
+
       name = drive.title_of(entry.path)
       if entry.is_damaged() { damaged.add(name) }
       if not entry.blocks().all(block => protected.has(Member { drive: number, block })) {
