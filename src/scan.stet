@@ -27,6 +27,7 @@ type Scanner {
   linked: Map<(Int, Int), Size> = Map(),
   suspects: Map<Text, Suspicion> = Map(),  // the files that may be damaged, by their first names
 }
+  claim @known.is_indexed()
 
 pub fn scan_tree(
   top: io.Folder,
@@ -93,6 +94,21 @@ fn Scanner.add(edit self, found: WalkEntry) {
 }
 
 fn Scanner.examine(edit self, found: WalkEntry, path: Str, metadata: Metadata) -> File? {
+  // A file gets the contents that were just read from it, unless a quick scan finds it unchanged.
+  claim if succeeds and result is some(file) {
+    (@depth is :quick and @known.unchanged(path, metadata) == file)
+      or (last Contents.read returned contents and contents == file.contents)
+  }
+
+  // One that's read is suspected whenever the records say so, unless it was edited meanwhile.
+  claim if succeeds
+      and result is some(file)
+      and @known.suspicion(path, metadata, file.contents.checksum) is some(suspicion) {
+    @suspects.get(path) == suspicion
+      or Contents.read never called
+      or (last io.File.stat returned stat and stat.modified != metadata.modified)
+  }
+
   if @depth is :quick and @known.unchanged(path, metadata) is some(was) { return was }
 
   file = try file_trees.open_entry(found)
