@@ -17,6 +17,29 @@ type Rebuild {
 
 // Returns whether everything came back as it was. If `only` is empty, that's the whole tree.
 pub fn run(spare_path: Path, name: Str, into: Path, only: [Text]) -> Bool {
+  // Everything that's recorded on the drive is either rebuilt or named as lost.
+  claim if succeeds and only.is_empty() {
+    last Spare.load returned catalog
+      and catalog.drives.first_where(drive => drive.name == name) is some(drive)
+      and every at in 1..drive.tree.entries.size { is_accounted_for(drive.tree.entries[at]) }
+  }
+
+  claim if succeeds {
+    result == (Rebuild.report_lost never called and Rebuild.report_inexact never called)
+  }
+
+  // A file can't get its name in a way that skips its checksum.
+  claim never uses files except [
+    files.read,
+    Spare.open_to_read,
+    Target.create,
+    Target.add,
+    Target.add_hard_link,
+    Target.set_details,
+    Target.finish,
+    Target.sync_top,
+  ]
+
   spare = Spare.open_to_read(spare_path)
   catalog = spare.load()
   number = catalog.drive_number(name)
@@ -37,12 +60,7 @@ pub fn run(spare_path: Path, name: Str, into: Path, only: [Text]) -> Bool {
     recovery: Recovery(spare, catalog, number),
   }
 
-  var rebuilt = List<read Entry>()
-  for entry in drive.tree.entries[1..] {
-    is_chosen = chosen.is_empty()
-      or chosen.any(path => is_within(entry.path, path) or is_within(path, entry.path))
-    if is_chosen and rebuild.add(entry) { rebuilt.push(entry) }
-  }
+  rebuilt = rebuild.add_all(drive.tree.entries[1..], chosen)
 
   // A folder's mode may keep us out of it, and its time moves with each change, so it comes last.
   for entry in reverse rebuilt { rebuild.set_details(entry) }
@@ -54,6 +72,35 @@ pub fn run(spare_path: Path, name: Str, into: Path, only: [Text]) -> Bool {
   rebuild.lost == 0 and rebuild.inexact == 0
 }
 
+spec fn is_accounted_for(entry: Entry) -> Bool {
+  Target.add(entry: entry) returned _
+    or Target.add_hard_link(path: entry.path) returned _
+    or Rebuild.report_lost(entry: entry) called
+}
+
+// Returns the entries that were rebuilt.
+fn Rebuild.add_all(edit self, entries: [Entry], chosen: [Str]) -> List<read Entry> {
+  claim if succeeds {
+    every entry in entries { not is_chosen(entry.path, chosen) or is_accounted_for(entry) }
+  }
+
+  var rebuilt = List<read Entry>()
+  for at, entry in entries {
+    invariant every seen in entries[..at] {
+      not is_chosen(seen.path, chosen) or is_accounted_for(seen)
+    }
+
+    if is_chosen(entry.path, chosen) and @add(entry) { rebuilt.push(entry) }
+  }
+
+  rebuilt
+}
+
+// The folders that lead to a chosen path are needed too.
+fn is_chosen(path: Str, chosen: [Str]) -> Bool {
+  chosen.is_empty() or chosen.any(other => is_within(path, other) or is_within(other, path))
+}
+
 fn is_within(path: Str, folder: Str) -> Bool {
   folder.is_empty() or (path.strip_prefix(folder) is some(rest) and (rest == "" or rest[0] == '/'))
 }
@@ -63,6 +110,18 @@ expect not is_within("ab", "a") and not is_within("a", "a/b")
 
 // Returns whether the entry was rebuilt, and names it if it wasn't.
 fn Rebuild.add(edit self, entry: Entry) -> Bool {
+  claim if succeeds { is_accounted_for(entry) }
+
+  // A hard link only leads to another name of the same recorded file, which has been rebuilt.
+  claim before Target.add_hard_link(_, path, to) {
+    path == entry.path and (old @linkable).get(entry.first_name()) == to
+  }
+
+  claim every name, path in @linkable {
+    (old @linkable).get(name) == path
+      or (name == entry.first_name() and path == entry.path and Target.add(entry: entry) returned _)
+  }
+
   first_name = entry.first_name()
   if @linkable.get(first_name) is some(other) {
     if target.is_possible(() => @target.add_hard_link(entry.path, other)) { return true }
@@ -76,8 +135,7 @@ fn Rebuild.add(edit self, entry: Entry) -> Bool {
       io.Error(error) => fail error
     }
 
-    Console.print("lost: {@drive.title_of(entry.path)}: {reason}")
-    @lost += 1
+    @report_lost(entry, reason)
     return false
   }
 
@@ -88,6 +146,13 @@ fn Rebuild.add(edit self, entry: Entry) -> Bool {
 fn Rebuild.set_details(edit self, entry: Entry) {
   missed = @target.set_details(entry)
   if missed.size > 0 { @report_inexact(entry, missed.join(", ")) }
+}
+
+fn Rebuild.report_lost(edit self, entry: Entry, reason: Str) {
+  claim io.printed() == "lost: {@drive.title_of(entry.path)}: {reason}\n".bytes
+
+  Console.print("lost: {@drive.title_of(entry.path)}: {reason}")
+  @lost += 1
 }
 
 fn Rebuild.report_inexact(edit self, entry: Entry, missed: Str) {

@@ -39,6 +39,8 @@ pub fn Recovery.new(spare: Spare, catalog: Catalog, drive: Size) -> Recovery {
 
 // Parity comes first, so that a failing drive is read as little as possible.
 pub fn Recovery.block(edit self, block: Block) -> List<u8> {
+  claim if succeeds { Block.of(result) == block }
+
   @compute(block) catch lost { @find(Member { drive: @drive, block }) else fail lost }
 }
 

@@ -46,6 +46,10 @@ pub fn Target.add(self, entry: Entry, find: fn(Block) -> List<u8> fails Lost) {
     }
   }
 
+  // Until then it's only a draft.
+  claim before io.Folder.create_new(_, name) { name == draft }
+  claim never uses io.Folder.rename_new except [Target.accept_draft]
+
   match entry.kind {
     :folder => @top.make_folders(entry.path, mode: 0o700, durable: false)
     :file(file) => {
@@ -86,8 +90,13 @@ fn Target.write_draft(self, blocks: [Block], find: fn(Block) -> List<u8> fails L
 
 fn Target.accept_draft(self, path: Str, recorded: Contents) {
   // The file only gets its name if what was read back from it has the recorded checksum.
-  claim before io.Folder.rename_new(_, _, _, _, _) {
-    last Contents.read returned found and found.checksum == recorded.checksum
+  claim before io.Folder.rename_new(_, from, to, _, _) {
+    from == draft
+      and to == path
+      and last io.Folder.open(_, opened) returned _
+      and opened == draft
+      and last Contents.read returned found
+      and found.checksum == recorded.checksum
   }
 
   claim if succeeds { io.Folder.rename_new returned _ }
