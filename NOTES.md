@@ -50,6 +50,8 @@
 - An incomplete rebuild has a folder named .spare-drive-unfinished at its top. An update refuses a
   drive that has one, and a rebuild doesn't resume: the folder has to be emptied first.
 - If parity can't give a block, a rebuild takes it from any drive with a good copy, even the lost one.
+- A rebuild finds a file that's been both appended to and renamed since the update by its inode. If
+  that has changed too, the file has to be given its old name again.
 - An owner, mode, time or hard link that can't be restored is named as `inexact`, and the file is
   kept. A file whose owner can't be restored loses its set-ID bits.
 - In a report, a control character, a backslash or a byte that isn't UTF-8 is written as `\xNN`.

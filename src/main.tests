@@ -678,12 +678,12 @@ fn take_step(step: Step) {
   }
 }
 
-// Gives each drive a folder and two files, so that even a first step has something to change.
+// Gives each drive a folder and two files, so that even a first step has something to change. No
+// other file has their blocks, so nothing stands in for them.
 fn furnish() {
-  for drive in TestDrive.all {
-    seed = Seed(u8(Int(drive)))
-    take_step(:write(Spot { drive, name: :one, folder: :one }, seed, none, 3))
-    take_step(:write(Spot { drive, name: :two }, none, none, seed + 1))
+  for number, drive in TestDrive.all {
+    put("{drive.name}/one/one", noise(10 + number, 4100))
+    put("{drive.name}/two", noise(20 + number, 10))
   }
 
   take_step(:update(3))
@@ -697,6 +697,104 @@ test "after any history, each drive comes back as it was" (steps: List<Step>) wi
     for drive in TestDrive.all { take_step(:lose(drive)) }
     _ = ok("update spare")
     _ = ok("check spare")
+  })
+}
+
+data FileCopy { path: Text, inode: Int, contents: List<u8> }
+
+fn files_on(drive: TestDrive) -> List<FileCopy> {
+  main_host().run_function(() => {
+    folder = io.Folder.open_to_read("./{drive.name}")
+    var files = List<FileCopy>()
+    for entry in folder.walk("", _ => true) {
+      details = file_details.metadata_in(folder, entry.name) else panic("it was just listed")
+      if details.kind is not :file { continue }
+      contents = folder.read(entry.name)
+      files.push(FileCopy { path: "{drive.name}/{entry.name}", inode: details.inode, contents })
+    }
+
+    files
+  })
+}
+
+// It has at most been renamed and appended to, or there's a copy of it on one of the drives.
+fn FileCopy.is_kept(self, among: [FileCopy]) -> Bool {
+  among.any(file => {
+    is_same_file = file.path == @path or (file.path[0] == @path[0] and file.inode == @inode)
+    file.contents == @contents or (is_same_file and file.contents.starts_with(@contents))
+  })
+}
+
+// Updates, makes these changes, and loses a drive. Each of its entries has to come back as it was
+// at the update, unless it's named as needing a file that really has been changed or removed.
+fn expect_rebuild_after(changes: [Step], lost: TestDrive) {
+  update_all(2)
+  others = TestDrive.all.filter(drive => drive != lost)
+  recorded = listing(lost.name)
+  recorded_files = others.flat_map(files_on)
+  for step in changes {
+    if step is not :update(_) | :lose(_) { take_step(step) }
+  }
+
+  wipe(lost.name)
+  files = others.flat_map(files_on)
+  harmed = recorded_files.filter(file => not file.is_kept(files))
+  survivors = others.map(drive => listing(drive.name))
+  spare = spare_files()
+  result = run_command("rebuild spare {lost.name} --into {lost.name}")
+
+  var rebuilt = List<Text>(), lines = result.stdout.lines()
+  for entry in recorded {
+    path = entry.cut(' ').0
+    at = lines.find_where(line => line.starts_with("lost: {lost.name}/{path}: ")) else {
+      rebuilt.push(entry)
+      continue
+    }
+
+    line = lines.remove(at)
+    expect harmed.any(
+      file => line.ends_with("it needs {file.path}, which is changed, gone or unreadable")
+    )
+  }
+
+  expect listing(lost.name) == rebuilt
+  expect lines == ["{rebuilt.size} rebuilt, {recorded.size - rebuilt.size} lost"]
+  expect result.exit_code == if rebuilt == recorded { 0 } else { 1 }
+  expect others.map(drive => listing(drive.name)) == survivors and spare_files() == spare
+}
+
+test "a drive that fails some time after an update comes back, but for what's named" (
+  earlier: List<Step>,
+  since: List<Step>,
+  lost: TestDrive,
+) with scenarios {
+  set_time_limit(120s)
+  with_archive(() => {
+    furnish()
+    for step in earlier { take_step(step) }
+    expect_rebuild_after(since, lost)
+  })
+}
+
+// Drawn steps seldom meet at one file.
+test "so does one that fails after any two changes to one file on another" with scenarios {
+  set_time_limit(120s)
+  file = Spot { drive: :b, name: :one, folder: :one }
+  changes: List<Step> = [
+    :append(file, is_long: false),
+    :append(file, is_long: true),
+    :rename(file, to: :three, folder: none),
+    :rename(Spot { drive: :b, name: :one }, to: :three, folder: none),
+    :link(file, to: :three, folder: none),
+    :move(file, to: Spot { drive: :c, name: :three }),
+    :write(file, first: 1, second: none, tail: 1),
+    :make_pipe(file),
+    :symlink(Spot { drive: :b, name: :one }, target: :two),
+  ]
+
+  with_station(() => {
+    furnish()
+    expect_rebuild_after([changes[each(0..changes.size)], changes[each(0..changes.size)]], :a)
   })
 }
 

@@ -4,7 +4,7 @@ import ./contents { Block, BlockSize }
 import ./drives
 import ./scan { scan_tree }
 import ./stripes { Member, is_held }
-import ./trees { Drive, Entry, has_block }
+import ./trees { Drive, Entry, Tree, has_block }
 
 type Place { file: Size, offset: Size }
 
@@ -92,6 +92,25 @@ pub fn Sources.rescan(edit self, block_size: BlockSize) {
   for edit source in @by_drive {
     found = scan_tree(drives.open(source.drive), source.drive.tree, block_size) catch _ { continue }
     for entry in found.tree.entries { source.learn(entry) }
+    source.learn_grown_files(found.tree)
+  }
+}
+
+// A file that has been appended to still begins with its recorded blocks, though a scan cuts the
+// last of them differently. If it's been renamed too, as a log often is, its inode is the only
+// clue. A wrong guess does no harm, since each block is checked as it's read.
+fn Source.learn_grown_files(edit self, now: Tree) {
+  var by_inode = Map<Int, read Entry>()
+  for entry in now.entries {
+    if entry.kind is :file(file) { by_inode[file.inode] = entry }
+  }
+
+  for was in @drive.tree.entries {
+    :file(recorded) = was.kind else continue
+    entry = by_inode.get(recorded.inode) else continue
+    if entry.kind is :file(file) and file.contents.size > recorded.contents.size {
+      @learn(Entry { ..was, path: entry.path })
+    }
   }
 }
 

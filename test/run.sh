@@ -93,4 +93,12 @@ expect_exit 0 update spare
 expect_exit 1 rebuild spare c --into new
 expect_text 'lost: c/socket'
 
-chmod -R u+w a
+# A drive fails after a log on another has grown and been renamed, and a pipe has taken its name.
+echo more >> c/supplies
+mv c/supplies c/supplies.1
+mkfifo c/supplies
+mv a away
+expect_exit 0 rebuild spare a --into a
+test "$(fingerprint a)" = "$before"
+
+chmod -R u+w a away
