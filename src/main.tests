@@ -533,7 +533,8 @@ table TestMode | bits: Int {
   read_only    | 0o555
   set_user     | 0o4755
   set_group    | 0o2750
-  sticky       | 0o1777
+  sticky       | 0o1775
+  open         | 0o777
 }
 
 type Step =
@@ -697,6 +698,19 @@ test "after any history, each drive comes back as it was" (steps: List<Step>) wi
     for drive in TestDrive.all { take_step(:lose(drive)) }
     _ = ok("update spare")
     _ = ok("check spare")
+  })
+}
+
+// The runtime would deny the steps' own writes in such a folder, so its mode isn't drawn.
+test "a folder like /tmp comes back, with others' files and hard links in it" with scenarios {
+  with_station(() => {
+    furnish()
+    file = Spot { drive: :b, name: :one, folder: :one }
+    take_step(:link(file, to: :two, folder: :one))
+    take_step(:link(file, to: :three, folder: none))
+    take_step(:set_owner(file, 2))
+    on_disk(() => file_details.chmod("b/one", 0o1777))
+    for drive in TestDrive.all { take_step(:lose(drive)) }
   })
 }
 
