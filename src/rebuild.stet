@@ -24,9 +24,7 @@ pub fn run(spare_path: Path, name: Str, into: Path, only: [Text]) -> Bool {
       and every at in 1..drive.tree.entries.size { is_accounted_for(drive.tree.entries[at]) }
   }
 
-  claim if succeeds {
-    result == (Rebuild.report_lost never called and Rebuild.report_inexact never called)
-  }
+  claim if succeeds { result == has_named_nothing() }
 
   // A file can't get its name in a way that skips its checksum.
   claim never uses files except [
@@ -63,7 +61,13 @@ pub fn run(spare_path: Path, name: Str, into: Path, only: [Text]) -> Bool {
   rebuilt = rebuild.add_all(drive.tree.entries[1..], chosen)
 
   // A folder's mode may keep us out of it, and its time moves with each change, so it comes last.
-  for entry in reverse rebuilt { rebuild.set_details(entry) }
+  for entry in reverse rebuilt {
+    // The count is how the result knows of what's been named.
+    invariant (rebuild.problems() == 0) == has_named_nothing()
+
+    rebuild.set_details(entry)
+  }
+
   rebuild.target.finish()
   rebuild.set_details(top)
   rebuild.target.sync_top()
@@ -78,14 +82,27 @@ spec fn is_accounted_for(entry: Entry) -> Bool {
     or Rebuild.report_lost(entry: entry) called
 }
 
+spec fn has_named_nothing() -> Bool {
+  Rebuild.report_lost never called and Rebuild.report_inexact never called
+}
+
+spec fn Rebuild.problems(self) -> Int { @lost + @inexact }
+
 // Returns the entries that were rebuilt.
 fn Rebuild.add_all(edit self, entries: [Entry], chosen: [Str]) -> List<read Entry> {
   claim if succeeds {
     every entry in entries { not is_chosen(entry.path, chosen) or is_accounted_for(entry) }
   }
 
+  claim @problems() >= (old self).problems()
+  claim if succeeds {
+    (@problems() == (old self).problems()) == has_named_nothing()
+  }
+
   var rebuilt = List<read Entry>()
   for at, entry in entries {
+    invariant @problems() >= (old self).problems()
+    invariant (@problems() == (old self).problems()) == has_named_nothing()
     invariant every seen in entries[..at] {
       not is_chosen(seen.path, chosen) or is_accounted_for(seen)
     }
@@ -111,6 +128,10 @@ expect not is_within("ab", "a") and not is_within("a", "a/b")
 // Returns whether the entry was rebuilt, and names it if it wasn't.
 fn Rebuild.add(edit self, entry: Entry) -> Bool {
   claim if succeeds { is_accounted_for(entry) }
+  claim @problems() >= (old self).problems()
+  claim if succeeds {
+    (@problems() == (old self).problems()) == has_named_nothing()
+  }
 
   // A hard link only leads to another name of the same recorded file, which has been rebuilt.
   claim before Target.add_hard_link(_, path, to) {
@@ -144,6 +165,11 @@ fn Rebuild.add(edit self, entry: Entry) -> Bool {
 }
 
 fn Rebuild.set_details(edit self, entry: Entry) {
+  claim @problems() >= (old self).problems()
+  claim if succeeds {
+    (@problems() == (old self).problems()) == has_named_nothing()
+  }
+
   missed = @target.set_details(entry)
   if missed.size > 0 { @report_inexact(entry, missed.join(", ")) }
 }
