@@ -64,7 +64,20 @@ fn decayed_checksum(drive: Drive, entry: Entry, block_size: BlockSize) -> Checks
   if is_edited or found.checksum == was.contents.checksum { none } else { found.checksum }
 }
 
+// Nothing that a rebuild needs has changed.
+spec fn keeps_records(was: Catalog, now: Catalog) -> Bool {
+  now.block_size == was.block_size
+    and now.stripes == was.stripes
+    and now.drives.size >= was.drives.size
+    and every at, drive in was.drives {
+      now.drives[at].name == drive.name and now.drives[at].tree == drive.tree
+    }
+}
+
 pub fn add(spare_path: Path, name: Str, folder: Path) {
+  claim before Spare.save(_, saved) { last Spare.load returned was and keeps_records(was, saved) }
+  claim never uses files except [files.read, Spare.open_to_edit, Spare.save]
+
   spare = Spare.open_to_edit(spare_path)
   var catalog = spare.load()
   if catalog.drives.any(drive => drive.name == name) {
@@ -78,6 +91,9 @@ pub fn add(spare_path: Path, name: Str, folder: Path) {
 
 // Says where a drive is now. Its record stays, so the next update finds its files unchanged.
 pub fn relocate(spare_path: Path, name: Str, folder: Path) {
+  claim before Spare.save(_, saved) { last Spare.load returned was and keeps_records(was, saved) }
+  claim never uses files except [files.read, Spare.open_to_edit, Spare.save]
+
   spare = Spare.open_to_edit(spare_path)
   var catalog = spare.load()
   number = catalog.drive_number(name)

@@ -45,6 +45,17 @@ Init is cli.Cli
 Rebuild is cli.Cli { into as "--into FOLDER", only as "--only PATH" }
 Update is cli.Cli { allow_empty as "--allow-empty NAME" }
 
+// A new command can't write anything until it's listed here, and it needs claims of its own.
+claim never uses files except [
+  files.read,
+  Spare.create,
+  Spare.open_to_read,
+  drives.add,
+  drives.relocate,
+  update.run,
+  rebuild.run,
+]
+
 // Returns whether all is well.
 fn run(command: Command) -> Bool {
   match command {

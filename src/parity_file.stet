@@ -56,6 +56,8 @@ pub fn Writer.open(spare: Spare, take catalog: Catalog) -> Writer {
     saved.drives == (old catalog).drives and are_same(saved.stripes, (old catalog).stripes)
   }
 
+  claim before Writer.release_slots(_) { io.Folder.sync returned _ }
+
   is_taken = slots_in_use(catalog)
   var writer = Writer { file: spare.open_parity_to_write(), catalog, is_taken }
 

@@ -246,6 +246,8 @@ fn carry_out(job: Job, edit sources: Sources, edit writer: Writer) -> Bool {
   }
 
   if members == old_members { return false }
+
+  // allow(slow-guard): it only looks at the size of one block from each drive.
   writer.write(Job(job.replaces, members), blocks)
   blocks.size > 0
 }
