@@ -496,6 +496,35 @@ test "check finds damaged parity, and update --repair mends it" with scenarios {
   })
 }
 
+test "update --repair keeps damaged parity that can still give back a damaged file" with scenarios {
+  with_archive(() => {
+    if each(true, false) { decay("b/notes", 0) } else { decay_silently("b/notes", "c0ld") }
+    decay("spare/parity", 2 * 4096 + 4)
+    result = run_command("update spare --repair")
+    expect result.exit_code == 1
+      and result.stdout.ends_with(
+        "damaged: b/notes\n1 block of damaged parity kept, until those files are rebuilt\n"
+          + "0 blocks of parity written\n"
+      )
+
+    _ = ok("rebuild spare b --into new --only notes")
+    expect read_file_bytes("new/notes") == "cold".bytes
+    on_disk(() => file_details.copy_with_times("new/notes", "b/notes"))
+    expect ok("update spare --repair").ends_with("1 block of parity written\n")
+    _ = ok("check spare")
+  })
+}
+
+test "but it doesn't keep parity that's of no use to the file" with scenarios {
+  with_archive(() => {
+    decay("b/notes", 0)
+    decay("spare/parity", 2 * 4096 + 3)
+    expect run_command("update spare --repair").stdout
+      .ends_with("damaged: b/notes\nunprotected: b/notes\n1 block of parity written\n")
+    lose_and_rebuild("a")
+  })
+}
+
 test "any update rewrites parity that's missing or cut off" with scenarios {
   with_archive(() => {
     is_missing = each(true, false)

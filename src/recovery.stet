@@ -76,3 +76,26 @@ fn Recovery.lacking(self, member: Member) -> Lost {
     else return Lost { reason: "it needs a file that was removed from {drive.title_of("")}" }
   Lost { reason: "it needs {drive.title_of(path)}, which is changed, gone or unreadable" }
 }
+
+// Damaged parity is still good for a block that ends before the damage. Returns whether this slot's
+// can give back a block that its drive should hold, but doesn't.
+pub fn is_last_resort(spare: Spare, catalog: Catalog, slot: Size, edit sources: Sources) -> Bool {
+  claim every member: Member {
+    if (old sources).knows(member) { sources.knows(member) }
+  }
+
+  stripe = catalog.stripes[slot] else return false
+  file = spare.open_parity() catch io.Error { reason: :missing, .. } { return false }
+  at = slot * catalog.block_size
+  if at >= file.size() { return false }
+
+  var others = List<List<u8>>(), lacking = List<Member>()
+  for member in stripe.members {
+    if sources.read(member) is some(bytes) { others.push(bytes) } else { lacking.push(member) }
+  }
+
+  [member] = lacking else return false
+  if sources.path_of(member) is none { return false }
+  stored = file.read_exact(at, member.block.size) catch _ { none }
+  stored is some(bytes) and Block.of(parity.solve(bytes, others, member.block.size)) == member.block
+}

@@ -5,6 +5,7 @@ import ./drives
 import ./emptiness { refuse_if_emptied }
 import ./parity_file { Writer }
 import ./progress { are_enough, are_safe, is_attempted, is_done, loses_nothing }
+import ./recovery
 import ./report { Refusal, shown, warn }
 import ./scan { Depth }
 import ./sources { Sources }
@@ -49,6 +50,7 @@ pub fn run(spare_path: Path, batch: Batch?, allowed_empty: [Text], parity_depth:
     last Spare.save(_, saved) returned _
       and is_current(saved.stripes, saved.drives)
       and has_no_damage(saved.drives)
+      and forget_stripes returned 0
   }
 
   // Parity that's sound and up to date isn't written again.
@@ -71,18 +73,11 @@ pub fn run(spare_path: Path, batch: Batch?, allowed_empty: [Text], parity_depth:
     Console.print("{shown(drive.name)}: {changes.summary(found)}")
   }
 
-  // Once a damaged stripe is forgotten, its blocks are planned for like new ones.
+  var sources = Sources(current)
   unsound = parity_file.damaged_slots(spare, recorded, parity_depth)
-  spec loaded = recorded
-  for done, slot in unsound {
-    invariant recorded.stripes.size == loaded.stripes.size and every at in 0..loaded.stripes.size {
-      recorded.stripes[at] == if unsound[..done].has(at) { none } else { loaded.stripes[at] }
-    }
+  kept = forget_stripes(edit recorded, unsound, spare, edit sources)
 
-    recorded.stripes[slot] = none
-  }
-
-  var writer = Writer.open(spare, recorded), sources = Sources(current)
+  var writer = Writer.open(spare, recorded)
   written = write_stripes(edit writer, edit sources, spare, current, batch)
 
   failed = sources.into_failed_paths()
@@ -91,10 +86,49 @@ pub fn run(spare_path: Path, batch: Batch?, allowed_empty: [Text], parity_depth:
   }
 
   writer.commit(spare, current)
-  problems = problems_of(writer.catalog, failed)
+  var problems = problems_of(writer.catalog, failed)
+  if kept > 0 {
+    problems.push(
+      "{kept.with_noun("block", "blocks")} of damaged parity kept, until those files are rebuilt"
+    )
+  }
+
   for line in problems { Console.print(line) }
   Console.print("{written.with_noun("block", "blocks")} of parity written")
   problems.is_empty()
+}
+
+// Once a damaged stripe is forgotten, its blocks are planned for like new ones. Returns how many
+// had to be kept, since nothing else can give back a damaged file.
+fn forget_stripes(
+  edit catalog: Catalog,
+  unsound: [Size],
+  spare: Spare,
+  edit sources: Sources,
+) -> Size {
+  claim catalog.drives == old catalog.drives and catalog.stripes.size == old catalog.stripes.size
+  claim every slot, stripe in (old catalog).stripes {
+    catalog.stripes[slot] == stripe or unsound.has(slot)
+  }
+
+  claim if succeeds and result == 0 {
+    every slot in unsound { catalog.stripes[slot] is none }
+  }
+
+  claim every member: Member {
+    if (old sources).knows(member) { sources.knows(member) }
+  }
+
+  var kept = 0
+  for slot in unsound {
+    if recovery.is_last_resort(spare, catalog, slot, edit sources) {
+      kept += 1
+    } else {
+      catalog.stripes[slot] = none
+    }
+  }
+
+  kept
 }
 
 // Commits all but the last batch, and returns how many blocks of parity it wrote.
