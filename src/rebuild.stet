@@ -101,6 +101,7 @@ fn Rebuild.add_all(edit self, entries: [Entry], chosen: [Str]) -> List<read Entr
 
   var rebuilt = List<read Entry>()
   for at, entry in entries {
+    // The counts rise just when something is named, and no chosen entry is passed over.
     invariant @problems() >= (old self).problems()
     invariant (@problems() == (old self).problems()) == has_named_nothing()
     invariant every seen in entries[..at] {

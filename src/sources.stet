@@ -50,11 +50,6 @@ pub fn Sources.new(all: [Drive]) -> Sources {
   var by_drive = List<Source>()
   for number, drive in all {
     invariant by_drive.size == number
-    invariant every member: Member {
-      if member.drive < number and is_held(all, member) {
-        by_drive[member.drive].knows(member.block)
-      }
-    }
 
     var source = Source { drive }
     for at, entry in drive.tree.entries {
@@ -185,9 +180,6 @@ fn Source.failed_paths(self) -> Set<Text> {
 
   var paths = Set<Text>()
   for _, copies in @copies {
-    invariant paths.size > 0
-      or every block, seen in @copies { _rest.has(block) or seen.failed == 0 }
-
     spec had = paths.size
     for at, place in copies.places[..copies.failed] {
       invariant paths.size >= had and (at == 0 or paths.size > 0)

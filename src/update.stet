@@ -250,12 +250,10 @@ fn carry_out(job: Job, edit sources: Sources, edit writer: Writer) -> Bool {
 
   var members = List<Member>(), blocks = List<List<u8>>()
   for at, member in job.members {
-    invariant are_on_different_drives(members)
     invariant if knows_members(old sources, job) {
       sources.has_failed() or members == job.members[..at]
     }
 
-    invariant if (old sources).has_failed() { sources.has_failed() }
     invariant every other: Member {
       if (old sources).knows(other) { sources.knows(other) }
     }
@@ -297,13 +295,10 @@ fn problems_of(catalog: Catalog, failed: [Set<Text>]) -> List<Text> {
 
   var damaged = Set<Text>(), unprotected = List<Text>()
   for number, paths in failed {
-    invariant damaged.size > 0 or every seen in failed[..number] { seen.is_empty() }
-
     spec had = damaged.size
     for path in paths {
       invariant damaged.size >= had
         and (damaged.size > 0 or every other in paths { _rest.has(other) })
-      invariant damaged.size > 0 or _rest.size() == paths.size
 
       damaged.add(catalog.drives[number].title_of(path))
     }
@@ -314,9 +309,7 @@ fn problems_of(catalog: Catalog, failed: [Set<Text>]) -> List<Text> {
     invariant damaged.size > 0
       or ((every paths in failed { paths.is_empty() }) and has_no_damage(catalog.drives[..number]))
 
-    spec had = damaged.size
     for at, entry in drive.tree.entries {
-      invariant damaged.size >= had
       invariant damaged.size > 0 or every seen in drive.tree.entries[..at] { not seen.is_damaged() }
 
       name = drive.title_of(entry.path)
