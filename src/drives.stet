@@ -56,6 +56,13 @@ fn decayed_checksum(drive: Drive, entry: Entry, block_size: BlockSize) -> Checks
     holds != entry.checksum() and last Contents.read returned found and found.checksum == holds
   }
 
+  claim if succeeds and result is not none {
+    last io.File.stat returned stat
+      and stat.modified == entry.modified
+      and entry.kind is :file(was)
+      and stat.size == was.contents.size
+  }
+
   :file(was) = entry.kind else return none
   file = open(drive).open(entry.path)
   found = Contents.read(file, was.contents.size, block_size)

@@ -254,7 +254,7 @@ test "a stray file doesn't hide the loss of a drive of links and empty files" wi
 // Describes everything in a folder that a rebuild has to bring back.
 fn listing(top: Str) -> List<Text> {
   main_host().run_function(() => {
-    folder = io.Folder.open_to_read("./{top}")
+    folder = io.Folder.open_to_read(".").subfolder(top)
     var lines = List<Text>(), first_names = Map<Int, Text>()
     for entry in folder.walk("", _ => true) {
       details = file_details.metadata_in(folder, entry.name) else panic("it was just listed")
@@ -423,6 +423,18 @@ test "one file can be rebuilt alone, even if it's a second name of another" with
     expect ok("rebuild spare a --into new --only shelf/pump") == "2 rebuilt, 0 lost\n"
     expect names_in("new") == ["shelf"]
     expect read_file_bytes("new/shelf/pump") == noise(1, 9000)
+  })
+}
+
+test "one folder can be rebuilt alone, with all that's in it" with scenarios {
+  with_archive(() => {
+    put("a/manuals/old/boiler", "retired")
+    put("a/manuals2", "not this one")
+    _ = ok("update spare")
+    path: Str = each("manuals", "./manuals/")
+
+    expect ok("rebuild spare a --into new --only {path}") == "4 rebuilt, 0 lost\n"
+    expect listing("new/manuals") == listing("a/manuals") and names_in("new") == ["manuals"]
   })
 }
 
@@ -957,6 +969,18 @@ test "a hard link or an owner that can't be restored is named, and set-ID is dro
     on_disk(() => {
       expect file_details.metadata("new/stores", false)?.mode == 0o755
     })
+  })
+}
+
+test "on a disk without links, a symbolic link is named as lost" with scenarios {
+  with_archive(() => {
+    on_disk(() => file_details.make_symlink("stores", "c/link"))
+    _ = ok("update spare")
+    main_host().edit_disk(disk => { disk.supports_links = false })
+    result = run_command("rebuild spare c --into new")
+
+    expect result.exit_code == 1 and result.stdout.starts_with("lost: c/link: ")
+    expect result.stdout.ends_with("\n1 rebuilt, 1 lost\n") and names_in("new") == ["stores"]
   })
 }
 

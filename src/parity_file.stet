@@ -29,6 +29,11 @@ pub fn damaged_slots(spare: Spare, catalog: Catalog, depth: Depth) -> List<Size>
 }
 
 fn holds(file: io.File, at: Int, block: Block) -> Bool {
+  // Parity only passes if it was read, and has its checksum.
+  claim if result {
+    last io.File.read_exact returned some(bytes) and Block.of(bytes) == block
+  }
+
   found = file.read_exact(at, block.size) catch _ { return false }
   found is some(bytes) and Block.of(bytes) == block
 }

@@ -63,6 +63,14 @@ fn entry_of(path: Str, take kind: Kind, metadata: Metadata) -> Entry {
 
 // Adds nothing if the name has vanished since it was listed.
 fn Scanner.add(edit self, found: WalkEntry) {
+  // A name is only taken for a hard link to a file with the same inode on the same device.
+  claim every key, index in @linked {
+    (old @linked).get(key) == index
+      or (last file_trees.metadata_of returned some(seen)
+        and key == (seen.device, seen.inode)
+        and index == old @tree.entries.size)
+  }
+
   metadata = file_trees.metadata_of(found) else return
   path = system.decode_file_name(found.relative_path)
   identity = (metadata.device, metadata.inode)
@@ -108,6 +116,10 @@ fn Scanner.examine(edit self, found: WalkEntry, path: Str, metadata: Metadata) -
       or Contents.read never called
       or (last io.File.stat returned stat and stat.modified != metadata.modified)
   }
+
+  // An edit that's made while it's read isn't taken for damage.
+  claim identical(@suspects, old @suspects)
+    or (last io.File.stat returned stat and stat.modified == metadata.modified)
 
   if @depth is :quick and @known.unchanged(path, metadata) is some(was) { return was }
 

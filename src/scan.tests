@@ -41,6 +41,20 @@ test "links, pipes and modes are recorded, and lost+found isn't" {
   expect tree.entries[5].kind == :symlink("a".bytes)
 }
 
+test "a lost+found that isn't the file system's own is recorded" {
+  path: Str = each("a/lost+found/scrap", "lost+found")
+  Fs.files["drive/{path}"] = "abc".bytes
+
+  expect paths_in(scan_drive().tree).has(path)
+}
+
+test "a file that shrinks before it's read is recorded with what's left" {
+  Fs.files["drive/file"] = List.filled(5000, u8(7))
+  file = io.open("drive/file")
+
+  expect Contents.read(file, 9000, 4096) == Contents.read(file, 5000, 4096)
+}
+
 test "what can't be read is a failure, and the scan goes on" {
   for path in ["drive/a/file", "drive/b", "drive/c"] { Fs.files[path] = "abc".bytes }
   for name in ["a", "b"] { file_details.chmod("drive/{name}", 0) }
@@ -171,6 +185,18 @@ test "a new hard link doesn't hide damage, whichever name comes first" {
 
   expect Set.of(damaged_in(tree)) == Set.of(["a/{name}", "a/one"])
   expect file_at(tree, "a/{name}").contents == file_at(recorded, "a/one").contents
+}
+
+test "a damaged file keeps its own record when it's linked over another" {
+  recorded = settled_drive()
+  (kept, replaced): (Str, Str) = each(("one", "two"), ("two", "one"))
+  overwrite("drive/a/{kept}", "BAD")
+  io.remove("drive/a/{replaced}")
+  file_details.make_hard_link("drive/a/{kept}", "drive/a/{replaced}")
+  tree = scan_drive(recorded).tree
+
+  expect damaged_in(tree) == ["a/one", "a/two"]
+  expect file_at(tree, "a/{kept}").contents == file_at(recorded, "a/{kept}").contents
 }
 
 test "a sound file isn't damaged by being linked over one with its size and time" {

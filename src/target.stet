@@ -46,7 +46,18 @@ pub fn Target.add(self, entry: Entry, find: fn(Block) -> List<u8> fails Lost) {
     }
   }
 
-  // Until then it's only a draft.
+  // Nor is a link or a pipe, until it's been made.
+  claim if succeeds and entry.kind is :symlink(recorded) {
+    any FileControl.any_link_in(target, _, _) returned made {
+      target == recorded and made is not :failed(_)
+    }
+  }
+
+  claim if succeeds and entry.kind is :pipe {
+    any FileControl.make_pipe_in returned made { made is not :failed(_) }
+  }
+
+  // A file is only a draft until it's accepted.
   claim before io.Folder.create_new(_, name) { name == draft }
   claim never uses io.Folder.rename_new except [Target.accept_draft]
 
@@ -109,6 +120,8 @@ fn Target.accept_draft(self, path: Str, recorded: Contents) {
 
 // Returns what it wasn't able to set.
 pub fn Target.set_details(self, entry: Entry) -> List<Text> {
+  claim if succeeds and result.is_empty() { file_details.set_metadata never failed }
+
   var missed = List<Text>(), mode = Int(entry.mode)
   if not is_possible(() => {
     file_details.set_metadata(@top, entry.path, user: entry.user, group: entry.group)
