@@ -4,6 +4,9 @@
 - **Is a file damaged if a sound one with the same size and time is renamed onto its path?** It then
   differs from the record for its path. But calling that damage would drop the renamed file from the
   parity, against rule 3. So it's taken as a rename, and reported as changed.
+- **Should an update read everything?** It skips files that look unchanged, and only reads parity with
+  `--repair`. So it can exit with 0 after decay that it hasn't met, and rule 1 then fails for the files
+  that share those stripes. It stays quick, and `check` is what finds such decay.
 
 ## Rules that must always hold
 1. After an update that exits with 0, any one drive comes back as it then was, with its names,
@@ -52,8 +55,6 @@
 - An incomplete rebuild has a folder named .spare-drive-unfinished at its top. An update refuses a
   drive that has one, and a rebuild doesn't resume: the folder has to be emptied first.
 - If parity can't give a block, a rebuild takes it from any drive with a good copy, even the lost one.
-- A rebuild finds a file that's been both appended to and renamed since the update by its inode. If
-  that has changed too, the file has to be given its old name again.
 - An owner, mode, time or hard link that can't be restored is named as `inexact`, and the file is
   kept. A file whose owner can't be restored loses its set-ID bits.
 - In a report, a control character, a backslash or a byte that isn't UTF-8 is written as `\xNN`.
