@@ -32,6 +32,7 @@ pub fn run(spare_path: Path, batch: Batch?, allowed_empty: [Text], parity_depth:
     allowed == allowed_empty and last Spare.load returned saved and was == saved.drives
   }
 
+  claim before refuse_if_emptied(_, now, _) { last current_drives returned found and now == found }
   claim before Writer.commit(_, _, committed) {
     any refuse_if_emptied(_, now, _) returned _ { have_same_records(now, committed) }
   }
