@@ -1276,3 +1276,41 @@ test "decay that an update meets as it writes parity is remembered through a ren
     expect read_file_bytes("new/old") == noise(2, 5000)
   })
 }
+
+test "a damaged file stays rebuildable through an update, though a log on another drive grew"
+    with scenarios {
+  with_archive(() => {
+    decay("b/notes", 0)
+    put("a/manuals/pump", noise(1, 9000) + "one more page".bytes)
+    expect run_command("update spare").stdout.contains("damaged: b/notes\n")
+
+    expect ok("rebuild spare b --into new --only notes") == "1 rebuilt, 0 lost\n"
+    expect read_file_bytes("new/notes") == "cold".bytes
+  })
+}
+
+// Runs an update in batches of one block, until the spare fails after this many syncs.
+fn cut_update_short(syncs: Int) {
+  main_host().edit_disk(disk => { disk.syncs_before_failure = syncs })
+  _ = run_command("update spare --batch 1 --allow-empty b --allow-empty c")
+  main_host().edit_disk(disk => { disk.syncs_before_failure = none })
+  power_loss()
+}
+
+test "an update that's cut short costs no file, though logs on the other drives grew"
+    with scenarios {
+  with_archive(() => {
+    put("b/log", noise(2, 5000) + "one more line".bytes)
+    put("c/stores", noise(3, 100) + "one more line".bytes)
+    cut_update_short(each(0..20))
+    lose_and_rebuild("a")
+  })
+}
+
+test "a log that grew and was renamed is found, even if its inode has changed" with scenarios {
+  with_archive(() => {
+    put("b/log.1", noise(2, 5000) + "one more line".bytes)
+    on_disk(() => io.remove("b/log"))
+    lose_and_rebuild("a")
+  })
+}
