@@ -831,9 +831,8 @@ test "a drive that fails some time after an update comes back, but for what's na
   })
 }
 
-// Drawn steps seldom meet at one file.
-test "so does one that fails after any two changes to one file on another" with scenarios {
-  set_time_limit(120s)
+// Chooses two changes to one file on drive b, since drawn steps seldom meet at one.
+fn each_two_changes() -> List<Step> {
   file = Spot { drive: :b, name: :one, folder: :one }
   changes: List<Step> = [
     :append(file, is_long: false),
@@ -847,9 +846,14 @@ test "so does one that fails after any two changes to one file on another" with 
     :symlink(Spot { drive: :b, name: :one }, target: :two),
   ]
 
+  [changes[each(0..changes.size)], changes[each(0..changes.size)]]
+}
+
+test "so does one that fails after any two changes to one file on another" with scenarios {
+  set_time_limit(120s)
   with_station(() => {
     furnish()
-    expect_rebuild_after([changes[each(0..changes.size)], changes[each(0..changes.size)]], :a)
+    expect_rebuild_after(each_two_changes(), :a)
   })
 }
 
@@ -1312,5 +1316,75 @@ test "a log that grew and was renamed is found, even if its inode has changed" w
     put("b/log.1", noise(2, 5000) + "one more line".bytes)
     on_disk(() => io.remove("b/log"))
     lose_and_rebuild("a")
+  })
+}
+
+fn Step.changes_only_others(self, than: TestDrive) -> Bool {
+  match self {
+    :update(_) | :lose(_) => false
+    :move(from, to) => from.drive != than and to.drive != than
+    :write(spot, _, _, _)
+      | :append(spot, _)
+      | :remove(spot)
+      | :rename(spot, _, _)
+      | :link(spot, _, _)
+      | :symlink(spot, _)
+      | :make_folder(spot)
+      | :make_pipe(spot)
+      | :set_mode(spot, _)
+      | :set_owner(spot, _) => spot.drive != than
+  }
+}
+
+// Why an update leaves some of its work undone.
+type Hindrance = cut_short(syncs: Syncs) | damaged_files
+type Syncs = Int where 0 <= it < 30
+
+// Changes the other drives, runs a hindered update, and loses drive a. Whatever the spare could
+// have given back before that update, it still has to.
+fn expect_update_to_cost_nothing(changes: [Step], hindrance: Hindrance) {
+  for step in changes {
+    if step.changes_only_others(than: :a) { take_step(step) }
+  }
+
+  if hindrance is not :cut_short(_) {
+    for file in files_on(:a) { decay_silently(file.path, file.contents.map(byte => ~byte)) }
+  }
+
+  for name in names_in("spare") {
+    write_file("earlier/{name}", read_file_bytes("spare/{name}") else panic("it was just listed"))
+  }
+
+  if hindrance is :cut_short(syncs) {
+    cut_update_short(syncs)
+  } else {
+    expect run_command("update spare --repair --allow-empty b --allow-empty c").exit_code < 2
+  }
+
+  wipe("a")
+  for spare in ["earlier", "spare"] {
+    expect run_command("rebuild {spare} a --into from-{spare}").exit_code < 2
+  }
+
+  expect Set.of(listing("from-spare")).has_all(Set.of(listing("from-earlier")))
+}
+
+test "an update that can't finish its work costs no file that could be rebuilt before it" (
+  changes: List<Step>,
+  hindrance: Hindrance,
+) with scenarios {
+  set_time_limit(120s)
+  with_archive(() => {
+    furnish()
+    expect_update_to_cost_nothing(changes, hindrance)
+  })
+}
+
+test "nor does one after any two changes to one file on another drive" with scenarios {
+  set_time_limit(120s)
+  with_station(() => {
+    furnish()
+    hindrance: Hindrance = each(:cut_short(syncs: 12), :damaged_files)
+    expect_update_to_cost_nothing(each_two_changes(), hindrance)
   })
 }
