@@ -10,11 +10,13 @@ pub type BlockSize = Int where 4096 <= it <= 1 << 26 and it % 4096 == 0
 // or a copy within a drive, makes no difference to parity.
 pub data Block { size: Size, checksum: [u8; 16] }
 
-pub fn Block.of(bytes: [u8]) -> Block {
-  digest = sha256.sha256(bytes)
+pub fn Block.of(bytes: [u8]) -> Block { Block.with_digest(bytes.size, sha256.sha256(bytes)) }
+
+// Returns the block whose bytes have this SHA-256.
+pub fn Block.with_digest(size: Size, digest: Checksum) -> Block {
   var checksum = [u8(0); 16]
   checksum.copy_from(digest[..16])
-  Block { size: bytes.size, checksum }
+  Block { size, checksum }
 }
 
 expect codec.hex(Block.of("abc").checksum) == "ba7816bf8f01cfea414140de5dae2223"

@@ -2,6 +2,7 @@
 import io
 import ./catalog { Catalog }
 import ./contents { Block }
+import ./outgrown { Search }
 import ./parity
 import ./report { warn }
 import ./sources { Sources }
@@ -17,7 +18,7 @@ pub type Recovery {
   slots: Map<Block, Size>,
   parity_file: io.File?,
   sources: Sources,
-  has_rescanned: Bool = false,
+  searches: List<Search> = [],  // one for each drive, once they've been scanned again
 }
 
 pub fn Recovery.new(spare: Spare, catalog: Catalog, drive: Size) -> Recovery {
@@ -46,10 +47,30 @@ pub fn Recovery.block(edit self, block: Block) -> List<u8> {
 
 fn Recovery.find(edit self, member: Member) -> List<u8>? {
   found = @sources.read_anywhere(member)
-  if found is not none or @has_rescanned { return found }
-  @sources.rescan(@catalog.block_size)
-  @has_rescanned = true
+  if found is not none or not @searches.is_empty() { return found }
+  for number, drive in @catalog.drives {
+    now = @sources.rescan(number, @catalog.block_size)
+    @searches.push(Search(drive, now, blocks_in_stripes(@catalog, number), @catalog.block_size))
+  }
+
   @sources.read_anywhere(member)
+}
+
+fn blocks_in_stripes(catalog: Catalog, drive: Size) -> List<Block> {
+  catalog.stripes.filter_map(slot => {
+    stripe = try slot
+    stripe.members.first_where(member => member.drive == drive)?.block
+  })
+}
+
+// Like `find`, but goes on to search the member's drive, which may take as long as reading it.
+fn Recovery.find_or_search(edit self, member: Member) -> List<u8>? {
+  if @find(member) is some(bytes) { return bytes }
+  for found in @searches[member.drive].look_for(member.block) {
+    @sources.learn_place(member.drive, found)
+  }
+
+  @sources.read(member)
 }
 
 fn Recovery.compute(edit self, block: Block) -> List<u8> {
@@ -58,7 +79,7 @@ fn Recovery.compute(edit self, block: Block) -> List<u8> {
   var others = List<List<u8>>()
   for member in stripe.members {
     if member.drive == @drive { continue }
-    others.push(@find(member) else fail @lacking(member))
+    others.push(@find_or_search(member) else fail @lacking(member))
   }
 
   // Only as much parity as the block is long has to be sound.

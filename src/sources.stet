@@ -2,6 +2,7 @@
 import io
 import ./contents { Block, BlockSize }
 import ./drives
+import ./outgrown { Found }
 import ./scan { scan_tree }
 import ./stripes { Member, is_held }
 import ./trees { Drive, Entry, Tree, has_block }
@@ -81,19 +82,29 @@ fn Source.learn(edit self, entry: Entry) {
   @paths.push(entry.path)
 }
 
-// Learns where the blocks are now, since files may have moved after they were recorded. What can't
-// be read just isn't found.
-pub fn Sources.rescan(edit self, block_size: BlockSize) {
-  for edit source in @by_drive {
-    found = scan_tree(drives.open(source.drive), source.drive.tree, block_size) catch _ { continue }
-    for entry in found.tree.entries { source.learn(entry) }
-    source.learn_grown_files(found.tree)
+// Learns where a drive's blocks are now, since files may have moved after they were recorded, and
+// returns what it found. What can't be read just isn't found.
+pub fn Sources.rescan(edit self, drive: Size, block_size: BlockSize) -> Tree {
+  edit source = @by_drive[drive]
+  found = scan_tree(drives.open(source.drive), source.drive.tree, block_size) catch _ {
+    return Tree {}
   }
+
+  for entry in found.tree.entries { source.learn(entry) }
+  source.learn_grown_files(found.tree)
+  found.tree
+}
+
+pub fn Sources.learn_place(edit self, drive: Size, found: Found) {
+  edit source = @by_drive[drive]
+  place = Place { file: source.paths.size, offset: found.offset }
+  source.copies.get_or_insert(found.block, Copies {}).places.push(place)
+  source.paths.push(found.path)
 }
 
 // A file that has been appended to still begins with its recorded blocks, though a scan cuts the
-// last of them differently. If it's been renamed too, as a log often is, its inode is the only
-// clue. A wrong guess does no harm, since each block is checked as it's read.
+// last of them differently. If it's been renamed too, as a log often is, its inode saves a
+// search. A wrong guess does no harm, since each block is checked as it's read.
 fn Source.learn_grown_files(edit self, now: Tree) {
   var by_inode = Map<Int, read Entry>()
   for entry in now.entries {
