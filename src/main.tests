@@ -1388,3 +1388,17 @@ test "nor does one after any two changes to one file on another drive" with scen
     expect_update_to_cost_nothing(each_two_changes(), hindrance)
   })
 }
+
+test "a power cut that undoes a change on one drive costs no file on another" with scenarios {
+  with_archive(() => {
+    on_disk(() => if each(true, false) {
+      io.open_to_write("b/log").add("one more line")
+    } else {
+      io.save("c/new", noise(4, 9000), durable: false)
+    })
+
+    _ = ok("update spare")
+    power_loss()
+    lose_and_rebuild("a")
+  })
+}
