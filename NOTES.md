@@ -43,6 +43,8 @@
 - A file or folder that can't be read while the drives are scanned stops the whole update, since it
   would otherwise be taken as removed.
 - A file that changes or can't be read after that scan is named as damaged, and the update goes on.
+- An update has Linux write new and changed files out to their drives before their parity is saved.
+  If a drive reports an error in that, the update stops.
 - Damaged parity that can still give back a damaged file is kept, even by `--repair`, and the update
   says so. The other blocks of that stripe may not be rebuildable until it's repaired.
 - An update that's cut short keeps its finished batches. From the first of those on, the earlier

@@ -29,6 +29,30 @@ fn scan(drive: Drive, block_size: BlockSize, depth: Depth) -> Scan {
   scan_tree(top, drive.tree, block_size, depth)
 }
 
+// Makes the files with new blocks durable, with their names. If a power cut undid one after it had
+// gone into the parity, the other blocks of its stripes couldn't be rebuilt.
+pub fn sync_new_blocks(was: Drive, now: Drive) {
+  claim never uses files except [files.read, io.Folder.sync]
+
+  recorded = was.tree.blocks()
+  var paths = Set<Str>()
+  for entry in now.tree.entries {
+    if entry.blocks().all(block => recorded.has(block)) { continue }
+    var path: Str = entry.path
+    while not paths.has(path) {
+      paths.add(path)
+      path = if path.cut_last('/') is (folder, some(_)) { folder } else { "" }
+    }
+  }
+
+  for path in paths {
+    // A disc has nothing to sync, and a file that's gone since the scan is named when it's read.
+    open(now).sync(path) catch e {
+      if e.reason is :other | :full | :too_many | :busy | :canceled { fail e }
+    }
+  }
+}
+
 // Records what these files hold, if they've decayed, so that they're still known after a rename.
 pub fn note_damage(edit drive: Drive, paths: Set<Text>, block_size: BlockSize) {
   claim drive.is_same_but_for_new_damage(old drive)

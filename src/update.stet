@@ -24,6 +24,7 @@ pub fn run(spare_path: Path, batch: Batch?, allowed_empty: [Text], parity_depth:
   claim never uses files except [
     files.read,
     Spare.open_to_edit,
+    drives.sync_new_blocks,
     Writer.open,
     Writer.write,
     Writer.commit,
@@ -73,6 +74,8 @@ pub fn run(spare_path: Path, batch: Batch?, allowed_empty: [Text], parity_depth:
     found = changes.between(recorded.drives[number].tree, drive.tree)
     Console.print("{shown(drive.name)}: {changes.summary(found)}")
   }
+
+  for number, drive in current { drives.sync_new_blocks(recorded.drives[number], drive) }
 
   var sources = Sources(current)
   unsound = parity_file.damaged_slots(spare, recorded, parity_depth)
