@@ -1402,3 +1402,19 @@ test "a power cut that undoes a change on one drive costs no file on another" wi
     lose_and_rebuild("a")
   })
 }
+
+test "update --repair keeps parity that a damaged file needs, though another file moved or grew"
+    with scenarios {
+  with_archive(() => {
+    decay("b/notes", 0)
+    decay("spare/parity", 2 * 4096 + 4)
+    if each(true, false) {
+      put("a/manuals/pump", noise(1, 9000) + "one more page".bytes)
+    } else {
+      on_disk(() => file_details.move("a/manuals/pump", "c/pump"))
+    }
+
+    expect run_command("update spare --repair --allow-empty a").exit_code == 1
+    expect ok("rebuild spare b --into new --only notes") == "1 rebuilt, 0 lost\n"
+  })
+}
