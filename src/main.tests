@@ -1337,8 +1337,18 @@ fn Step.changes_only_others(self, than: TestDrive) -> Bool {
 }
 
 // Why an update leaves some of its work undone.
-type Hindrance = cut_short(syncs: Syncs) | damaged_files
+type Hindrance = cut_short(syncs: Syncs) | damaged_files | damaged_files_and_parity
 type Syncs = Int where 0 <= it < 30
+
+// Damages each stripe's parity where drive a's block doesn't need it, if there's such a place.
+fn decay_parity_past_drive_a() {
+  catalog = Catalog.decode(read_file_bytes("spare/catalog") else []) else panic("no catalog")
+  for slot in 0..catalog.stripes.size {
+    stripe = catalog.stripes[slot] else continue
+    size = stripe.members.first_where(member => member.drive == 0)?.block.size else 0
+    if size < stripe.parity.size { decay("spare/parity", slot * catalog.block_size + size) }
+  }
+}
 
 // Changes the other drives, runs a hindered update, and loses drive a. Whatever the spare could
 // have given back before that update, it still has to.
@@ -1351,6 +1361,7 @@ fn expect_update_to_cost_nothing(changes: [Step], hindrance: Hindrance) {
     for file in files_on(:a) { decay_silently(file.path, file.contents.map(byte => ~byte)) }
   }
 
+  if hindrance is :damaged_files_and_parity { decay_parity_past_drive_a() }
   for name in names_in("spare") {
     write_file("earlier/{name}", read_file_bytes("spare/{name}") else panic("it was just listed"))
   }
@@ -1383,8 +1394,10 @@ test "an update that can't finish its work costs no file that could be rebuilt b
 test "nor does one after any two changes to one file on another drive" with scenarios {
   set_time_limit(120s)
   with_station(() => {
+    // These come first on their drive, and are shorter than the blocks in their stripes.
+    for name in ["i", "k"] { put("a/{name}", name) }
     furnish()
-    hindrance: Hindrance = each(:cut_short(syncs: 12), :damaged_files)
+    hindrance: Hindrance = each(:cut_short(syncs: 12), :damaged_files, :damaged_files_and_parity)
     expect_update_to_cost_nothing(each_two_changes(), hindrance)
   })
 }
