@@ -3,11 +3,13 @@ import io
 import ./recovery { Lost, Recovery }
 import ./report { Refusal, shown }
 import ./spare { Spare }
+import ./stripes { Member }
 import ./target { Target }
 import ./trees { Drive, Entry }
 
 type Rebuild {
   drive: read Drive,
+  number: Size,  // the drive's
   target: Target,
   recovery: Recovery,
   linkable: Map<Text, Text> = Map(),  // a rebuilt name for each inode, by its first recorded name
@@ -54,8 +56,9 @@ pub fn run(spare_path: Path, name: Str, into: Path, only: [Text]) -> Bool {
 
   var rebuild = Rebuild {
     drive,
+    number,
     target: Target.create(into, catalog.block_size),
-    recovery: Recovery(spare, catalog, number),
+    recovery: Recovery(spare, catalog),
   }
 
   rebuilt = rebuild.add_all(drive.tree.entries[1..], chosen)
@@ -150,7 +153,7 @@ fn Rebuild.add(edit self, entry: Entry) -> Bool {
     @report_inexact(entry, "hard link")
   }
 
-  @target.add(entry, block => @recovery.block(block)) catch e {
+  @target.add(entry, block => @recovery.block(Member { drive: @number, block })) catch e {
     reason = match e {
       Lost(lost) => lost.reason
       io.Error(error) if target.is_about_one_name(error.reason) => error.unquoted()

@@ -1,4 +1,4 @@
-// Computes the blocks of a lost drive from the parity and the other drives.
+// Computes a drive's blocks from the parity and the other drives.
 import io
 import ./catalog { Catalog }
 import ./contents { Block }
@@ -14,20 +14,19 @@ pub data Lost { reason: Text }
 
 pub type Recovery {
   catalog: read Catalog,
-  drive: Size,
-  slots: Map<Block, Size>,
+  slots: Map<Member, Size>,
   parity_file: io.File?,
   sources: Sources,
   searches: List<Search> = [],  // one for each drive, once they've been scanned again
 }
 
-pub fn Recovery.new(spare: Spare, catalog: Catalog, drive: Size) -> Recovery {
-  var slots = Map<Block, Size>()
+pub fn Recovery.new(spare: Spare, catalog: Catalog) -> Recovery {
+  from catalog
+
+  var slots = Map<Member, Size>()
   for slot in 0..catalog.stripes.size {
     stripe = catalog.stripes[slot] else continue
-    for member in stripe.members {
-      if member.drive == drive { slots[member.block] = slot }
-    }
+    for member in stripe.members { slots[member] = slot }
   }
 
   parity_file: io.File? = spare.open_parity() catch e {
@@ -35,14 +34,14 @@ pub fn Recovery.new(spare: Spare, catalog: Catalog, drive: Size) -> Recovery {
     none
   }
 
-  Recovery { catalog, drive, slots, parity_file, sources: Sources(catalog.drives) }
+  Recovery { catalog, slots, parity_file, sources: Sources(catalog.drives) }
 }
 
 // Parity comes first, so that a failing drive is read as little as possible.
-pub fn Recovery.block(edit self, block: Block) -> List<u8> {
-  claim if succeeds { Block.of(result) == block }
+pub fn Recovery.block(edit self, member: Member) -> List<u8> {
+  claim if succeeds { Block.of(result) == member.block }
 
-  @compute(block) catch lost { @find(Member { drive: @drive, block }) else fail lost }
+  @compute(member) catch lost { @find(member) else fail lost }
 }
 
 fn Recovery.find(edit self, member: Member) -> List<u8>? {
@@ -73,12 +72,13 @@ fn Recovery.find_or_search(edit self, member: Member) -> List<u8>? {
   @sources.read(member)
 }
 
-fn Recovery.compute(edit self, block: Block) -> List<u8> {
-  slot = @slots.get(block) else fail Lost { reason: "no update has protected all of it" }
+fn Recovery.compute(edit self, wanted: Member) -> List<u8> {
+  block = wanted.block
+  slot = @slots.get(wanted) else fail Lost { reason: "no update has protected all of it" }
   stripe = @catalog.stripes[slot] else panic("only slots that are in use are listed")
   var others = List<List<u8>>()
   for member in stripe.members {
-    if member.drive == @drive { continue }
+    if member == wanted { continue }
     others.push(@find_or_search(member) else fail @lacking(member))
   }
 
@@ -98,25 +98,32 @@ fn Recovery.lacking(self, member: Member) -> Lost {
   Lost { reason: "it needs {drive.title_of(path)}, which is changed, gone or unreadable" }
 }
 
-// Damaged parity is still good for a block that ends before the damage. Returns whether this slot's
-// can give back a block that its drive should hold, but doesn't.
-pub fn is_last_resort(spare: Spare, catalog: Catalog, slot: Size, edit sources: Sources) -> Bool {
+// Damaged parity is still good for a block that ends before the damage. Returns those of these
+// slots from which a rebuild would get back a block that its drive should hold, but doesn't.
+pub fn last_resorts(
+  spare: Spare,
+  catalog: Catalog,
+  slots: [Size],
+  edit sources: Sources,
+) -> Set<Size> {
   claim every member: Member {
     if (old sources).knows(member) { sources.knows(member) }
   }
 
-  stripe = catalog.stripes[slot] else return false
-  file = spare.open_parity() catch io.Error { reason: :missing, .. } { return false }
-  at = slot * catalog.block_size
-  if at >= file.size() { return false }
+  var needed = Set<Size>()
+  if slots.is_empty() { return needed }
+  size = spare.open_parity().size() catch io.Error { reason: :missing, .. } { return needed }
 
-  var others = List<List<u8>>(), lacking = List<Member>()
-  for member in stripe.members {
-    if sources.read(member) is some(bytes) { others.push(bytes) } else { lacking.push(member) }
+  var recovery = Recovery(spare, catalog)
+  for slot in slots {
+    stripe = catalog.stripes[slot] else continue
+    if slot * catalog.block_size >= size { continue }
+    for member in stripe.members {
+      if sources.path_of(member) is none or sources.read(member) is not none { continue }
+      _ = recovery.compute(member) catch _ { continue }
+      needed.add(slot)
+    }
   }
 
-  [member] = lacking else return false
-  if sources.path_of(member) is none { return false }
-  stored = file.read_exact(at, member.block.size) catch _ { none }
-  stored is some(bytes) and Block.of(parity.solve(bytes, others, member.block.size)) == member.block
+  needed
 }

@@ -123,13 +123,10 @@ fn forget_stripes(
     if (old sources).knows(member) { sources.knows(member) }
   }
 
+  needed = recovery.last_resorts(spare, catalog, unsound, edit sources)
   var kept = 0
   for slot in unsound {
-    if recovery.is_last_resort(spare, catalog, slot, edit sources) {
-      kept += 1
-    } else {
-      catalog.stripes[slot] = none
-    }
+    if needed.has(slot) { kept += 1 } else { catalog.stripes[slot] = none }
   }
 
   kept
