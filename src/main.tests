@@ -1431,3 +1431,16 @@ test "update --repair keeps parity that a damaged file needs, though another fil
     expect ok("rebuild spare b --into new --only notes") == "1 rebuilt, 0 lost\n"
   })
 }
+
+test "damaged parity that was kept is mended by the update after its file is back" with scenarios {
+  with_archive(() => {
+    decay("b/notes", 0)
+    decay("spare/parity", 2 * 4096 + 4)
+    expect run_command("update spare --repair").stdout.contains("1 block of damaged parity kept")
+
+    _ = ok("rebuild spare b --into new --only notes")
+    on_disk(() => file_details.copy_with_times("new/notes", "b/notes"))
+    _ = ok("update spare")
+    lose_and_rebuild("a")
+  })
+}
