@@ -1444,3 +1444,60 @@ test "damaged parity that was kept is mended by the update after its file is bac
     lose_and_rebuild("a")
   })
 }
+
+type Repair =
+  | spoil_file
+  | restore_file
+  | spoil_parity
+  | cut_parity
+  | grow_other_drive
+  | update
+  | repair
+
+// Only decay that no update has looked for may outlast one that exits with 0.
+fn expect_known_damage_to_be_mended(steps: [Repair]) {
+  with_station(() => {
+    put("a/long", noise(1, 100))
+    put_dated("b/short", january)
+    _ = ok("update spare")
+
+    var is_decay_unseen = false
+    for number, step in steps {
+      match step {
+        :spoil_file => put_dated("b/short", january_decayed)
+        :restore_file => put_dated("b/short", january)
+        :grow_other_drive => put("c/{number}", noise(10 + number, 9000))
+        :cut_parity => on_disk(() => io.open_to_write("spare/parity").resize(50))
+        :spoil_parity => {
+          on_disk(() => io.open_to_write("spare/parity").write_at(50, "spoiled"))
+          is_decay_unseen = true
+        }
+        :update | :repair => {
+          result =
+            run_command(if step is :repair { "update spare --repair" } else { "update spare" })
+          if step is :repair { is_decay_unseen = false }
+          if result.exit_code == 0 and not is_decay_unseen { _ = ok("check spare") }
+        }
+      }
+    }
+  })
+}
+
+test "no update exits with 0 while parity has damage that one has met" (steps: List<Repair>)
+    with scenarios {
+  set_time_limit(120s)
+  expect_known_damage_to_be_mended(steps + [:restore_file, :update])
+}
+
+test "nor does one after parity was kept, whatever came next" with scenarios {
+  harm: Repair = each(:spoil_parity, :cut_parity)
+  expect_known_damage_to_be_mended([
+    :spoil_file,
+    harm,
+    :repair,
+    each(Repair.all),
+    :update,
+    :restore_file,
+    :update,
+  ])
+}
