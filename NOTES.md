@@ -46,7 +46,8 @@
 - An update has Linux write new and changed files out to their drives before their parity is saved.
   If a drive reports an error in that, the update stops.
 - Damaged parity that can still give back a damaged file is kept, even by `--repair`, and the update
-  says so. The other blocks of that stripe may not be rebuildable until it's repaired.
+  says so. The other blocks of that stripe may not be rebuildable until it's repaired, which any
+  update does once the file is back.
 - An update that's cut short keeps its finished batches. From the first of those on, the earlier
   versions of changed files are forgotten, even if their new versions aren't protected yet.
 - Moving a file to another drive isn't a rename, and does rewrite parity.

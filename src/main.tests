@@ -1346,7 +1346,9 @@ fn decay_parity_past_drive_a() {
   for slot in 0..catalog.stripes.size {
     stripe = catalog.stripes[slot] else continue
     size = stripe.members.first_where(member => member.drive == 0)?.block.size else 0
-    if size < stripe.parity.size { decay("spare/parity", slot * catalog.block_size + size) }
+    if stripe.members.any(member => member.block.size > size) {
+      decay("spare/parity", slot * catalog.block_size + size)
+    }
   }
 }
 

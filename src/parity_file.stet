@@ -12,7 +12,8 @@ import ./spare { Spare }
 import ./stripes { Job, Member, Stripe, are_same, is_carried_out, stripe_at }
 import ./trees { Drive }
 
-// Returns the slots whose parity is cut off, or, in a thorough look, unreadable or wrong.
+// Returns the slots whose parity is recorded as damaged or is cut off, or, in a thorough look, is
+// unreadable or wrong.
 pub fn damaged_slots(spare: Spare, catalog: Catalog, depth: Depth) -> List<Size> {
   opened: io.File? = spare.open_parity() catch io.Error { reason: :missing, .. } { none }
   size = opened?.size() else 0
@@ -20,8 +21,9 @@ pub fn damaged_slots(spare: Spare, catalog: Catalog, depth: Depth) -> List<Size>
   for slot in 0..catalog.stripes.size {
     stripe = catalog.stripes[slot] else continue
     at = slot * catalog.block_size
-    is_sound = at + stripe.parity.size <= size
-      and (depth is :quick or (opened is some(file) and holds(file, at, stripe.parity)))
+    is_sound = stripe.parity is some(block)
+      and at + block.size <= size
+      and (depth is :quick or (opened is some(file) and holds(file, at, block)))
     if not is_sound { damaged.push(slot) }
   }
 

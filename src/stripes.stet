@@ -6,9 +6,9 @@ import ./trees { Drive, has_block }
 // A block of the drive with this number.
 pub data Member { drive: Size, block: Block }
 
-// Some blocks, and the checksum of their parity. Stripes are numbered by their slot in the parity
-// file.
-pub type Stripe { pub readonly members: List<Member>, pub readonly parity: Block }
+// Some blocks, and the checksum of their parity, or none if that's known to be damaged. Stripes are
+// numbered by their slot in the parity file.
+pub type Stripe { pub readonly members: List<Member>, pub readonly parity: Block? }
   // Losing a drive takes at most one block from a stripe.
   // allow(slow-guard): it only has as many members as there are drives.
   claim are_on_different_drives(@members)
@@ -20,6 +20,8 @@ pub fn Stripe.new(take members: List<Member>, parity: Block) -> Stripe {
 
   Stripe { members, parity }
 }
+
+pub fn Stripe.mark_damaged(edit self) { @parity = none }
 
 pub spec fn are_on_different_drives(members: [Member]) -> Bool {
   every later in 0..members.size {

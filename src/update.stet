@@ -10,7 +10,9 @@ import ./report { Refusal, shown, warn }
 import ./scan { Depth }
 import ./sources { Sources }
 import ./spare { Spare }
-import ./stripes { Job, Member, Stripe, are_on_different_drives, is_current, is_held, is_placed }
+import ./stripes {
+  Job, Member, Stripe, are_on_different_drives, is_current, is_held, is_placed, stripe_at,
+}
 import ./target
 import ./trees { Drive }
 
@@ -115,8 +117,11 @@ fn forget_stripes(
     catalog.stripes[slot] == stripe or unsound.has(slot)
   }
 
-  claim if succeeds and result == 0 {
-    every slot in unsound { catalog.stripes[slot] is none }
+  // One that's kept is recorded as damaged, so that later updates know.
+  claim if succeeds {
+    every slot in unsound {
+      if stripe_at(catalog.stripes, slot) is some(stripe) { stripe.parity is none and result > 0 }
+    }
   }
 
   claim every member: Member {
@@ -126,7 +131,12 @@ fn forget_stripes(
   needed = recovery.last_resorts(spare, catalog, unsound, edit sources)
   var kept = 0
   for slot in unsound {
-    if needed.has(slot) { kept += 1 } else { catalog.stripes[slot] = none }
+    if needed.has(slot) and edit catalog.stripes[slot] is some(stripe) {
+      stripe.mark_damaged()
+      kept += 1
+    } else {
+      catalog.stripes[slot] = none
+    }
   }
 
   kept
