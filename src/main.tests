@@ -1503,3 +1503,44 @@ test "nor does one after parity was kept, whatever came next" with scenarios {
     :update,
   ])
 }
+
+// Runs a rebuild on a disk with this much room.
+fn rebuild_with_room(arguments: Str, free_bytes: Int) -> CommandResult {
+  main_host().edit_disk(disk => { disk.free_bytes = free_bytes })
+  result = run_command("rebuild {arguments}")
+  main_host().edit_disk(disk => { disk.free_bytes = 1 << 30 })
+  result
+}
+
+test "a rebuild that was cut short in a folder on the new drive stops the update" with scenarios {
+  with_archive(() => {
+    put("b/index", "it comes first")
+    _ = ok("update spare")
+    wipe("b")
+    expect rebuild_with_room("spare b --into b/rescued", 4500).exit_code == 2
+    expect run_command("update spare").exit_code == 2
+  })
+}
+
+test "so does one file that's been rebuilt in the lost drive's place" with scenarios {
+  with_archive(() => {
+    wipe("b")
+    expect run_command("rebuild spare b --into b --only notes").exit_code == 0
+    expect run_command("update spare").exit_code == 2
+  })
+}
+
+test "and so does a rebuild there that lost a file, which can then be tried again" with scenarios {
+  with_archive(() => {
+    before = listing("b")
+    wipe("b")
+    decay("c/stores", 0)
+    expect run_command("rebuild spare b --into b").exit_code == 1
+    expect run_command("update spare").exit_code == 2
+
+    decay("c/stores", 0)
+    wipe("b")
+    _ = ok("rebuild spare b --into b")
+    expect listing("b") == before
+  })
+}
