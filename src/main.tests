@@ -1544,3 +1544,24 @@ test "and so does a rebuild there that lost a file, which can then be tried agai
     expect listing("b") == before
   })
 }
+
+test "no rebuild in a lost drive's place lets an update forget a file that it left out"
+    with scenarios {
+  set_time_limit(120s)
+  with_archive(() => {
+    put("b/index/first", "it comes first")
+    _ = ok("update spare")
+    files = files_on(:b)
+    wipe("b")
+    if each(false, true) { decay("a/manuals/pump", 4100) }
+    into: Str = each("b", "b/rescued", "b/some/way/down")
+    only: Str = each("", " --only index", " --only notes --only log --only index")
+    _ = rebuild_with_room("spare b --into {into}{only}", each(0, 4500, 1 << 30))
+
+    rebuilt = files_on(:b).map(file => copy file.contents)
+    is_whole = files.all(file => rebuilt.has(file.contents))
+    before = spare_files()
+    exit_code = run_command("update spare").exit_code
+    if is_whole { expect exit_code < 2 } else { expect exit_code == 2 and spare_files() == before }
+  })
+}
