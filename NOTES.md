@@ -56,7 +56,9 @@
 - A drive can't overlap another drive or the spare. A drive's name has no slash.
 - A second command on the same spare stops at once, unless both only read it.
 - An incomplete rebuild has a folder named .spare-drive-unfinished at its top. An update refuses a
-  drive that has one, and a rebuild doesn't resume: the folder has to be emptied first.
+  drive that has one anywhere, and a rebuild doesn't resume: the folder has to be emptied first.
+- A rebuild onto the lost drive's own place stays unfinished if it leaves out anything that the spare
+  protects, as lost or by `--only`. It says so, and removing that folder accepts the loss.
 - If parity can't give a block, a rebuild takes it from any drive with a good copy, even the lost one.
 - An owner, mode, time or hard link that can't be restored is named as `inexact`, and the file is
   kept. A file whose owner can't be restored loses its set-ID bits.

@@ -10,6 +10,7 @@ import server/scenarios {
 import system { FileTime }
 import unix { Metadata }
 import ./catalog { Catalog }
+import ./target
 
 // Runs a command that has to succeed, and returns what it prints.
 fn ok(arguments: Str) -> Text {
@@ -812,6 +813,12 @@ fn expect_rebuild_after(changes: [Step], lost: TestDrive) {
     )
   }
 
+  is_marked = names_in(lost.name).has(target.unfinished)
+  expect is_marked == (rebuilt != recorded)
+  if is_marked {
+    as_root(() => on_disk(() => io.remove("./{lost.name}/{target.unfinished}")))
+  }
+
   expect listing(lost.name) == rebuilt
   expect lines == ["{rebuilt.size} rebuilt, {recorded.size - rebuilt.size} lost"]
   expect result.exit_code == if rebuilt == recorded { 0 } else { 1 }
@@ -1518,19 +1525,34 @@ test "a rebuild that was cut short in a folder on the new drive stops the update
     _ = ok("update spare")
     wipe("b")
     expect rebuild_with_room("spare b --into b/rescued", 4500).exit_code == 2
-    expect run_command("update spare").exit_code == 2
+    expect run_command("update spare")
+      == refusal("drive b holds an unfinished rebuild in rescued, so nothing was updated")
   })
 }
 
 test "so does one file that's been rebuilt in the lost drive's place" with scenarios {
   with_archive(() => {
     wipe("b")
-    expect run_command("rebuild spare b --into b --only notes").exit_code == 0
+    expect run_command("rebuild spare b --into b --only notes") == CommandResult {
+      stdout: "1 rebuilt, 0 lost\n",
+      stderr: "spare-drive: part of drive b isn't back, so updates will refuse it. To go on "
+        + "without that part, remove b/.spare-drive-unfinished\n",
+    }
+
     expect run_command("update spare").exit_code == 2
+    on_disk(() => io.remove("b/.spare-drive-unfinished"))
+    _ = ok("update spare")
   })
 }
 
-test "and so does a rebuild there that lost a file, which can then be tried again" with scenarios {
+test "but not one that's been rebuilt on a drive that's still there" with scenarios {
+  with_archive(() => {
+    _ = ok("rebuild spare b --into b/rescued --only notes")
+    _ = ok("update spare")
+  })
+}
+
+test "a rebuild in the drive's place that lost a file can be tried again" with scenarios {
   with_archive(() => {
     before = listing("b")
     wipe("b")

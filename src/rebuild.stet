@@ -1,7 +1,8 @@
 // Rebuilds a drive's tree in a new folder.
 import io
+import ./drives
 import ./recovery { Lost, Recovery }
-import ./report { Refusal, shown }
+import ./report { Refusal, shown, warn }
 import ./spare { Spare }
 import ./stripes { Member }
 import ./target { Target }
@@ -54,6 +55,7 @@ pub fn run(spare_path: Path, name: Str, into: Path, only: [Text]) -> Bool {
     }
   }
 
+  is_in_place = drives.is_in_place_of_lost(into, drive, catalog.block_size)
   var rebuild = Rebuild {
     drive,
     number,
@@ -71,7 +73,19 @@ pub fn run(spare_path: Path, name: Str, into: Path, only: [Text]) -> Bool {
     rebuild.set_details(entry)
   }
 
-  rebuild.target.finish()
+  // With some of its files back, the drive no longer appears empty, and an update would forget the
+  // rest.
+  stays_unfinished = is_in_place
+    and rebuilt.count(entry => rebuild.is_on_spare(entry))
+      < drive.tree.entries[1..].count(entry => rebuild.is_on_spare(entry))
+  if stays_unfinished {
+    warn(
+      "part of drive {shown(name)} isn't back, so updates will refuse it. To go on without that "
+        + "part, remove {shown(into.display())}/{target.unfinished}"
+    )
+  }
+
+  rebuild.target.finish(stays_unfinished)
   rebuild.set_details(top)
   rebuild.target.sync_top()
 
@@ -90,6 +104,12 @@ spec fn has_named_nothing() -> Bool {
 }
 
 spec fn Rebuild.problems(self) -> Int { @lost + @inexact }
+
+// Returns whether the spare has its share of what it takes to rebuild the entry.
+fn Rebuild.is_on_spare(self, entry: Entry) -> Bool {
+  entry.kind is not :special
+    and entry.blocks().all(block => @recovery.has_stripe_for(Member { drive: @number, block }))
+}
 
 // Returns the entries that were rebuilt.
 fn Rebuild.add_all(edit self, entries: [Entry], chosen: [Str]) -> List<read Entry> {

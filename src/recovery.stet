@@ -37,6 +37,8 @@ pub fn Recovery.new(spare: Spare, catalog: Catalog) -> Recovery {
   Recovery { catalog, slots, parity_file, sources: Sources(catalog.drives) }
 }
 
+pub fn Recovery.has_stripe_for(self, member: Member) -> Bool { @slots.has(member) }
+
 // Parity comes first, so that a failing drive is read as little as possible.
 pub fn Recovery.block(edit self, member: Member) -> List<u8> {
   claim if succeeds { Block.of(result) == member.block }

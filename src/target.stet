@@ -6,11 +6,21 @@ import unix { FileControl }
 import ./contents { Block, BlockSize, Contents }
 import ./recovery { Lost }
 import ./report { Refusal, shown }
-import ./trees { Entry }
+import ./trees { Entry, Tree }
 
 // This folder is there for as long as the rebuild is incomplete, and holds the file being written.
 pub const unfinished = ".spare-drive-unfinished"
 const draft = "{unfinished}/draft"
+
+// Returns a folder in the tree that holds an unfinished rebuild.
+pub fn find_unfinished(tree: Tree) -> Str? {
+  for entry in tree.entries {
+    if entry.path == unfinished { return "" }
+    if entry.path.strip_suffix("/{unfinished}") is some(folder) { return folder }
+  }
+
+  none
+}
 
 pub type Target { top: io.Folder, block_size: BlockSize }
 
@@ -162,12 +172,12 @@ pub fn is_about_one_name(reason: FsError) -> Bool {
     | :link
 }
 
-// Makes the tree durable, and only then marks it as complete.
-pub fn Target.finish(self) {
+// Makes the tree durable, and only then marks it as complete, unless it's to stay unfinished.
+pub fn Target.finish(self, stays_unfinished: Bool) {
   claim before io.Folder.remove_tree(_, _, _) { io.Folder.sync_tree returned _ }
 
   @top.sync_tree()
-  @top.remove_tree(unfinished)
+  @top.remove_tree(if stays_unfinished { draft } else { unfinished })
 }
 
 pub fn Target.sync_top(self) { @top.sync() }

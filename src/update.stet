@@ -221,9 +221,10 @@ fn current_drives(recorded: Catalog) -> List<Drive> {
   var current = List<Drive>(), failures = 0
   for number, found in take drives.scan_all(recorded, :quick) {
     drive = recorded.drives[number]
-    if found.tree.entries.any(entry => entry.path == target.unfinished) {
+    if target.find_unfinished(found.tree) is some(folder) {
+      place = if folder == "" { "" } else { " in {shown(folder)}" }
       fail Refusal {
-        message: "drive {shown(drive.name)} holds an unfinished rebuild, so nothing was updated",
+        message: "drive {shown(drive.name)} holds an unfinished rebuild{place}, so nothing was updated",
       }
     }
 
