@@ -1587,3 +1587,16 @@ test "no rebuild in a lost drive's place lets an update forget a file that it le
     if is_whole { expect exit_code < 2 } else { expect exit_code == 2 and spare_files() == before }
   })
 }
+
+test "a mode that the disk ignores is named, as on exFAT" with scenarios {
+  with_archive(() => {
+    on_disk(() => file_details.chmod("c/stores", 0o600))
+    _ = ok("update spare")
+    main_host().edit_disk(disk => { disk.fixed_mode = 0o755 })
+
+    expect run_command("rebuild spare c --into new") == CommandResult {
+      exit_code: 1,
+      stdout: "inexact: c/stores: couldn't restore its mode\n1 rebuilt, 0 lost\n",
+    }
+  })
+}
