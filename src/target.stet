@@ -132,6 +132,14 @@ fn Target.accept_draft(self, path: Str, recorded: Contents) {
 pub fn Target.set_details(self, entry: Entry) -> List<Text> {
   claim if succeeds and result.is_empty() { file_details.set_metadata never failed }
 
+  // Whatever it doesn't name was read back as it's recorded. A link has no mode of its own.
+  claim if succeeds and result.is_empty() {
+    last file_details.metadata_in(_, path) returned some(found)
+      and path == entry.path
+      and (found.user, found.group, found.modified) == (entry.user, entry.group, entry.modified)
+      and (entry.kind is :symlink(_) or found.mode == entry.mode)
+  }
+
   var missed = List<Text>(), mode = Int(entry.mode)
   if not is_possible(() => {
     file_details.set_metadata(@top, entry.path, user: entry.user, group: entry.group)
