@@ -2,7 +2,7 @@
 import file_details
 import io
 import system { FsError }
-import unix { FileControl }
+import unix { FileControl, Metadata }
 import ./contents { Block, BlockSize, Contents }
 import ./recovery { Lost }
 import ./report { Refusal, shown }
@@ -140,29 +140,39 @@ pub fn Target.set_details(self, entry: Entry) -> List<Text> {
       and (entry.kind is :symlink(_) or found.mode == entry.mode)
   }
 
-  var missed = List<Text>(), mode = Int(entry.mode)
-  if not is_possible(() => {
+  took_owner = is_possible(() => {
     file_details.set_metadata(@top, entry.path, user: entry.user, group: entry.group)
-  }) {
-    missed.push("owner")
+  })
 
-    // The program would run as whoever rebuilt it.
-    if entry.kind is :file(_) and (mode & 0o6000) != 0 {
-      mode &= 0o1777
-      missed.push("set-ID bits")
-    }
-  }
+  // The program would run as whoever rebuilt it.
+  drops_set_id = entry.kind is :file(_)
+    and (entry.mode & 0o6000) != 0
+    and not (took_owner and has_owner(@read_back(entry.path), entry))
+  mode = if drops_set_id { entry.mode & 0o1777 } else { entry.mode }
+  has_mode = entry.kind is not :symlink(_)
+  took_time =
+    is_possible(() => file_details.set_metadata(@top, entry.path, modified: entry.modified))
+  took_mode =
+    not has_mode or is_possible(() => file_details.set_metadata(@top, entry.path, mode: mode))
 
-  if not is_possible(() => file_details.set_metadata(@top, entry.path, modified: entry.modified)) {
-    missed.push("time")
-  }
-
-  if entry.kind is not :symlink(_)
-      and not is_possible(() => file_details.set_metadata(@top, entry.path, mode: mode)) {
-    missed.push("mode")
-  }
-
+  // A file system may accept a change, and then round it or ignore it.
+  found = @read_back(entry.path)
+  var missed = List<Text>()
+  if not took_owner or not has_owner(found, entry) { missed.push("owner") }
+  if drops_set_id { missed.push("set-ID bits") }
+  if not took_time or found?.modified != entry.modified { missed.push("time") }
+  if not took_mode or (has_mode and found?.mode != mode) { missed.push("mode") }
   missed
+}
+
+fn Target.read_back(self, path: Str) -> Metadata? {
+  file_details.metadata_in(@top, path) catch e {
+    if is_about_one_name(e.reason) { none } else { fail e }
+  }
+}
+
+fn has_owner(metadata: Metadata?, entry: Entry) -> Bool {
+  metadata is some(found) and (found.user, found.group) == (entry.user, entry.group)
 }
 
 // Returns false if the change can't be made to this name.
