@@ -1600,3 +1600,16 @@ test "a mode that the disk ignores is named, as on exFAT" with scenarios {
     }
   })
 }
+
+test "a drive that's been rebuilt on another, and linked to, stops the update" with scenarios {
+  with_archive(() => {
+    put("d/file", "soon lost")
+    _ = ok("add spare d d")
+    _ = ok("update spare")
+    on_disk(() => io.remove_tree("d"))
+    _ = ok("rebuild spare d --into b/rescued")
+    on_disk(() => file_details.make_symlink("b/rescued", "d"))
+
+    expect run_command("update spare") == refusal("drive d overlaps drive b")
+  })
+}
