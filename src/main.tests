@@ -1613,3 +1613,17 @@ test "a drive that's been rebuilt on another, and linked to, stops the update" w
     expect run_command("update spare") == refusal("drive d overlaps drive b")
   })
 }
+
+test "an update accepts a drive behind a link just where relocate would" with scenarios {
+  with_archive(() => {
+    for folder in ["d", "e", "a/inner", "c/inner", "spare/inner"] { put("{folder}/file", "") }
+    _ = ok("add spare d d")
+    place: Path = each("e", "a", "a/inner", "c/inner", "spare", "spare/inner", ".")
+    on_disk(() => {
+      io.remove_tree("d")
+      file_details.make_symlink(place, "d")
+    })
+
+    expect run_command("update spare").exit_code == run_command("relocate spare d d").exit_code
+  })
+}
