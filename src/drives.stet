@@ -143,13 +143,30 @@ pub fn relocate(spare_path: Path, name: Str, folder: Path) {
   spare.save(catalog)
 }
 
-// The spare may have been moved or mounted elsewhere since the drives were added.
-pub fn check_spare_is_outside(catalog: Catalog, spare_path: Path) {
-  for drive in catalog.drives {
+// The spare may have been moved since the drives were added, or a link put in a folder's place.
+pub fn check_still_apart(catalog: Catalog, spare_path: Path) {
+  for number, drive in catalog.drives {
+    name = shown(drive.name)
     if io.is_within(spare_path, path_of(drive)) {
-      fail Refusal { message: "the spare is inside drive {shown(drive.name)}" }
+      fail Refusal { message: "the spare is inside drive {name}" }
+    }
+
+    for (title, path) in neighbors(catalog, number, spare_path) {
+      if io.is_within(path_of(drive), path) {
+        fail Refusal { message: "drive {name} overlaps {title}" }
+      }
     }
   }
+}
+
+// Returns the titles and folders of the spare and the other drives.
+fn neighbors(catalog: Catalog, number: Size, spare_path: Path) -> List<(Text, Path)> {
+  var others: List<(Text, Path)> = [("the spare", spare_path)]
+  for other, drive in catalog.drives {
+    if other != number { others.push(("drive {shown(drive.name)}", path_of(drive))) }
+  }
+
+  others
 }
 
 // Parity only helps if one failure takes one drive. Sharing a file system is allowed, with a
@@ -157,11 +174,7 @@ pub fn check_spare_is_outside(catalog: Catalog, spare_path: Path) {
 fn check_apart(catalog: Catalog, number: Size, spare_path: Path) {
   folder = path_of(catalog.drives[number])
   device = io.Folder.open_to_read(folder).stat()?.device
-  var others: List<(Text, Path)> = [("the spare", spare_path)]
-  for other, drive in catalog.drives {
-    if other != number { others.push(("drive {shown(drive.name)}", path_of(drive))) }
-  }
-
+  others = neighbors(catalog, number, spare_path)
   for (title, path) in others {
     if io.is_within(folder, path) or io.is_within(path, folder) {
       fail Refusal { message: "{shown(folder.display())} overlaps {title}" }

@@ -68,7 +68,7 @@ pub fn run(spare_path: Path, batch: Batch?, allowed_empty: [Text], parity_depth:
   spare = Spare.open_to_edit(spare_path)
   var recorded = spare.load()
   for name in allowed_empty { _ = recorded.drive_number(name) }
-  drives.check_spare_is_outside(recorded, spare_path)
+  drives.check_still_apart(recorded, spare_path)
   var current = current_drives(recorded)
   refuse_if_emptied(recorded.drives, current, allowed_empty)
 
