@@ -1627,3 +1627,13 @@ test "an update accepts a drive behind a link just where relocate would" with sc
     expect run_command("update spare").exit_code == run_command("relocate spare d d").exit_code
   })
 }
+
+test "check names a damaged copy of the catalog" with scenarios {
+  with_archive(() => {
+    decay("spare/catalog.copy", 30)
+    expect run_command("check spare") == CommandResult {
+      exit_code: 1,
+      stdout: "spare/catalog.copy is damaged, which update mends\n",
+    }
+  })
+}
