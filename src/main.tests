@@ -1637,3 +1637,22 @@ test "check names a damaged copy of the catalog" with scenarios {
     }
   })
 }
+
+type Harm = decayed | cut_short | removed
+
+test "check notices any harm to any file on the spare, and update --repair mends it"
+    with scenarios {
+  with_archive(() => {
+    names = names_in("spare")
+    path: Path = "spare/{names[each(0..names.size)]}"
+    match each(Harm.all) {
+      :decayed => decay(path, 30)
+      :cut_short => on_disk(() => io.open_to_write(path).resize(30))
+      :removed => on_disk(() => io.remove(path))
+    }
+
+    expect run_command("check spare").exit_code == 1
+    expect run_command("update spare --repair").exit_code == 0
+    _ = ok("check spare")
+  })
+}
