@@ -26,9 +26,15 @@ pub fn Catalog.encode(self) -> List<u8> {
 
 // Returns none if the bytes are damaged.
 pub fn Catalog.decode(encoded: [u8]) -> Catalog? {
+  bytes.try_decode<Catalog>(try checked_body(encoded))
+}
+
+pub fn Catalog.is_intact(encoded: [u8]) -> Bool { checked_body(encoded) is not none }
+
+fn checked_body(encoded: [u8]) -> [u8]? {
   body = try encoded.slice(0, encoded.size - 32)
   if encoded[body.size..] != sha256.sha256(body) { return none }
-  bytes.try_decode<Catalog>(try body.strip_prefix(heading))
+  body.strip_prefix(heading)
 }
 
 pub fn Catalog.drive_number(self, name: Str) -> Size {

@@ -60,6 +60,14 @@ pub fn Spare.load(self) -> Catalog {
   fail Refusal { message: "the spare has no catalog that can be read: {problems.join("; ")}" }
 }
 
+// Returns the paths of the copies that are damaged, missing or unreadable.
+pub fn Spare.damaged_catalogs(self) -> List<Text> {
+  catalog_names.filter_map(name => {
+    is_intact = Catalog.is_intact(@folder.read(name)) catch _ { false }
+    if is_intact { none } else { @folder.name_of(name) }
+  })
+}
+
 pub fn Spare.save(self, catalog: Catalog) {
   encoded = catalog.encode()
   for name in catalog_names { @folder.save(name, encoded, mode: private_mode) }

@@ -35,6 +35,10 @@ pub fn run(spare_path: Path, depth: Depth) -> Bool {
     current.push(Drive { name: drive.name, folder: drive.folder, tree: found.tree })
   }
 
+  for path in spare.damaged_catalogs() {
+    lines.push("{shown(path)} is damaged, which update mends")
+  }
+
   damaged = parity_file.damaged_slots(spare, recorded, depth).size
   if damaged > 0 {
     lines.push(
