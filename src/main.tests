@@ -1656,3 +1656,11 @@ test "check notices any harm to any file on the spare, and update --repair mends
     _ = ok("check spare")
   })
 }
+
+test "check doesn't say that a file which it can't read was removed" with scenarios {
+  with_archive(() => {
+    on_disk(() => file_details.chmod("b/log", 0))
+    expect run_command("check spare")
+      == CommandResult { exit_code: 1, stdout: "unreadable: b/log: access is denied\n" }
+  })
+}
