@@ -1664,3 +1664,25 @@ test "check doesn't say that a file which it can't read was removed" with scenar
       == CommandResult { exit_code: 1, stdout: "unreadable: b/log: access is denied\n" }
   })
 }
+
+test "whatever check can't read, it names just that, and still lists real changes" with scenarios {
+  with_archive(() => {
+    put("b/two\nlines\\", "odd")
+    _ = ok("update spare")
+    (path, title): (Path, Str) = each(
+      ("a/manuals", "a/manuals"),
+      ("a/manuals/pump", "a/manuals/pump"),
+      ("b/two\nlines\\", `b/two\x0alines\x5c`),
+    )
+
+    on_disk(() => {
+      file_details.chmod(path, 0)
+      io.rename("c/stores", "c/supplies")
+    })
+
+    // A folder's new mode can be read, though what's in it can't.
+    changed = if title == "a/manuals" { "changed: a/manuals\n" } else { "" }
+    expect run_command("check spare").stdout
+      == "unreadable: {title}: access is denied\n{changed}moved: c/stores -> c/supplies\n"
+  })
+}
