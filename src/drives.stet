@@ -8,7 +8,7 @@ import ./emptiness
 import ./report { Refusal, shown, warn }
 import ./scan { Depth, Scan, scan_tree }
 import ./spare { Spare }
-import ./trees { Drive, Entry }
+import ./trees { Drive, Entry, folder_of }
 
 // The operator named this folder, when the drive was added.
 fn path_of(drive: Drive) -> Path { system.any_path(drive.folder) }
@@ -51,7 +51,7 @@ pub fn sync_new_blocks(was: Drive, now: Drive) {
     var path: Str = entry.path
     while not paths.has(path) {
       paths.add(path)
-      path = if path.cut_last('/') is (folder, some(_)) { folder } else { "" }
+      path = folder_of(path)
     }
   }
 

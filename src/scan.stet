@@ -2,14 +2,31 @@
 import file_details
 import file_trees { WalkEntry }
 import io
-import system { FileTime }
+import system { FileTime, FsError }
 import unix { Metadata }
 import ./contents { BlockSize, Contents }
 import ./known { Known, Suspicion }
-import ./trees { Entry, File, Kind, Tree }
+import ./trees { Drive, Entry, File, Kind, Tree, folder_of }
 
-// If there are failures, the tree is incomplete. Their paths are relative to its top.
-pub data Scan { tree: Tree = Tree {}, failures: List<io.Error> = [] }
+// If there are failures, the tree is incomplete.
+pub data Scan { tree: Tree = Tree {}, failures: List<Failure> = [] }
+
+// A file or a folder that can't be read, by its path within the drive.
+pub data Failure { path: Text, reason: FsError }
+
+pub fn Failure.describe(self, drive: Drive) -> Text { "{drive.title_of(@path)}: {@reason}" }
+
+// Completes the tree, by taking whatever couldn't be read to be as it's recorded.
+pub fn Scan.fill_gaps(edit self, recorded: Tree) {
+  if @failures.is_empty() { return }
+  found = Set.of(@tree.entries.map(entry => copy entry.path))
+  var unread = Set.of(@failures.map(failure => copy failure.path))
+  for entry in recorded.entries {
+    if not unread.has(entry.path) and not unread.has(folder_of(entry.path)) { continue }
+    unread.add(entry.path)
+    if not found.has(entry.path) { @tree.entries.push(entry) }
+  }
+}
 
 // A quick look trusts sizes and times, and a thorough one reads every byte.
 pub type Depth = quick | thorough
@@ -39,14 +56,15 @@ pub fn scan_tree(
   settled_before = FileTime.of(Clock.now() - clock_tick)
   var scanner = Scanner { block_size, depth, known: Known.of(recorded), settled_before, tree }
 
-  var failures = List<io.Error>()
+  var failures = List<Failure>()
   file_trees.walk_in(top, found => {
     // The file system owns this folder, and only root can read it.
     if found.relative_path == "lost+found".bytes and found.event is :found(:folder) { return :skip }
 
-    if found.event is :failed(reason) { failures.push(file_trees.error_at(found, reason)) }
+    path = system.decode_file_name(found.relative_path)
+    if found.event is :failed(reason) { failures.push(Failure { path, reason }) }
     if found.event is :found(_) {
-      scanner.add(found) catch e { failures.push(e) }
+      scanner.add(found, path) catch e { failures.push(Failure { path, reason: e.reason }) }
     }
 
     :enter
@@ -62,7 +80,7 @@ fn entry_of(path: Str, take kind: Kind, metadata: Metadata) -> Entry {
 }
 
 // Adds nothing if the name has vanished since it was listed.
-fn Scanner.add(edit self, found: WalkEntry) {
+fn Scanner.add(edit self, found: WalkEntry, path: Str) {
   // A name is only taken for a hard link to a file with the same inode on the same device.
   claim every key, index in @linked {
     (old @linked).get(key) == index
@@ -72,7 +90,6 @@ fn Scanner.add(edit self, found: WalkEntry) {
   }
 
   metadata = file_trees.metadata_of(found) else return
-  path = system.decode_file_name(found.relative_path)
   identity = (metadata.device, metadata.inode)
   has_other_names = metadata.links > 1 and metadata.kind is not :folder
   if has_other_names and @linked.get(identity) is some(index) {

@@ -60,7 +60,8 @@ test "what can't be read is a failure, and the scan goes on" {
   for name in ["a", "b"] { file_details.chmod("drive/{name}", 0) }
   found = scan_drive()
 
-  expect found.failures.map(e => e.unquoted()) == ["a: access is denied", "b: access is denied"]
+  expect found.failures
+    == [Failure { path: "a", reason: :denied }, Failure { path: "b", reason: :denied }]
   expect paths_in(found.tree).has("c")
 }
 

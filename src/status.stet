@@ -16,11 +16,11 @@ pub fn run(spare_path: Path, depth: Depth) -> Bool {
   spare = Spare.open_to_read(spare_path)
   recorded = spare.load()
   var current = List<Drive>(), lines = List<Text>()
-  for number, found in take drives.scan_all(recorded, depth) {
+  for number, scan in take drives.scan_all(recorded, depth) {
     drive = recorded.drives[number]
-    for failure in found.failures {
-      lines.push("unreadable: {shown(drive.name)}/{failure.unquoted()}")
-    }
+    var found = scan
+    for failure in found.failures { lines.push("unreadable: {failure.describe(drive)}") }
+    found.fill_gaps(drive.tree)
 
     if emptiness.appears_empty(drive.tree, found.tree) {
       lines.push("empty: {shown(drive.name)}")

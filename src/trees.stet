@@ -37,6 +37,13 @@ pub data Entry {
 // Each folder comes before what's in it.
 pub data Tree { entries: List<Entry> = [] }
 
+// The top of the drive is its own folder.
+pub fn folder_of(path: Str) -> Str {
+  if path.cut_last('/') is (folder, some(_)) { folder } else { "" }
+}
+
+expect folder_of("a/b/c") == "a/b" and folder_of("a") == "" and folder_of("") == ""
+
 pub fn Entry.blocks(self) -> [Block] {
   if @kind is :file(file) { file.contents.blocks } else { [] }
 }

@@ -228,7 +228,7 @@ fn current_drives(recorded: Catalog) -> List<Drive> {
       }
     }
 
-    for failure in found.failures { warn("{shown(drive.name)}/{failure.unquoted()}") }
+    for failure in found.failures { warn(failure.describe(drive)) }
     failures += found.failures.size
     current.push(Drive { name: drive.name, folder: drive.folder, tree: found.tree })
   }
