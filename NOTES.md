@@ -7,6 +7,20 @@
 - **Should an update read everything?** It skips files that look unchanged, and only reads parity with
   `--repair`. So it can exit with 0 after decay that it hasn't met, and rule 1 then fails for the files
   that share those stripes. It stays quick, and `check` is what finds such decay.
+- **Should a drive with only a few of its files left stop the update?** One is enough for it to go on,
+  even if only by name. So if a program writes its log again on a bare mount point, the update forgets
+  all the drive's other files, and exits with 0. The same goes for an unmounted file system inside a
+  drive. It could stop whenever most files are gone, and you'd have to allow each big clear-out.
+- **Should an update scan again if folders change while it's scanning?** What's moved meanwhile, to a
+  folder that it has already passed, is taken as removed until the next update, against rules 1 and 3.
+  A damaged file there loses its sound version. On a busy drive, it might never get a quiet scan.
+- **Should `--repair` keep all damaged parity until it's replaced?** It first drops what no damaged
+  file needs, so that any later update finishes the job. If it's cut short, short files that this
+  parity could still have given back are unprotected until then, against rule 5.
+- **Should a damaged file stay damaged when it's moved to another drive?** That isn't a rename, so it's
+  taken as new, and its sound version is dropped.
+- **Should a missing drive stop the update if nothing is recorded on it?** It only gets a warning, as
+  a retired one does, so a new drive that's gone before its first update doesn't change the exit code.
 
 ## Rules that must always hold
 1. After an update that exits with 0, any one drive comes back as it then was, with its names,
