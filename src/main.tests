@@ -1545,6 +1545,19 @@ test "so does one file that's been rebuilt in the lost drive's place" with scena
   })
 }
 
+test "so does a second such rebuild, once the first has been removed" with scenarios {
+  with_archive(() => {
+    wipe("b")
+    for folder in ["first", "second"] {
+      expect run_command("rebuild spare b --into b/{folder} --only notes").exit_code == 0
+    }
+
+    on_disk(() => io.remove_tree("b/first"))
+    expect run_command("update spare")
+      == refusal("drive b holds an unfinished rebuild in second, so nothing was updated")
+  })
+}
+
 test "but not one that's been rebuilt on a drive that's still there" with scenarios {
   with_archive(() => {
     _ = ok("rebuild spare b --into b/rescued --only notes")
