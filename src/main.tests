@@ -1699,3 +1699,35 @@ test "whatever check can't read, it names just that, and still lists real change
       == "unreadable: {title}: access is denied\n{changed}moved: c/stores -> c/supplies\n"
   })
 }
+
+// Runs a scene in which drive a had a log and three manuals, and now has just a new log.
+fn with_stray_log(scene: fn()) {
+  with_station(["a"], () => {
+    put("a/log", "mon\n")
+    for name in ["pump", "gen", "radio"] { put("a/{name}", "{name} manual\n") }
+    expect ok("update spare")
+      == "a: 4 added, 0 changed, 0 moved, 0 removed\n4 blocks of parity written\n"
+
+    put("bare/log", "tuesday\n")
+    _ = ok("relocate spare a bare")
+    scene()
+  })
+}
+
+test "a log that's written again on a bare mount point doesn't let the update go on"
+    with scenarios {
+  with_stray_log(() => {
+    before = spare_files()
+    expect run_command("update spare") == refusal(
+      "drive a appears nearly empty: 3 of its 4 files are gone.\nNothing was updated, so it can "
+        + "still be rebuilt. If you emptied it on purpose, update with --allow-empty a"
+    )
+
+    expect spare_files() == before
+    expect ok("rebuild spare a --into out") == "4 rebuilt, 0 lost\n"
+    expect listing("out") == listing("a")
+
+    _ = ok("update spare --allow-empty a")
+    _ = ok("update spare")
+  })
+}
