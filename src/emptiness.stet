@@ -50,6 +50,19 @@ spec fn is_emptied(was: Tree, now: Tree) -> Bool {
     or (had_files and not is_any_file_left(was, now, holds_data(was)))
 }
 
+spec fn is_gone(recorded: Entry, now: Tree, had_data: Bool) -> Bool {
+  not any found in now.entries { counts(found, had_data) and is_alike(recorded, found) }
+}
+
+spec fn file_count(was: Tree) -> Int { was.entries.count(entry => counts(entry, holds_data(was))) }
+
+spec fn gone_count(was: Tree, now: Tree) -> Int {
+  had_data = holds_data(was)
+  was.entries.count(entry => counts(entry, had_data) and is_gone(entry, now, had_data))
+}
+
+spec fn is_mostly_gone(was: Tree, now: Tree) -> Bool { 2 * gone_count(was, now) > file_count(was) }
+
 // Stray files on a bare mount point don't make it any less empty, so one of the recorded files has
 // to be left, by its name or by its contents.
 pub fn appears_empty(was: Tree, now: Tree) -> Bool {
@@ -118,6 +131,13 @@ pub fn refuse_if_emptied(was: [Drive], now: [Drive], allowed: [Text]) {
   claim if succeeds {
     every at in 0..was.size {
       allowed.has(was[at].name) or not is_wiped(was[at].tree, now[at].tree)
+    }
+  }
+
+  // No update goes on with more than half of a drive's files gone, unless that was allowed.
+  claim if succeeds {
+    every at in 0..was.size {
+      allowed.has(was[at].name) or not is_mostly_gone(was[at].tree, now[at].tree)
     }
   }
 
