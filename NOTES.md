@@ -7,10 +7,9 @@
 - **Should an update read everything?** It skips files that look unchanged, and only reads parity with
   `--repair`. So it can exit with 0 after decay that it hasn't met, and rule 1 then fails for the files
   that share those stripes. It stays quick, and `check` is what finds such decay.
-- **Should a drive with only a few of its files left stop the update?** One is enough for it to go on,
-  even if only by name. So if a program writes its log again on a bare mount point, the update forgets
-  all the drive's other files, and exits with 0. The same goes for an unmounted file system inside a
-  drive. It could stop whenever most files are gone, and you'd have to allow each big clear-out.
+- **Is a file gone if it's been cut to nothing?** Its name is still there, but an empty file doesn't
+  count as one of a drive's files. So it's taken as gone, as it is for an empty drive, and cutting most
+  of a drive's files to nothing needs `--allow-empty`.
 - **Should an update scan again if folders change while it's scanning?** What's moved meanwhile, to a
   folder that it has already passed, is taken as removed until the next update, against rules 1 and 3.
   A damaged file there loses its sound version. On a busy drive, it might never get a quiet scan.
@@ -29,7 +28,8 @@
    checksum, and every file that I don't get back is named. A rebuild never gives me a removed
    file's contents under a new file's name.
 3. Renaming a sound file never rewrites parity.
-4. A drive that suddenly appears empty stops the update before anything on the spare changes.
+4. A drive that suddenly appears empty stops the update before anything on the spare changes. No
+   update goes on with more than half of a drive's files gone, unless I allowed it.
 5. An update that's cut short, even by a power failure, never costs me a file that I haven't changed.
 6. Damage on a drive never spreads into the parity that could repair it, within the limit below.
 7. Nothing that's on my drives is ever changed or removed.
@@ -50,9 +50,11 @@
   files apart, as on FAT.
 - A spare from before damaged files' checksums were kept gets them at its next update. Until then, a
   renamed damaged file is known by its time of creation, and is taken as new if it has none.
-- A drive also counts as empty when none of its recorded files is left, by name or by contents, even
-  if it has stray files. Empty files, links and pipes only count as its files if it had no data, and
-  folders never do.
+- A recorded file is gone when neither its name nor its contents is on its drive. A drive also counts
+  as empty when all of them are gone, and as nearly empty when more than half are, whatever new files
+  it has. Each name counts once. Empty files, links and pipes only count as its files if it had no
+  data, and folders never do.
+- `status` and `check` list the changes on a drive that's nearly empty, but not on one that's empty.
 - A drive whose folder is missing, or whose files have all been cut to nothing, counts as empty.
 - A file or folder that can't be read while the drives are scanned stops the whole update, since it
   would otherwise be taken as removed.
@@ -72,7 +74,8 @@
 - An incomplete rebuild has a folder named .spare-drive-unfinished at its top. An update refuses a
   drive that has one anywhere, and a rebuild doesn't resume: the folder has to be emptied first.
 - A rebuild onto the lost drive's own place stays unfinished if it leaves out anything that the spare
-  protects, as lost or by `--only`. It says so, and removing that folder accepts the loss.
+  protects, as lost or by `--only`. It says so, and removing that folder accepts the loss. That place
+  is any folder on a drive that's empty or nearly so.
 - If parity can't give a block, a rebuild takes it from any drive with a good copy, even the lost one.
 - An owner, mode, time or hard link that can't be restored is named as `inexact`, and the file is
   kept. A file whose owner can't be restored loses its set-ID bits.

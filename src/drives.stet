@@ -31,13 +31,13 @@ fn scan(drive: Drive, block_size: BlockSize, depth: Depth) -> Scan {
   scan_tree(top, drive.tree, block_size, depth)
 }
 
-// Returns whether this folder is on the drive, and the drive appears empty or is being rebuilt. If
-// that can't be told, yes is the safe answer.
+// Returns whether this folder is on the drive, and the drive appears empty or nearly so, or is
+// being rebuilt. If that can't be told, yes is the safe answer.
 pub fn is_in_place_of_lost(folder: Path, drive: Drive, block_size: BlockSize) -> Bool {
   is_on_drive = io.is_within(folder, path_of(drive)) catch _ { return true }
   if not is_on_drive { return false }
   found = scan_tree(open(drive), drive.tree, block_size) catch _ { return true }
-  emptiness.appears_empty(drive.tree, found.tree) or target.find_unfinished(found.tree) is not none
+  emptiness.of(drive.tree, found.tree) is not none or target.find_unfinished(found.tree) is not none
 }
 
 // Makes the files with new blocks durable, with their names. If a power cut undid one after it had

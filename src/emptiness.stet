@@ -63,38 +63,48 @@ spec fn gone_count(was: Tree, now: Tree) -> Int {
 
 spec fn is_mostly_gone(was: Tree, now: Tree) -> Bool { 2 * gone_count(was, now) > file_count(was) }
 
-// Stray files on a bare mount point don't make it any less empty, so one of the recorded files has
-// to be left, by its name or by its contents.
-pub fn appears_empty(was: Tree, now: Tree) -> Bool {
-  claim result == is_emptied(was, now)
-  claim if is_wiped(was, now) { result }
+pub type Emptiness = empty | nearly_empty(gone: Size, files: Size)
+
+// Returns none if at least half of the recorded files are left, by name or by contents. Stray files
+// on a bare mount point don't make it any less empty.
+pub fn of(was: Tree, now: Tree) -> Emptiness? {
+  claim (result is some(:empty)) == is_emptied(was, now)
+  claim (result is not none) == (is_emptied(was, now) or is_mostly_gone(was, now))
+  claim if result is some(:nearly_empty(gone, files)) {
+    gone == gone_count(was, now) and files == file_count(was)
+  }
+
+  claim if is_wiped(was, now) { result is some(:empty) }
 
   // A drive that's as it was recorded never stops an update.
-  claim if now == was { not result }
+  claim if now == was { result is none }
 
-  if is_bare(now) and not is_bare(was) { return true }
-  was.entries.any(entry => entry.kind is not :folder)
-    and not finds_any_file(was, now, was.entries.any(has_data))
+  if is_bare(now) and not is_bare(was) { return :empty }
+  had_data = was.entries.any(has_data)
+  files = was.entries.count(entry => is_telling(entry, had_data))
+  gone = count_gone(was, now, had_data)
+  if 2 * gone <= files { none } else if gone == files { :empty } else { :nearly_empty(gone, files) }
 }
 
-fn finds_any_file(was: Tree, now: Tree, had_data: Bool) -> Bool {
-  claim result == is_any_file_left(was, now, had_data)
+fn count_gone(was: Tree, now: Tree, had_data: Bool) -> Size {
+  claim result
+    == was.entries.count(entry => counts(entry, had_data) and is_gone(entry, now, had_data))
 
   var paths = Set<Text>(), checksums = Set<Checksum>(), others = Set<Kind>()
-  for at, entry in was.entries {
+  for at, entry in now.entries {
     invariant every path: Text {
       paths.has(path)
-        == any seen in was.entries[..at] { counts(seen, had_data) and seen.path == path }
+        == any seen in now.entries[..at] { counts(seen, had_data) and seen.path == path }
     }
 
     invariant every checksum: Checksum {
-      checksums.has(checksum) == any seen in was.entries[..at] {
+      checksums.has(checksum) == any seen in now.entries[..at] {
         counts(seen, had_data) and seen.kind is :file(file) and file.contents.checksum == checksum
       }
     }
 
     invariant every kind: Kind {
-      others.has(kind) == any seen in was.entries[..at] {
+      others.has(kind) == any seen in now.entries[..at] {
         counts(seen, had_data) and seen.kind is not :file(_) and seen.kind == kind
       }
     }
@@ -108,12 +118,11 @@ fn finds_any_file(was: Tree, now: Tree, had_data: Bool) -> Bool {
     }
   }
 
-  now.entries.any(entry => {
-    is_telling(entry, had_data)
-      and (paths.has(entry.path) or match entry.checksum() {
-        some(checksum) => checksums.has(checksum)
-        none => others.has(entry.kind)
-      })
+  was.entries.count(entry => {
+    is_telling(entry, had_data) and not paths.has(entry.path) and not match entry.checksum() {
+      some(checksum) => checksums.has(checksum)
+      none => others.has(entry.kind)
+    }
   })
 }
 
@@ -125,7 +134,8 @@ fn is_telling(entry: Entry, had_data: Bool) -> Bool {
 pub fn refuse_if_emptied(was: [Drive], now: [Drive], allowed: [Text]) {
   require was.size == now.size
   claim succeeds == every at in 0..was.size {
-    allowed.has(was[at].name) or not is_emptied(was[at].tree, now[at].tree)
+    allowed.has(was[at].name)
+      or not (is_emptied(was[at].tree, now[at].tree) or is_mostly_gone(was[at].tree, now[at].tree))
   }
 
   claim if succeeds {
@@ -142,10 +152,15 @@ pub fn refuse_if_emptied(was: [Drive], now: [Drive], allowed: [Text]) {
   }
 
   for number, drive in was {
-    if appears_empty(drive.tree, now[number].tree) and not allowed.has(drive.name) {
+    if of(drive.tree, now[number].tree) is some(emptiness) and not allowed.has(drive.name) {
       name = shown(drive.name)
+      finding = match emptiness {
+        :empty => "empty: none of its files is in {shown(drive.folder)}"
+        :nearly_empty(gone, files) => "nearly empty: {gone} of its {files} files are gone"
+      }
+
       fail Refusal {
-        message: "drive {name} appears empty: none of its files is in {shown(drive.folder)}.\n"
+        message: "drive {name} appears {finding}.\n"
           + "Nothing was updated, so it can still be rebuilt. If you emptied it on purpose, "
           + "update with --allow-empty {name}",
       }

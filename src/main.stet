@@ -29,7 +29,7 @@ data Init {
 type BlockKib = Int where 4 <= it <= 65_536 and it % 4 == 0, "must be a multiple of 4, up to 65536"
 
 data Update {
-  // accept that this drive has been emptied, and stop protecting what it had
+  // accept that this drive is empty or nearly so, and stop protecting what it had
   allow_empty: List<Text>,
   batch: update.Batch?,  // save progress every N blocks, which need room on the spare meanwhile
   repair: Bool,          // read all the parity, and rewrite any that is damaged

@@ -1190,7 +1190,7 @@ fn Truth.update(edit self) {
   expect damaged_on_a(run_command("check spare").stdout) == damaged
 
   // Only a file that has decayed in silence can escape an update's notice.
-  result = run_command("update spare")
+  result = run_command("update spare --allow-empty a")
   named = damaged_on_a(result.stdout)
   expect damaged.has_all(named) and result.exit_code == if named.is_empty() { 0 } else { 1 }
   expect @files.all((path, file) => {
@@ -1588,6 +1588,7 @@ test "no rebuild in a lost drive's place lets an update forget a file that it le
     _ = ok("update spare")
     files = files_on(:b)
     wipe("b")
+    if each(false, true) { put("b/log", "written to the mount point") }
     if each(false, true) { decay("a/manuals/pump", 4100) }
     into: Str = each("b", "b/rescued", "b/some/way/down")
     only: Str = each("", " --only index", " --only notes --only log --only index")
@@ -1728,6 +1729,67 @@ test "a log that's written again on a bare mount point doesn't let the update go
     expect listing("out") == listing("a")
 
     _ = ok("update spare --allow-empty a")
+    _ = ok("update spare")
+  })
+}
+
+test "status and check say that a drive is nearly empty, and what went" with scenarios {
+  with_stray_log(() => {
+    expect run_command(each("status spare", "check spare")) == CommandResult {
+      exit_code: 1,
+      stdout: """
+        nearly empty: a
+        changed: a/log
+        removed: a/gen
+        removed: a/pump
+        removed: a/radio
+        4 blocks of parity out of date
+
+        """,
+    }
+  })
+}
+
+test "an update goes on with exactly half of a drive's files gone" with scenarios {
+  with_stray_log(() => {
+    put("bare/pump2", "pump manual\n")
+    expect ok("update spare")
+      == "a: 0 added, 1 changed, 1 moved, 2 removed\n1 block of parity written\n"
+  })
+}
+
+test "a drive isn't nearly empty when all of its files are renamed at once" with scenarios {
+  with_stray_log(() => {
+    _ = ok("relocate spare a a")
+    on_disk(() => for name in io.list_names("a") { io.rename("a/{name}", "a/old-{name}") })
+    expect ok("update spare")
+      == "a: 0 added, 0 changed, 4 moved, 0 removed\n0 blocks of parity written\n"
+  })
+}
+
+test "each name of a file counts, and only recorded files with data do" with scenarios {
+  with_station(["a", "b"], () => {
+    for name in ["log", "pump", "gen"] { put("a/{name}", name) }
+    for name in ["i", "j", "k"] { put("a/flags/{name}", "") }
+    on_disk(() => file_details.make_hard_link("a/pump", "a/twin"))
+    _ = ok("update spare")
+
+    for name in ["i", "j", "k"] { put("a/new/{name}", name) }
+    put("a/gen", "")
+    on_disk(() => for name in ["pump", "twin"] { io.remove("a/{name}") })
+    result = run_command("update spare --allow-empty b")
+    expect result.exit_code == 2 and result.stderr.contains("3 of its 4 files are gone")
+  })
+}
+
+test "part of a rebuild onto a nearly empty drive stays unfinished" with scenarios {
+  with_stray_log(() => {
+    expect run_command("rebuild spare a --into bare/part --only pump").exit_code == 0
+    expect run_command("update spare")
+      == refusal("drive a holds an unfinished rebuild in part, so nothing was updated")
+
+    on_disk(() => io.remove_tree("bare/part"))
+    _ = ok("rebuild spare a --into bare/whole")
     _ = ok("update spare")
   })
 }

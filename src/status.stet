@@ -22,9 +22,11 @@ pub fn run(spare_path: Path, depth: Depth) -> Bool {
     for failure in found.failures { lines.push("unreadable: {failure.describe(drive)}") }
     found.fill_gaps(drive.tree)
 
-    if emptiness.appears_empty(drive.tree, found.tree) {
+    loss = emptiness.of(drive.tree, found.tree)
+    if loss is some(:empty) {
       lines.push("empty: {shown(drive.name)}")
     } else {
+      if loss is not none { lines.push("nearly empty: {shown(drive.name)}") }
       for change in changes.between(drive.tree, found.tree) { lines.push(describe(change, drive)) }
     }
 
