@@ -7,6 +7,7 @@ import server/scenarios {
   check_all_or_nothing, check_concurrent, power_loss, wait, CommandResult, main_host,
   read_file_bytes, run_command, write_file,
 }
+import sim
 import system { FileTime }
 import unix { Metadata }
 import ./catalog { Catalog }
@@ -1791,5 +1792,47 @@ test "part of a rebuild onto a nearly empty drive stays unfinished" with scenari
     on_disk(() => io.remove_tree("bare/part"))
     _ = ok("rebuild spare a --into bare/whole")
     _ = ok("update spare")
+  })
+}
+
+// Runs a command, and makes a change just before its nth file operation. Returns none if it had
+// fewer, and nothing was changed.
+fn run_disturbed(arguments: Str, operation: Int, change: concurrent fn()) -> CommandResult? {
+  (result, changed) = sim.pause_at_file_operation(
+    operation,
+    1m,
+    () => run_command(arguments),
+    _ => {
+      wait(1s)
+      change()
+      true
+    },
+  )
+
+  if changed is none { none } else { result }
+}
+
+fn move(from: Str, to: Str) { on_disk(() => io.Folder.open_to_edit(".").rename(from, to)) }
+
+test "a folder that's moved while an update reads a large file isn't taken as removed"
+    with scenarios {
+  with_station(["a"], () => {
+    for number in 0..4 { put("a/archive/{number}", noise(number, 100)) }
+    for number in 4..7 { put("a/work/pumps/{number}", noise(number, 100)) }
+    wait(1m)
+    _ = ok("update spare")
+    pumps = listing("a/work/pumps")
+
+    put("a/incoming/large", noise(7, 200 * 4096))
+    place: Str = each("archive/pumps", "work/zone")
+    expect run_disturbed("update spare", 150, () => move("a/work/pumps", "a/{place}"))
+      == CommandResult {
+        stdout: "a: 2 added, 0 changed, 4 moved, 0 removed\n200 blocks of parity written\n",
+      }
+
+    expect ok("update spare").ends_with("\n0 blocks of parity written\n")
+    wipe("a")
+    _ = ok("rebuild spare a --into new")
+    expect listing("new/{place}") == pumps
   })
 }
