@@ -1836,3 +1836,136 @@ test "a folder that's moved while an update reads a large file isn't taken as re
     expect listing("new/{place}") == pumps
   })
 }
+
+// A scan goes through these folders in order, so a move may take something behind it or ahead.
+fn with_filing(scene: fn()) {
+  with_station(["a", "b"], () => {
+    for path in ["early/log", "early/log.1", "late/pump", "late/shelf/gen", "late/shelf/log"] {
+      put("a/{path}", "what's in {path}")
+    }
+
+    // Those that get replaced have copies, so that no move takes a block off the drive.
+    for path in ["early/old", "late/old", "middle/old"] {
+      put_dated("a/{path}", "mar: diesel 70 drums\n")
+    }
+
+    put_dated("a/early/feb", february)
+    put_dated("a/late/jan", january)
+    on_disk(() => {
+      file_details.make_folder("a/late/bare", 0o750)
+      file_details.make_symlink("pump", "a/late/link")
+      file_details.make_hard_link("a/early/log", "a/late/twin")
+    })
+
+    put("b/stores", "counted")
+    wait(1m)
+    _ = ok("update spare")
+    put_dated("a/late/jan", january_decayed)
+    expect run_command("update spare").exit_code == 1
+    wait(1m)
+    scene()
+  })
+}
+
+type Filing = move(Text, to: Text) | replace(Text, by: Text) | swap(Text, Text) | rotate(Text)
+
+const filings: List<Filing> = [
+  :move("late/pump", "early/pump"),
+  :move("early/feb", "late/feb"),
+  :move("late/shelf", "early/shelf"),
+  :move("early", "late/shelf/early"),
+  :move("late", "archive"),
+  :move("late/jan", "early/jan"),
+  :move("late/bare", "early/bare"),
+  :move("late/link", "early/link"),
+  :move("late/twin", "early/twin"),
+  :replace("early/old", by: "late/pump"),
+  :replace("early/old", by: "late/jan"),
+  :replace("early/old", by: "late/link"),
+  :replace("early/old", by: "late/twin"),
+  :replace("late/old", by: "early/feb"),
+  :swap("early/feb", "late/old"),
+  :swap("early", "late"),
+  :swap("early/feb", "late/shelf"),
+  :swap("early/feb", "late/link"),
+  :rotate("early/log"),
+]
+
+fn Filing.carry_out(self) {
+  on_disk(() => {
+    drive = io.Folder.open_to_edit("a")
+    match self {
+      :move(from, to) | :replace(to, from) => drive.rename(from, to)
+      :swap(one, other) => expect drive.swap(one, other)
+      :rotate(path) => {
+        drive.rename("{path}.1", "{path}.2")
+        drive.rename(path, "{path}.1")
+        drive.save(path, "")
+      }
+    }
+  })
+}
+
+// Counts the things in a folder by kind, mode and contents, wherever they are. It leaves out the
+// log that a rotation starts, and counts the damaged file as its sound version if asked.
+fn things_in(top: Str, mends: Bool = false) -> Map<Text, Int> {
+  var things = Map<Text, Int>()
+  for line in listing(top) {
+    [_, _, _, kind, mode, _, _, sum] = line.words().list() else panic("no name has a space")
+    is_mended = mends and sum == "{crc.crc32(0, january_decayed)}"
+    if kind.contains("file") and sum == "0" { continue }
+    things.increment("{kind} {mode} {if is_mended { "{crc.crc32(0, january)}" } else { sum }}")
+  }
+
+  things
+}
+
+// The one file that's damaged is all that it names.
+fn expect_no_other_problem(result: CommandResult) {
+  named = result.stdout.lines()
+    .filter(line => line.starts_with("damaged") or line.starts_with("unprotected"))
+  expect result.exit_code == 1 and result.stderr == ""
+  expect named.size > 0 and named.all(line => line.starts_with("damaged: a/"))
+  expect named.all(line => line.ends_with("/jan") or line.ends_with("early/old"))
+}
+
+// Expects that an update during which things were moved has all of them, and that the next has no
+// parity to write. Or else it stopped, and changed nothing.
+fn expect_nothing_forgotten(result: CommandResult, spare_before: [List<u8>?]) {
+  if result.exit_code == 2 {
+    expect result.stderr.contains("drive a changed") and spare_files() == spare_before
+    return
+  }
+
+  expect_no_other_problem(result)
+  for name in names_in("spare") {
+    write_file("later/{name}", read_file_bytes("spare/{name}") else panic("it was just listed"))
+  }
+
+  later = run_command("update later")
+  expect_no_other_problem(later)
+  expect later.stdout.ends_with("\n0 blocks of parity written\n")
+
+  things = things_in("a", mends: true)
+  wipe("a")
+  _ = ok("rebuild spare a --into new")
+  rebuilt = things_in("new")
+  expect things.filter((thing, count) => (rebuilt.get(thing) else 0) < count) == Map()
+}
+
+const most_operations = 200
+
+test "whatever is moved, at whatever moment of an update, keeps its parity" with scenarios {
+  set_time_limit(120s)
+  with_filing(() => {
+    filing = filings[each(0..filings.size)]
+    operation = each(1..=most_operations)
+    before = spare_files()
+    result = run_disturbed("update spare", operation, () => filing.carry_out()) else return
+    expect operation < most_operations
+
+    // It only has cause to stop if something has taken another's place.
+    if filing is :move(_, _) { expect result.exit_code < 2 }
+    expect_nothing_forgotten(result, before)
+  })
+}
