@@ -10,9 +10,9 @@
 - **Is a file gone if it's been cut to nothing?** Its name is still there, but an empty file doesn't
   count as one of a drive's files. So it's taken as gone, as it is for an empty drive, and cutting most
   of a drive's files to nothing needs `--allow-empty`.
-- **Should an update scan again if folders change while it's scanning?** What's moved meanwhile, to a
-  folder that it has already passed, is taken as removed until the next update, against rules 1 and 3.
-  A damaged file there loses its sound version. On a busy drive, it might never get a quiet scan.
+- **Should a folder that's moved between updates be counted as moved?** Its files are, but the folder
+  itself, like a link or a pipe, is counted as added and removed, as it always was. It's only counted
+  as moved if its drive's folders changed during the scan, and its modification time is as recorded.
 - **Should `--repair` keep all damaged parity until it's replaced?** It first drops what no damaged
   file needs, so that any later update finishes the job. If it's cut short, short files that this
   parity could still have given back are unprotected until then, against rule 5.
@@ -27,7 +27,7 @@
 2. I'm never handed a wrong file. A rebuilt file gets its name only if it matches its recorded
    checksum, and every file that I don't get back is named. A rebuild never gives me a removed
    file's contents under a new file's name.
-3. Renaming a sound file never rewrites parity.
+3. Renaming a sound file never rewrites parity, even during an update.
 4. A drive that suddenly appears empty stops the update before anything on the spare changes. No
    update goes on with more than half of a drive's files gone, unless I allowed it.
 5. An update that's cut short, even by a power failure, never costs me a file that I haven't changed.
@@ -58,6 +58,13 @@
 - A drive whose folder is missing, or whose files have all been cut to nothing, counts as empty.
 - A file or folder that can't be read while the drives are scanned stops the whole update, since it
   would otherwise be taken as removed.
+- A file or folder that's moved once within its drive during an update is never taken as removed, and
+  keeps its parity, as does a damaged file's sound version. It's recorded at either place or both.
+- If what's moved has taken another's name, and the scan hasn't found it anywhere else, the update
+  stops before anything on the spare changes, and says that the drive changed. So it may if an older
+  file is moved in from outside the drive, over another.
+- Making, appending to or removing files during an update doesn't stop it. Where the file system
+  doesn't say when a file was made, a replaced file counts as moved if its time is a recorded one.
 - A file that changes or can't be read after that scan is named as damaged, and the update goes on.
 - An update has Linux write new and changed files out to their drives before their parity is saved.
   If a drive reports an error in that, the update stops.

@@ -1,10 +1,14 @@
 // Describes how a tree differs from its record. Parity doesn't depend on any of this.
 import ./contents { Checksum }
-import ./trees { Entry, Tree }
+import ./trees { Entry, Kind, Time, Tree }
 
 pub type Change = added(Text) | changed(Text) | moved(from: Text, to: Text) | removed(Text)
 
-pub fn between(was: Tree, now: Tree) -> List<Change> {
+// A file is known by its contents, and anything else by its kind and time.
+type Likeness = contents(Checksum) | kind_and_time(Kind, Time)
+
+// Only files are taken as moved, unless `moves_anything` is set.
+pub fn between(was: Tree, now: Tree, moves_anything: Bool = false) -> List<Change> {
   var gone = Map<Str, Size>(), changes = List<Change>(), arrived = List<read Entry>()
   for index, entry in was.entries { gone[entry.path] = index }
   for entry in now.entries {
@@ -14,16 +18,16 @@ pub fn between(was: Tree, now: Tree) -> List<Change> {
     }
   }
 
-  var origins = Map<Checksum, List<Text>>()
+  var origins = Map<Likeness, List<Text>>()
   for entry in reverse was.entries {
-    if gone.has(entry.path) and entry.checksum() is some(checksum) {
-      origins.get_or_insert(checksum, []).push(entry.path)
+    if gone.has(entry.path) and likeness_of(entry, moves_anything) is some(likeness) {
+      origins.get_or_insert(likeness, []).push(entry.path)
     }
   }
 
   for entry in arrived {
-    if entry.checksum() is some(checksum)
-        and origins.get_or_insert(checksum, []).pop() is some(from) {
+    if likeness_of(entry, moves_anything) is some(likeness)
+        and origins.get_or_insert(likeness, []).pop() is some(from) {
       _ = gone.swap_remove(from)
       changes.push(:moved(from, entry.path))
     } else if entry.path != "" {
@@ -36,6 +40,11 @@ pub fn between(was: Tree, now: Tree) -> List<Change> {
   }
 
   changes
+}
+
+fn likeness_of(entry: Entry, moves_anything: Bool) -> Likeness? {
+  if entry.checksum() is some(checksum) { return :contents(checksum) }
+  if moves_anything { :kind_and_time(entry.kind, entry.modified) } else { none }
 }
 
 // A folder's time moves with whatever happens in it, which is reported by itself.

@@ -65,9 +65,10 @@ fn Known.untouched(self, path: Str, metadata: Metadata) -> Record? {
 // that needs the tick to have passed. FAT's clocks are coarse, at 10 ms or more, and it gives the
 // modification time as the time of change, so a copy can have any.
 fn is_change_time_unique(changed: Time, modified: Time, standing: Standing) -> Bool {
-  is_coarse = changed.subsecond_nanos % 10_000_000 == 0
-  not is_coarse or (standing is :settled and changed != modified)
+  not is_coarse(changed) or (standing is :settled and changed != modified)
 }
+
+pub fn is_coarse(time: FileTime) -> Bool { time.subsecond_nanos % 10_000_000 == 0 }
 
 // Some file systems renumber their inodes at each mount, so the last name has to match too.
 fn Record.looks_untouched(self, path: Str, metadata: Metadata) -> Bool {

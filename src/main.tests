@@ -9,6 +9,7 @@ import server/scenarios {
 }
 import sim
 import system { FileTime }
+import tasks
 import unix { Metadata }
 import ./catalog { Catalog }
 import ./target
@@ -1966,6 +1967,65 @@ test "whatever is moved, at whatever moment of an update, keeps its parity" with
 
     // It only has cause to stop if something has taken another's place.
     if filing is :move(_, _) { expect result.exit_code < 2 }
+    expect_nothing_forgotten(result, before)
+  })
+}
+
+type Chore = make | append | remove | remove_folder | remove_link | save_again | file_to_folder
+
+test "making, appending to or removing files doesn't stop an update" with scenarios {
+  set_time_limit(120s)
+  with_filing(() => {
+    chore = each(Chore.all)
+    operation = each(1..=most_operations)
+    result = run_disturbed("update spare", operation, () => on_disk(() => match chore {
+      :make => io.save("a/early/new", "new")
+      :append => io.open_to_write("a/early/log").add("one more line")
+      :remove => io.remove("a/late/pump")
+      :remove_folder => io.remove_tree("a/late/shelf")
+      :remove_link => io.remove("a/late/link")
+      :save_again => io.save("a/late/jan", "jan: counted again")
+      :file_to_folder => {
+        io.remove("a/early/feb")
+        io.make_folders("a/early/feb")
+        io.save("a/early/feb/diesel", "90 drums")
+      }
+    })) else return
+
+    expect operation < most_operations
+    expect result.exit_code < 2 and result.stderr == ""
+  })
+}
+
+// Runs an update, and makes each move when it has done that many more file operations.
+fn update_during(moves: [(Int, Filing)]) -> CommandResult {
+  moved = tasks.Notify.new()
+  tasks.all(
+    () => for (operations, filing) in moves {
+      _ = sim.pause_at_file_operation(
+        operations,
+        1m,
+        () => moved.wait(10s),
+        _ => {
+          filing.carry_out()
+          moved.wake_all()
+        },
+      )
+    },
+    () => run_command("update spare"),
+  ).1
+}
+
+test "a file isn't missed if it's moved into a folder that's then moved too" with scenarios {
+  set_time_limit(120s)
+  with_filing(() => {
+    before = spare_files()
+    result = update_during([
+      (5 * each(1..20), :move("late/shelf/gen", "late/bare/gen")),
+      (5 * each(1..20), :move("late/bare", "early/bare")),
+    ])
+
+    expect result.exit_code < 2
     expect_nothing_forgotten(result, before)
   })
 }

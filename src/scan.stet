@@ -4,12 +4,18 @@ import file_trees { WalkEntry }
 import io
 import system { FileTime, FsError }
 import unix { Metadata }
-import ./contents { BlockSize, Contents }
+import ./contents { BlockSize, Checksum, Contents }
 import ./known { Known, Suspicion }
-import ./trees { Drive, Entry, File, Kind, Tree, folder_of }
+import ./sightings { Sightings, has_left }
+import ./trees { Drive, Entry, File, Kind, Time, Tree, folder_of }
 
-// If there are failures, the tree is incomplete.
-pub data Scan { tree: Tree = Tree {}, failures: List<Failure> = [] }
+// If there are failures, the tree is incomplete. What was moved meanwhile may be in it twice.
+pub data Scan {
+  tree: Tree = Tree {},
+  failures: List<Failure> = [],
+  was_in_use: Bool = false,     // its folders changed meanwhile
+  missed_a_move: Bool = false,  // the tree lacks something that was moved into another's place
+}
 
 // A file or a folder that can't be read, by its path within the drive.
 pub data Failure { path: Text, reason: FsError }
@@ -34,12 +40,17 @@ pub type Depth = quick | thorough
 // The coarsest clock that a file system has, which is FAT's.
 const clock_tick = 2s
 
+// A busy drive may never stay the same for a whole walk. Something has to be moved during each of
+// these to be missed, so the third finds a file that was moved into a folder which then moved too.
+const most_walks = 3
+
 type Scanner {
   block_size: BlockSize,
   depth: Depth,
   known: Known,
   settled_before: FileTime,
   tree: Tree,
+  sightings: Sightings,
   // the first entry of each device and inode with many names
   linked: Map<(Int, Int), Size> = Map(),
   suspects: Map<Text, Suspicion> = Map(),  // the files that may be damaged, by their first names
@@ -52,9 +63,41 @@ pub fn scan_tree(
   block_size: BlockSize,
   depth: Depth = :quick,
 ) -> Scan {
-  tree = Tree { entries: [entry_of("", :folder, file_details.metadata_of(top))] }
-  settled_before = FileTime.of(Clock.now() - clock_tick)
-  var scanner = Scanner { block_size, depth, known: Known.of(recorded), settled_before, tree }
+  metadata = file_details.metadata_of(top)
+  began = Clock.now()
+  var scanner = Scanner {
+    block_size,
+    depth,
+    known: Known.of(recorded),
+    settled_before: FileTime.of(began - clock_tick),
+    tree: Tree { entries: [entry_of("", :folder, metadata)] },
+    sightings: Sightings(metadata, began),
+  }
+
+  var failures = List<Failure>(), was_in_use = false
+  for walk in 1..=most_walks {
+    failures = scanner.walk(top)
+    has_changed = not scanner.sightings.are_folders_unchanged(top)
+    was_in_use =
+      was_in_use or has_changed or scanner.sightings.has_folder_changed_since(FileTime.of(began))
+
+    // So soon after one change to a folder, another might not have moved its times.
+    is_unsure = walk == 1 and scanner.sightings.has_folder_changed_since(scanner.settled_before)
+    if failures.size > 0 or not (has_changed or is_unsure) { break }
+  }
+
+  scanner.judge_as_first_seen()
+  scanner.known.mark_damage(edit scanner.tree, scanner.suspects)
+  missed_a_move = scanner.sightings.is_any_left_out(recorded)
+  Scan { tree: take scanner.tree, failures, was_in_use, missed_a_move }
+}
+
+// Adds what's on the drive and isn't in the tree yet, and returns what it couldn't read.
+fn Scanner.walk(edit self, top: io.Folder) -> List<Failure> {
+  @sightings.start_walk(file_details.metadata_of(top))
+
+  // A file that's been removed since the last walk may have left its inode to a new one.
+  @linked.retain((identity, index) => not has_left(top, @tree.entries[index].path, identity))
 
   var failures = List<Failure>()
   file_trees.walk_in(top, found => {
@@ -62,16 +105,44 @@ pub fn scan_tree(
     if found.relative_path == "lost+found".bytes and found.event is :found(:folder) { return :skip }
 
     path = system.decode_file_name(found.relative_path)
-    if found.event is :failed(reason) { failures.push(Failure { path, reason }) }
+    if found.event is :failed(reason) and not @sightings.has_folder_left(top, path) {
+      failures.push(Failure { path, reason })
+    }
+
     if found.event is :found(_) {
-      scanner.add(found, path) catch e { failures.push(Failure { path, reason: e.reason }) }
+      @visit(top, found, path) catch e { failures.push(Failure { path, reason: e.reason }) }
     }
 
     :enter
   })
 
-  scanner.known.mark_damage(edit scanner.tree, scanner.suspects)
-  Scan { tree: take scanner.tree, failures }
+  failures
+}
+
+// Adds nothing if what was listed has left its name, as it then either is gone or will be met
+// again.
+fn Scanner.visit(edit self, top: io.Folder, found: WalkEntry, path: Str) {
+  metadata = file_trees.metadata_of(found) else return
+  if not @sightings.meet(found, path, metadata) { return }
+  @add(found, path, metadata) catch e {
+    if not has_left(top, path, (metadata.device, metadata.inode)) { fail e }
+  }
+}
+
+// A file that was moved during the scan may have been found in two places. It's as sound or as
+// damaged in the second as in the first.
+fn Scanner.judge_as_first_seen(edit self) {
+  if @suspects.is_empty() { return }
+  var first_paths = Map<(Int, Checksum, Time), Text>()
+  for entry in @tree.entries {
+    :file(file) = entry.kind else continue
+    key = (file.inode, file.contents.checksum, entry.modified)
+    first = first_paths.get_or_insert(key, entry.first_name())
+    match @suspects.get(first) {
+      some(suspicion) => @suspects[entry.first_name()] = suspicion
+      none => _ = @suspects.swap_remove(entry.first_name())
+    }
+  }
 }
 
 fn entry_of(path: Str, take kind: Kind, metadata: Metadata) -> Entry {
@@ -79,17 +150,13 @@ fn entry_of(path: Str, take kind: Kind, metadata: Metadata) -> Entry {
   Entry { path, kind, mode, user, group, modified }
 }
 
-// Adds nothing if the name has vanished since it was listed.
-fn Scanner.add(edit self, found: WalkEntry, path: Str) {
+fn Scanner.add(edit self, found: WalkEntry, path: Str, metadata: Metadata) {
   // A name is only taken for a hard link to a file with the same inode on the same device.
   claim every key, index in @linked {
     (old @linked).get(key) == index
-      or (last file_trees.metadata_of returned some(seen)
-        and key == (seen.device, seen.inode)
-        and index == old @tree.entries.size)
+      or (key == (metadata.device, metadata.inode) and index == old @tree.entries.size)
   }
 
-  metadata = file_trees.metadata_of(found) else return
   identity = (metadata.device, metadata.inode)
   has_other_names = metadata.links > 1 and metadata.kind is not :folder
   if has_other_names and @linked.get(identity) is some(index) {
@@ -103,6 +170,7 @@ fn Scanner.add(edit self, found: WalkEntry, path: Str) {
     }
 
     @tree.entries.push(Entry { ..first, path, hard_link_to: first.path })
+    @sightings.add(path, metadata)
     return
   }
 
@@ -116,6 +184,7 @@ fn Scanner.add(edit self, found: WalkEntry, path: Str) {
 
   if has_other_names { @linked[identity] = @tree.entries.size }
   @tree.entries.push(entry_of(path, kind, metadata))
+  @sightings.add(path, metadata)
 }
 
 fn Scanner.examine(edit self, found: WalkEntry, path: Str, metadata: Metadata) -> File? {
@@ -141,6 +210,7 @@ fn Scanner.examine(edit self, found: WalkEntry, path: Str, metadata: Metadata) -
   if @depth is :quick and @known.unchanged(path, metadata) is some(was) { return was }
 
   file = try file_trees.open_entry(found)
+  if file.stat().inode != metadata.inode { fail file.error(:changed) }
   contents = Contents.read(file, metadata.size, @block_size)
   @known.learn_older_damage(file, metadata, contents.checksum)
   if @known.suspicion(path, metadata, contents.checksum) is some(suspicion)

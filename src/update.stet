@@ -69,14 +69,11 @@ pub fn run(spare_path: Path, batch: Batch?, allowed_empty: [Text], parity_depth:
   var recorded = spare.load()
   for name in allowed_empty { _ = recorded.drive_number(name) }
   drives.check_still_apart(recorded, spare_path)
-  var current = current_drives(recorded)
+  var summaries = List<Text>()
+  var current = current_drives(recorded, edit summaries)
   refuse_if_emptied(recorded.drives, current, allowed_empty)
 
-  for number, drive in current {
-    found = changes.between(recorded.drives[number].tree, drive.tree)
-    Console.print("{shown(drive.name)}: {changes.summary(found)}")
-  }
-
+  for line in summaries { Console.print(line) }
   for number, drive in current { drives.sync_new_blocks(recorded.drives[number], drive) }
 
   var sources = Sources(current)
@@ -216,8 +213,9 @@ spec fn have_same_records(checked: [Drive], committed: [Drive]) -> Bool {
 // Each batch takes that much extra room on the spare, and ends by saving the whole catalog.
 fn default_batch(stripe_count: Size) -> Batch { max(stripe_count / 32, 256) }
 
-// Refuses if anything can't be read, since it would be taken for having been removed.
-fn current_drives(recorded: Catalog) -> List<Drive> {
+// Refuses if anything was missed or can't be read, since it would be taken for having been removed.
+// Adds a line for each drive to the summaries.
+fn current_drives(recorded: Catalog, edit summaries: List<Text>) -> List<Drive> {
   var current = List<Drive>(), failures = 0
   for number, found in take drives.scan_all(recorded, :quick) {
     drive = recorded.drives[number]
@@ -228,6 +226,15 @@ fn current_drives(recorded: Catalog) -> List<Drive> {
       }
     }
 
+    if found.missed_a_move {
+      fail Refusal {
+        message: "drive {shown(drive.name)} changed while it was being scanned, so nothing was "
+          + "updated. Run the update again",
+      }
+    }
+
+    differences = changes.between(drive.tree, found.tree, moves_anything: found.was_in_use)
+    summaries.push("{shown(drive.name)}: {changes.summary(differences)}")
     for failure in found.failures { warn(failure.describe(drive)) }
     failures += found.failures.size
     current.push(Drive { name: drive.name, folder: drive.folder, tree: found.tree })
