@@ -2029,3 +2029,28 @@ test "a file isn't missed if it's moved into a folder that's then moved too" wit
     expect_nothing_forgotten(result, before)
   })
 }
+
+test "a folder that's moved after the scan keeps its parity, and isn't called damaged"
+    with scenarios {
+  with_station(["a", "b"], () => {
+    put("a/long", noise(1, 100 * 4096))
+    put("a/work/pump", "pump manual")
+    put("b/log", noise(2, 101 * 4096))
+    wait(1m)
+    _ = ok("update spare")
+
+    // Every stripe has to be written again, and the manual's comes last.
+    put("b/log", noise(3, 101 * 4096))
+    expect run_disturbed("update spare", 300, () => move("a/work", "a/done")) == CommandResult {
+      stdout: """
+        a: 0 added, 0 changed, 0 moved, 0 removed
+        b: 0 added, 1 changed, 0 moved, 0 removed
+        101 blocks of parity written
+
+        """,
+    }
+
+    wipe("a")
+    expect ok("rebuild spare a --into new") == "3 rebuilt, 0 lost\n"
+  })
+}
