@@ -1851,18 +1851,20 @@ fn with_filing(scene: fn()) {
     }
 
     put_dated("a/early/feb", february)
-    put_dated("a/late/jan", january)
     on_disk(() => {
       file_details.make_folder("a/late/bare", 0o750)
       file_details.make_symlink("pump", "a/late/link")
       file_details.make_hard_link("a/early/log", "a/late/twin")
     })
 
-    put("b/stores", "counted")
-    wait(1m)
+    _ = ok("update spare")
+    put_dated("a/late/jan", january)
     _ = ok("update spare")
     put_dated("a/late/jan", january_decayed)
     expect run_command("update spare").exit_code == 1
+
+    // This joins the stripe of each sound file, so the next update has to read them all.
+    put("b/stores", noise(1, 7 * 4096))
     wait(1m)
     scene()
   })
@@ -1954,7 +1956,7 @@ fn expect_nothing_forgotten(result: CommandResult, spare_before: [List<u8>?]) {
   expect things.filter((thing, count) => (rebuilt.get(thing) else 0) < count) == Map()
 }
 
-const most_operations = 200
+const most_operations = 250
 
 test "whatever is moved, at whatever moment of an update, keeps its parity" with scenarios {
   set_time_limit(120s)
@@ -2052,5 +2054,35 @@ test "a folder that's moved after the scan keeps its parity, and isn't called da
 
     wipe("a")
     expect ok("rebuild spare a --into new") == "3 rebuilt, 0 lost\n"
+  })
+}
+
+test "a new file that's moved during an update is on its drive for good" with scenarios {
+  set_time_limit(120s)
+  with_archive(() => {
+    on_disk(() => io.save("c/new", noise(4, 9000), durable: false))
+    operation = each(1..=most_operations)
+    result = run_disturbed("update spare", operation, () => {
+      on_disk(() => io.rename("c/new", "c/filed", durable: false))
+    }) else return
+
+    expect operation < most_operations and result.exit_code == 0
+    power_loss()
+    lose_and_rebuild("a")
+  })
+}
+
+test "update --repair keeps parity that a damaged file needs, whenever another file is moved"
+    with scenarios {
+  set_time_limit(120s)
+  with_archive(() => {
+    decay("b/notes", 0)
+    decay("spare/parity", 2 * 4096 + 4)
+    operation = each(1..=most_operations)
+    result = run_disturbed("update spare --repair", operation, () => move("a/manuals", "a/books"))
+      else return
+
+    expect operation < most_operations and not result.stdout.contains("damaged: a/")
+    expect ok("rebuild spare b --into new --only notes") == "1 rebuilt, 0 lost\n"
   })
 }
