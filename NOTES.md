@@ -65,7 +65,8 @@
   file is moved in from outside the drive, over another.
 - Making, appending to or removing files during an update doesn't stop it. Where the file system
   doesn't say when a file was made, a replaced file counts as moved if its time is a recorded one.
-- A file that changes or can't be read after that scan is named as damaged, and the update goes on.
+- A file that changes or can't be read after the scan is named as damaged, and the update goes on. One
+  that's only been moved is read from its new place.
 - An update has Linux write new and changed files out to their drives before their parity is saved.
   If a drive reports an error in that, the update stops.
 - Damaged parity that can still give back a damaged file is kept, even by `--repair`, and the update

@@ -10,6 +10,7 @@ import ./scan { Depth, Scan, scan_tree }
 import ./spare { Spare }
 import ./target
 import ./trees { Drive, Entry, folder_of }
+import ./whereabouts { Whereabouts }
 
 // The operator named this folder, when the drive was added.
 fn path_of(drive: Drive) -> Path { system.any_path(drive.folder) }
@@ -46,10 +47,20 @@ pub fn sync_new_blocks(was: Drive, now: Drive) {
   claim never uses files except [files.read, io.Folder.sync]
 
   recorded = was.tree.blocks()
-  var paths = Set<Str>()
+  var files = List<Text>()
   for entry in now.tree.entries {
-    if entry.blocks().all(block => recorded.has(block)) { continue }
-    var path: Str = entry.path
+    if not entry.blocks().all(block => recorded.has(block)) { files.push(entry.path) }
+  }
+
+  sync_with_folders(now, files)
+  var whereabouts = Whereabouts(now)
+  sync_with_folders(now, files.filter_map(path => whereabouts.moved_to(path)))
+}
+
+fn sync_with_folders(drive: Drive, files: [Text]) {
+  var paths = Set<Str>()
+  for file in files {
+    var path: Str = file
     while not paths.has(path) {
       paths.add(path)
       path = folder_of(path)
@@ -58,7 +69,7 @@ pub fn sync_new_blocks(was: Drive, now: Drive) {
 
   for path in paths {
     // A disc has nothing to sync, and a file that's gone since the scan is named when it's read.
-    open(now).sync(path) catch e {
+    open(drive).sync(path) catch e {
       if e.reason is :other | :full | :too_many | :busy | :canceled { fail e }
     }
   }

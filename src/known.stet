@@ -8,7 +8,7 @@ import io
 import system { FileTime }
 import unix { FileInfo, Metadata }
 import ./contents { Checksum }
-import ./trees { Entry, File, Standing, Time, Tree }
+import ./trees { Entry, File, Standing, Time, Tree, last_name }
 
 // The recorded files, by each of the ways to recognize one.
 pub type Known {
@@ -76,10 +76,6 @@ fn Record.looks_untouched(self, path: Str, metadata: Metadata) -> Bool {
     and @file.changed == metadata.changed
     and last_name(@path) == last_name(path)
 }
-
-fn last_name(path: Str) -> Str { path.cut_last('/').1 else path }
-
-expect last_name("a/b/c") == "c" and last_name("c") == "c"
 
 // Returns the record of a file that a quick scan needn't read.
 pub fn Known.unchanged(self, path: Str, metadata: Metadata) -> File? {

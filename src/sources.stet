@@ -6,6 +6,7 @@ import ./outgrown { Found }
 import ./scan { scan_tree }
 import ./stripes { Member, is_held }
 import ./trees { Drive, Entry, Tree, has_block }
+import ./whereabouts { Whereabouts }
 
 type Place { file: Size, offset: Size }
 
@@ -16,7 +17,8 @@ type Source {
   drive: read Drive,
   paths: List<Text> = [],
   copies: Map<Block, Copies> = Map(),
-  latest: (Size, io.File)? = none,  // the file that was read last, which is still open
+  whereabouts: Whereabouts,
+  latest: (Size, Text, io.File)? = none,  // the file that was read last, which is still open
 }
 
 pub type Sources { by_drive: List<Source> }
@@ -52,7 +54,7 @@ pub fn Sources.new(all: [Drive]) -> Sources {
   for number, drive in all {
     invariant by_drive.size == number
 
-    var source = Source { drive }
+    var source = Source { drive, whereabouts: Whereabouts(drive) }
     for at, entry in drive.tree.entries {
       invariant every block: Block {
         if has_block(drive.tree.entries[..at], block) { source.knows(block) }
@@ -145,12 +147,8 @@ pub fn Sources.read(edit self, member: Member) -> List<u8>? {
 
   edit source = @by_drive[member.drive]
   while source.next_place(member.block) is some(place) {
-    // A tired drive may fail once and then work, so it gets a second try.
-    found = source.read_at(place, member.block.size) catch _ {
-      source.read_at(place, member.block.size) catch _ { none }
-    }
-
-    if found is some(bytes) and Block.of(bytes) == member.block { return found }
+    found = source.read_following(place, member.block)
+    if found is not none { return found }
     source.copies.get_or_insert(member.block, Copies {}).failed += 1
   }
 
@@ -162,12 +160,35 @@ fn Source.next_place(self, block: Block) -> Place? {
   copies.places.get(copies.failed)
 }
 
-fn Source.read_at(edit self, place: Place, size: Size) -> List<u8>? {
-  if @latest?.0 != place.file {
-    @latest = (place.file, drives.open(@drive).open(@paths[place.file]))
+// The file may have been moved, and then its new folder too.
+const most_moves = 2
+
+fn Source.read_following(edit self, place: Place, block: Block) -> List<u8>? {
+  var path = copy @paths[place.file]
+  for moves in 0..=most_moves {
+    if moves > 0 {
+      moved = try @whereabouts.moved_to(@paths[place.file])
+      if moved == path { break }
+      path = moved
+    }
+
+    // A tired drive may fail once and then work, so it gets a second try.
+    found = @read_at(place, path, block.size) catch _ {
+      @read_at(place, path, block.size) catch _ { none }
+    }
+
+    if found is some(bytes) and Block.of(bytes) == block { return found }
   }
 
-  (_, file) = @latest else panic("it was just opened")
+  none
+}
+
+fn Source.read_at(edit self, place: Place, path: Str, size: Size) -> List<u8>? {
+  if @latest?.0 != place.file or @latest?.1 != path {
+    @latest = (place.file, path, drives.open(@drive).open(path))
+  }
+
+  (_, _, file) = @latest else panic("it was just opened")
   file.read_exact(place.offset, size)
 }
 

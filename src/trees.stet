@@ -44,6 +44,10 @@ pub fn folder_of(path: Str) -> Str {
 
 expect folder_of("a/b/c") == "a/b" and folder_of("a") == "" and folder_of("") == ""
 
+pub fn last_name(path: Str) -> Str { path.cut_last('/').1 else path }
+
+expect last_name("a/b/c") == "c" and last_name("c") == "c"
+
 pub fn Entry.blocks(self) -> [Block] {
   if @kind is :file(file) { file.contents.blocks } else { [] }
 }
