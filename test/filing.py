@@ -1,0 +1,90 @@
+#!/usr/bin/env python3
+"""Changes a real drive while an update reads a large file on it. Unlike the simulated disk, a real
+one says when each file was made."""
+import glob
+import os
+import signal
+import subprocess
+import time
+
+PROGRAM = os.environ["PROGRAM"]
+
+
+def run(*arguments):
+    done = subprocess.run([PROGRAM, *arguments], capture_output=True, text=True)
+    assert done.returncode == 0, done
+    return done.stdout
+
+
+def write(path):
+    os.makedirs(os.path.dirname(path), exist_ok=True)
+    with open(path, "wb") as file:
+        file.write(os.urandom(1000))
+
+
+def has_open(process, path):
+    links = glob.glob(f"/proc/{process.pid}/fd/*")
+    return any(os.path.realpath(link) == os.path.abspath(path) for link in links)
+
+
+def update_while(change):
+    """Returns the exit code and the output of an update that's paused for the change."""
+    large = "a/incoming/large"
+    with open(large, "wb") as file:
+        file.truncate(500_000_000)
+    process = subprocess.Popen(
+        [PROGRAM, "update", "spare"], stdout=subprocess.PIPE, stderr=subprocess.STDOUT, text=True
+    )
+    while True:
+        time.sleep(0.005)
+        assert process.poll() is None, "it ended before it could be paused"
+        process.send_signal(signal.SIGSTOP)
+        os.waitpid(process.pid, os.WUNTRACED)
+        try:
+            if has_open(process, large):
+                change()
+                break
+        finally:
+            process.send_signal(signal.SIGCONT)
+    output = process.communicate()[0]
+    return process.returncode, output
+
+
+def spare_files():
+    return {path: open(path, "rb").read() for path in glob.glob("spare/*")}
+
+
+for number in range(400):
+    write(f"a/archive/{number}")
+for number in range(300):
+    write(f"a/work/pumps/{number}")
+write("a/work/stores")
+os.mkdir("a/incoming")
+run("init", "spare", "--block-kib", "4")
+run("add", "spare", "a", "a")
+run("update", "spare")
+
+# A folder is moved to where the scan has already been.
+code, output = update_while(lambda: os.rename("a/work/pumps", "a/archive/pumps"))
+assert code == 0 and output.startswith("a: 1 added, 0 changed, 301 moved, 0 removed\n"), output
+os.rename("a", "away")
+run("rebuild", "spare", "a", "--into", "new", "--only", "archive")
+subprocess.run(["diff", "-r", "new/archive", "away/archive"], check=True)
+os.rename("away", "a")
+assert run("update", "spare").endswith("\n0 blocks of parity written\n")
+
+
+def save_as_an_editor_does():
+    for number in range(100):
+        write("a/archive/draft")
+        os.rename("a/archive/draft", f"a/archive/{number}")
+
+
+code, output = update_while(save_as_an_editor_does)
+assert code == 0, output
+run("update", "spare")
+
+# A file is moved onto another that the scan has passed.
+before = spare_files()
+code, output = update_while(lambda: os.rename("a/work/stores", "a/archive/399"))
+assert code == 2 and "drive a changed" in output and spare_files() == before, output
