@@ -88,3 +88,15 @@ run("update", "spare")
 before = spare_files()
 code, output = update_while(lambda: os.rename("a/work/stores", "a/archive/399"))
 assert code == 2 and "drive a changed" in output and spare_files() == before, output
+run("update", "spare")
+
+# A file decays, and is moved before the update gets to name it.
+write("a/work/fuel")
+run("update", "spare")
+sound, was = open("a/work/fuel", "rb").read(), os.stat("a/work/fuel")
+write("a/work/fuel")
+os.utime("a/work/fuel", ns=(was.st_atime_ns, was.st_mtime_ns))
+code, output = update_while(lambda: os.rename("a/work/fuel", "a/archive/fuel"))
+assert code == 1 and "damaged: a/archive/fuel\n" in output, output
+run("rebuild", "spare", "a", "--into", "mended", "--only", "archive/fuel")
+assert open("mended/archive/fuel", "rb").read() == sound
