@@ -37,7 +37,7 @@ copy_volume("a/vol1")
 run("update", "spare")
 shutil.rmtree("a/vol1")
 copy_volume("a/vol2")
-assert run("update", "spare") == (
+assert run("update", "spare", "--allow-empty", "a") == (
     "a: 201 added, 0 changed, 0 moved, 201 removed\n"
     "b: 0 added, 0 changed, 0 moved, 0 removed\n"
     "200 blocks of parity written\n"
