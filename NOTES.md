@@ -44,7 +44,8 @@
   and last name.
 - **The limit:** a file that decays unnoticed, and is then itself renamed before an update has named
   it, can't be told from a new one, and is taken as new. So run `check` before renaming many files.
-  The same goes for a damaged file that decays further and is renamed before the next update.
+  The same goes for a damaged file that decays further and is renamed before the next update. But a
+  file that's moved during an update's scan is still known, if the file system says when it was made.
 - Renaming a folder counts as renaming a file in it if that file's mode, owner, times or links have
   also been set since the last update, or if the file system's times of change are too coarse to tell
   files apart, as on FAT.
@@ -65,6 +66,7 @@
   file is moved in from outside the drive, over another.
 - Making, appending to or removing files during an update doesn't stop it. Where the file system
   doesn't say when a file was made, a replaced file counts as moved if its time is a recorded one.
+  A file that's made during the scan may be recorded by that update, or wait for the next.
 - A file that changes or can't be read after the scan is named as damaged, and the update goes on. One
   that's only been moved is read from its new place.
 - An update has Linux write new and changed files out to their drives before their parity is saved.

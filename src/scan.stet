@@ -6,7 +6,7 @@ import system { FileTime, FsError }
 import unix { Metadata }
 import ./contents { BlockSize, Checksum, Contents }
 import ./known { Known, Suspicion }
-import ./sightings { Sightings, has_left }
+import ./sightings { Sightings, has_left, time_of_creation }
 import ./trees { Drive, Entry, File, Kind, Time, Tree, folder_of }
 
 // If there are failures, the tree is incomplete. What was moved meanwhile may be in it twice.
@@ -87,6 +87,7 @@ pub fn scan_tree(
   }
 
   scanner.judge_as_first_seen()
+  if was_in_use { scanner.suspect_moved_files(top, recorded) }
   scanner.known.mark_damage(edit scanner.tree, scanner.suspects)
   missed_a_move = scanner.sightings.is_any_left_out(recorded)
   Scan { tree: take scanner.tree, failures, was_in_use, missed_a_move }
@@ -141,6 +142,28 @@ fn Scanner.judge_as_first_seen(edit self) {
     match @suspects.get(first) {
       some(suspicion) => @suspects[entry.first_name()] = suspicion
       none => _ = @suspects.swap_remove(entry.first_name())
+    }
+  }
+}
+
+// A decayed file may have been moved before the scan got to it. It's told from a new file with its
+// inode, size and time by having already been created when it was recorded.
+fn Scanner.suspect_moved_files(edit self, top: io.Folder, recorded: Tree) {
+  var records = Map<(Int, Int, Time), read File>()
+  for entry in recorded.entries {
+    if entry.kind is :file(was) {
+      records[(was.inode, was.contents.size, entry.modified)] = was
+    }
+  }
+
+  for entry in @tree.entries {
+    :file(file) = entry.kind else continue
+    was = records.get((file.inode, file.contents.size, entry.modified)) else continue
+    if was.contents.checksum == file.contents.checksum { continue }
+    created = time_of_creation(top.open(entry.path)) catch _ { none }
+    if created is some(time) and time <= was.changed {
+      // The inodes may have been renumbered, so it could still be another recorded file.
+      _ = @suspects.get_or_insert(entry.first_name(), Suspicion { was, is_same_file: false })
     }
   }
 }

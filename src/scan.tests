@@ -273,3 +273,17 @@ test "under another name, it's told from a new file by when it was created" {
 
   expect file_at(scan_drive(recorded).tree, "a/other").contents.checksum == sha256.sha256(expected)
 }
+
+test "on a drive that's in use, a moved file is told from a new one by when it was created" {
+  recorded = settled_drive()
+  recorded_at = file_at(recorded, "a/one").changed.to_nanos() else panic("out of range")
+  overwrite("drive/a/one", "ONE")
+
+  // To the scan, this move comes after it began.
+  Fs.time += 60_000_000_000
+  io.rename("drive/a/one", each("drive/a/moved", "drive/one"))
+  (created, count): (Int?, Int) = each((recorded_at, 1), (recorded_at + 1, 0), (none, 0))
+  FileInfo.id_of.answer_next(:ok(FileIdentity { mount: 1, created }))
+
+  expect damaged_in(scan_drive(recorded).tree).size == count
+}

@@ -66,14 +66,19 @@ pub fn Sightings.meet(edit self, found: WalkEntry, path: Str, metadata: Metadata
     none => if @added.get(folder_of(path))?.is_folder == true { return true }
   }
 
-  created = if metadata.kind is :file { time_of_creation(found) } else { none }
+  file = if metadata.kind is :file {
+    file_trees.open_entry(found) catch _ { none }
+  } else {
+    none
+  }
+
+  created = if file is some(opened) { time_of_creation(opened) } else { none }
   @displacers.push(Displacer { identity: sighting.identity, modified: metadata.modified, created })
   false
 }
 
 // Returns none if it can't be told.
-fn time_of_creation(found: WalkEntry) -> FileTime? {
-  file = try (file_trees.open_entry(found) catch _ { none })
+pub fn time_of_creation(file: io.File) -> FileTime? {
   :ok(identity) = FileInfo.id_of(file.handle) else return none
   FileTime.from_nanos(try identity.created)
 }
