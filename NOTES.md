@@ -1,29 +1,17 @@
 # Notes
 
 ## Open questions
-- **Is a file damaged if a sound one with the same size and time is renamed onto its path?** It then
-  differs from the record for its path. But calling that damage would drop the renamed file from the
-  parity, against rule 3. So it's taken as a rename, and reported as changed.
-- **Should an update read everything?** It skips files that look unchanged, and only reads parity with
-  `--repair`. So it can exit with 0 after decay that it hasn't met, and rule 1 then fails for the files
-  that share those stripes. It stays quick, and `check` is what finds such decay.
 - **Is a file gone if it's been cut to nothing?** Its name is still there, but an empty file doesn't
   count as one of a drive's files. So it's taken as gone, as it is for an empty drive, and cutting most
   of a drive's files to nothing needs `--allow-empty`.
 - **Should a folder that's moved between updates be counted as moved?** Its files are, but the folder
   itself, like a link or a pipe, is counted as added and removed, as it always was. It's only counted
   as moved if its drive's folders changed during the scan, and its modification time is as recorded.
-- **Should `--repair` keep all damaged parity until it's replaced?** It first drops what no damaged
-  file needs, so that any later update finishes the job. If it's cut short, short files that this
-  parity could still have given back are unprotected until then, against rule 5.
-- **Should a damaged file stay damaged when it's moved to another drive?** That isn't a rename, so it's
-  taken as new, and its sound version is dropped.
-- **Should a missing drive stop the update if nothing is recorded on it?** It only gets a warning, as
-  a retired one does, so a new drive that's gone before its first update doesn't change the exit code.
 
 ## Rules that must always hold
 1. After an update that exits with 0, any one drive comes back as it then was, with its names,
-   links and modes, as long as the other drives still hold what they held then.
+   links and modes, as long as the other drives still hold what they held then. That leaves out decay
+   that no update has met: an update stays quick, and `check` finds silent decay.
 2. I'm never handed a wrong file. A rebuilt file gets its name only if it matches its recorded
    checksum, and every file that I don't get back is named. A rebuild never gives me a removed
    file's contents under a new file's name.
@@ -31,6 +19,7 @@
 4. A drive that suddenly appears empty stops the update before anything on the spare changes. No
    update goes on with more than half of a drive's files gone, unless I allowed it.
 5. An update that's cut short, even by a power failure, never costs me a file that I haven't changed.
+   That leaves out what only damaged parity covered, when `--repair` is cut short.
 6. Damage on a drive never spreads into the parity that could repair it, within the limit below.
 7. Nothing that's on my drives is ever changed or removed.
 
@@ -40,6 +29,8 @@
   new one as an edit. A file with several names is damaged under all of them.
 - A file is also damaged if it has decayed and its folder alone was renamed, or if an update has named
   it as damaged and it's been renamed since.
+- A sound file that's renamed onto the path of one with the same size and time is a rename, and isn't
+  damage. That path is reported as changed.
 - Any other file is recorded with what it really holds, even if a removed file had the same size, time
   and last name.
 - **The limit:** a file that decays unnoticed, and is then itself renamed before an update has named
@@ -56,7 +47,8 @@
   it has. Each name counts once. Empty files, links and pipes only count as its files if it had no
   data, and folders never do.
 - `status` and `check` list the changes on a drive that's nearly empty, but not on one that's empty.
-- A drive whose folder is missing, or whose files have all been cut to nothing, counts as empty.
+- A drive whose folder is missing, or whose files have all been cut to nothing, counts as empty. A
+  missing drive with nothing recorded only gets a warning.
 - A file or folder that can't be read while the drives are scanned stops the whole update, since it
   would otherwise be taken as removed.
 - A file or folder that's moved once within its drive during an update is never taken as removed, and
@@ -76,7 +68,8 @@
   update does once the file is back.
 - An update that's cut short keeps its finished batches. From the first of those on, the earlier
   versions of changed files are forgotten, even if their new versions aren't protected yet.
-- Moving a file to another drive isn't a rename, and does rewrite parity.
+- Moving a file to another drive isn't a rename, and does rewrite parity. A damaged file is new
+  there, and its sound version is dropped, so it should be rebuilt first.
 - The folder lost+found at the top of a drive isn't protected. Other file systems that are mounted
   inside a drive are part of it.
 - A drive can't overlap another drive or the spare. A drive's name has no slash.
