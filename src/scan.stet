@@ -160,12 +160,20 @@ fn Scanner.suspect_moved_files(edit self, top: io.Folder, recorded: Tree) {
     :file(file) = entry.kind else continue
     was = records.get((file.inode, file.contents.size, entry.modified)) else continue
     if was.contents.checksum == file.contents.checksum { continue }
-    created = time_of_creation(top.open(entry.path)) catch _ { none }
-    if created is some(time) and time <= was.changed {
+    has_decayed = is_unedited_since(was, top, entry) catch _ { false }
+    if has_decayed {
       // The inodes may have been renumbered, so it could still be another recorded file.
       _ = @suspects.get_or_insert(entry.first_name(), Suspicion { was, is_same_file: false })
     }
   }
+}
+
+// The file was there when this record was made, and wasn't edited as the scan read it.
+fn is_unedited_since(was: File, top: io.Folder, entry: Entry) -> Bool {
+  file = top.open(entry.path)
+  time_of_creation(file) is some(created)
+    and created <= was.changed
+    and file.stat().modified == entry.modified
 }
 
 fn entry_of(path: Str, take kind: Kind, metadata: Metadata) -> Entry {
