@@ -57,8 +57,9 @@
   stops before anything on the spare changes, and says that the drive changed. So it may if an older
   file is moved in from outside the drive, over another.
 - Making, appending to or removing files during an update doesn't stop it. Where the file system
-  doesn't say when a file was made, a replaced file counts as moved if its time is a recorded one.
-  A file that's made during the scan may be recorded by that update, or wait for the next.
+  doesn't say when a file was made, one that takes another's name only counts as moved if its time is
+  a recorded one. A file that's made during the scan may be recorded by that update, or wait for
+  the next.
 - A file that changes or can't be read after the scan is named as damaged, and the update goes on. One
   that's only been moved is read from its new place.
 - An update has Linux write new and changed files out to their drives before their parity is saved.
