@@ -1,12 +1,13 @@
 # Notes
 
 ## Open questions
-- **Is a file gone if it's been cut to nothing?** Its name is still there, but an empty file doesn't
-  count as one of a drive's files. So it's taken as gone, as it is for an empty drive, and cutting most
-  of a drive's files to nothing needs `--allow-empty`.
-- **Should a folder that's moved between updates be counted as moved?** Its files are, but the folder
-  itself, like a link or a pipe, is counted as added and removed, as it always was. It's only counted
-  as moved if its drive's folders changed during the scan, and its modification time is as recorded.
+- **Should a retirement go through if the update names a damaged file?** It does, and exits with 1,
+  unless a retired file is left with no sound copy. A stripe that can't be rewritten is kept, and
+  takes the retired drive's block from its copy, so the damaged file can still be rebuilt.
+- **Which names are `inexact` when a spread parts the names of one file?** The first folder that gets
+  the file has the original. Each later one has a copy, which is named once, by its first name there.
+- **Should a spread's last line have thousands separators?** Only the pieces' sizes do. The last line
+  is as `rebuild` prints it.
 
 ## Rules that must always hold
 1. After an update that exits with 0, any one drive comes back as it then was, with its names,
@@ -22,6 +23,10 @@
    That leaves out what only damaged parity covered, when `--repair` is cut short.
 6. Damage on a drive never spreads into the parity that could repair it, within the limit below.
 7. Nothing that's on my drives is ever changed or removed.
+8. A drive is never retired while one of its recorded files has no sound copy on another drive.
+9. A spread puts each recorded file in just one folder or names it, and gives no folder more than its
+   room.
+10. After a retirement that exits with 0, any one remaining drive comes back whole, as in rule 1.
 
 ## Other rules
 - A file is damaged when it differs from the record for its own path, while its size and modification
@@ -46,6 +51,9 @@
   as empty when all of them are gone, and as nearly empty when more than half are, whatever new files
   it has. Each name counts once. Empty files, links and pipes only count as its files if it had no
   data, and folders never do.
+- A file that's been cut to nothing is gone, though its name is still there.
+- A folder, a link or a pipe that's moved between updates is counted as added and removed. It's only
+  counted as moved if its drive's folders changed during the scan, and its time is as recorded.
 - `status` and `check` list the changes on a drive that's nearly empty, but not on one that's empty.
 - A drive whose folder is missing, or whose files have all been cut to nothing, counts as empty. A
   missing drive with nothing recorded only gets a warning.
@@ -83,4 +91,18 @@
 - If parity can't give a block, a rebuild takes it from any drive with a good copy, even the lost one.
 - An owner, mode, time or hard link that can't be restored is named as `inexact`, and the file is
   kept. A file whose owner can't be restored loses its set-ID bits.
+- A spread checks every `--into` folder, even one that gets nothing. One that has only lost+found is
+  empty, and a link that leads nowhere is refused.
+- A room's K, M or G is a capital, and can't be left out. Free space is what a user other than root
+  may write. A file system that doesn't say how much it has needs `--room`.
+- Every folder of a spread is an unfinished rebuild until all are written, and then none is, even if
+  files were lost. A split folder that can't be made in one of them counts as lost.
+- If a retiring drive had no data, an empty file's copy is any empty file, a link's is a link with the
+  same target, and a pipe's is any pipe. A file that's damaged on its own drive is nobody's copy.
+- A copy that turns out to be unsound is named as damaged, if another lets the retirement go on. One
+  that goes bad before its parity is written stops the update there, and the drive isn't retired.
+- A drive is only retired by the update's last save, and the drives' lines are printed after that. If
+  it's cut short, the drive is still known, and its files are rebuilt from parity or from their copies.
+- A retiring drive is taken to be where it was recorded, and the update stops if the spare or another
+  drive overlaps that place.
 - In a report, a control character, a backslash or a byte that isn't UTF-8 is written as `\xNN`.
