@@ -1,5 +1,6 @@
 // Rebuilds a drive's tree in a new folder.
 import io
+import ./catalog { Catalog }
 import ./drives
 import ./recovery { Lost, Recovery }
 import ./report { Refusal, shown, warn }
@@ -8,14 +9,24 @@ import ./stripes { Member }
 import ./target { Target }
 import ./trees { Drive, Entry }
 
-type Rebuild {
+pub type Rebuild {
   drive: read Drive,
   number: Size,  // the drive's
-  target: Target,
   recovery: Recovery,
   linkable: Map<Text, Text> = Map(),  // a rebuilt name for each inode, by its first recorded name
   lost: Size = 0,
   inexact: Size = 0,
+}
+
+pub fn Rebuild.new(spare: Spare, catalog: Catalog, number: Size) -> Rebuild {
+  from catalog
+
+  Rebuild { drive: catalog.drives[number], number, recovery: Recovery(spare, catalog) }
+}
+
+pub fn top_of(drive: Drive) -> read Entry {
+  drive.tree.entries.first()
+    else fail Refusal { message: "no update has recorded anything on drive {shown(drive.name)}" }
 }
 
 // Returns whether everything came back as it was. If `only` is empty, that's the whole tree.
@@ -45,8 +56,7 @@ pub fn run(spare_path: Path, name: Str, into: Path, only: [Text]) -> Bool {
   catalog = spare.load()
   number = catalog.drive_number(name)
   drive = catalog.drives[number]
-  top = drive.tree.entries.first()
-    else fail Refusal { message: "no update has recorded anything on drive {shown(name)}" }
+  top = top_of(drive)
 
   chosen = only.map(path => path.trim_prefix("./").trim_suffix("/"))
   for path in chosen {
@@ -56,21 +66,16 @@ pub fn run(spare_path: Path, name: Str, into: Path, only: [Text]) -> Bool {
   }
 
   is_in_place = drives.is_in_place_of_lost(into, drive, catalog.block_size)
-  var rebuild = Rebuild {
-    drive,
-    number,
-    target: Target.create(into, catalog.block_size),
-    recovery: Recovery(spare, catalog),
-  }
-
-  rebuilt = rebuild.add_all(drive.tree.entries[1..], chosen)
+  folder = Target.create(into, catalog.block_size)
+  var rebuild = Rebuild(spare, catalog, number)
+  rebuilt = rebuild.add_all(folder, drive.tree.entries[1..], chosen)
 
   // A folder's mode may keep us out of it, and its time moves with each change, so it comes last.
   for entry in reverse rebuilt {
     // The count is how the result knows of what's been named.
     invariant (rebuild.problems() == 0) == has_named_nothing()
 
-    rebuild.set_details(entry)
+    rebuild.set_details(folder, entry)
   }
 
   // With some of its files back, the drive no longer appears empty, and an update would forget the
@@ -85,12 +90,12 @@ pub fn run(spare_path: Path, name: Str, into: Path, only: [Text]) -> Bool {
     )
   }
 
-  rebuild.target.finish(stays_unfinished)
-  rebuild.set_details(top)
-  rebuild.target.sync_top()
+  folder.finish(stays_unfinished)
+  rebuild.set_details(folder, top)
+  folder.sync_top()
 
   Console.print("{rebuilt.size} rebuilt, {rebuild.lost} lost")
-  rebuild.lost == 0 and rebuild.inexact == 0
+  rebuild.is_exact()
 }
 
 spec fn is_accounted_for(entry: Entry) -> Bool {
@@ -105,6 +110,8 @@ spec fn has_named_nothing() -> Bool {
 
 spec fn Rebuild.problems(self) -> Int { @lost + @inexact }
 
+pub fn Rebuild.is_exact(self) -> Bool { @lost == 0 and @inexact == 0 }
+
 // Returns whether the spare has its share of what it takes to rebuild the entry.
 fn Rebuild.is_on_spare(self, entry: Entry) -> Bool {
   entry.kind is not :special
@@ -112,7 +119,7 @@ fn Rebuild.is_on_spare(self, entry: Entry) -> Bool {
 }
 
 // Returns the entries that were rebuilt.
-fn Rebuild.add_all(edit self, entries: [Entry], chosen: [Str]) -> List<read Entry> {
+fn Rebuild.add_all(edit self, folder: Target, entries: [Entry], chosen: [Str]) -> List<read Entry> {
   claim if succeeds {
     every entry in entries { not is_chosen(entry.path, chosen) or is_accounted_for(entry) }
   }
@@ -131,7 +138,7 @@ fn Rebuild.add_all(edit self, entries: [Entry], chosen: [Str]) -> List<read Entr
       not is_chosen(seen.path, chosen) or is_accounted_for(seen)
     }
 
-    if is_chosen(entry.path, chosen) and @add(entry) { rebuilt.push(entry) }
+    if is_chosen(entry.path, chosen) and @add(folder, entry) { rebuilt.push(entry) }
   }
 
   rebuilt
@@ -150,7 +157,7 @@ expect is_within("a/b", "a") and is_within("a", "a") and is_within("a", "")
 expect not is_within("ab", "a") and not is_within("a", "a/b")
 
 // Returns whether the entry was rebuilt, and names it if it wasn't.
-fn Rebuild.add(edit self, entry: Entry) -> Bool {
+pub fn Rebuild.add(edit self, folder: Target, entry: Entry) -> Bool {
   claim if succeeds { is_accounted_for(entry) }
   claim @problems() >= (old self).problems()
   claim if succeeds {
@@ -169,11 +176,11 @@ fn Rebuild.add(edit self, entry: Entry) -> Bool {
 
   first_name = entry.first_name()
   if @linkable.get(first_name) is some(other) {
-    if target.is_possible(() => @target.add_hard_link(entry.path, other)) { return true }
+    if target.is_possible(() => folder.add_hard_link(entry.path, other)) { return true }
     @report_inexact(entry, "hard link")
   }
 
-  @target.add(entry, block => @recovery.block(Member { drive: @number, block })) catch e {
+  folder.add(entry, block => @recovery.block(Member { drive: @number, block })) catch e {
     reason = match e {
       Lost(lost) => lost.reason
       io.Error(error) if target.is_about_one_name(error.reason) => error.unquoted()
@@ -188,13 +195,13 @@ fn Rebuild.add(edit self, entry: Entry) -> Bool {
   true
 }
 
-fn Rebuild.set_details(edit self, entry: Entry) {
+pub fn Rebuild.set_details(edit self, folder: Target, entry: Entry) {
   claim @problems() >= (old self).problems()
   claim if succeeds {
     (@problems() == (old self).problems()) == has_named_nothing()
   }
 
-  missed = @target.set_details(entry)
+  missed = folder.set_details(entry)
   if missed.size > 0 { @report_inexact(entry, missed.join(", ")) }
 }
 

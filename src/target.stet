@@ -24,9 +24,8 @@ pub fn find_unfinished(tree: Tree) -> Str? {
 
 pub type Target { top: io.Folder, block_size: BlockSize }
 
-// The folder may be the top of a new file system. Everything stays private until it has its mode.
-pub fn Target.create(path: Path, block_size: BlockSize) -> Target {
-  top = io.Folder.open_or_create(path)
+// The folder may be the top of a new file system.
+pub fn refuse_unless_empty(top: io.Folder) {
   if top.exists(unfinished) {
     fail Refusal {
       message: "{shown(top.name)} holds an unfinished rebuild. Empty it, and try again",
@@ -36,7 +35,12 @@ pub fn Target.create(path: Path, block_size: BlockSize) -> Target {
   if top.list_names().any(name => name != "lost+found") {
     fail Refusal { message: "{shown(top.name)} isn't empty" }
   }
+}
 
+// Everything stays private until it has its mode.
+pub fn Target.create(path: Path, block_size: BlockSize) -> Target {
+  top = io.Folder.open_or_create(path)
+  refuse_unless_empty(top)
   top.make_folders(unfinished, mode: 0o700)
 
   // If modes can't be set here, that's reported when the recorded one is.
