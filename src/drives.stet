@@ -1,4 +1,5 @@
 // Which folders the spare protects.
+import cli
 import cores
 import io
 import system
@@ -16,6 +17,18 @@ import ./whereabouts { Whereabouts }
 fn path_of(drive: Drive) -> Path { system.any_path(drive.folder) }
 
 pub fn open(drive: Drive) -> io.Folder { io.Folder.open_to_read(path_of(drive)) }
+
+// Opens a folder that the operator named, or if it's new, the one that it would be made in.
+pub fn open_nearest(folder: cli.File) -> io.Folder {
+  var place = folder.text()
+  while place != "" {
+    path = system.any_path(place)
+    if io.stat_no_follow(path) is not none { return io.Folder.open_to_read(path) }
+    place = folder_of(place)
+  }
+
+  io.Folder.open_to_read(if folder.text().starts_with("/") { "/" } else { "." })
+}
 
 // Scans the drives side by side, since each is a disk of its own.
 pub fn scan_all(catalog: Catalog, depth: Depth) -> List<Scan> {
@@ -171,6 +184,15 @@ pub fn check_still_apart(catalog: Catalog, spare_path: Path) {
   }
 }
 
+pub fn are_overlapping(one: Path, other: Path) -> Bool {
+  io.is_within(one, other) or io.is_within(other, one)
+}
+
+// A failing drive's own path may not be readable, and then no path that leads through it is either.
+pub fn is_overlapping(folder: Path, drive: Drive) -> Bool {
+  are_overlapping(folder, path_of(drive)) catch _ { false }
+}
+
 // Returns the titles and folders of the spare and the other drives.
 fn neighbors(catalog: Catalog, number: Size, spare_path: Path) -> List<(Text, Path)> {
   var others: List<(Text, Path)> = [("the spare", spare_path)]
@@ -188,7 +210,7 @@ fn check_apart(catalog: Catalog, number: Size, spare_path: Path) {
   device = io.Folder.open_to_read(folder).stat()?.device
   others = neighbors(catalog, number, spare_path)
   for (title, path) in others {
-    if io.is_within(folder, path) or io.is_within(path, folder) {
+    if are_overlapping(folder, path) {
       fail Refusal { message: "{shown(folder.display())} overlaps {title}" }
     }
   }

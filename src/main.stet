@@ -7,6 +7,7 @@ import ./rebuild
 import ./report { Refusal, warn }
 import ./scan { Depth }
 import ./spare { Spare }
+import ./spread
 import ./status
 import ./update
 
@@ -18,6 +19,7 @@ type Command =
   | status(spare: cli.File)  // list what has changed since the last update
   | check(spare: cli.File)  // like status, but read everything, to find damage
   | rebuild(spare: cli.File, name: Text, Rebuild)  // rebuild a drive in a new folder
+  | spread(spare: cli.File, name: Text, Spread)  // rebuild a drive across several folders
   | relocate(spare: cli.File, name: Text, folder: cli.File)  // say where a drive is now
 
 type DriveName = Text where not it.is_empty() and not it.contains("/"), "can't be blank or have a /"
@@ -40,9 +42,18 @@ data Rebuild {
   only: List<Text>,  // rebuild just this file or folder, given by its path within the drive
 }
 
+data Spread {
+  into: Folders,     // a folder that's new or empty
+  room: List<Text>,  // how much the folder in that position may get, such as 500M
+  plan: Bool,        // only print what would go where
+}
+
+type Folders = List<cli.File> where it.size > 0, "is needed"
+
 Command is cli.Cli
 Init is cli.Cli
 Rebuild is cli.Cli { into as "--into FOLDER", only as "--only PATH" }
+Spread is cli.Cli { into as "--into FOLDER", room as "--room SIZE" }
 Update is cli.Cli { allow_empty as "--allow-empty NAME" }
 
 // A new command can't write anything until it's listed here, and it needs claims of its own.
@@ -54,6 +65,7 @@ claim never uses files except [
   drives.relocate,
   update.run,
   rebuild.run,
+  spread.run,
 ]
 
 // Returns whether all is well.
@@ -70,17 +82,21 @@ fn run(command: Command) -> Bool {
     }
     :rebuild(spare, name, options) =>
       return rebuild.run(spare.path(), name, options.into.path(), options.only)
+    :spread(spare, name, options) =>
+      return spread.run(spare.path(), name, options.into, options.room, options.plan)
   }
 
   true
 }
 
 fn main() -> u8 {
-  // It only exits with 0 if an update or a rebuild has said that all is well.
+  // It only exits with 0 if an update, a rebuild or a spread has said that all is well.
   claim if result == 0 { update.run never returned false and update.run never failed }
   claim if result == 0 {
     rebuild.run never returned false and rebuild.run never failed
   }
+
+  claim if result == 0 { spread.run never returned false and spread.run never failed }
 
   command = cli.read<Command>("spare-drive") catch e { return cli.report(e) }
   is_well = run(command) catch e {

@@ -14,6 +14,7 @@ pub type Rebuild {
   number: Size,  // the drive's
   recovery: Recovery,
   linkable: Map<Text, Text> = Map(),  // a rebuilt name for each inode, by its first recorded name
+  elsewhere: Set<Text> = Set(),  // the first recorded names of what's in a spread's earlier folders
   lost: Size = 0,
   inexact: Size = 0,
 }
@@ -191,8 +192,16 @@ pub fn Rebuild.add(edit self, folder: Target, entry: Entry) -> Bool {
     return false
   }
 
+  is_parted = @elsewhere.has(first_name) and not @linkable.has(first_name)
+  if is_parted and entry.kind is not :folder { @report_inexact(entry, "hard link") }
   @linkable[first_name] = entry.path
   true
+}
+
+// What's been rebuilt so far can't be linked to from the next folder.
+pub fn Rebuild.leave_folder(edit self) {
+  @elsewhere.extend(@linkable.keys())
+  @linkable = Map()
 }
 
 pub fn Rebuild.set_details(edit self, folder: Target, entry: Entry) {

@@ -202,4 +202,6 @@ pub fn Target.finish(self, stays_unfinished: Bool) {
   @top.remove_tree(if stays_unfinished { draft } else { unfinished })
 }
 
+pub fn Target.sync_tree(self) { @top.sync_tree() }
+
 pub fn Target.sync_top(self) { @top.sync() }
