@@ -43,9 +43,10 @@ data Rebuild {
 }
 
 data Spread {
-  into: Folders,     // a folder that's new or empty
-  room: List<Text>,  // how much the folder in that position may get, such as 500M
-  plan: Bool,        // only print what would go where
+  into: Folders,  // a folder that's new or empty
+  // how much the folder in that position may get, such as 500M, or else 95% of what's free
+  room: List<Text>,
+  plan: Bool,  // only print what would go where
 }
 
 type Folders = List<cli.File> where it.size > 0, "is needed"

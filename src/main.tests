@@ -2183,7 +2183,7 @@ test "a spread needs good rooms, and empty folders that are apart" with scenario
     })
 
     (arguments, message): (Str, Str) = each(
-      ("b/two", "give one --room for each --into"),
+      ("b/two", "give one --room for each --into, or none"),
       ("b/two --room 4096", "4096 isn't a size, which is a whole number with K, M or G"),
       ("b/maps --room 1M", "b/maps: it isn't a folder"),
       ("b/to-one --room 1M", "b/to-one: no such file or folder"),
@@ -2243,5 +2243,20 @@ test "a spread names what it can't rebuild, and rebuilds the rest" with scenario
     }
 
     expect listing("b/two").map(line => copy line.cut(' ').0) == ["manuals", "manuals/gen"]
+  })
+}
+
+test "with no rooms given, folders share 95% of their file system's free space" with scenarios {
+  with_station(() => {
+    for name in ["i", "j", "k"] { put("a/{name}", name) }
+    _ = ok("update spare")
+
+    // 95% of this is just over 8 KiB, and a byte less isn't enough.
+    command = "spread spare a --into b/one --into b/new/two --into c --plan"
+    main_host().edit_disk(disk => { disk.free_bytes = 8624 })
+    expect ok(command) == "a/i -> b/one (4 KiB)\na/j -> b/one (4 KiB)\na/k -> c (4 KiB)\n"
+    main_host().edit_disk(disk => { disk.free_bytes = 8623 })
+    expect run_command(command).stdout
+      == "a/i -> b/one (4 KiB)\na/j -> c (4 KiB)\nno room: a/k (4 KiB)\n"
   })
 }

@@ -1,15 +1,43 @@
 // How much a spread may put in each of its folders.
 import cli
+import file_details
+import ./drives
 import ./report { Refusal, shown }
 
 // Returns each folder's room in KiB.
 pub fn of(into: [cli.File], sizes: [Text]) -> List<Int> {
-  if sizes.size != into.size { fail Refusal { message: "give one --room for each --into" } }
+  if sizes.is_empty() { return free_rooms(into) }
+  if sizes.size != into.size {
+    fail Refusal { message: "give one --room for each --into, or none" }
+  }
+
   sizes.map(size => {
     parse_kib(size) else fail Refusal {
       message: "{shown(size)} isn't a size, which is a whole number with K, M or G",
     }
   })
+}
+
+// Folders on one file system share its room. A piece goes to the first folder that it fits in, so
+// that's the same as the first of them having it all.
+fn free_rooms(into: [cli.File]) -> List<Int> {
+  var rooms = List<Int>(), devices = Set<Int>()
+  for folder in into {
+    nearest = drives.open_nearest(folder)
+    free = match Disk.free_space(nearest.handle) {
+      :ok(bytes) => bytes
+      :failed(reason) => fail Refusal {
+        message: "the free space for {shown(folder.text())} can't be told, so give --room: {reason}",
+      }
+    }
+
+    device = file_details.metadata_of(nearest).device
+    usable = free.mul_div(95, 100, :floor) else never
+    rooms.push(if devices.has(device) { 0 } else { usable / 1024 })
+    devices.add(device)
+  }
+
+  rooms
 }
 
 fn parse_kib(size: Str) -> Int? {
