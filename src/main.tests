@@ -2260,3 +2260,60 @@ test "with no rooms given, folders share 95% of their file system's free space" 
       == "a/i -> b/one (4 KiB)\na/j -> c (4 KiB)\nno room: a/k (4 KiB)\n"
   })
 }
+
+const across_two = "spread spare a --into b/from-a --room 8K --into c/from-a --room 12K"
+
+// Runs a scene in which drive a is lost. Spread across two, its manuals go to c and the rest to b.
+fn with_lost_drive(scene: fn(List<Text>)) {
+  with_archive(() => {
+    put("a/index", noise(4, 5000))
+    _ = ok("update spare")
+    recorded = listing("a")
+    wipe("a")
+    scene(recorded)
+  })
+}
+
+test "whatever cuts a spread short, no folder of it passes for a whole one" with scenarios {
+  set_time_limit(120s)
+  with_lost_drive(recorded => {
+    var exit_code = 0
+    simulate(() => { exit_code = run_command(across_two).exit_code })
+    power_loss()
+
+    has_files =
+      [TestDrive.b, :c].any(drive => files_on(drive).any(file => file.path.contains("from")))
+    if exit_code == 0 { expect listing("b/from-a") + listing("c/from-a") == recorded }
+    is_whole = read_file_bytes("b/from-a/index") == noise(4, 5000)
+      and read_file_bytes("c/from-a/manuals/pump") == noise(1, 9000)
+    if exit_code != 1 and has_files and not is_whole {
+      for drive in ["b", "c"] {
+        expect inode_of("./{drive}/from-a/{target.unfinished}") is not none
+      }
+    }
+  })
+}
+
+test "an update refuses the drive with a spread's first folder, if its second wasn't written"
+    with scenarios {
+  with_lost_drive(_ => {
+    main_host().edit_disk(disk => { disk.free_bytes = 10_000 })
+    expect run_command(across_two).exit_code == 2
+    main_host().edit_disk(disk => { disk.free_bytes = 1 << 30 })
+
+    expect read_file_bytes("b/from-a/index") == noise(4, 5000)
+    expect run_command("update spare --allow-empty a")
+      == refusal("drive b holds an unfinished rebuild in from-a, so nothing was updated")
+  })
+}
+
+test "no update can run during a spread" with scenarios {
+  with_lost_drive(_ => {
+    result = run_disturbed(across_two, 60, () => {
+      expect run_command("update spare --allow-empty a")
+        == refusal("spare is in use by another run")
+    })
+
+    expect result?.exit_code == 0
+  })
+}
