@@ -10,7 +10,12 @@ pub data Catalog {
   block_size: BlockSize,
   drives: List<Drive> = [],
   stripes: List<Stripe?> = [],  // by slot, with none for one that's free
+  retiring: Retiring? = none,
 }
+
+// A drive that an update is taking off the spare. That update works as if it were already gone, but
+// saves it here until its last save, so that it's put back if the update is cut short.
+pub data Retiring { number: Size, drive: Drive }
 
 Catalog is Bytes { is_saved = true }
 
@@ -40,6 +45,40 @@ fn checked_body(encoded: [u8]) -> [u8]? {
 pub fn Catalog.drive_number(self, name: Str) -> Size {
   @drives.find_where(drive => drive.name == name)
     else fail Refusal { message: "there's no drive named {shown(name)}" }
+}
+
+// A stripe that can't be rewritten keeps a retired drive's block, under a number that no drive
+// which is added later will have.
+const retired_number = 1 << 32
+
+pub fn Catalog.set_aside(edit self, number: Size) {
+  require number < @drives.size, @retiring is none
+
+  @retiring = Retiring { number, drive: @drives.remove(number) }
+  @renumber(from: number, to: retired_number)
+}
+
+pub fn Catalog.put_back(edit self) {
+  Retiring { number, drive } = @retiring.take() else return
+  @drives.insert(number, drive)
+  @renumber(from: retired_number, to: number)
+}
+
+fn Catalog.renumber(edit self, from: Size, to: Size) {
+  for edit slot in @stripes {
+    if edit slot is some(stripe) { stripe.renumber(from, to) }
+  }
+}
+
+pub fn Catalog.is_retired(self, number: Size) -> Bool { number >= @drives.size }
+
+test "a drive that's set aside is put back as it was" (drawn: Catalog, seed: Size) {
+  if drawn.drives.is_empty() { return }
+  was = Catalog { ..drawn, retiring: none }
+  var catalog = copy was
+  catalog.set_aside(seed % was.drives.size)
+  catalog.put_back()
+  expect catalog == was
 }
 
 test "a catalog reads back, unless any byte is changed or cut off" (catalog: Catalog, seed: Size) {

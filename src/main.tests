@@ -2317,3 +2317,21 @@ test "no update can run during a spread" with scenarios {
     expect result?.exit_code == 0
   })
 }
+
+test "a stripe's block from a retired drive is taken from a copy, even one that grew"
+    with scenarios {
+  with_archive(() => {
+    var catalog = Catalog.decode(read_file_bytes("spare/catalog") else []) else panic("no catalog")
+    catalog.set_aside(0)
+    write_file("spare/catalog", Catalog { ..catalog, retiring: none }.encode())
+    before = listing("b")
+    wipe("b")
+    expect run_command("rebuild spare b --into first").stdout
+      .starts_with("lost: b/log: it needs a copy of a file that was on a retired drive\n")
+
+    since: Str = each("", "one more page")
+    put("c/pump", noise(1, 9000) + since.bytes)
+    _ = ok("rebuild spare b --into second")
+    expect listing("second") == before
+  })
+}

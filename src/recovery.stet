@@ -58,20 +58,32 @@ fn Recovery.find(edit self, member: Member) -> List<u8>? {
 }
 
 fn blocks_in_stripes(catalog: Catalog, drive: Size) -> List<Block> {
-  catalog.stripes.filter_map(slot => {
-    stripe = try slot
-    stripe.members.first_where(member => member.drive == drive)?.block
-  })
+  var blocks = List<Block>()
+  for slot in catalog.stripes {
+    stripe = slot else continue
+    for member in stripe.members {
+      if may_be_on(member, drive, catalog) { blocks.push(member.block) }
+    }
+  }
+
+  blocks
+}
+
+// A retired drive's files have copies, which may be on any of the others.
+fn may_be_on(member: Member, drive: Size, catalog: Catalog) -> Bool {
+  member.drive == drive or catalog.is_retired(member.drive)
 }
 
 // Like `find`, but goes on to search the member's drive, which may take as long as reading it.
 fn Recovery.find_or_search(edit self, member: Member) -> List<u8>? {
   if @find(member) is some(bytes) { return bytes }
-  for found in @searches[member.drive].look_for(member.block) {
-    @sources.learn_place(member.drive, found)
+  for drive in 0..@searches.size {
+    if not may_be_on(member, drive, @catalog) { continue }
+    for found in @searches[drive].look_for(member.block) { @sources.learn_place(drive, found) }
+    if @sources.read(Member { ..member, drive }) is some(bytes) { return bytes }
   }
 
-  @sources.read(member)
+  none
 }
 
 fn Recovery.compute(edit self, wanted: Member) -> List<u8> {
@@ -94,7 +106,8 @@ fn Recovery.compute(edit self, wanted: Member) -> List<u8> {
 }
 
 fn Recovery.lacking(self, member: Member) -> Lost {
-  drive = @catalog.drives[member.drive]
+  drive = @catalog.drives.get(member.drive)
+    else return Lost { reason: "it needs a copy of a file that was on a retired drive" }
   path = @sources.path_of(member)
     else return Lost { reason: "it needs a file that was removed from {drive.title_of("")}" }
   Lost { reason: "it needs {drive.title_of(path)}, which is changed, gone or unreadable" }

@@ -124,7 +124,7 @@ fn Source.learn_grown_files(edit self, now: Tree) {
 
 // Like `read`, but tries the other drives too.
 pub fn Sources.read_anywhere(edit self, member: Member) -> List<u8>? {
-  if @read(member) is some(bytes) { return bytes }
+  if member.drive < @by_drive.size and @read(member) is some(bytes) { return bytes }
   for drive in 0..@by_drive.size {
     if @read(Member { drive, block: member.block }) is some(bytes) { return bytes }
   }
@@ -194,7 +194,7 @@ fn Source.read_at(edit self, place: Place, path: Str, size: Size) -> List<u8>? {
 
 // Returns a file that should have the block, if the drive is recorded as having one.
 pub fn Sources.path_of(self, member: Member) -> Str? {
-  source = @by_drive[member.drive]
+  source = try @by_drive.get(member.drive)
   source.paths[(try source.copies.get(member.block)).places[0].file]
 }
 

@@ -49,8 +49,10 @@ pub fn Spare.load(self) -> Catalog {
       continue
     }
 
-    if Catalog.decode(encoded) is some(catalog) {
+    if Catalog.decode(encoded) is some(saved) {
       for problem in problems { warn("{problem}, so its copy is used") }
+      var catalog = saved
+      catalog.put_back()
       return catalog
     }
 

@@ -3,7 +3,7 @@ import bytes { Bytes }
 import ./contents { Block }
 import ./trees { Drive, has_block }
 
-// A block of the drive with this number.
+// A block of the drive with this number. If the catalog has no such drive, it's been retired.
 pub data Member { drive: Size, block: Block }
 
 // Some blocks, and the checksum of their parity, or none if that's known to be damaged. Stripes are
@@ -22,6 +22,16 @@ pub fn Stripe.new(take members: List<Member>, parity: Block) -> Stripe {
 }
 
 pub fn Stripe.mark_damaged(edit self) { @parity = none }
+
+// Follows a drive that's moved to another position, with those between closing up.
+pub fn Stripe.renumber(edit self, from: Size, to: Size) {
+  @members = @members.map(member => Member { ..member, drive: renumbered(member.drive, from, to) })
+}
+
+pub fn renumbered(number: Size, from: Size, to: Size) -> Size {
+  if number == from { return to }
+  if from < number <= to { number - 1 } else if to <= number < from { number + 1 } else { number }
+}
 
 pub spec fn are_on_different_drives(members: [Member]) -> Bool {
   every later in 0..members.size {
