@@ -126,6 +126,12 @@ fn count_gone(was: Tree, now: Tree, had_data: Bool) -> Size {
   })
 }
 
+// Returns the entries that count as a drive's files.
+pub fn files_of(tree: Tree) -> List<Entry> {
+  had_data = tree.entries.any(has_data)
+  tree.entries.filter(entry => is_telling(entry, had_data))
+}
+
 fn is_telling(entry: Entry, had_data: Bool) -> Bool {
   if had_data { has_data(entry) } else { entry.kind is not :folder }
 }

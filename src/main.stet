@@ -34,7 +34,8 @@ data Update {
   // accept that this drive is empty or nearly so, and stop protecting what it had
   allow_empty: List<Text>,
   batch: update.Batch?,  // save progress every N blocks, which need room on the spare meanwhile
-  repair: Bool,          // read all the parity, and rewrite any that is damaged
+  repair: Bool,  // read all the parity, and rewrite any that is damaged
+  retire: Text?,  // take this drive off the spare, if all its files have copies on the others
 }
 
 data Rebuild {
@@ -55,7 +56,10 @@ Command is cli.Cli
 Init is cli.Cli
 Rebuild is cli.Cli { into as "--into FOLDER", only as "--only PATH" }
 Spread is cli.Cli { into as "--into FOLDER", room as "--room SIZE" }
-Update is cli.Cli { allow_empty as "--allow-empty NAME" }
+
+Update is cli.Cli {
+  allow_empty as "--allow-empty NAME", retire as "--retire NAME"
+}
 
 // A new command can't write anything until it's listed here, and it needs claims of its own.
 claim never uses files except [
@@ -79,7 +83,7 @@ fn run(command: Command) -> Bool {
     :check(spare) => return status.run(spare.path(), :thorough)
     :update(spare, options) => {
       depth: Depth = if options.repair { :thorough } else { :quick }
-      return update.run(spare.path(), options.batch, options.allow_empty, depth)
+      return update.run(spare.path(), options.batch, options.allow_empty, depth, options.retire)
     }
     :rebuild(spare, name, options) =>
       return rebuild.run(spare.path(), name, options.into.path(), options.only)

@@ -2335,3 +2335,137 @@ test "a stripe's block from a retired drive is taken from a copy, even one that 
     expect listing("second") == before
   })
 }
+
+fn no_copy(drive: Str, paths: [Text]) -> CommandResult {
+  CommandResult {
+    ..refusal(
+      "drive {drive} isn't retired, since it has files with no sound copy on another drive"
+    ),
+    stdout: paths.map(path => "no copy: {drive}/{path}\n").join(""),
+  }
+}
+
+test "a drive is only retired once each of its files has a copy, under any name" with scenarios {
+  with_manuals(() => {
+    put("b/copy", "fuel record\n")
+    put("b/index", "INDEX\n")
+    (files, spare) = (listing("a"), spare_files())
+    allowed: Str = each("", " --allow-empty a")
+    expect run_command("update spare --retire a{allowed}")
+      == no_copy("a", ["index", "manuals/gen", "manuals/pump", "manuals/radio", "records/food"])
+    expect run_command("update spare --retire x") == refusal("there's no drive named x")
+    expect spare_files() == spare
+
+    _ = ok(three_ways)
+    expect ok("update spare --retire a{allowed}")
+      == "a: retired\nb: 14 added, 0 changed, 0 moved, 0 removed\n8 blocks of parity written\n"
+    expect listing("a") == files and ok("status spare") == "everything is protected\n"
+    for command in ["rebuild spare a --into new", "relocate spare a a", "update spare --retire a"] {
+      expect run_command(command) == refusal("there's no drive named a")
+    }
+
+    _ = ok("add spare a a")
+    expect ok("update spare").contains("removed\na: 8 added")
+    for drive in ["a", "b"] { lose_and_rebuild(drive) }
+  })
+}
+
+// Runs a scene in which the second of four drives is gone, and has been spread over two others.
+fn with_b_spread(scene: fn()) {
+  with_station(["a"], () => {
+    for number, name in ["a", "b", "c", "d"] {
+      put("{name}/long", noise(number, 9000))
+      put("{name}/short", "what's on {name}")
+      if name != "a" { expect run_command("add spare {name} {name}").exit_code == 0 }
+    }
+
+    wait(1m)
+    _ = ok("update spare")
+    on_disk(() => io.remove_tree("b"))
+    _ = ok("spread spare b --into a/from-b --room 12K --into d/from-b --room 12K")
+    wait(1m)
+    scene()
+  })
+}
+
+test "after a lost drive is spread and retired, each of the others comes back" with scenarios {
+  with_b_spread(() => {
+    expect ok("update spare --retire b") == """
+      a: 2 added, 0 changed, 0 moved, 0 removed
+      b: retired
+      c: 0 added, 0 changed, 0 moved, 0 removed
+      d: 2 added, 0 changed, 0 moved, 0 removed
+      7 blocks of parity written
+
+      """
+    for drive in ["a", "c", "d"] { lose_and_rebuild(drive) }
+    expect read_file_bytes("a/from-b/long") == noise(1, 9000)
+    expect read_file_bytes("d/from-b/short") == "what's on b".bytes
+  })
+}
+
+test "a copy that has decayed doesn't count, and its file can still be rebuilt" with scenarios {
+  with_b_spread(() => {
+    decay("a/from-b/long", 5000)
+    before = spare_files()
+    expect run_command("update spare --retire b") == no_copy("b", ["long"])
+    expect spare_files() == before
+
+    _ = ok("rebuild spare b --into new --only long")
+    expect read_file_bytes("new/long") == noise(1, 9000)
+  })
+}
+
+test "a copy is read even if it looks unchanged, and is named if it's decayed" with scenarios {
+  with_archive(() => {
+    put("a/stores", noise(3, 100))
+    wait(1m)
+    _ = ok("update spare")
+    decay_silently("a/stores", noise(4, 100))
+    expect run_command("update spare --retire c") == no_copy("c", ["stores"])
+
+    put("b/stores", noise(3, 100))
+    result = run_command("update spare --retire c")
+    expect result.exit_code == 1 and result.stdout.contains("c: retired\ndamaged: a/stores\n")
+  })
+}
+
+test "empty files, links and pipes only need copies if the drive had no data" with scenarios {
+  with_station(["a", "b"], () => {
+    for path in ["a/flag/up", "a/flag.old"] { put(path, "") }
+    on_disk(() => {
+      file_details.make_symlink("flag", "a/link")
+      file_details.make_symlink("other", "b/link")
+      file_details.make_pipe("a/pipe", 0o640)
+    })
+
+    has_data = each(false, true)
+    if has_data { put("a/log", "mon") }
+    _ = ok("update spare")
+    paths: List<Text> = if has_data { ["log"] } else { ["flag.old", "flag/up", "link", "pipe"] }
+    expect run_command("update spare --retire a") == no_copy("a", paths)
+
+    if has_data { put("b/log", "mon") } else { _ = ok("spread spare a --into b/from-a") }
+    _ = ok("update spare --retire a")
+  })
+}
+
+test "files are given up by a plain update first, even on the last drive" with scenarios {
+  with_station(["a"], () => {
+    put("a/log", "mon")
+    _ = ok("update spare")
+    wipe("a")
+    expect run_command("update spare --retire a --allow-empty a") == no_copy("a", ["log"])
+    _ = ok("update spare --allow-empty a")
+    expect ok("update spare --retire a") == "a: retired\n0 blocks of parity written\n"
+    expect ok("check spare") == "everything is protected\n"
+  })
+}
+
+test "a retirement stops for another drive that appears empty" with scenarios {
+  with_b_spread(() => {
+    wipe("c")
+    expect run_command("update spare --retire b").stderr.contains("drive c appears empty")
+    _ = ok("update spare --retire b --allow-empty c")
+  })
+}

@@ -1,6 +1,7 @@
 // Brings the parity up to date with the drives.
 import ./catalog { Catalog }
 import ./changes
+import ./copies
 import ./drives
 import ./emptiness { refuse_if_emptied }
 import ./parity_file { Writer }
@@ -19,7 +20,13 @@ import ./trees { Drive }
 pub type Batch = Int where it >= 1
 
 // Returns whether every file is now protected.
-pub fn run(spare_path: Path, batch: Batch?, allowed_empty: [Text], parity_depth: Depth) -> Bool {
+pub fn run(
+  spare_path: Path,
+  batch: Batch?,
+  allowed_empty: [Text],
+  parity_depth: Depth,
+  retired: Text?,
+) -> Bool {
   // Nothing on the spare changes until the drives have been checked against the saved catalog, and
   // the drives that are saved are the ones that were checked, but for damage that's noted since.
   claim before Writer.open(_, _) { refuse_if_emptied returned _ }
@@ -32,7 +39,7 @@ pub fn run(spare_path: Path, batch: Batch?, allowed_empty: [Text], parity_depth:
     Writer.commit,
   ]
   claim before refuse_if_emptied(was, _, allowed) {
-    allowed == allowed_empty and last Spare.load returned saved and was == saved.drives
+    allowed == allowed_empty and last starting_catalog returned saved and was == saved.drives
   }
 
   claim before refuse_if_emptied(_, now, _) { last current_drives returned found and now == found }
@@ -44,7 +51,7 @@ pub fn run(spare_path: Path, batch: Batch?, allowed_empty: [Text], parity_depth:
   // in a sound stripe and that the drives are still recorded with. A damaged file's blocks are
   // such.
   claim before Spare.save(_, saved) {
-    last Spare.load returned loaded
+    last starting_catalog returned loaded
       and last parity_file.damaged_slots returned unsound
       and keeps_sound_stripes(loaded.stripes, unsound, saved)
   }
@@ -59,21 +66,29 @@ pub fn run(spare_path: Path, batch: Batch?, allowed_empty: [Text], parity_depth:
 
   // Parity that's sound and up to date isn't written again.
   claim before Writer.write(_, _, _) {
-    last Spare.load returned loaded
+    last starting_catalog returned loaded
       and last parity_file.damaged_slots returned unsound
       and last current_drives returned found
       and not (unsound.is_empty() and is_current(loaded.stripes, found))
   }
 
   spare = Spare.open_to_edit(spare_path)
-  var recorded = spare.load()
-  for name in allowed_empty { _ = recorded.drive_number(name) }
+  var recorded = starting_catalog(spare, allowed_empty, retired)
   drives.check_still_apart(recorded, spare_path)
   var summaries = List<Text>()
   var current = current_drives(recorded, edit summaries)
   refuse_if_emptied(recorded.drives, current, allowed_empty)
+  unsound_copies = copies.check(recorded, current)
 
-  for line in summaries { Console.print(line) }
+  // A drive is only said to be retired once it is.
+  var lines = List<Text>()
+  if recorded.retiring is some(retiring) {
+    lines = summaries
+    lines.insert(retiring.number, "{shown(retiring.drive.name)}: retired")
+  } else {
+    for line in summaries { Console.print(line) }
+  }
+
   for number, drive in current { drives.sync_new_blocks(recorded.drives[number], drive) }
 
   var sources = Sources(current)
@@ -83,11 +98,13 @@ pub fn run(spare_path: Path, batch: Batch?, allowed_empty: [Text], parity_depth:
   var writer = Writer.open(spare, recorded)
   written = write_stripes(edit writer, edit sources, spare, current, batch)
 
-  failed = sources.into_failed_paths()
+  var failed = sources.into_failed_paths()
+  for file in unsound_copies { failed[file.drive].add(file.path) }
   for number, paths in failed {
     drives.note_damage(edit current[number], paths, writer.catalog.block_size)
   }
 
+  writer.forget_retiring()
   writer.commit(spare, current)
   var problems = problems_of(writer.catalog, failed)
   if kept > 0 {
@@ -96,9 +113,17 @@ pub fn run(spare_path: Path, batch: Batch?, allowed_empty: [Text], parity_depth:
     )
   }
 
-  for line in problems { Console.print(line) }
+  for line in lines + problems { Console.print(line) }
   Console.print("{written.with_noun("block", "blocks")} of parity written")
   problems.is_empty()
+}
+
+// A drive that's to be retired is set aside, so that nothing reads it or plans for it.
+fn starting_catalog(spare: Spare, allowed_empty: [Text], retired: Text?) -> Catalog {
+  var catalog = spare.load()
+  for name in allowed_empty { _ = catalog.drive_number(name) }
+  if retired is some(name) { catalog.set_aside(catalog.drive_number(name)) }
+  catalog
 }
 
 // Once a damaged stripe is forgotten, its blocks are planned for like new ones. Returns how many

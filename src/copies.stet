@@ -1,0 +1,84 @@
+// Makes sure that a retiring drive's files have sound copies on the other drives.
+import system
+import ./catalog { Catalog }
+import ./contents { BlockSize, Checksum, Contents }
+import ./drives
+import ./emptiness
+import ./report { Refusal, shown }
+import ./trees { Drive, Entry, Kind }
+import ./whereabouts { Whereabouts }
+
+// What a copy has in common with its original, whatever its name.
+type Essence = contents(Checksum) | other(Kind)
+
+fn essence_of(entry: Entry) -> Essence {
+  if entry.checksum() is some(checksum) { :contents(checksum) } else { :other(entry.kind) }
+}
+
+// A file that the scan took for a copy, but that didn't read as one.
+pub data Unsound { drive: Size, path: Text }
+
+// Names the files that have no copy, and then refuses. `current` is what the scan found.
+pub fn check(catalog: Catalog, current: [Drive]) -> List<Unsound> {
+  retiring = catalog.retiring else return []
+  refuse_without(
+    retiring.drive,
+    emptiness.files_of(retiring.drive.tree),
+    current,
+    catalog.block_size,
+  )
+}
+
+fn refuse_without(
+  drive: Drive,
+  files: [Entry],
+  others: [Drive],
+  block_size: BlockSize,
+) -> List<Unsound> {
+  var wanted = Set.of(files.map(essence_of)), unsound = List<Unsound>()
+  for number, other in others {
+    var whereabouts = Whereabouts(other)
+    for entry in other.tree.entries {
+      if entry.is_damaged() or not wanted.has(essence_of(entry)) { continue }
+      if is_sound(other, entry, edit whereabouts, block_size) {
+        _ = wanted.swap_remove(essence_of(entry))
+      } else {
+        unsound.push(Unsound { drive: number, path: entry.path })
+      }
+    }
+  }
+
+  if wanted.is_empty() { return unsound }
+  var paths = files.filter(file => wanted.has(essence_of(file))).map(file => copy file.path)
+  paths.sort_by(path => system.raw_name_bytes(path))
+  for path in paths { Console.print("no copy: {drive.title_of(path)}") }
+  fail Refusal {
+    message: "drive {shown(drive.name)} isn't retired, since it has files with no sound copy on "
+      + "another drive",
+  }
+}
+
+// A tired drive may fail once and then work, and a file may be moved, and then its new folder too.
+const most_tries = 3
+
+// A quick scan may have skipped a file, but it reads every link.
+fn is_sound(
+  drive: Drive,
+  entry: Entry,
+  edit whereabouts: Whereabouts,
+  block_size: BlockSize,
+) -> Bool {
+  checksum = entry.checksum() else return true
+  for attempt in 0..most_tries {
+    moved = if attempt == 0 { none } else { whereabouts.moved_to(entry.path) }
+    holds = checksum_at(drive, moved else entry.path, block_size) catch _ { continue }
+    if holds == checksum { return true }
+  }
+
+  false
+}
+
+fn checksum_at(drive: Drive, path: Str, block_size: BlockSize) -> Checksum {
+  file = drives.open(drive).open(path)
+  Contents.read(file, file.size(), block_size).checksum
+}
