@@ -10,7 +10,7 @@ import ./report { Refusal, shown, warn }
 import ./scan { Depth, Scan, scan_tree }
 import ./spare { Spare }
 import ./target
-import ./trees { Drive, Entry, folder_of }
+import ./trees { Drive, Entry, folder_of, is_within }
 import ./whereabouts { Whereabouts }
 
 // The operator named this folder, when the drive was added.
@@ -182,6 +182,15 @@ pub fn check_still_apart(catalog: Catalog, spare_path: Path) {
       }
     }
   }
+
+  // A retiring drive isn't touched, even to follow its path, so it's known by its record alone.
+  retiring = catalog.retiring else return
+  for (title, path) in neighbors(catalog, none, spare_path) {
+    folder = io.real_path(path) catch io.Error { reason: :missing, .. } { continue }
+    if is_within(folder, retiring.drive.folder) or is_within(retiring.drive.folder, folder) {
+      fail Refusal { message: "drive {shown(retiring.drive.name)} overlaps {title}" }
+    }
+  }
 }
 
 pub fn are_overlapping(one: Path, other: Path) -> Bool {
@@ -194,7 +203,7 @@ pub fn is_overlapping(folder: Path, drive: Drive) -> Bool {
 }
 
 // Returns the titles and folders of the spare and the other drives.
-fn neighbors(catalog: Catalog, number: Size, spare_path: Path) -> List<(Text, Path)> {
+fn neighbors(catalog: Catalog, number: Size?, spare_path: Path) -> List<(Text, Path)> {
   var others: List<(Text, Path)> = [("the spare", spare_path)]
   for other, drive in catalog.drives {
     if other != number { others.push(("drive {shown(drive.name)}", path_of(drive))) }

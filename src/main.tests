@@ -2469,3 +2469,62 @@ test "a retirement stops for another drive that appears empty" with scenarios {
     _ = ok("update spare --retire b --allow-empty c")
   })
 }
+
+test "a retiring drive isn't read, even through a link in another drive's place" with scenarios {
+  with_b_spread(() => {
+    put("b/inner/long", noise(2, 9000))
+    on_disk(() => {
+      io.remove_tree("c")
+      file_details.make_symlink("b/inner", "c")
+    })
+
+    expect run_command("update spare --retire b") == refusal("drive b overlaps drive c")
+  })
+}
+
+test "nor when damaged parity is weighed, which a damaged file may need" with scenarios {
+  with_archive(() => {
+    _ = ok("spread spare a --into c/from-a")
+    decay("b/notes", 0)
+    decay("spare/parity", 2 * 4096 + 4)
+
+    // Any call on the drive would never return.
+    main_host().edit_disk(disk => { expect disk.stall("a") })
+    result = run_command("update spare --retire a --repair")
+    expect result.exit_code == 1 and result.stdout.starts_with("a: retired\n")
+    expect result.stdout.contains("1 block of damaged parity kept")
+
+    _ = ok("rebuild spare b --into new --only notes")
+    expect read_file_bytes("new/notes") == "cold".bytes
+  })
+}
+
+test "a failing drive can be spread and retired" with scenarios {
+  with_lost_drive(_ => {
+    main_host().edit_disk(disk => { disk.denied = ["a", "/here/a"] })
+    _ = ok(across_two)
+    _ = ok("update spare --retire a")
+  })
+}
+
+test "a damaged file stays rebuildable through retirements, and a drive that's added"
+    with scenarios {
+  with_b_spread(() => {
+    decay("c/long", 0)
+    result = run_command("update spare --retire b")
+    expect result.exit_code == 1 and result.stdout.contains("b: retired\n")
+    expect result.stdout.contains("damaged: c/long\n")
+
+    on_disk(() => io.make_folders("b"))
+    expect run_command("add spare b b").exit_code == 0
+    _ = ok("spread spare a --into b/from-a")
+    wipe("a")
+    expect run_command("update spare --retire a").stdout.starts_with("a: retired\n")
+
+    _ = ok("rebuild spare c --into new --only long")
+    expect read_file_bytes("new/long") == noise(2, 9000)
+    on_disk(() => file_details.copy_with_times("new/long", "c/long"))
+    _ = ok("update spare")
+    for drive in ["b", "c", "d"] { lose_and_rebuild(drive) }
+  })
+}

@@ -7,7 +7,7 @@ import ./report { Refusal, shown, warn }
 import ./spare { Spare }
 import ./stripes { Member }
 import ./target { Target }
-import ./trees { Drive, Entry }
+import ./trees { Drive, Entry, is_within }
 
 pub type Rebuild {
   drive: read Drive,
@@ -149,13 +149,6 @@ fn Rebuild.add_all(edit self, folder: Target, entries: [Entry], chosen: [Str]) -
 fn is_chosen(path: Str, chosen: [Str]) -> Bool {
   chosen.is_empty() or chosen.any(other => is_within(path, other) or is_within(other, path))
 }
-
-fn is_within(path: Str, folder: Str) -> Bool {
-  folder.is_empty() or (path.strip_prefix(folder) is some(rest) and (rest == "" or rest[0] == '/'))
-}
-
-expect is_within("a/b", "a") and is_within("a", "a") and is_within("a", "")
-expect not is_within("ab", "a") and not is_within("a", "a/b")
 
 // Returns whether the entry was rebuilt, and names it if it wasn't.
 pub fn Rebuild.add(edit self, folder: Target, entry: Entry) -> Bool {

@@ -44,6 +44,13 @@ pub fn folder_of(path: Str) -> Str {
 
 expect folder_of("a/b/c") == "a/b" and folder_of("a") == "" and folder_of("") == ""
 
+pub fn is_within(path: Str, folder: Str) -> Bool {
+  folder.is_empty() or (path.strip_prefix(folder) is some(rest) and (rest == "" or rest[0] == '/'))
+}
+
+expect is_within("a/b", "a") and is_within("a", "a") and is_within("a", "")
+expect not is_within("ab", "a") and not is_within("a", "a/b")
+
 pub fn last_name(path: Str) -> Str { path.cut_last('/').1 else path }
 
 expect last_name("a/b/c") == "c" and last_name("c") == "c"
