@@ -29,6 +29,20 @@ pub fn check(catalog: Catalog, current: [Drive]) -> List<Unsound> {
   )
 }
 
+// Like `check`, but only for the files whose copies are among these, which have failed since.
+pub fn check_again(catalog: Catalog, current: [Drive], failed: [Set<Text>]) -> List<Unsound> {
+  retiring = catalog.retiring else return []
+  var doubted = Set<Essence>()
+  for number, drive in current {
+    for entry in drive.tree.entries {
+      if failed[number].has(entry.path) { doubted.add(essence_of(entry)) }
+    }
+  }
+
+  files = emptiness.files_of(retiring.drive.tree).filter(file => doubted.has(essence_of(file)))
+  refuse_without(retiring.drive, files, current, catalog.block_size)
+}
+
 fn refuse_without(
   drive: Drive,
   files: [Entry],

@@ -2528,3 +2528,28 @@ test "a damaged file stays rebuildable through retirements, and a drive that's a
     for drive in ["b", "c", "d"] { lose_and_rebuild(drive) }
   })
 }
+
+test "a copy that's removed during a retirement costs no file, and one that's moved still counts"
+    with scenarios {
+  set_time_limit(120s)
+  with_lost_drive(_ => {
+    _ = ok(across_two)
+    is_moved = each(true, false)
+    operation = each(1..=most_operations)
+    result = run_disturbed("update spare --retire a", operation, () => if is_moved {
+      move("b/from-a", "b/filed")
+    } else {
+      on_disk(() => io.remove("b/from-a/index"))
+    }) else return
+
+    expect operation < most_operations
+    if result.exit_code == 0 {
+      wipe("b")
+      _ = ok("rebuild spare b --into b")
+      expect files_on(:b).any(file => file.contents == noise(4, 5000))
+    } else {
+      expect not is_moved and result == no_copy("a", ["index"])
+      expect ok("rebuild spare a --into new") == "3 rebuilt, 0 lost\n"
+    }
+  })
+}

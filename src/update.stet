@@ -99,7 +99,8 @@ pub fn run(
   written = write_stripes(edit writer, edit sources, spare, current, batch)
 
   var failed = sources.into_failed_paths()
-  for file in unsound_copies { failed[file.drive].add(file.path) }
+  unsound_since = copies.check_again(writer.catalog, current, failed)
+  for file in unsound_copies + unsound_since { failed[file.drive].add(file.path) }
   for number, paths in failed {
     drives.note_damage(edit current[number], paths, writer.catalog.block_size)
   }
