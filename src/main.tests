@@ -892,6 +892,19 @@ test "whatever cuts an update short, the files that didn't change come back" wit
   })
 }
 
+// The simulation runs the command again after a failed sync, and then cuts the power.
+test "an update doesn't build on space that the parity gained before a failed sync" with scenarios {
+  set_time_limit(120s)
+  with_archive(() => {
+    put("b/log", noise(4, 9000))
+    put("c/new", noise(5, 19_000))
+    on_disk(() => io.remove_tree("a/manuals"))
+    simulate(() => { _ = run_command("update spare --batch 1 --allow-empty a") })
+    power_loss()
+    expect not run_command("check spare").stdout.contains("damaged")
+  })
+}
+
 // This leaves out errors, since an update goes on past a block that it can't read, and names the
 // file. The test above has them.
 test "a crash leaves an update of one batch either done or undone" with scenarios {

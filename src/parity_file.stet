@@ -5,7 +5,7 @@
 // catalog and the parity agree.
 import io
 import ./catalog { Catalog }
-import ./contents { Block }
+import ./contents { Block, BlockSize }
 import ./parity
 import ./scan { Depth }
 import ./spare { Spare }
@@ -171,7 +171,8 @@ fn Writer.release_slots(edit self) {
   // No stripe's parity is cut off.
   claim before io.File.resize(_, end) {
     every slot, stripe in (old @catalog).stripes {
-      stripe is none or (slot + 1) * old @catalog.block_size <= end
+      stripe is not some(kept)
+        or slot * old @catalog.block_size + stored_size(kept, old @catalog.block_size) <= end
     }
   }
 
@@ -179,6 +180,18 @@ fn Writer.release_slots(edit self) {
   @is_taken = slots_in_use(@catalog)
   @search_from = 0
 
+  // It's cut right after the last parity, since space that it gained before a failed sync may not
+  // keep what's written there later.
   end = @catalog.stripes.size * @catalog.block_size
-  if @file.size() > end { @file.resize(end) }
+  unused = match @catalog.stripes.last() {
+    some(some(stripe)) => @catalog.block_size - stored_size(stripe, @catalog.block_size)
+    else => 0
+  }
+
+  if @file.size() > end { @file.resize(end - unused) }
+}
+
+// Any of a slot may be in use if its parity is damaged.
+fn stored_size(stripe: Stripe, block_size: BlockSize) -> Int {
+  min(stripe.parity?.size else block_size, block_size)
 }
