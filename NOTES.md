@@ -3,7 +3,8 @@
 ## Open questions
 - **Should a retirement go through if the update names a damaged file?** It does, and exits with 1,
   unless a retired file is left with no sound copy. A stripe that can't be rewritten is kept, and
-  takes the retired drive's block from its copy, so the damaged file can still be rebuilt.
+  takes the retired drive's block from its copy, so the damaged file can still be rebuilt. That
+  stripe's files are named as unprotected, since the copy may be on their own drive.
 - **Which names are `inexact` when a spread parts the names of one file?** The first folder that gets
   the file has the original. Each later one has a copy, which is named once, by its first name there.
 - **Should a spread's last line have thousands separators?** Only the pieces' sizes do. The last line

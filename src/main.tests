@@ -2566,3 +2566,94 @@ test "a copy that's removed during a retirement costs no file, and one that's mo
     }
   })
 }
+
+test "whatever cuts a retirement short, each drive's files come back, even the retiring one's"
+    with scenarios {
+  set_time_limit(120s)
+  with_archive(() => {
+    lost = each(TestDrive.all)
+    recorded = listing(lost.name)
+    _ = ok("spread spare a --into b/from-a")
+    var result = CommandResult {}
+    simulate(() => { result = run_command("update spare --retire a --batch 1") })
+    power_loss()
+
+    wipe(lost.name)
+    rebuilt = run_command("rebuild spare {lost.name} --into {lost.name}")
+    if rebuilt == refusal("there's no drive named a") {
+      expect listing("b/from-a") == recorded
+    } else {
+      // An update goes on past a block that it can't read, and names what that leaves unprotected.
+      back = listing(lost.name)
+      for entry in recorded {
+        expect back.has(entry)
+          or result.stdout.contains("unprotected: {lost.name}/{entry.cut(' ').0}\n")
+      }
+
+      if lost is :a {
+        expect result.exit_code != 0 and not result.stdout.contains("retired")
+      }
+    }
+  })
+}
+
+test "a retirement that's cut short is finished by another, or undone by a plain update"
+    with scenarios {
+  set_time_limit(120s)
+  with_archive(() => {
+    _ = ok("spread spare a --into b/from-a")
+    syncs = each(0..40)
+    main_host().edit_disk(disk => { disk.syncs_before_failure = syncs })
+    _ = run_command("update spare --retire a --batch 1")
+    main_host().edit_disk(disk => { disk.syncs_before_failure = none })
+    power_loss()
+
+    is_known = run_command("relocate spare a a").exit_code == 0
+    if syncs == 39 { expect not is_known }
+    if is_known and each(true, false) {
+      _ = ok("update spare --retire a")
+    } else {
+      _ = ok("update spare")
+      if is_known { lose_and_rebuild("a") }
+    }
+
+    for drive in ["b", "c"] { lose_and_rebuild(drive) }
+  })
+}
+
+type Pages = Int where 0 <= it <= 2
+
+test "after any history, a lost drive is spread and retired, and the others come back" (
+  steps: List<Step>,
+  lost: TestDrive,
+  pages: Pages,
+) with scenarios {
+  set_time_limit(120s)
+  with_archive(() => {
+    furnish()
+    for step in steps { take_step(step) }
+    update_all(2)
+    (files, count) = (files_on(lost), listing(lost.name).size)
+    wipe(lost.name)
+
+    // There's always room, but seldom for the whole tree in one folder.
+    [one, other] = TestDrive.all.filter(drive => drive != lost) else panic("there are three")
+    sizes = files.map(file => file.contents.size.ceil_div(4096))
+    rooms = [(one, 4 * ((sizes.max() else 0) + pages)), (other, 4 * max(sizes.sum() - 1, 0))]
+    into = rooms.map(((drive, kib)) => "--into {drive.name}/new --room {kib}K").join(" ")
+    result = run_command("spread spare {lost.name} {into}")
+    expect result.stdout.ends_with("\n{count} rebuilt, 0 lost\n")
+    var spread_files = List<(Text, List<u8>)>()
+    for (drive, kib) in rooms {
+      found = files_on(drive).filter(file => file.path.contains("/new/"))
+      expect found.sum(file => file.contents.size.round_up(4096)) <= kib * 1024
+      spread_files += found.map(file => (copy file.path[6..], copy file.contents))
+    }
+
+    expect spread_files.sorted()
+      == files.map(file => (copy file.path[2..], copy file.contents)).sorted()
+    _ = ok("update spare --retire {lost.name} --batch 2")
+    for drive in [one, other] { lose_and_rebuild(drive.name) }
+    _ = ok("check spare")
+  })
+}
