@@ -49,13 +49,34 @@ pub fn Catalog.drive_number(self, name: Str) -> Size {
 
 // A stripe that can't be rewritten keeps a retired drive's block, under a number that no drive
 // which is added later will have.
-const retired_number = 1 << 32
+const retired_number = 1 << 48
 
 pub fn Catalog.set_aside(edit self, number: Size) {
   require number < @drives.size, @retiring is none
+  claim @has_set_aside(number, old self)
 
   @retiring = Retiring { number, drive: @drives.remove(number) }
   @renumber(from: number, to: retired_number)
+}
+
+// The other drives are as they were, and each stripe has the same blocks of the same drives.
+pub spec fn Catalog.has_set_aside(self, number: Int, was: Catalog) -> Bool {
+  0 <= number < was.drives.size
+    and @retiring is some(retiring)
+    and retiring.number == number
+    and retiring.drive == was.drives[number]
+    and @drives == was.drives[..number] + was.drives[number + 1..]
+    and @block_size == was.block_size
+    and are_renumbered(was.stripes, @stripes, number, retired_number)
+}
+
+spec fn are_renumbered(was: [Stripe?], now: [Stripe?], from: Size, to: Size) -> Bool {
+  now.size == was.size and every slot in 0..was.size {
+    match was[slot] {
+      some(stripe) => now[slot] is some(other) and other.is_renumbered(stripe, from, to)
+      none => now[slot] is none
+    }
+  }
 }
 
 pub fn Catalog.put_back(edit self) {
@@ -65,6 +86,8 @@ pub fn Catalog.put_back(edit self) {
 }
 
 fn Catalog.renumber(edit self, from: Size, to: Size) {
+  claim are_renumbered(old @stripes, @stripes, from, to)
+
   for edit slot in @stripes {
     if edit slot is some(stripe) { stripe.renumber(from, to) }
   }

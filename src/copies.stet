@@ -18,8 +18,27 @@ fn essence_of(entry: Entry) -> Essence {
 // A file that the scan took for a copy, but that didn't read as one.
 pub data Unsound { drive: Size, path: Text }
 
+spec fn has_copy(original: Entry) -> Bool {
+  any is_sound(_, entry, _, _) returned true {
+    not entry.is_damaged()
+      and if original.kind is :file(was) {
+        entry.kind is :file(file) and file.contents.checksum == was.contents.checksum
+      } else {
+        entry.kind == original.kind
+      }
+  }
+}
+
 // Names the files that have no copy, and then refuses. `current` is what the scan found.
 pub fn check(catalog: Catalog, current: [Drive]) -> List<Unsound> {
+  claim if succeeds and catalog.retiring is some(retiring) {
+    every entry in retiring.drive.tree.entries {
+      if emptiness.is_file_of(entry, retiring.drive.tree) { has_copy(entry) }
+    }
+  }
+
+  claim before is_sound(drive, entry, _, _) { current.has(drive) and drive.tree.entries.has(entry) }
+
   retiring = catalog.retiring else return []
   refuse_without(
     retiring.drive,
@@ -49,10 +68,20 @@ fn refuse_without(
   others: [Drive],
   block_size: BlockSize,
 ) -> List<Unsound> {
+  claim if succeeds {
+    every file in files { has_copy(file) }
+  }
+
+  claim before is_sound(other, entry, _, _) { others.has(other) and other.tree.entries.has(entry) }
+
   var wanted = Set.of(files.map(essence_of)), unsound = List<Unsound>()
   for number, other in others {
+    invariant every file in files { wanted.has(essence_of(file)) or has_copy(file) }
+
     var whereabouts = Whereabouts(other)
     for entry in other.tree.entries {
+      invariant every file in files { wanted.has(essence_of(file)) or has_copy(file) }
+
       if entry.is_damaged() or not wanted.has(essence_of(entry)) { continue }
       if is_sound(other, entry, edit whereabouts, block_size) {
         _ = wanted.swap_remove(essence_of(entry))
@@ -82,6 +111,10 @@ fn is_sound(
   edit whereabouts: Whereabouts,
   block_size: BlockSize,
 ) -> Bool {
+  claim if result and entry.kind is :file(file) {
+    last Contents.read returned found and found.checksum == file.contents.checksum
+  }
+
   checksum = entry.checksum() else return true
   for attempt in 0..most_tries {
     moved = if attempt == 0 { none } else { whereabouts.moved_to(entry.path) }

@@ -126,8 +126,14 @@ fn count_gone(was: Tree, now: Tree, had_data: Bool) -> Size {
   })
 }
 
+pub spec fn is_file_of(entry: Entry, tree: Tree) -> Bool { counts(entry, holds_data(tree)) }
+
 // Returns the entries that count as a drive's files.
 pub fn files_of(tree: Tree) -> List<Entry> {
+  claim every entry in tree.entries {
+    if is_file_of(entry, tree) { result.has(entry) }
+  }
+
   had_data = tree.entries.any(has_data)
   tree.entries.filter(entry => is_telling(entry, had_data))
 }

@@ -134,7 +134,11 @@ fn Writer.take_free_slot(edit self) -> Size {
 }
 
 // From the next commit on, the saved catalog no longer has the drive that's being retired.
-pub fn Writer.forget_retiring(edit self) { @catalog.retiring = none }
+pub fn Writer.forget_retiring(edit self) {
+  claim @catalog == Catalog { ..old @catalog, retiring: none }
+
+  @catalog.retiring = none
+}
 
 // Makes what's been written take effect, as the parity of these drives.
 pub fn Writer.commit(edit self, spare: Spare, drives: [Drive]) {

@@ -25,10 +25,27 @@ pub fn Stripe.mark_damaged(edit self) { @parity = none }
 
 // Follows a drive that's moved to another position, with those between closing up.
 pub fn Stripe.renumber(edit self, from: Size, to: Size) {
+  claim @is_renumbered(old self, from, to)
+
   @members = @members.map(member => Member { ..member, drive: renumbered(member.drive, from, to) })
 }
 
-pub fn renumbered(number: Size, from: Size, to: Size) -> Size {
+pub spec fn Stripe.is_renumbered(self, was: Stripe, from: Size, to: Size) -> Bool {
+  @parity == was.parity and @members.size == was.members.size and every at, member in was.members {
+    @members[at].block == member.block and @members[at].drive == renumbered(member.drive, from, to)
+  }
+}
+
+fn renumbered(number: Size, from: Size, to: Size) -> Size {
+  // The others keep their order, with the moved one taken out of it.
+  claim if number == from {
+    result == to
+  } else {
+    result != to
+      and (if result > to { result - 1 } else { result })
+        == if number > from { number - 1 } else { number }
+  }
+
   if number == from { return to }
   if from < number <= to { number - 1 } else if to <= number < from { number + 1 } else { number }
 }

@@ -47,6 +47,19 @@ pub fn run(
     any refuse_if_emptied(_, now, _) returned _ { have_same_records(now, committed) }
   }
 
+  // Nor does it change until a retiring drive's files have copies on those drives. That drive is in
+  // every catalog that's saved, until the copies that failed meanwhile have been checked again.
+  claim before Writer.open(_, _) {
+    last starting_catalog returned loaded
+      and last current_drives returned found
+      and last copies.check(loaded, found) returned _
+  }
+
+  claim before Spare.save(_, saved) {
+    last starting_catalog returned loaded
+      and (saved.retiring == loaded.retiring or copies.check_again returned _)
+  }
+
   // No catalog that it saves, even on its way to a crash, leaves out of the parity a block that was
   // in a sound stripe and that the drives are still recorded with. A damaged file's blocks are
   // such.
@@ -100,8 +113,13 @@ pub fn run(
 
   var failed = sources.into_failed_paths()
   unsound_since = copies.check_again(writer.catalog, current, failed)
-  for file in unsound_copies + unsound_since { failed[file.drive].add(file.path) }
+  add_failures(edit failed, unsound_copies + unsound_since)
+  prove is_current(writer.catalog.stripes, current) or any paths in failed { not paths.is_empty() }
+  spec checked = current
   for number, paths in failed {
+    invariant have_same_records(checked, current)
+    invariant current == checked or any other in failed { not other.is_empty() }
+
     drives.note_damage(edit current[number], paths, writer.catalog.block_size)
   }
 
@@ -121,10 +139,29 @@ pub fn run(
 
 // A drive that's to be retired is set aside, so that nothing reads it or plans for it.
 fn starting_catalog(spare: Spare, allowed_empty: [Text], retired: Text?) -> Catalog {
+  claim if succeeds {
+    last Spare.load returned saved and match retired {
+      some(name) => result.retiring is some(retiring)
+        and retiring.drive.name == name
+        and result.has_set_aside(retiring.number, saved)
+      none => result == saved
+    }
+  }
+
   var catalog = spare.load()
   for name in allowed_empty { _ = catalog.drive_number(name) }
   if retired is some(name) { catalog.set_aside(catalog.drive_number(name)) }
   catalog
+}
+
+fn add_failures(edit failed: List<Set<Text>>, files: [copies.Unsound]) {
+  claim failed.size == old failed.size
+  claim every at, paths in old failed { failed[at].size >= paths.size }
+  claim if (any paths in old failed { not paths.is_empty() }) {
+    any paths in failed { not paths.is_empty() }
+  }
+
+  for file in files { failed[file.drive].add(file.path) }
 }
 
 // Once a damaged stripe is forgotten, its blocks are planned for like new ones. Returns how many
@@ -174,6 +211,7 @@ fn write_stripes(
   batch: Batch?,
 ) -> Int {
   claim before Writer.commit(_, _, committed) { committed == current }
+  claim before Spare.save(_, saved) { saved.retiring == old writer.catalog.retiring }
   claim before Spare.save(_, saved) {
     saved.drives == current and loses_nothing(old writer.catalog.stripes, saved.stripes, current)
   }
