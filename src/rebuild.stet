@@ -99,17 +99,17 @@ pub fn run(spare_path: Path, name: Str, into: Path, only: [Text]) -> Bool {
   rebuild.is_exact()
 }
 
-spec fn is_accounted_for(entry: Entry) -> Bool {
+pub spec fn is_accounted_for(entry: Entry) -> Bool {
   Target.add(entry: entry) returned _
     or Target.add_hard_link(path: entry.path) returned _
     or Rebuild.report_lost(entry: entry) called
 }
 
-spec fn has_named_nothing() -> Bool {
+pub spec fn has_named_nothing() -> Bool {
   Rebuild.report_lost never called and Rebuild.report_inexact never called
 }
 
-spec fn Rebuild.problems(self) -> Int { @lost + @inexact }
+pub spec fn Rebuild.problems(self) -> Int { @lost + @inexact }
 
 pub fn Rebuild.is_exact(self) -> Bool { @lost == 0 and @inexact == 0 }
 

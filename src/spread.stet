@@ -4,7 +4,7 @@ import io
 import ./catalog { Catalog }
 import ./drives
 import ./placement { Piece }
-import ./rebuild { Rebuild }
+import ./rebuild { Rebuild, has_named_nothing, is_accounted_for }
 import ./report { Refusal, shown }
 import ./rooms
 import ./spare { Spare }
@@ -13,6 +13,24 @@ import ./trees { Drive, Entry }
 
 // Returns whether everything came back as it was, or would fit if this is only a plan.
 pub fn run(spare_path: Path, name: Str, into: [cli.File], sizes: [Text], is_plan: Bool) -> Bool {
+  // Everything that's recorded on the drive is either rebuilt or named as lost.
+  claim if succeeds and not is_plan {
+    last Spare.load returned catalog
+      and catalog.drives.first_where(drive => drive.name == name) is some(drive)
+      and (every at in 1..drive.tree.entries.size { is_accounted_for(drive.tree.entries[at]) })
+      and result == has_named_nothing()
+  }
+
+  // Nothing is written by a plan, or unless everything has room.
+  claim never uses files except [files.read, Spare.open_to_read, write]
+  claim before write(_, _, _, _, homes) {
+    not is_plan
+      and check_folders returned _
+      and last placement.place returned placed
+      and homes == placed.homes
+      and every folders in homes { folders.size > 0 }
+  }
+
   spare = Spare.open_to_read(spare_path)
   catalog = spare.load()
   number = catalog.drive_number(name)
@@ -69,26 +87,56 @@ fn write(
   into: [cli.File],
   homes: [List<Size>],
 ) -> Bool {
+  require homes.size == catalog.drives[number].tree.entries.size
+  require homes.all(folders => folders.all(home => home < into.size))
+  claim if succeeds { is_all_written(catalog.drives[number].tree.entries, homes) }
+  claim if succeeds { result == has_named_nothing() }
+
+  // No folder is finished until all are written.
+  claim before Target.finish(_, _) { is_all_written(catalog.drives[number].tree.entries, homes) }
+
+  // A file can't get its name in a way that skips its checksum.
+  claim never uses files except [
+    files.read,
+    Target.create,
+    Target.add,
+    Target.add_hard_link,
+    Target.set_details,
+    Target.sync_tree,
+    Target.finish,
+    Target.sync_top,
+  ]
+
   entries = catalog.drives[number].tree.entries
-  var folders = List<(Size, Target)>()
-  for home in homes[0].sorted() {
-    folders.push((home, Target.create(into[home].path(), catalog.block_size)))
+  var folders = List<Target?>()
+  for home, folder in into {
+    invariant folders.size == home
+    invariant every at in 0..home {
+      if is_used(at, homes) { folders[at] is not none }
+    }
+
+    folders.push(
+      if is_used(home, homes) { Target.create(folder.path(), catalog.block_size) } else { none }
+    )
   }
 
   var rebuild = Rebuild(spare, catalog, number), lost = Set<Size>()
-  for (home, folder) in folders {
-    var rebuilt = List<read Entry>()
-    for at in 1..entries.size {
-      if not homes[at].has(home) { continue }
-      if rebuild.add(folder, entries[at]) { rebuilt.push(entries[at]) } else { lost.add(at) }
+  for home in 0..folders.size {
+    invariant (rebuild.problems() == 0) == has_named_nothing()
+    invariant every at in 1..entries.size {
+      every done in homes[at] {
+        if done < home { is_accounted_for(entries[at]) }
+      }
     }
 
-    for entry in reverse rebuilt { rebuild.set_details(folder, entry) }
-    folder.sync_tree()
-    rebuild.leave_folder()
+    folder = folders[home] else continue
+    fill(edit rebuild, folder, home, entries, homes, edit lost)
   }
 
-  for (_, folder) in folders {
+  for slot in folders {
+    invariant (rebuild.problems() == 0) == has_named_nothing()
+
+    folder = slot else continue
     folder.finish(stays_unfinished: false)
     rebuild.set_details(folder, entries[0])
     folder.sync_top()
@@ -96,4 +144,58 @@ fn write(
 
   Console.print("{entries.size - 1 - lost.size} rebuilt, {lost.size} lost")
   rebuild.is_exact()
+}
+
+fn is_used(home: Size, homes: [List<Size>]) -> Bool { homes.any(folders => folders.has(home)) }
+
+spec fn is_all_written(entries: [Entry], homes: [List<Size>]) -> Bool {
+  every at in 1..entries.size { homes[at].is_empty() or is_accounted_for(entries[at]) }
+}
+
+// Writes one folder's share, and adds the positions of the entries that it can't rebuild to `lost`.
+fn fill(
+  edit rebuild: Rebuild,
+  folder: Target,
+  home: Size,
+  entries: [Entry],
+  homes: [List<Size>],
+  edit lost: Set<Size>,
+) {
+  require homes.size == entries.size
+  claim if succeeds {
+    every at in 1..entries.size {
+      if homes[at].has(home) { is_accounted_for(entries[at]) }
+    }
+  }
+
+  claim before Rebuild.add(_, _, entry) {
+    any at in 1..entries.size { entries[at] == entry and homes[at].has(home) }
+  }
+
+  claim rebuild.problems() >= (old rebuild).problems()
+  claim if succeeds {
+    (rebuild.problems() == (old rebuild).problems()) == has_named_nothing()
+  }
+
+  var rebuilt = List<read Entry>()
+  for at in 1..entries.size {
+    invariant rebuild.problems() >= (old rebuild).problems()
+    invariant (rebuild.problems() == (old rebuild).problems()) == has_named_nothing()
+    invariant every seen in 1..at {
+      if homes[seen].has(home) { is_accounted_for(entries[seen]) }
+    }
+
+    if not homes[at].has(home) { continue }
+    if rebuild.add(folder, entries[at]) { rebuilt.push(entries[at]) } else { lost.add(at) }
+  }
+
+  for entry in reverse rebuilt {
+    invariant rebuild.problems() >= (old rebuild).problems()
+    invariant (rebuild.problems() == (old rebuild).problems()) == has_named_nothing()
+
+    rebuild.set_details(folder, entry)
+  }
+
+  folder.sync_tree()
+  rebuild.leave_folder()
 }
