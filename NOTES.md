@@ -101,7 +101,8 @@
 - If a retiring drive had no data, an empty file's copy is any empty file, a link's is a link with the
   same target, and a pipe's is any pipe. A file that's damaged on its own drive is nobody's copy.
 - A copy that turns out to be unsound is named as damaged, if another lets the retirement go on. One
-  that goes bad before its parity is written stops the update there, and the drive isn't retired.
+  that goes bad before its parity is written stops the update before its last save, unless there's
+  another, and the drive isn't retired.
 - A drive is only retired by the update's last save, and the drives' lines are printed after that. If
   it's cut short, the drive is still known, and its files are rebuilt from parity or from their copies.
 - A retiring drive is taken to be where it was recorded, and the update stops if the spare or another
