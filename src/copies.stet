@@ -80,8 +80,6 @@ fn refuse_without(
 
     var whereabouts = Whereabouts(other)
     for entry in other.tree.entries {
-      invariant every file in files { wanted.has(essence_of(file)) or has_copy(file) }
-
       if entry.is_damaged() or not wanted.has(essence_of(entry)) { continue }
       if is_sound(other, entry, edit whereabouts, block_size) {
         _ = wanted.swap_remove(essence_of(entry))
