@@ -176,7 +176,8 @@ fn Writer.release_slots(edit self) {
   claim before io.File.resize(_, end) {
     every slot, stripe in (old @catalog).stripes {
       stripe is not some(kept)
-        or slot * old @catalog.block_size + stored_size(kept, old @catalog.block_size) <= end
+        or (slot + 1) * old @catalog.block_size <= end
+        or (kept.parity is some(block) and slot * old @catalog.block_size + block.size <= end)
     }
   }
 
