@@ -1,14 +1,13 @@
 # Notes
 
 ## Open questions
-- **Should a retirement go through if the update names a damaged file?** It does, and exits with 1,
-  unless a retired file is left with no sound copy. A stripe that can't be rewritten is kept, and
-  takes the retired drive's block from its copy, so the damaged file can still be rebuilt. That
-  stripe's files are named as unprotected, since the copy may be on their own drive.
-- **Which names are `inexact` when a spread parts the names of one file?** The first folder that gets
-  the file has the original. Each later one has a copy, which is named once, by its first name there.
-- **Should a spread's last line have thousands separators?** Only the pieces' sizes do. The last line
-  is as `rebuild` prints it.
+- **What should a resumed rebuild do with a file that isn't as recorded?** On any of the drives, rule 7
+  comes before "rebuild the rest": the file is left as it is, and the recorded one is named as lost,
+  unless it's only what a power cut left of it. Anywhere else it's removed with a warning, and rebuilt,
+  unless it was written over a minute after the rebuild stopped. That's an edit, and stops the run.
+- **Should `--resume --only` finish a folder in a lost drive's place, if all the rest is there?** It
+  doesn't, as in any rebuild with `--only`. One more `--resume`, without `--only`, finishes it.
+- **Does a name count as `already there` if it's only now been linked to a kept file?** It doesn't.
 
 ## Rules that must always hold
 1. After an update that exits with 0, any one drive comes back as it then was, with its names,
@@ -28,6 +27,8 @@
 9. A spread puts each recorded file in just one folder or names it, and gives no folder more than its
    room.
 10. After a retirement that exits with 0, any one remaining drive comes back whole, as in rule 1.
+11. A file that a resumed rebuild keeps isn't written again.
+12. A resumed rebuild that's cut short can be resumed again.
 
 ## Other rules
 - A file is damaged when it differs from the record for its own path, while its size and modification
@@ -85,10 +86,21 @@
 - A drive can't overlap another drive or the spare. A drive's name has no slash.
 - A second command on the same spare stops at once, unless both only read it.
 - An incomplete rebuild has a folder named .spare-drive-unfinished at its top. An update refuses a
-  drive that has one anywhere, and a rebuild doesn't resume: the folder has to be emptied first.
+  drive that has one anywhere, and a rebuild only goes on in such a folder with `--resume`. Only one
+  run writes in a folder at a time, if its file system has locks.
+- A resumed rebuild keeps a file only if it reads it, and finds its recorded checksum. What it keeps
+  gets its recorded mode, owner and time. It leaves alone whatever has a name that isn't recorded.
+- A file on a drive is only taken for what a power cut left if it differs from the recorded one by
+  whole sectors that are zeros or missing, and has either its recorded time or mode 600.
+- Names of one file that are found as separate copies are linked again, or else are `inexact`.
+- Once a disk has failed to sync a rebuild, no file in that folder is kept, since it may read well and
+  yet not be on the disk.
+- If `--resume --only` would finish a folder, it also checks the rest of what's there, and gives that
+  its details. If any of it isn't as recorded, it says so, and the folder stays unfinished.
+- `--resume` refuses a folder that has another drive's files, and none that's only this drive's.
 - A rebuild onto the lost drive's own place stays unfinished if it leaves out anything that the spare
   protects, as lost or by `--only`. It says so, and removing that folder accepts the loss. That place
-  is any folder on a drive that's empty or nearly so.
+  is any folder on a drive that's empty or nearly so, apart from what's in that folder.
 - If parity can't give a block, a rebuild takes it from any drive with a good copy, even the lost one.
 - An owner, mode, time or hard link that can't be restored is named as `inexact`, and the file is
   kept. A file whose owner can't be restored loses its set-ID bits.
@@ -98,6 +110,13 @@
   may write. A file system that doesn't say how much it has needs `--room`.
 - Every folder of a spread is an unfinished rebuild until all are written, and then none is, even if
   files were lost. A split folder that can't be made in one of them counts as lost.
+- When a spread parts the names of one file, the first folder that gets it has the original. Each later
+  one has a copy, which is named once as `inexact`, by its first name there.
+- Only the sizes of a spread's pieces have thousands separators. Its last line is as `rebuild` prints it.
+- A retirement goes through if the update names a damaged file, and exits with 1, unless a retired file
+  is left with no sound copy. A stripe that can't be rewritten is kept, and takes the retired drive's
+  block from its copy, so the damaged file can still be rebuilt. That stripe's files are named as
+  unprotected, since the copy may be on their own drive.
 - If a retiring drive had no data, an empty file's copy is any empty file, a link's is a link with the
   same target, and a pipe's is any pipe. A file that's damaged on its own drive is nobody's copy.
 - A copy that turns out to be unsound is named as damaged, if another lets the retirement go on. One
