@@ -2657,3 +2657,13 @@ test "after any history, a lost drive is spread and retired, and the others come
     _ = ok("check spare")
   })
 }
+
+test "two rebuilds in one folder act as if one ran after the other" with scenarios {
+  set_time_limit(120s)
+  with_archive(() => {
+    check_concurrent("rebuild spare b --into new", "rebuild spare a --into new", busy: [
+      "in use by another run",
+      "holds an unfinished rebuild",
+    ])
+  })
+}

@@ -22,7 +22,8 @@ pub fn find_unfinished(tree: Tree) -> Str? {
   none
 }
 
-pub type Target { top: io.Folder, block_size: BlockSize }
+// No other run can write in the folder while this is held, unless its file system has no locks.
+pub type Target { top: io.Folder, lock: io.Lock?, block_size: BlockSize }
 
 // The folder may be the top of a new file system.
 pub fn refuse_unless_empty(top: io.Folder) {
@@ -41,6 +42,16 @@ pub fn refuse_unless_empty(top: io.Folder) {
 pub fn Target.create(path: Path, block_size: BlockSize) -> Target {
   top = io.Folder.open_or_create(path)
   refuse_unless_empty(top)
+  lock: io.Lock? = top.lock(0s) catch e {
+    if e.reason is :busy {
+      fail Refusal { message: "{shown(top.name)} is in use by another run" }
+    }
+
+    none
+  }
+
+  // Another run may have come and gone before we had the lock.
+  refuse_unless_empty(top)
   top.make_folders(unfinished, mode: 0o700)
 
   // If modes can't be set here, that's reported when the recorded one is.
@@ -49,7 +60,7 @@ pub fn Target.create(path: Path, block_size: BlockSize) -> Target {
     ..,
   } {}
 
-  Target { top, block_size }
+  Target { top, lock, block_size }
 }
 
 pub fn Target.add(self, entry: Entry, find: fn(Block) -> List<u8> fails Lost) {
