@@ -41,6 +41,7 @@ data Update {
 data Rebuild {
   into: cli.File,    // a folder that's new or empty
   only: List<Text>,  // rebuild just this file or folder, given by its path within the drive
+  resume: Bool,      // carry on with an unfinished rebuild in that folder, and keep its files
 }
 
 data Spread {
@@ -86,7 +87,7 @@ fn run(command: Command) -> Bool {
       return update.run(spare.path(), options.batch, options.allow_empty, depth, options.retire)
     }
     :rebuild(spare, name, options) =>
-      return rebuild.run(spare.path(), name, options.into.path(), options.only)
+      return rebuild.run(spare.path(), name, options.into.path(), options.only, options.resume)
     :spread(spare, name, options) =>
       return spread.run(spare.path(), name, options.into, options.room, options.plan)
   }

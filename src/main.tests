@@ -408,6 +408,8 @@ test "a rebuild that was cut short isn't taken for the drive" with scenarios {
     expect run_command("update spare")
       == refusal("drive b holds an unfinished rebuild, so nothing was updated")
     expect run_command("rebuild spare b --into b")
+      == refusal("b holds an unfinished rebuild. Add --resume to carry on with it")
+    expect run_command("spread spare c --into b")
       == refusal("b holds an unfinished rebuild. Empty it, and try again")
   })
 }
@@ -2665,5 +2667,130 @@ test "two rebuilds in one folder act as if one ran after the other" with scenari
       "in use by another run",
       "holds an unfinished rebuild",
     ])
+  })
+}
+
+// Runs a scene in which drive a has an index and two manuals, and passes it that drive's listing.
+fn with_two_manuals(scene: fn(List<Text>)) {
+  with_station(["b"], () => {
+    put("a/index", "index\n")
+    for name in ["gen", "pump"] { put("a/manuals/{name}", "{name} manual\n") }
+    put("b/maps", "maps\n")
+    _ = ok("add spare a a")
+    expect ok("update spare").ends_with("\n3 blocks of parity written\n")
+    scene(listing("a"))
+  })
+}
+
+// Leaves what a rebuild of that drive would, if it were killed in its last file.
+fn leave_unfinished(folder: Str) {
+  put("{folder}/{target.unfinished}/draft", "pump m")
+  put("{folder}/index", "index\n")
+  put("{folder}/manuals/gen", "gen manual\n")
+}
+
+fn lose_folder_of_a() { as_root(() => on_disk(() => io.remove_tree("a"))) }
+
+test "an unfinished rebuild is only carried on with --resume, and a finished one isn't"
+    with scenarios {
+  with_two_manuals(recorded => {
+    leave_unfinished("out")
+    (before, inodes) = (listing("out"), [inode_of("out/index"), inode_of("out/manuals/gen")])
+    expect run_command("rebuild spare a --into out")
+      == refusal("out holds an unfinished rebuild. Add --resume to carry on with it")
+    expect run_command("spread spare a --into out --resume").exit_code == 2
+    expect listing("out") == before
+
+    expect ok("rebuild spare a --into out --resume") == "2 already there\n4 rebuilt, 0 lost\n"
+    expect listing("out") == recorded and details_of("out") == details_of("a")
+    expect [inode_of("out/index"), inode_of("out/manuals/gen")] == inodes
+
+    expect run_command("rebuild spare a --into out --resume") == refusal("out isn't empty")
+    expect ok("rebuild spare a --into new --resume --only index")
+      == "0 already there\n1 rebuilt, 0 lost\n"
+    expect names_in("new") == ["index"]
+  })
+}
+
+test "the rest is fetched some days after the urgent manuals, whatever their folder's mode"
+    with scenarios {
+  with_two_manuals(_ => {
+    put("a/manuals/radio", "radio manual\n")
+    on_disk(() => file_details.chmod("a/manuals", 0o555))
+    _ = ok("update spare")
+    recorded = listing("a")
+    lose_folder_of_a()
+    expect run_command("rebuild spare a --into a --only manuals/gen --only manuals/pump").exit_code
+      == 0
+    expect run_command("update spare").exit_code == 2
+
+    wait(72h)
+    expect ok("rebuild spare a --into a --resume") == "2 already there\n5 rebuilt, 0 lost\n"
+    expect listing("a") == recorded
+    expect ok("update spare").ends_with("\n0 blocks of parity written\n")
+  })
+}
+
+test "a lost file is fetched once what it needed is back" with scenarios {
+  with_two_manuals(recorded => {
+    lose_folder_of_a()
+    on_disk(() => io.remove("b/maps"))
+    lost = "lost: a/index: it needs b/maps, which is changed, gone or unreadable\n"
+    for (option, kept) in [("", ""), (" --resume", "2 already there\n")] {
+      result = run_command("rebuild spare a --into a{option}")
+      expect result.exit_code == 1 and result.stdout == "{lost}{kept}3 rebuilt, 1 lost\n"
+    }
+
+    put("b/maps", "maps\n")
+    expect ok("rebuild spare a --into a --resume") == "2 already there\n4 rebuilt, 0 lost\n"
+    expect listing("a") == recorded
+  })
+}
+
+test "a kept file needs neither the parity nor the other drives" with scenarios {
+  with_two_manuals(recorded => {
+    leave_unfinished("out")
+    put("out/manuals/pump", "pump manual\n")
+    lose_folder_of_a()
+    write_file("spare/parity", "")
+    main_host().edit_disk(disk => { expect disk.stall("b") })
+
+    expect ok("rebuild spare a --into out --resume") == "3 already there\n4 rebuilt, 0 lost\n"
+    expect listing("out") == recorded
+  })
+}
+
+test "what's been edited or added in the lost drive's place is left as it is" with scenarios {
+  with_two_manuals(_ => {
+    lose_folder_of_a()
+    expect run_command("rebuild spare a --into a --only manuals").exit_code == 0
+    put("a/manuals/pump", each("pump manual\nand a note\n", "PUMP manual\n", "pump", ""))
+    put("a/manuals/new", "a new manual")
+    before = only(listing("a"), ["manuals/pump", "manuals/new"])
+
+    result = run_command("rebuild spare a --into a --resume")
+    expect result.exit_code == 1 and result.stdout == """
+      lost: a/manuals/pump: what has its name isn't as recorded, and is left as it is
+      1 already there
+      3 rebuilt, 1 lost
+
+      """
+    expect only(listing("a"), ["manuals/pump", "manuals/new"]) == before
+    expect run_command("update spare").exit_code == 2
+
+    move("a/manuals/pump", "a/manuals/pump.edited")
+    expect ok("rebuild spare a --into a --resume") == "2 already there\n4 rebuilt, 0 lost\n"
+  })
+}
+
+test "a resumed rebuild doesn't join a run that's still going" with scenarios {
+  set_time_limit(120s)
+  with_archive(() => {
+    option: Str = each("", " --resume")
+    check_concurrent(
+      "rebuild spare b --into new{option}",
+      "rebuild spare b --into new --resume",
+      busy: ["in use by another run"],
+    )
   })
 }

@@ -2,6 +2,7 @@
 import io
 import ./catalog { Catalog }
 import ./drives
+import ./leftovers { Leftovers }
 import ./recovery { Lost, Recovery }
 import ./report { Refusal, shown, warn }
 import ./spare { Spare }
@@ -15,6 +16,7 @@ pub type Rebuild {
   recovery: Recovery,
   linkable: Map<Text, Text> = Map(),  // a rebuilt name for each inode, by its first recorded name
   elsewhere: Set<Text> = Set(),  // the first recorded names of what's in a spread's earlier folders
+  leftovers: Leftovers = Leftovers(),
   lost: Size = 0,
   inexact: Size = 0,
 }
@@ -31,7 +33,7 @@ pub fn top_of(drive: Drive) -> read Entry {
 }
 
 // Returns whether everything came back as it was. If `only` is empty, that's the whole tree.
-pub fn run(spare_path: Path, name: Str, into: Path, only: [Text]) -> Bool {
+pub fn run(spare_path: Path, name: Str, into: Path, only: [Text], resumes: Bool) -> Bool {
   // Everything that's recorded on the drive is either rebuilt or named as lost.
   claim if succeeds and only.is_empty() {
     last Spare.load returned catalog
@@ -46,6 +48,7 @@ pub fn run(spare_path: Path, name: Str, into: Path, only: [Text]) -> Bool {
     files.read,
     Spare.open_to_read,
     Target.create,
+    Target.reopen,
     Target.add,
     Target.add_hard_link,
     Target.set_details,
@@ -67,8 +70,9 @@ pub fn run(spare_path: Path, name: Str, into: Path, only: [Text]) -> Bool {
   }
 
   is_in_place = drives.is_in_place_of_lost(into, drive, catalog.block_size)
-  folder = Target.create(into, catalog.block_size)
+  folder = Target.create(into, catalog.block_size, if resumes { :resume } else { :rebuild })
   var rebuild = Rebuild(spare, catalog, number)
+  if resumes { rebuild.take_over(folder, chosen) }
   rebuilt = rebuild.add_all(folder, drive.tree.entries[1..], chosen)
 
   // A folder's mode may keep us out of it, and its time moves with each change, so it comes last.
@@ -95,6 +99,11 @@ pub fn run(spare_path: Path, name: Str, into: Path, only: [Text]) -> Bool {
   rebuild.set_details(folder, top)
   folder.sync_top()
 
+  if resumes {
+    kept = rebuilt.count(entry => entry.kind is :file(_) and rebuild.leftovers.keeps(entry))
+    Console.print("{kept} already there")
+  }
+
   Console.print("{rebuilt.size} rebuilt, {rebuild.lost} lost")
   rebuild.is_exact()
 }
@@ -102,6 +111,7 @@ pub fn run(spare_path: Path, name: Str, into: Path, only: [Text]) -> Bool {
 pub spec fn is_accounted_for(entry: Entry) -> Bool {
   Target.add(entry: entry) returned _
     or Target.add_hard_link(path: entry.path) returned _
+    or Leftovers.keeps(entry: entry) returned true
     or Rebuild.report_lost(entry: entry) called
 }
 
@@ -119,7 +129,19 @@ fn Rebuild.is_on_spare(self, entry: Entry) -> Bool {
     and entry.blocks().all(block => @recovery.has_stripe_for(Member { drive: @number, block }))
 }
 
-// Returns the entries that were rebuilt.
+// Finds what an earlier run has left of the chosen entries.
+fn Rebuild.take_over(edit self, folder: Target, chosen: [Str]) {
+  entries = @drive.tree.entries[1..]
+  var wanted = List<read Entry>()
+  for entry in entries {
+    if is_chosen(entry.path, chosen) { wanted.push(entry) }
+  }
+
+  @leftovers = Leftovers.find(folder, wanted)
+  @linkable = @leftovers.originals
+}
+
+// Returns the entries that were rebuilt or kept.
 fn Rebuild.add_all(edit self, folder: Target, entries: [Entry], chosen: [Str]) -> List<read Entry> {
   claim if succeeds {
     every entry in entries { not is_chosen(entry.path, chosen) or is_accounted_for(entry) }
@@ -150,7 +172,7 @@ fn is_chosen(path: Str, chosen: [Str]) -> Bool {
   chosen.is_empty() or chosen.any(other => is_within(path, other) or is_within(other, path))
 }
 
-// Returns whether the entry was rebuilt, and names it if it wasn't.
+// Returns whether the entry was rebuilt or kept, and names it if it wasn't.
 pub fn Rebuild.add(edit self, folder: Target, entry: Entry) -> Bool {
   claim if succeeds { is_accounted_for(entry) }
   claim @problems() >= (old self).problems()
@@ -166,6 +188,12 @@ pub fn Rebuild.add(edit self, folder: Target, entry: Entry) -> Bool {
   claim every name, path in @linkable {
     (old @linkable).get(name) == path
       or (name == entry.first_name() and path == entry.path and Target.add(entry: entry) returned _)
+  }
+
+  if @leftovers.keeps(entry) { return true }
+  if @leftovers.of(entry) is some(:other) {
+    @report_lost(entry, "what has its name isn't as recorded, and is left as it is")
+    return false
   }
 
   first_name = entry.first_name()

@@ -67,7 +67,7 @@ fn check_folders(into: [cli.File], spare_path: Path, drive: Drive) {
 
     // This fails for a link that leads nowhere, which another of the folders could bring to life.
     nearest = drives.open_nearest(folder)
-    if io.exists(folder.path()) { target.refuse_unless_empty(nearest) }
+    if io.exists(folder.path()) { target.refuse_unless_fit(nearest, :spread) }
   }
 }
 
@@ -116,7 +116,11 @@ fn write(
     }
 
     folders.push(
-      if is_used(home, homes) { Target.create(folder.path(), catalog.block_size) } else { none }
+      if is_used(home, homes) {
+        Target.create(folder.path(), catalog.block_size, :spread)
+      } else {
+        none
+      }
     )
   }
 

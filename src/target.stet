@@ -1,7 +1,7 @@
 // The new folder that a drive is rebuilt in.
 import file_details
 import io
-import system { FsError }
+import system { FsError, Stat }
 import unix { FileControl, Metadata }
 import ./contents { Block, BlockSize, Contents }
 import ./recovery { Lost }
@@ -25,12 +25,19 @@ pub fn find_unfinished(tree: Tree) -> Str? {
 // No other run can write in the folder while this is held, unless its file system has no locks.
 pub type Target { top: io.Folder, lock: io.Lock?, block_size: BlockSize }
 
-// The folder may be the top of a new file system.
-pub fn refuse_unless_empty(top: io.Folder) {
+pub type Purpose = spread | rebuild | resume
+
+// The folder has to be empty, unless a rebuild is resumed there. It may be the top of a new file
+// system.
+pub fn refuse_unless_fit(top: io.Folder, purpose: Purpose) {
   if top.exists(unfinished) {
-    fail Refusal {
-      message: "{shown(top.name)} holds an unfinished rebuild. Empty it, and try again",
+    advice = match purpose {
+      :spread => "Empty it, and try again"
+      :rebuild => "Add --resume to carry on with it"
+      :resume => return
     }
+
+    fail Refusal { message: "{shown(top.name)} holds an unfinished rebuild. {advice}" }
   }
 
   if top.list_names().any(name => name != "lost+found") {
@@ -39,9 +46,9 @@ pub fn refuse_unless_empty(top: io.Folder) {
 }
 
 // Everything stays private until it has its mode.
-pub fn Target.create(path: Path, block_size: BlockSize) -> Target {
+pub fn Target.create(path: Path, block_size: BlockSize, purpose: Purpose) -> Target {
   top = io.Folder.open_or_create(path)
-  refuse_unless_empty(top)
+  refuse_unless_fit(top, purpose)
   lock: io.Lock? = top.lock(0s) catch e {
     if e.reason is :busy {
       fail Refusal { message: "{shown(top.name)} is in use by another run" }
@@ -51,7 +58,7 @@ pub fn Target.create(path: Path, block_size: BlockSize) -> Target {
   }
 
   // Another run may have come and gone before we had the lock.
-  refuse_unless_empty(top)
+  refuse_unless_fit(top, purpose)
   top.make_folders(unfinished, mode: 0o700)
 
   // If modes can't be set here, that's reported when the recorded one is.
@@ -61,6 +68,44 @@ pub fn Target.create(path: Path, block_size: BlockSize) -> Target {
   } {}
 
   Target { top, lock, block_size }
+}
+
+// Lists all that's in the folder. The folders among these paths are made private again, since their
+// recorded modes may keep us out.
+pub fn Target.reopen(self, paths: Set<Text>) -> Map<Text, Stat> {
+  listed = @top.walk(
+    "",
+    path => {
+      if paths.has(path) {
+        _ = is_possible(() => file_details.set_metadata(@top, path, mode: 0o700))
+      }
+
+      true
+    },
+    (_, e) => if not is_about_one_name(e.reason) { fail e },
+  )
+
+  Map.of(listed, entry => (copy entry.name, entry.stat))
+}
+
+// Returns whether the entry is there as it's recorded, leaving aside its mode, owner and time.
+pub fn Target.holds(self, entry: Entry) -> Bool {
+  found = @read_back(entry.path) else return false
+  match entry.kind {
+    :folder => found.kind is :folder
+    :file(file) => found.kind is :file
+      and found.size == file.contents.size
+      and @has_contents(entry.path, file.contents)
+    :symlink(target) =>
+      found.kind is :link and file_details.link_target_in(@top, entry.path) == target
+    :pipe => found.kind is :pipe
+    :special => false
+  }
+}
+
+fn Target.has_contents(self, path: Str, recorded: Contents) -> Bool {
+  file = @top.open(path) catch io.Error { reason: :denied, .. } { return false }
+  Contents.read(file, file.size(), @block_size).checksum == recorded.checksum
 }
 
 pub fn Target.add(self, entry: Entry, find: fn(Block) -> List<u8> fails Lost) {
