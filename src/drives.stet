@@ -10,7 +10,7 @@ import ./report { Refusal, shown, warn }
 import ./scan { Depth, Scan, scan_tree }
 import ./spare { Spare }
 import ./target
-import ./trees { Drive, Entry, folder_of, is_within }
+import ./trees { Drive, Entry, Tree, folder_of, is_within }
 import ./whereabouts { Whereabouts }
 
 // The operator named this folder, when the drive was added.
@@ -45,13 +45,26 @@ fn scan(drive: Drive, block_size: BlockSize, depth: Depth) -> Scan {
   scan_tree(top, drive.tree, block_size, depth)
 }
 
-// Returns whether this folder is on the drive, and the drive appears empty or nearly so, or is
-// being rebuilt. If that can't be told, yes is the safe answer.
+// Returns whether this folder is on the drive, and the rest of the drive appears empty or nearly
+// so, or is being rebuilt. If that can't be told, yes is the safe answer.
 pub fn is_in_place_of_lost(folder: Path, drive: Drive, block_size: BlockSize) -> Bool {
   is_on_drive = io.is_within(folder, path_of(drive)) catch _ { return true }
   if not is_on_drive { return false }
-  found = scan_tree(open(drive), drive.tree, block_size) catch _ { return true }
-  emptiness.of(drive.tree, found.tree) is not none or target.find_unfinished(found.tree) is not none
+  rest = scan_without(folder, drive, block_size) catch _ { return true }
+  emptiness.of(drive.tree, rest) is not none or target.find_unfinished(rest) is not none
+}
+
+// Returns the drive's tree as it would be if this folder on it were empty.
+fn scan_without(folder: Path, drive: Drive, block_size: BlockSize) -> Tree {
+  if io.is_within(path_of(drive), folder) { return Tree {} }
+  var tree = scan_tree(open(drive), drive.tree, block_size).tree
+  if io.exists(folder) {
+    (top, place) = (io.real_path(path_of(drive)), io.real_path(folder))
+    inside = "{place.trim_prefix(top).trim_prefix("/")}/"
+    tree.entries.retain(entry => not entry.path.starts_with(inside))
+  }
+
+  tree
 }
 
 // Makes the files with new blocks durable, with their names. If a power cut undid one after it had

@@ -2794,3 +2794,34 @@ test "a resumed rebuild doesn't join a run that's still going" with scenarios {
     )
   })
 }
+
+test "a resumed rebuild of part of a drive only stays unfinished in the lost drive's place"
+    with scenarios {
+  with_two_manuals(_ => {
+    is_lost = each(false, true)
+    if is_lost { wipe("a") }
+
+    // Most of the drive's files are in this folder, and it has the mark of a rebuild.
+    into: Str = each("a/rescued", "a/some/way/down", "b/rescued", "out")
+    leave_unfinished(into)
+    result = run_command("rebuild spare a --into {into} --resume --only index --only manuals/gen")
+    expect result.exit_code == 0 and result.stdout == "2 already there\n3 rebuilt, 0 lost\n"
+    expect names_in_tree(into).has(target.unfinished) == (is_lost and into.starts_with("a/"))
+  })
+}
+
+fn names_in_tree(top: Str) -> List<Text> { listing(top).map(line => copy line.cut(' ').0) }
+
+test "it stays unfinished there, though most of the drive is back" with scenarios {
+  with_two_manuals(recorded => {
+    lose_folder_of_a()
+    expect run_command("rebuild spare a --into a --only manuals/gen --only index").exit_code == 0
+    expect run_command("rebuild spare a --into a --resume --only index").stdout
+      == "1 already there\n1 rebuilt, 0 lost\n"
+    expect run_command("update spare")
+      == refusal("drive a holds an unfinished rebuild, so nothing was updated")
+
+    _ = ok("rebuild spare a --into a --resume")
+    expect listing("a") == recorded
+  })
+}
