@@ -1,15 +1,18 @@
 // What an unfinished rebuild has left in its folder, for the run that resumes it.
+import system { Stat }
 import ./target { Target }
 import ./trees { Entry }
 
 // What has a recorded entry's name.
 pub type Leftover =
-  | sound  // the entry itself, though perhaps without its mode, owner and time
+  | sound      // the entry itself, though perhaps without its mode, owner and time
+  | duplicate  // the same, but it should be a hard link to another name
   | other
 
 pub type Leftovers {
   by_path: Map<Text, Leftover> = Map(),
-  pub readonly originals: Map<Text, Text> = Map(),  // a sound name, by the first recorded name
+  pub readonly originals: Map<Text, Text> = Map(),    // a sound name, by the first recorded name
+  inodes: Map<(Int, Int), (Text, Leftover)> = Map(),  // what each is kept as, by device and inode
 }
 
 pub fn Leftovers.new() -> Leftovers { Leftovers {} }
@@ -20,22 +23,27 @@ pub fn Leftovers.find(folder: Target, entries: [read Entry]) -> Leftovers {
   listed = folder.reopen(Set.of(entries.map(entry => copy entry.path)))
   var leftovers = Leftovers()
   for entry in entries {
-    if listed.has(entry.path) and entry.kind is not :special { leftovers.examine(folder, entry) }
+    stat = listed.get(entry.path) else continue
+    if entry.kind is :special { continue }
+    leftovers.by_path[entry.path] = leftovers.examine(folder, entry, stat)
   }
 
   leftovers
 }
 
-fn Leftovers.examine(edit self, folder: Target, entry: Entry) {
-  if not folder.holds(entry) {
-    @by_path[entry.path] = :other
-    return
+fn Leftovers.examine(edit self, folder: Target, entry: Entry, stat: Stat) -> Leftover {
+  first_name = entry.first_name()
+  if @inodes.get((stat.device, stat.inode)) is some((name, leftover)) {
+    return if name == first_name { leftover } else { :other }
   }
 
-  _ = @originals.get_or_insert(entry.first_name(), entry.path)
-  @by_path[entry.path] = :sound
+  if not folder.holds(entry) { return :other }
+  original = @originals.get_or_insert(first_name, entry.path)
+  leftover: Leftover = if original == entry.path { :sound } else { :duplicate }
+  @inodes[(stat.device, stat.inode)] = (first_name, leftover)
+  leftover
 }
 
 pub fn Leftovers.of(self, entry: Entry) -> Leftover? { try @by_path.get(entry.path) }
 
-pub fn Leftovers.keeps(self, entry: Entry) -> Bool { @of(entry) is some(:sound) }
+pub fn Leftovers.keeps(self, entry: Entry) -> Bool { @of(entry) is some(:sound | :duplicate) }

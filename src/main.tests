@@ -2825,3 +2825,76 @@ test "it stays unfinished there, though most of the drive is back" with scenario
     expect listing("a") == recorded
   })
 }
+
+// Runs a scene in which drive a's index is also named manuals/index, and the drive is lost.
+fn with_linked_index(scene: fn(List<Text>)) {
+  with_two_manuals(_ => {
+    on_disk(() => file_details.make_hard_link("a/index", "a/manuals/index"))
+    _ = ok("update spare")
+    recorded = listing("a")
+    lose_folder_of_a()
+    scene(recorded)
+  })
+}
+
+test "a kept file gets its other names, whichever it has, and counts for each that it had"
+    with scenarios {
+  with_linked_index(recorded => {
+    (had, asked): (Str, Str) = each(("index", "manuals/index"), ("manuals/index", "index"))
+    expect run_command("rebuild spare a --into a --only {had}").exit_code == 0
+    inode = inode_of(if had == "index" { "a/index" } else { "a/manuals/index" })
+
+    // The file can't be rebuilt any more.
+    on_disk(() => io.remove("b/maps"))
+    result = run_command("rebuild spare a --into a --resume --only {asked}")
+    expect result.exit_code == 0 and result.stdout.starts_with("0 already there\n")
+
+    expect ok("rebuild spare a --into a --resume") == "2 already there\n5 rebuilt, 0 lost\n"
+    expect listing("a") == recorded and inode_of("a/index") == inode
+  })
+}
+
+test "a copy that should be a link is linked, or else is kept and named" with scenarios {
+  with_linked_index(recorded => {
+    leave_unfinished("a")
+    put("a/manuals/index", "index\n")
+    inode = inode_of("a/manuals/index")
+    can_link = each(true, false)
+    main_host().edit_disk(disk => { disk.supports_links = can_link })
+
+    result = run_command("rebuild spare a --into a --resume")
+    counts = "3 already there\n5 rebuilt, 0 lost\n"
+    if can_link {
+      expect result == CommandResult { stdout: counts } and listing("a") == recorded
+    } else {
+      inexact = "inexact: a/manuals/index: couldn't restore its hard link\n"
+      expect result == CommandResult { exit_code: 1, stdout: inexact + counts }
+      expect inode_of("a/manuals/index") == inode
+    }
+  })
+}
+
+test "one file isn't kept as two that are recorded apart" with scenarios {
+  with_two_manuals(_ => {
+    put("a/twin", "index\n")
+    _ = ok("update spare")
+    lose_folder_of_a()
+    leave_unfinished("a")
+    on_disk(() => file_details.make_hard_link("a/index", "a/twin"))
+    expect run_command("rebuild spare a --into a --resume").stdout.starts_with("lost: a/twin: ")
+  })
+}
+
+test "nor is it on a disk that ignores case" with scenarios {
+  with_two_manuals(_ => {
+    put("a/inDEX", "INDEX\n")
+    _ = ok("update spare")
+    lose_folder_of_a()
+    leave_unfinished("out")
+    main_host().edit_disk(disk => { disk.ignores_case = true })
+
+    result = run_command("rebuild spare a --into out --resume")
+    expect result.exit_code == 1 and result.stdout.starts_with("lost: a/inDEX: ")
+    expect read_file_bytes("out/index") == "index\n".bytes
+  })
+}

@@ -129,12 +129,16 @@ fn Rebuild.is_on_spare(self, entry: Entry) -> Bool {
     and entry.blocks().all(block => @recovery.has_stripe_for(Member { drive: @number, block }))
 }
 
-// Finds what an earlier run has left of the chosen entries.
+// Finds what an earlier run has left of the chosen entries, under any of their names.
 fn Rebuild.take_over(edit self, folder: Target, chosen: [Str]) {
   entries = @drive.tree.entries[1..]
-  var wanted = List<read Entry>()
+  var first_names = Set<Str>(), wanted = List<read Entry>()
   for entry in entries {
-    if is_chosen(entry.path, chosen) { wanted.push(entry) }
+    if is_chosen(entry.path, chosen) { first_names.add(entry.first_name()) }
+  }
+
+  for entry in entries {
+    if first_names.has(entry.first_name()) { wanted.push(entry) }
   }
 
   @leftovers = Leftovers.find(folder, wanted)
@@ -181,7 +185,7 @@ pub fn Rebuild.add(edit self, folder: Target, entry: Entry) -> Bool {
   }
 
   // A hard link only leads to another name of the same recorded file, which has been rebuilt.
-  claim before Target.add_hard_link(_, path, to) {
+  claim before Target.add_hard_link(_, path, to, _) {
     path == entry.path and (old @linkable).get(entry.first_name()) == to
   }
 
@@ -190,17 +194,21 @@ pub fn Rebuild.add(edit self, folder: Target, entry: Entry) -> Bool {
       or (name == entry.first_name() and path == entry.path and Target.add(entry: entry) returned _)
   }
 
-  if @leftovers.keeps(entry) { return true }
-  if @leftovers.of(entry) is some(:other) {
+  leftover = @leftovers.of(entry)
+  is_kept = @leftovers.keeps(entry)
+  if is_kept and leftover is some(:sound) { return true }
+  if leftover is some(:other) {
     @report_lost(entry, "what has its name isn't as recorded, and is left as it is")
     return false
   }
 
   first_name = entry.first_name()
   if @linkable.get(first_name) is some(other) {
-    if target.is_possible(() => folder.add_hard_link(entry.path, other)) { return true }
+    if target.is_possible(() => folder.add_hard_link(entry.path, other, is_kept)) { return true }
     @report_inexact(entry, "hard link")
   }
+
+  if is_kept { return true }
 
   folder.add(entry, block => @recovery.block(Member { drive: @number, block })) catch e {
     reason = match e {

@@ -149,8 +149,11 @@ pub fn Target.add(self, entry: Entry, find: fn(Block) -> List<u8> fails Lost) {
   }
 }
 
-pub fn Target.add_hard_link(self, path: Str, to: Str) {
-  file_details.make_hard_link_in(@top, to, path)
+pub fn Target.add_hard_link(self, path: Str, to: Str, replaces: Bool) {
+  if not replaces { return file_details.make_hard_link_in(@top, to, path) }
+  @top.remove(draft, durable: false)
+  file_details.make_hard_link_in(@top, to, draft)
+  @top.rename(draft, path, durable: false)
 }
 
 fn Target.write_draft(self, blocks: [Block], find: fn(Block) -> List<u8> fails Lost) {
