@@ -44,6 +44,12 @@ fn Leftovers.examine(edit self, folder: Target, entry: Entry, stat: Stat) -> Lef
   leftover
 }
 
+// Makes way for the entry to be rebuilt.
+pub fn Leftovers.remove(edit self, folder: Target, entry: Entry) {
+  folder.remove(entry.path)
+  _ = @by_path.swap_remove(entry.path)
+}
+
 pub fn Leftovers.of(self, entry: Entry) -> Leftover? { try @by_path.get(entry.path) }
 
 pub fn Leftovers.keeps(self, entry: Entry) -> Bool { @of(entry) is some(:sound | :duplicate) }

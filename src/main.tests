@@ -2898,3 +2898,58 @@ test "nor is it on a disk that ignores case" with scenarios {
     expect read_file_bytes("out/index") == "index\n".bytes
   })
 }
+
+// Leaves drive a's manual as a killed rebuild in its place would, but with these contents.
+fn leave_pump_as(contents: [u8]) {
+  wipe("a")
+  on_disk(() => io.make_folders("a/{target.unfinished}"))
+  put("a/manuals/pump", contents)
+  on_disk(() => file_details.chmod("a/manuals/pump", 0o600))
+}
+
+fn pump_with_zeros(from: Size, to: Size) -> List<u8> {
+  whole = noise(1, 9000)
+  whole[..from] + List.filled(to - from, u8(0)) + whole[to..]
+}
+
+test "what a power cut left of a file is rebuilt, even on a drive" with scenarios {
+  with_archive(() => {
+    recorded = listing("a")
+    torn: List<List<u8>> = [
+      [],
+      noise(1, 4608),
+      pump_with_zeros(0, 9000),
+      pump_with_zeros(512, 1024),
+      pump_with_zeros(8704, 9000),
+    ]
+
+    contents = torn[each(0..torn.size)]
+    if each(true, false) {
+      leave_pump_as(contents)
+    } else {
+      // The power failed after it had got its mode and time.
+      on_disk(() => io.make_folders("a/{target.unfinished}"))
+      decay_silently("a/manuals/pump", contents)
+    }
+
+    expect ok("rebuild spare a --into a --resume") == "0 already there\n2 rebuilt, 0 lost\n"
+    expect listing("a") == recorded
+  })
+}
+
+test "but not one that was edited there after a kill, however slightly" with scenarios {
+  with_archive(() => {
+    edited: List<List<u8>> = [
+      noise(1, 8999),
+      noise(1, 9000) + [0],
+      pump_with_zeros(512, 1023),
+      pump_with_zeros(0, 8192)[..8999] + "!".bytes,
+    ]
+
+    contents = edited[each(0..edited.size)]
+    leave_pump_as(contents)
+    result = run_command("rebuild spare a --into a --resume")
+    expect result.exit_code == 1 and result.stdout.starts_with("lost: a/manuals/pump: ")
+    expect read_file_bytes("a/manuals/pump") == contents
+  })
+}

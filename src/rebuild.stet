@@ -49,6 +49,7 @@ pub fn run(spare_path: Path, name: Str, into: Path, only: [Text], resumes: Bool)
     Spare.open_to_read,
     Target.create,
     Target.reopen,
+    Target.remove,
     Target.add,
     Target.add_hard_link,
     Target.set_details,
@@ -143,6 +144,12 @@ fn Rebuild.take_over(edit self, folder: Target, chosen: [Str]) {
 
   @leftovers = Leftovers.find(folder, wanted)
   @linkable = @leftovers.originals
+  for entry in wanted {
+    if @leftovers.of(entry) is not some(:other) { continue }
+    if folder.is_torn(entry, block => @recovery.block(Member { drive: @number, block })) {
+      @leftovers.remove(folder, entry)
+    }
+  }
 }
 
 // Returns the entries that were rebuilt or kept.

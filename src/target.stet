@@ -11,6 +11,10 @@ import ./trees { Entry, Tree }
 // This folder is there for as long as the rebuild is incomplete, and holds the file being written.
 pub const unfinished = ".spare-drive-unfinished"
 const draft = "{unfinished}/draft"
+const draft_mode = 0o600
+
+// A power cut loses what wasn't synced in pieces of this size.
+const sector_size = 512
 
 // Returns a folder in the tree that holds an unfinished rebuild.
 pub fn find_unfinished(tree: Tree) -> Str? {
@@ -108,6 +112,44 @@ fn Target.has_contents(self, path: Str, recorded: Contents) -> Bool {
   Contents.read(file, file.size(), @block_size).checksum == recorded.checksum
 }
 
+// Returns whether the file is only what a power cut left of a rebuilt one. It then holds nothing
+// that the recorded file doesn't, and nobody seems to have written to it since it was given its
+// details.
+pub fn Target.is_torn(self, entry: Entry, find: fn(Block) -> List<u8> fails Lost) -> Bool {
+  :file(recorded) = entry.kind else return false
+  found = @read_back(entry.path) else return false
+  size = recorded.contents.size
+  has_torn_size = found.size == size or (found.size < size and found.size % sector_size == 0)
+  is_untouched = found.mode == draft_mode or found.modified == entry.modified
+  if not (found.kind is :file and has_torn_size and is_untouched) { return false }
+
+  file = @top.open(entry.path) catch io.Error { reason: :denied, .. } { return false }
+  var at = 0
+  for block in recorded.contents.blocks {
+    if at >= found.size { break }
+    bytes = file.read_exact(at, min(block.size, found.size - at)) else return false
+    at += block.size
+    if is_zeros(bytes) or Block.of(bytes) == block { continue }
+    whole = find(block) catch _ { return false }
+    if not is_torn_from(bytes, whole) { return false }
+  }
+
+  true
+}
+
+fn is_torn_from(bytes: [u8], whole: [u8]) -> Bool {
+  for at in 0..bytes.size by sector_size {
+    sector = bytes[at..].first_items(sector_size)
+    if not is_zeros(sector) and not whole[at..].starts_with(sector) { return false }
+  }
+
+  true
+}
+
+fn is_zeros(bytes: [u8]) -> Bool { bytes.all(byte => byte == 0) }
+
+pub fn Target.remove(self, path: Str) { @top.remove(path, durable: false) }
+
 pub fn Target.add(self, entry: Entry, find: fn(Block) -> List<u8> fails Lost) {
   // A file is only reported as added once it's been accepted, as the recorded file of that name.
   claim if succeeds and entry.kind is :file(file) {
@@ -158,13 +200,13 @@ pub fn Target.add_hard_link(self, path: Str, to: Str, replaces: Bool) {
 
 fn Target.write_draft(self, blocks: [Block], find: fn(Block) -> List<u8> fails Lost) {
   @top.remove(draft, durable: false)
-  file = @top.create_new(draft, replacing: none, mode: 0o600)
+  file = @top.create_new(draft, replacing: none, mode: draft_mode)
   var size = 0
   for block in blocks {
     bytes = find(block)
 
     // A block of zeros becomes a hole, so that a sparse file still fits.
-    if bytes.any(byte => byte != 0) { file.write_at(size, bytes) }
+    if not is_zeros(bytes) { file.write_at(size, bytes) }
     size += bytes.size
   }
 
