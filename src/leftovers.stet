@@ -7,12 +7,15 @@ import ./trees { Entry }
 pub type Leftover =
   | sound      // the entry itself, though perhaps without its mode, owner and time
   | duplicate  // the same, but it should be a hard link to another name
+  | unsynced   // a file that reads as it should, but may not be on the disk
   | other
 
 pub type Leftovers {
   by_path: Map<Text, Leftover> = Map(),
-  pub readonly originals: Map<Text, Text> = Map(),    // a sound name, by the first recorded name
-  inodes: Map<(Int, Int), (Text, Leftover)> = Map(),  // what each is kept as, by device and inode
+  pub readonly originals: Map<Text, Text> = Map(),  // a sound name, by the first recorded name
+  // what each was found to be, by device and inode
+  inodes: Map<(Int, Int), (Text, Leftover)> = Map(),
+  has_failed_to_sync: Bool = false,
 }
 
 pub fn Leftovers.new() -> Leftovers { Leftovers {} }
@@ -21,7 +24,7 @@ pub fn Leftovers.new() -> Leftovers { Leftovers {} }
 // someone may have edited it. So each is read.
 pub fn Leftovers.find(folder: Target, entries: [read Entry]) -> Leftovers {
   listed = folder.reopen(Set.of(entries.map(entry => copy entry.path)))
-  var leftovers = Leftovers()
+  var leftovers = Leftovers { has_failed_to_sync: folder.has_failed_to_sync() }
   for entry in entries {
     stat = listed.get(entry.path) else continue
     if entry.kind is :special { continue }
@@ -38,8 +41,14 @@ fn Leftovers.examine(edit self, folder: Target, entry: Entry, stat: Stat) -> Lef
   }
 
   if not folder.holds(entry) { return :other }
-  original = @originals.get_or_insert(first_name, entry.path)
-  leftover: Leftover = if original == entry.path { :sound } else { :duplicate }
+  leftover: Leftover = if entry.kind is :file(_) and @has_failed_to_sync {
+    :unsynced
+  } else if @originals.get_or_insert(first_name, entry.path) == entry.path {
+    :sound
+  } else {
+    :duplicate
+  }
+
   @inodes[(stat.device, stat.inode)] = (first_name, leftover)
   leftover
 }

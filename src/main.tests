@@ -2953,3 +2953,55 @@ test "but not one that was edited there after a kill, however slightly" with sce
     expect read_file_bytes("a/manuals/pump") == contents
   })
 }
+
+// Leaves out a symbolic link's own time, since a link can't be opened to sync that.
+fn lasting(lines: [Text]) -> List<Text> {
+  lines.map(line => {
+    var words = line.words().list()
+    if words[3] == "link" { words[6] = "" }
+    words.join(" ")
+  })
+}
+
+test "whatever cuts a rebuild short, resumed or not, it can be resumed" with scenarios {
+  set_time_limit(120s)
+  with_archive(() => {
+    put("a/index", noise(4, 5000))
+    on_disk(() => {
+      file_details.make_hard_link("a/index", "a/twin")
+      file_details.make_symlink("manuals/pump", "a/link")
+      file_details.chmod("a/manuals", 0o555)
+    })
+
+    _ = ok("update spare")
+    recorded = listing("a")
+    wipe("a")
+    is_resumed = each(false, true)
+    if is_resumed {
+      expect run_command("rebuild spare a --into a --only twin").exit_code == 0
+    }
+
+    option = if is_resumed { " --resume" } else { "" }
+    simulate(() => { _ = run_command("rebuild spare a --into a{option}") })
+    if each(false, true) { power_loss() }
+
+    // It may have got as far as removing its mark.
+    if names_in("a").has(target.unfinished) or names_in("a") == [] {
+      expect ok("rebuild spare a --into a --resume").ends_with("\n5 rebuilt, 0 lost\n")
+      power_loss()
+    }
+
+    expect lasting(listing("a")) == lasting(recorded)
+  })
+}
+
+test "no file is kept after a failed sync" with scenarios {
+  with_linked_index(recorded => {
+    expect run_command("rebuild spare a --into a --only manuals").exit_code == 0
+    on_disk(() => io.make_folders("a/{target.unfinished}/failed-sync"))
+    inode = inode_of("a/manuals/gen")
+
+    expect ok("rebuild spare a --into a --resume") == "0 already there\n5 rebuilt, 0 lost\n"
+    expect listing("a") == recorded and inode_of("a/manuals/gen") != inode
+  })
+}

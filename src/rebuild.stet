@@ -209,15 +209,17 @@ pub fn Rebuild.add(edit self, folder: Target, entry: Entry) -> Bool {
     return false
   }
 
+  // It may be hours since that was read, and only a file with the same contents may be replaced.
+  replaces = leftover is not none and folder.holds(entry)
   first_name = entry.first_name()
   if @linkable.get(first_name) is some(other) {
-    if target.is_possible(() => folder.add_hard_link(entry.path, other, is_kept)) { return true }
+    if target.is_possible(() => folder.add_hard_link(entry.path, other, replaces)) { return true }
     @report_inexact(entry, "hard link")
   }
 
   if is_kept { return true }
 
-  folder.add(entry, block => @recovery.block(Member { drive: @number, block })) catch e {
+  folder.add(entry, replaces, block => @recovery.block(Member { drive: @number, block })) catch e {
     reason = match e {
       Lost(lost) => lost.reason
       io.Error(error) if target.is_about_one_name(error.reason) => error.unquoted()

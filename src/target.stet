@@ -11,6 +11,7 @@ import ./trees { Entry, Tree }
 // This folder is there for as long as the rebuild is incomplete, and holds the file being written.
 pub const unfinished = ".spare-drive-unfinished"
 const draft = "{unfinished}/draft"
+const failed_sync = "{unfinished}/failed-sync"
 const draft_mode = 0o600
 
 // A power cut loses what wasn't synced in pieces of this size.
@@ -150,10 +151,10 @@ fn is_zeros(bytes: [u8]) -> Bool { bytes.all(byte => byte == 0) }
 
 pub fn Target.remove(self, path: Str) { @top.remove(path, durable: false) }
 
-pub fn Target.add(self, entry: Entry, find: fn(Block) -> List<u8> fails Lost) {
+pub fn Target.add(self, entry: Entry, replaces: Bool, find: fn(Block) -> List<u8> fails Lost) {
   // A file is only reported as added once it's been accepted, as the recorded file of that name.
   claim if succeeds and entry.kind is :file(file) {
-    any Target.accept_draft(_, path, recorded) returned _ {
+    any Target.accept_draft(_, path, recorded, _) returned _ {
       path == entry.path and recorded == file.contents
     }
   }
@@ -177,7 +178,7 @@ pub fn Target.add(self, entry: Entry, find: fn(Block) -> List<u8> fails Lost) {
     :folder => @top.make_folders(entry.path, mode: 0o700, durable: false)
     :file(file) => {
       @write_draft(file.contents.blocks, find)
-      @accept_draft(entry.path, file.contents)
+      @accept_draft(entry.path, file.contents, replaces)
     }
     :symlink(target) => @top.with_parent(entry.path, (parent, name) => {
       made = FileControl.any_link_in(target, parent.handle, system.raw_name_bytes(name))
@@ -214,7 +215,7 @@ fn Target.write_draft(self, blocks: [Block], find: fn(Block) -> List<u8> fails L
   file.close()
 }
 
-fn Target.accept_draft(self, path: Str, recorded: Contents) {
+fn Target.accept_draft(self, path: Str, recorded: Contents, replaces: Bool) {
   // The file only gets its name if what was read back from it has the recorded checksum.
   claim before io.Folder.rename_new(_, from, to, _, _) {
     from == draft
@@ -230,6 +231,7 @@ fn Target.accept_draft(self, path: Str, recorded: Contents) {
   file = @top.open(draft)
   found = Contents.read(file, file.size(), @block_size)
   if found.checksum != recorded.checksum { fail Lost { reason: "it doesn't match its checksum" } }
+  if replaces { @remove(path) }
   @top.rename_new(draft, path, durable: false)
 }
 
@@ -299,10 +301,19 @@ pub fn is_about_one_name(reason: FsError) -> Bool {
 pub fn Target.finish(self, stays_unfinished: Bool) {
   claim before io.Folder.remove_tree(_, _, _) { io.Folder.sync_tree returned _ }
 
-  @top.sync_tree()
+  @sync_tree()
   @top.remove_tree(if stays_unfinished { draft } else { unfinished })
 }
 
-pub fn Target.sync_tree(self) { @top.sync_tree() }
+// What a failed sync has lost still reads back for a while, and no later sync saves it. So that's
+// noted, if the disk will still take a note.
+pub fn Target.sync_tree(self) {
+  @top.sync_tree() catch e {
+    @top.make_folders(failed_sync) catch _ {}
+    fail e
+  }
+}
+
+pub fn Target.has_failed_to_sync(self) -> Bool { @top.exists(failed_sync) }
 
 pub fn Target.sync_top(self) { @top.sync() }
