@@ -1,6 +1,9 @@
 // What an unfinished rebuild has left in its folder, for the run that resumes it.
-import system { Stat }
-import ./target { Target }
+import system { FileTime, Stat }
+import ./contents { Block }
+import ./recovery { Lost }
+import ./report { Refusal, warn }
+import ./target { Target, is_possible, unfinished }
 import ./trees { Entry }
 
 // What has a recorded entry's name.
@@ -8,7 +11,11 @@ pub type Leftover =
   | sound      // the entry itself, though perhaps without its mode, owner and time
   | duplicate  // the same, but it should be a hard link to another name
   | unsynced   // a file that reads as it should, but may not be on the disk
+  | edited     // something else, which was written after the rebuild had stopped
   | other
+
+// A power cut may undo this much of the time on a rebuild's mark.
+const unsynced_time = 1m
 
 pub type Leftovers {
   by_path: Map<Text, Leftover> = Map(),
@@ -23,15 +30,24 @@ pub fn Leftovers.new() -> Leftovers { Leftovers {} }
 // A file can't be trusted for having its name, since a power cut may have taken its contents, or
 // someone may have edited it. So each is read.
 pub fn Leftovers.find(folder: Target, entries: [read Entry]) -> Leftovers {
-  listed = folder.reopen(Set.of(entries.map(entry => copy entry.path)))
+  listed = folder.reopen(entries)
   var leftovers = Leftovers { has_failed_to_sync: folder.has_failed_to_sync() }
   for entry in entries {
     stat = listed.get(entry.path) else continue
     if entry.kind is :special { continue }
-    leftovers.by_path[entry.path] = leftovers.examine(folder, entry, stat)
+    leftover = leftovers.examine(folder, entry, stat)
+    is_edited = leftover is :other and is_written_since(listed.get(unfinished), stat, entry)
+    leftovers.by_path[entry.path] = if is_edited { :edited } else { leftover }
   }
 
   leftovers
+}
+
+// The mark's time moves whenever a file gets its name.
+fn is_written_since(mark: read Stat?, stat: Stat, entry: Entry) -> Bool {
+  stat.modified != entry.modified
+    and mark is some(stopped)
+    and stat.modified > FileTime.of(stopped.modified.moment() + unsynced_time)
 }
 
 fn Leftovers.examine(edit self, folder: Target, entry: Entry, stat: Stat) -> Leftover {
@@ -53,8 +69,33 @@ fn Leftovers.examine(edit self, folder: Target, entry: Entry, stat: Stat) -> Lef
   leftover
 }
 
-// Makes way for the entry to be rebuilt.
-pub fn Leftovers.remove(edit self, folder: Target, entry: Entry) {
+pub fn Leftovers.remove_if_torn(
+  edit self,
+  folder: Target,
+  entry: Entry,
+  find: fn(Block) -> List<u8> fails Lost,
+) {
+  if @of(entry) is some(:other) and folder.is_torn(entry, find) { @remove(folder, entry) }
+}
+
+// If the entry were only named as lost, the folder would be finished without it.
+pub fn Leftovers.refuse_if_edited(self, folder: Target, entry: Entry) {
+  if @of(entry) is some(:edited) {
+    title = folder.title_of(entry.path)
+    fail Refusal {
+      message: "{title} was changed after the rebuild stopped. Move it aside, and try again",
+    }
+  }
+}
+
+// Removes what has the entry's name, unless that's a folder with something in it.
+pub fn Leftovers.give_up(edit self, folder: Target, entry: Entry) {
+  if is_possible(() => @remove(folder, entry)) {
+    warn("{folder.title_of(entry.path)} wasn't as recorded, so it's been removed")
+  }
+}
+
+fn Leftovers.remove(edit self, folder: Target, entry: Entry) {
   folder.remove(entry.path)
   _ = @by_path.swap_remove(entry.path)
 }
@@ -62,3 +103,5 @@ pub fn Leftovers.remove(edit self, folder: Target, entry: Entry) {
 pub fn Leftovers.of(self, entry: Entry) -> Leftover? { try @by_path.get(entry.path) }
 
 pub fn Leftovers.keeps(self, entry: Entry) -> Bool { @of(entry) is some(:sound | :duplicate) }
+
+pub fn Leftovers.is_in_the_way(self, entry: Entry) -> Bool { @of(entry) is some(:edited | :other) }

@@ -3005,3 +3005,71 @@ test "no file is kept after a failed sync" with scenarios {
     expect listing("a") == recorded and inode_of("a/manuals/gen") != inode
   })
 }
+
+type Intruder = wrong_contents | cut_off | link | pipe | empty_folder | link_for_folder
+
+// Puts something else in the place of one of the manuals, or of their folder, and returns its path.
+fn Intruder.plant_in(self, folder: Str) -> Text {
+  path = if self is :link_for_folder { "{folder}/manuals" } else { "{folder}/manuals/gen" }
+  here: Path = "."
+  place = here.inside(path) else panic("it's a plain path")
+  on_disk(() => {
+    io.remove_tree(place)
+    match self {
+      :wrong_contents => io.save(place, "GEN manual\n")
+      :cut_off => io.save(place, "gen m")
+      :link => file_details.make_symlink("../index", place)
+      :pipe => file_details.make_pipe(place, 0o600)
+      :empty_folder => io.make_folders(place)
+      :link_for_folder => file_details.make_symlink("../b", place)
+    }
+  })
+
+  path
+}
+
+test "off the drives, what isn't as recorded is rebuilt" with scenarios {
+  with_two_manuals(recorded => {
+    leave_unfinished("out")
+    path = each(Intruder.all).plant_in("out")
+    expect run_command("rebuild spare a --into out --resume") == CommandResult {
+      stdout: "1 already there\n4 rebuilt, 0 lost\n",
+      stderr: "spare-drive: {path} wasn't as recorded, so it's been removed\n",
+    }
+
+    expect listing("out") == recorded and names_in("b") == ["maps"]
+  })
+}
+
+test "on any drive, it's left and named" with scenarios {
+  with_two_manuals(_ => {
+    lose_folder_of_a()
+    into: Str = each("a", "b/from-a")
+    leave_unfinished(into)
+    path = each(Intruder.all).plant_in(into)[into.size + 1..]
+    before = only(listing(into), [path])
+
+    result = run_command("rebuild spare a --into {into} --resume")
+    expect result.exit_code == 1 and result.stdout.starts_with("lost: a/{path}: ")
+    expect only(listing(into), [path]) == before and read_file_bytes("b/pump") is none
+  })
+}
+
+test "nor is a later edit or a folder of other files given up, even off the drives" with scenarios {
+  with_two_manuals(recorded => {
+    leave_unfinished("out")
+    wait(1h)
+    put("out/index", "index, with a note\n")
+    for option in ["", " --only index"] {
+      expect run_command("rebuild spare a --into out --resume{option}")
+        == refusal("out/index was changed after the rebuild stopped. Move it aside, and try again")
+    }
+
+    move("out/index", "notes")
+    put("out/{target.unfinished}/next", "")
+    put("out/index/notes", "mine")
+    expect run_command("rebuild spare a --into out --resume").stdout.starts_with("lost: a/index: ")
+    expect read_file_bytes("out/index/notes") == "mine".bytes
+    expect listing("out").has(recorded[3])
+  })
+}

@@ -73,7 +73,14 @@ pub fn run(spare_path: Path, name: Str, into: Path, only: [Text], resumes: Bool)
   is_in_place = drives.is_in_place_of_lost(into, drive, catalog.block_size)
   folder = Target.create(into, catalog.block_size, if resumes { :resume } else { :rebuild })
   var rebuild = Rebuild(spare, catalog, number)
-  if resumes { rebuild.take_over(folder, chosen) }
+  if resumes {
+    rebuild.take_over(
+      folder,
+      chosen,
+      () => catalog.drives.any(any_drive => drives.is_overlapping(into, any_drive)),
+    )
+  }
+
   rebuilt = rebuild.add_all(folder, drive.tree.entries[1..], chosen)
 
   // A folder's mode may keep us out of it, and its time moves with each change, so it comes last.
@@ -131,7 +138,7 @@ fn Rebuild.is_on_spare(self, entry: Entry) -> Bool {
 }
 
 // Finds what an earlier run has left of the chosen entries, under any of their names.
-fn Rebuild.take_over(edit self, folder: Target, chosen: [Str]) {
+fn Rebuild.take_over(edit self, folder: Target, chosen: [Str], is_on_a_drive: fn() -> Bool) {
   entries = @drive.tree.entries[1..]
   var first_names = Set<Str>(), wanted = List<read Entry>()
   for entry in entries {
@@ -145,9 +152,14 @@ fn Rebuild.take_over(edit self, folder: Target, chosen: [Str]) {
   @leftovers = Leftovers.find(folder, wanted)
   @linkable = @leftovers.originals
   for entry in wanted {
-    if @leftovers.of(entry) is not some(:other) { continue }
-    if folder.is_torn(entry, block => @recovery.block(Member { drive: @number, block })) {
-      @leftovers.remove(folder, entry)
+    @leftovers.remove_if_torn(folder, entry, block => {
+      @recovery.block(Member { drive: @number, block })
+    })
+
+    // Nothing else that's on a drive is ever removed.
+    if @leftovers.is_in_the_way(entry) and not is_on_a_drive() {
+      @leftovers.refuse_if_edited(folder, entry)
+      if is_chosen(entry.path, chosen) { @leftovers.give_up(folder, entry) }
     }
   }
 }
@@ -204,7 +216,7 @@ pub fn Rebuild.add(edit self, folder: Target, entry: Entry) -> Bool {
   leftover = @leftovers.of(entry)
   is_kept = @leftovers.keeps(entry)
   if is_kept and leftover is some(:sound) { return true }
-  if leftover is some(:other) {
+  if @leftovers.is_in_the_way(entry) {
     @report_lost(entry, "what has its name isn't as recorded, and is left as it is")
     return false
   }

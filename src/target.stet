@@ -75,13 +75,18 @@ pub fn Target.create(path: Path, block_size: BlockSize, purpose: Purpose) -> Tar
   Target { top, lock, block_size }
 }
 
-// Lists all that's in the folder. The folders among these paths are made private again, since their
-// recorded modes may keep us out.
-pub fn Target.reopen(self, paths: Set<Text>) -> Map<Text, Stat> {
+// Lists all that's in the folder. The folders among these entries are made private again, since
+// their recorded modes may keep us out.
+pub fn Target.reopen(self, entries: [read Entry]) -> Map<Text, Stat> {
+  var folders = Set<Str>()
+  for entry in entries {
+    if entry.kind is :folder { folders.add(entry.path) }
+  }
+
   listed = @top.walk(
     "",
     path => {
-      if paths.has(path) {
+      if folders.has(path) {
         _ = is_possible(() => file_details.set_metadata(@top, path, mode: 0o700))
       }
 
@@ -149,6 +154,9 @@ fn is_torn_from(bytes: [u8], whole: [u8]) -> Bool {
 
 fn is_zeros(bytes: [u8]) -> Bool { bytes.all(byte => byte == 0) }
 
+pub fn Target.title_of(self, path: Str) -> Text { shown(@top.name_of(path)) }
+
+// A folder is only removed if it's empty.
 pub fn Target.remove(self, path: Str) { @top.remove(path, durable: false) }
 
 pub fn Target.add(self, entry: Entry, replaces: Bool, find: fn(Block) -> List<u8> fails Lost) {
@@ -294,7 +302,7 @@ pub fn is_possible(change: fn() fails io.Error) -> Bool {
 // Other failures, such as a full disk, would go for the rest of the tree too.
 pub fn is_about_one_name(reason: FsError) -> Bool {
   reason is :denied | :unsupported | :invalid | :too_large | :exists | :missing | :not_folder
-    | :link
+    | :link | :not_empty
 }
 
 // Makes the tree durable, and only then marks it as complete, unless it's to stay unfinished.
