@@ -3060,7 +3060,7 @@ test "nor is a later edit or a folder of other files given up, even off the driv
     leave_unfinished("out")
     wait(1h)
     put("out/index", "index, with a note\n")
-    for option in ["", " --only index"] {
+    for option in ["", " --only index", " --only manuals"] {
       expect run_command("rebuild spare a --into out --resume{option}")
         == refusal("out/index was changed after the rebuild stopped. Move it aside, and try again")
     }
@@ -3071,5 +3071,30 @@ test "nor is a later edit or a folder of other files given up, even off the driv
     expect run_command("rebuild spare a --into out --resume").stdout.starts_with("lost: a/index: ")
     expect read_file_bytes("out/index/notes") == "mine".bytes
     expect listing("out").has(recorded[3])
+  })
+}
+
+test "what wasn't asked for isn't counted, but gets its details before the folder is finished"
+    with scenarios {
+  with_two_manuals(recorded => {
+    leave_unfinished("out")
+    expect ok("rebuild spare a --into out --resume --only index")
+      == "1 already there\n1 rebuilt, 0 lost\n"
+    expect listing("out") == only(recorded, ["index", "manuals", "manuals/gen"])
+  })
+}
+
+test "and if it isn't as recorded, the folder isn't finished" with scenarios {
+  with_two_manuals(recorded => {
+    leave_unfinished("out")
+    put("out/index", "INDEX\n")
+    expect run_command("rebuild spare a --into out --resume --only manuals") == CommandResult {
+      stdout: "1 already there\n3 rebuilt, 0 lost\n",
+      stderr: "spare-drive: out/index has yet to be rebuilt, so the folder stays unfinished\n",
+    }
+
+    expect read_file_bytes("out/index") == "INDEX\n".bytes
+    expect run_command("rebuild spare a --into out --resume").exit_code == 0
+    expect listing("out") == recorded
   })
 }

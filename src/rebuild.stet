@@ -74,17 +74,14 @@ pub fn run(spare_path: Path, name: Str, into: Path, only: [Text], resumes: Bool)
   folder = Target.create(into, catalog.block_size, if resumes { :resume } else { :rebuild })
   var rebuild = Rebuild(spare, catalog, number)
   if resumes {
-    rebuild.take_over(
-      folder,
-      chosen,
-      () => catalog.drives.any(any_drive => drives.is_overlapping(into, any_drive)),
-    )
+    rebuild.take_over(folder, chosen, is_in_place, () => drives.is_overlapping_any(into, catalog))
   }
 
   rebuilt = rebuild.add_all(folder, drive.tree.entries[1..], chosen)
+  (unasked, is_rest_sound) = check_unasked(rebuild.leftovers, folder, drive, chosen)
 
   // A folder's mode may keep us out of it, and its time moves with each change, so it comes last.
-  for entry in reverse rebuilt {
+  for entry in reverse rebuilt + unasked {
     // The count is how the result knows of what's been named.
     invariant (rebuild.problems() == 0) == has_named_nothing()
 
@@ -93,17 +90,17 @@ pub fn run(spare_path: Path, name: Str, into: Path, only: [Text], resumes: Bool)
 
   // With some of its files back, the drive no longer appears empty, and an update would forget the
   // rest.
-  stays_unfinished = is_in_place
+  lacks_part = is_in_place
     and rebuilt.count(entry => rebuild.is_on_spare(entry))
       < drive.tree.entries[1..].count(entry => rebuild.is_on_spare(entry))
-  if stays_unfinished {
+  if lacks_part {
     warn(
       "part of drive {shown(name)} isn't back, so updates will refuse it. To go on without that "
         + "part, remove {shown(into.display())}/{target.unfinished}"
     )
   }
 
-  folder.finish(stays_unfinished)
+  folder.finish(stays_unfinished: lacks_part or not is_rest_sound)
   rebuild.set_details(folder, top)
   folder.sync_top()
 
@@ -137,8 +134,16 @@ fn Rebuild.is_on_spare(self, entry: Entry) -> Bool {
     and entry.blocks().all(block => @recovery.has_stripe_for(Member { drive: @number, block }))
 }
 
-// Finds what an earlier run has left of the chosen entries, under any of their names.
-fn Rebuild.take_over(edit self, folder: Target, chosen: [Str], is_on_a_drive: fn() -> Bool) {
+// Finds what an earlier run has left, and clears what it may of that. In a lost drive's place, the
+// folder isn't finished without the rest, so just the chosen entries are read, under all their
+// names.
+fn Rebuild.take_over(
+  edit self,
+  folder: Target,
+  chosen: [Str],
+  is_in_place: Bool,
+  is_on_a_drive: fn() -> Bool,
+) {
   entries = @drive.tree.entries[1..]
   var first_names = Set<Str>(), wanted = List<read Entry>()
   for entry in entries {
@@ -146,7 +151,7 @@ fn Rebuild.take_over(edit self, folder: Target, chosen: [Str], is_on_a_drive: fn
   }
 
   for entry in entries {
-    if first_names.has(entry.first_name()) { wanted.push(entry) }
+    if not is_in_place or first_names.has(entry.first_name()) { wanted.push(entry) }
   }
 
   @leftovers = Leftovers.find(folder, wanted)
@@ -162,6 +167,31 @@ fn Rebuild.take_over(edit self, folder: Target, chosen: [Str], is_on_a_drive: fn
       if is_chosen(entry.path, chosen) { @leftovers.give_up(folder, entry) }
     }
   }
+}
+
+// A finished folder holds no wrong file, even one that this run wasn't asked for. Returns those of
+// an earlier run's entries that are kept though they weren't chosen, and whether that's all of
+// them.
+fn check_unasked(
+  leftovers: Leftovers,
+  folder: Target,
+  drive: Drive,
+  chosen: [Str],
+) -> (List<read Entry>, Bool) {
+  from drive
+
+  var kept = List<read Entry>(), is_all_kept = true
+  for entry in drive.tree.entries {
+    if leftovers.of(entry) is none or is_chosen(entry.path, chosen) { continue }
+    if leftovers.keeps(entry) {
+      kept.push(entry)
+    } else {
+      warn("{folder.title_of(entry.path)} has yet to be rebuilt, so the folder stays unfinished")
+      is_all_kept = false
+    }
+  }
+
+  (kept, is_all_kept)
 }
 
 // Returns the entries that were rebuilt or kept.
