@@ -1,10 +1,11 @@
 // What an unfinished rebuild has left in its folder, for the run that resumes it.
 import system { FileTime, Stat }
+import ./catalog { Catalog }
 import ./contents { Block }
 import ./recovery { Lost }
-import ./report { Refusal, warn }
+import ./report { Refusal, shown, warn }
 import ./target { Target, is_possible, unfinished }
-import ./trees { Entry }
+import ./trees { Drive, Entry }
 
 // What has a recorded entry's name.
 pub type Leftover =
@@ -105,3 +106,26 @@ pub fn Leftovers.of(self, entry: Entry) -> Leftover? { try @by_path.get(entry.pa
 pub fn Leftovers.keeps(self, entry: Entry) -> Bool { @of(entry) is some(:sound | :duplicate) }
 
 pub fn Leftovers.is_in_the_way(self, entry: Entry) -> Bool { @of(entry) is some(:edited | :other) }
+
+// The mark doesn't say whose rebuild it is. To finish another drive's would mix the two trees, and
+// in that drive's place, it would let an update forget what's still missing.
+pub fn refuse_if_anothers(into: Path, catalog: Catalog, drive: Drive) {
+  folder = Target.inspect(into, catalog.block_size) else return
+  for other in catalog.drives {
+    if holds_file_of(folder, other, but_not: drive)
+        and not holds_file_of(folder, drive, but_not: other) {
+      fail Refusal {
+        message: "{shown(into.display())} holds an unfinished rebuild of drive {shown(other.name)}",
+      }
+    }
+  }
+}
+
+fn holds_file_of(folder: Target, drive: Drive, but_not: Drive) -> Bool {
+  shared = Set.of(but_not.tree.entries.map(entry => (copy entry.path, entry.checksum())))
+  drive.tree.entries.any(entry => {
+    entry.blocks().size > 0
+      and not shared.has((entry.path, entry.checksum()))
+      and folder.holds(entry)
+  })
+}

@@ -3098,3 +3098,21 @@ test "and if it isn't as recorded, the folder isn't finished" with scenarios {
     expect listing("out") == recorded
   })
 }
+
+test "one drive's rebuild isn't finished as another's" with scenarios {
+  with_two_manuals(recorded => {
+    put("b/index", "index\n")
+    _ = ok("update spare")
+    lose_folder_of_a()
+    expect run_command("rebuild spare a --into a --only index --only manuals/gen").exit_code == 0
+    before = (listing("a"), details_of("a"))
+    expect run_command("rebuild spare b --into a --resume")
+      == refusal("a holds an unfinished rebuild of drive a")
+    expect (listing("a"), details_of("a")) == before
+
+    // A copy of another drive's file doesn't make it that drive's.
+    put("a/maps", "maps\n")
+    expect ok("rebuild spare a --into a --resume") == "2 already there\n4 rebuilt, 0 lost\n"
+    expect listing("a").filter(line => not line.starts_with("maps")) == recorded
+  })
+}

@@ -70,6 +70,7 @@ pub fn run(spare_path: Path, name: Str, into: Path, only: [Text], resumes: Bool)
     }
   }
 
+  if resumes { leftovers.refuse_if_anothers(into, catalog, drive) }
   is_in_place = drives.is_in_place_of_lost(into, drive, catalog.block_size)
   folder = Target.create(into, catalog.block_size, if resumes { :resume } else { :rebuild })
   var rebuild = Rebuild(spare, catalog, number)

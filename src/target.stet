@@ -75,6 +75,12 @@ pub fn Target.create(path: Path, block_size: BlockSize, purpose: Purpose) -> Tar
   Target { top, lock, block_size }
 }
 
+// Opens the folder only to read it. Returns none unless it holds an unfinished rebuild.
+pub fn Target.inspect(path: Path, block_size: BlockSize) -> Target? {
+  top = io.Folder.open_to_read(path) catch io.Error { reason: :missing, .. } { return none }
+  if top.exists(unfinished) { Target { top, lock: none, block_size } } else { none }
+}
+
 // Lists all that's in the folder. The folders among these entries are made private again, since
 // their recorded modes may keep us out.
 pub fn Target.reopen(self, entries: [read Entry]) -> Map<Text, Stat> {
