@@ -762,15 +762,17 @@ test "a folder like /tmp comes back, with others' files and hard links in it" wi
 
 data FileCopy { path: Text, inode: Int, contents: List<u8> }
 
-fn files_on(drive: TestDrive) -> List<FileCopy> {
+fn files_on(drive: TestDrive) -> List<FileCopy> { files_in(drive.name) }
+
+fn files_in(top: Str) -> List<FileCopy> {
   main_host().run_function(() => {
-    folder = io.Folder.open_to_read("./{drive.name}")
+    folder = io.Folder.open_to_read("./{top}")
     var files = List<FileCopy>()
     for entry in folder.walk("", _ => true) {
       details = file_details.metadata_in(folder, entry.name) else panic("it was just listed")
       if details.kind is not :file { continue }
       contents = folder.read(entry.name)
-      files.push(FileCopy { path: "{drive.name}/{entry.name}", inode: details.inode, contents })
+      files.push(FileCopy { path: "{top}/{entry.name}", inode: details.inode, contents })
     }
 
     files
@@ -3114,5 +3116,63 @@ test "one drive's rebuild isn't finished as another's" with scenarios {
     put("a/maps", "maps\n")
     expect ok("rebuild spare a --into a --resume") == "2 already there\n4 rebuilt, 0 lost\n"
     expect listing("a").filter(line => not line.starts_with("maps")) == recorded
+  })
+}
+
+test "a file is kept even if its recorded mode doesn't let its owner read it" with scenarios {
+  with_two_manuals(_ => {
+    on_disk(
+      () => for path in ["manuals/gen", "manuals"] {
+        file_details.set_metadata(io.Folder.open_to_edit("a"), path, mode: 0o044)
+      }
+    )
+
+    as_root(() => { _ = ok("update spare") })
+    lose_folder_of_a()
+    as_root(() => {
+      expect run_command("rebuild spare a --into a --only manuals").exit_code == 0
+    })
+
+    expect ok("rebuild spare a --into a --resume") == "2 already there\n4 rebuilt, 0 lost\n"
+    as_root(() => { expect details_of("a/manuals/gen").0 == 0o044 })
+  })
+}
+
+type Changes = Int where 0 <= it < 60
+
+test "after any history, a rebuild that stops any number of times ends as it would have" (
+  steps: List<Step>,
+  lost: TestDrive,
+  stops: List<Changes>,
+  is_in_place: Bool,
+) with scenarios {
+  set_time_limit(120s)
+  with_archive(() => {
+    furnish()
+    for step in steps { take_step(step) }
+    update_all(2)
+    recorded = listing(lost.name)
+    wipe(lost.name)
+
+    into: Str = if is_in_place { lost.name } else { "new" }
+    on_disk(() => io.make_folders("./{into}/{target.unfinished}"))
+    command = "rebuild spare {lost.name} --into {into} --resume"
+    for changes in stops {
+      main_host().edit_disk(disk => { disk.failing_changes = [changes] })
+      _ = run_command(command)
+      main_host().edit_disk(disk => { disk.failing_changes = [] })
+      if not names_in(into).has(target.unfinished) { break }
+    }
+
+    if names_in(into).has(target.unfinished) {
+      had = files_in(into).filter(file => not file.path.contains(target.unfinished))
+      keeps = not names_in_tree(into).has("{target.unfinished}/failed-sync")
+      expect ok(command)
+        == "{if keeps { had.size } else { 0 }} already there\n{recorded.size} rebuilt, 0 lost\n"
+      now = files_in(into)
+      if keeps { expect had.all(file => now.has(file)) }
+    }
+
+    expect listing(into) == recorded
   })
 }

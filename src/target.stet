@@ -81,8 +81,8 @@ pub fn Target.inspect(path: Path, block_size: BlockSize) -> Target? {
   if top.exists(unfinished) { Target { top, lock: none, block_size } } else { none }
 }
 
-// Lists all that's in the folder. The folders among these entries are made private again, since
-// their recorded modes may keep us out.
+// Lists all that's in the folder. Those of these entries whose recorded modes may keep us out are
+// made private again.
 pub fn Target.reopen(self, entries: [read Entry]) -> Map<Text, Stat> {
   var folders = Set<Str>()
   for entry in entries {
@@ -101,7 +101,15 @@ pub fn Target.reopen(self, entries: [read Entry]) -> Map<Text, Stat> {
     (_, e) => if not is_about_one_name(e.reason) { fail e },
   )
 
-  Map.of(listed, entry => (copy entry.name, entry.stat))
+  stats = Map.of(listed, entry => (copy entry.name, entry.stat))
+  for entry in entries {
+    stat = stats.get(entry.path) else continue
+    if stat.kind is :file and (entry.mode & 0o400) == 0 and stat.modified == entry.modified {
+      _ = is_possible(() => file_details.set_metadata(@top, entry.path, mode: draft_mode))
+    }
+  }
+
+  stats
 }
 
 // Returns whether the entry is there as it's recorded, leaving aside its mode, owner and time.
