@@ -87,6 +87,17 @@ test "$(du -k a/sparse | cut -f 1)" -lt 1024
 expect_exit 0 update spare
 test "$(stat -c '%s %y %z' spare/parity)" = "$parity"
 
+# Each of those awkward things is kept by a rebuild that's resumed.
+for drive in a b; do
+  whole=$(fingerprint $drive)
+  inodes=$(find $drive -printf '%i\n' | sort)
+  mkdir $drive/.spare-drive-unfinished
+  expect_exit 0 rebuild spare $drive --into $drive --resume
+  expect_text "$(find $drive -type f -printf . | wc -c) already there"
+  test "$(fingerprint $drive)" = "$whole"
+  test "$(find $drive -printf '%i\n' | sort)" = "$inodes"
+done
+
 # A socket is recorded, and named as lost.
 python3 -c 'import socket; socket.socket(socket.AF_UNIX).bind("c/socket")'
 expect_exit 0 update spare
