@@ -31,6 +31,16 @@ pub fn Leftovers.new() -> Leftovers { Leftovers {} }
 // A file can't be trusted for having its name, since a power cut may have taken its contents, or
 // someone may have edited it. So each is read.
 pub fn Leftovers.find(folder: Target, entries: [read Entry]) -> Leftovers {
+  // A name is only kept if it was examined, and found to be as recorded.
+  claim if succeeds {
+    every path, leftover in result.by_path {
+      leftover is :edited
+        or any Leftovers.examine(_, _, entry, _) returned found {
+          entry.path == path and found == leftover
+        }
+    }
+  }
+
   listed = folder.reopen(entries)
   var leftovers = Leftovers { has_failed_to_sync: folder.has_failed_to_sync() }
   for entry in entries {
@@ -52,6 +62,20 @@ fn is_written_since(mark: read Stat?, stat: Stat, entry: Entry) -> Bool {
 }
 
 fn Leftovers.examine(edit self, folder: Target, entry: Entry, stat: Stat) -> Leftover {
+  // Nothing is kept unread, unless it's another name of a file that was examined before.
+  claim if succeeds and result is :sound | :duplicate {
+    Target.holds(entry: entry) returned true
+      or (old @inodes).get((stat.device, stat.inode)) == (entry.first_name(), result)
+  }
+
+  // Nor does a hard link lead to anything else.
+  claim every name, path in @originals {
+    (old @originals).get(name) == path
+      or (name == entry.first_name()
+        and path == entry.path
+        and Target.holds(entry: entry) returned true)
+  }
+
   first_name = entry.first_name()
   if @inodes.get((stat.device, stat.inode)) is some((name, leftover)) {
     return if name == first_name { leftover } else { :other }

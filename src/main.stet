@@ -39,7 +39,7 @@ data Update {
 }
 
 data Rebuild {
-  into: cli.File,    // a folder that's new or empty
+  into: cli.File,    // a folder that's new or empty, unless a rebuild is resumed there
   only: List<Text>,  // rebuild just this file or folder, given by its path within the drive
   resume: Bool,      // carry on with an unfinished rebuild in that folder, and keep its files
 }

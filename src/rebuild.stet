@@ -1,4 +1,4 @@
-// Rebuilds a drive's tree in a new folder.
+// Rebuilds a drive's tree in a new folder, or carries on with an unfinished one.
 import io
 import ./catalog { Catalog }
 import ./drives
@@ -34,7 +34,7 @@ pub fn top_of(drive: Drive) -> read Entry {
 
 // Returns whether everything came back as it was. If `only` is empty, that's the whole tree.
 pub fn run(spare_path: Path, name: Str, into: Path, only: [Text], resumes: Bool) -> Bool {
-  // Everything that's recorded on the drive is either rebuilt or named as lost.
+  // Everything that's recorded on the drive is rebuilt, kept or named as lost.
   claim if succeeds and only.is_empty() {
     last Spare.load returned catalog
       and catalog.drives.first_where(drive => drive.name == name) is some(drive)
@@ -75,7 +75,7 @@ pub fn run(spare_path: Path, name: Str, into: Path, only: [Text], resumes: Bool)
   folder = Target.create(into, catalog.block_size, if resumes { :resume } else { :rebuild })
   var rebuild = Rebuild(spare, catalog, number)
   if resumes {
-    rebuild.take_over(folder, chosen, is_in_place, () => drives.is_overlapping_any(into, catalog))
+    rebuild.take_over(folder, chosen, is_in_place, into, catalog)
   }
 
   rebuilt = rebuild.add_all(folder, drive.tree.entries[1..], chosen)
@@ -143,8 +143,15 @@ fn Rebuild.take_over(
   folder: Target,
   chosen: [Str],
   is_in_place: Bool,
-  is_on_a_drive: fn() -> Bool,
+  into: Path,
+  catalog: Catalog,
 ) {
+  // Nothing on a drive is removed, except what a power cut has torn.
+  claim before Target.remove(_, path) {
+    (last Target.is_torn(_, entry, _) returned true and entry.path == path)
+      or drives.is_overlapping_any(into, catalog) returned false
+  }
+
   entries = @drive.tree.entries[1..]
   var first_names = Set<Str>(), wanted = List<read Entry>()
   for entry in entries {
@@ -162,8 +169,7 @@ fn Rebuild.take_over(
       @recovery.block(Member { drive: @number, block })
     })
 
-    // Nothing else that's on a drive is ever removed.
-    if @leftovers.is_in_the_way(entry) and not is_on_a_drive() {
+    if @leftovers.is_in_the_way(entry) and not drives.is_overlapping_any(into, catalog) {
       @leftovers.refuse_if_edited(folder, entry)
       if is_chosen(entry.path, chosen) { @leftovers.give_up(folder, entry) }
     }
@@ -232,6 +238,21 @@ pub fn Rebuild.add(edit self, folder: Target, entry: Entry) -> Bool {
   claim @problems() >= (old self).problems()
   claim if succeeds {
     (@problems() == (old self).problems()) == has_named_nothing()
+  }
+
+  // What's kept isn't written again, and nor is anything that's in the way written over.
+  claim if (old @leftovers).keeps(entry) { Target.add never called }
+  claim if (old @leftovers).is_in_the_way(entry) {
+    Target.add never called and Target.add_hard_link never called
+  }
+
+  // A name is only taken from a file that has just been read with the recorded checksum.
+  claim before Target.add(_, _, replaces, _) {
+    not replaces or Target.holds(entry: entry) returned true
+  }
+
+  claim before Target.add_hard_link(_, _, _, replaces) {
+    not replaces or Target.holds(entry: entry) returned true
   }
 
   // A hard link only leads to another name of the same recorded file, which has been rebuilt.

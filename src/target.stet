@@ -114,6 +114,14 @@ pub fn Target.reopen(self, entries: [read Entry]) -> Map<Text, Stat> {
 
 // Returns whether the entry is there as it's recorded, leaving aside its mode, owner and time.
 pub fn Target.holds(self, entry: Entry) -> Bool {
+  // A file is only there if what was read from its name has the recorded checksum.
+  claim if succeeds and result and entry.kind is :file(file) {
+    last io.Folder.open(_, opened) returned _
+      and opened == entry.path
+      and last Contents.read returned contents
+      and contents.checksum == file.contents.checksum
+  }
+
   found = @read_back(entry.path) else return false
   match entry.kind {
     :folder => found.kind is :folder
