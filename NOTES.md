@@ -28,7 +28,8 @@
    room.
 10. After a retirement that exits with 0, any one remaining drive comes back whole, as in rule 1.
 11. A file that a resumed rebuild keeps isn't written again.
-12. A resumed rebuild that's cut short can be resumed again.
+12. A resumed rebuild that's cut short can be resumed again. Once its mark is gone it's finished, and
+    all that it can still lack is the top folder's own mode, owner and time.
 
 ## Other rules
 - A file is damaged when it differs from the record for its own path, while its size and modification
@@ -89,13 +90,15 @@
   drive that has one anywhere, and a rebuild only goes on in such a folder with `--resume`. Only one
   run writes in a folder at a time, if its file system has locks.
 - A resumed rebuild keeps a file only if it reads it, and finds its recorded checksum. What it keeps
-  gets its recorded mode, owner and time. It leaves alone whatever has a name that isn't recorded.
+  gets its recorded mode, owner and time. It leaves alone whatever has a name that isn't recorded,
+  and never removes a folder with something in it.
 - A file on a drive is only taken for what a power cut left if it differs from the recorded one by
-  whole sectors that are zeros or missing, and has either its recorded time or mode 600.
+  whole sectors that are zeros or missing, has either its recorded time or mode 600, and wasn't written
+  over a minute after the rebuild last gave a file its name.
 - Names of one file that are found as separate copies are linked again, or else are `inexact`.
 - Once a disk has failed to sync a rebuild, no file in that folder is kept, since it may read well and
   yet not be on the disk.
-- If `--resume --only` would finish a folder, it also checks the rest of what's there, and gives that
+- Outside a lost drive's place, `--resume --only` also checks the rest of what's there, and gives that
   its details. If any of it isn't as recorded, it says so, and the folder stays unfinished.
 - `--resume` refuses a folder that has another drive's files, and none that's only this drive's.
 - A rebuild onto the lost drive's own place stays unfinished if it leaves out anything that the spare
