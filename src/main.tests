@@ -2387,6 +2387,21 @@ test "a drive is only retired once each of its files has a copy, under any name"
   })
 }
 
+test "an option that takes one value is refused if it's repeated" with scenarios {
+  with_manuals(() => {
+    _ = ok(three_ways)
+    before = spare_files()
+    (arguments, option): (Str, Str) = each(
+      ("update spare --retire b --retire a", "--retire"),
+      ("update spare --retire a --retire a", "--retire"),
+      ("rebuild spare a --into old --into new", "--into"),
+    )
+
+    expect run_command(arguments) == refusal("{option} was given twice (see --help)")
+    expect spare_files() == before and inode_of("new") is none
+  })
+}
+
 // Runs a scene in which the second of four drives is gone, and has been spread over two others.
 fn with_b_spread(scene: fn()) {
   with_station(["a"], () => {
