@@ -129,4 +129,5 @@
   it's cut short, the drive is still known, and its files are rebuilt from parity or from their copies.
 - A retiring drive is taken to be where it was recorded, and the update stops if the spare or another
   drive overlaps that place.
+- An option that takes one value, such as `--retire`, is refused with 2 if it's given twice.
 - In a report, a control character, a backslash or a byte that isn't UTF-8 is written as `\xNN`.

@@ -104,7 +104,7 @@ fn main() -> u8 {
 
   claim if result == 0 { spread.run never returned false and spread.run never failed }
 
-  command = cli.read<Command>("spare-drive") catch e { return cli.report(e) }
+  command = cli.read<Command>("spare-drive", reject_repeats: true) catch e { return cli.report(e) }
   is_well = run(command) catch e {
     match e {
       Refusal(refusal) => warn(refusal.message)
