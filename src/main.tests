@@ -3191,3 +3191,23 @@ test "after any history, a rebuild that stops any number of times ends as it wou
     expect listing(into) == recorded
   })
 }
+
+fn stays_unfinished(folder: Str) -> Text {
+  "spare-drive: {folder} stays unfinished, and updates will refuse it, until a resume without "
+    + "--only leaves nothing out. To go on without what's missing, remove "
+    + "{folder}/.spare-drive-unfinished\n"
+}
+
+test "one file can be fetched into a half-done rebuild, and the rest later" with scenarios {
+  with_two_manuals(recorded => {
+    leave_unfinished("half")
+    on_disk(() => io.remove("half/index"))
+    expect run_command("rebuild spare a --into half --resume --only index") == CommandResult {
+      stdout: "0 already there\n1 rebuilt, 0 lost\n",
+      stderr: stays_unfinished("half"),
+    }
+
+    expect ok("rebuild spare a --into half --resume") == "2 already there\n4 rebuilt, 0 lost\n"
+    expect listing("half") == recorded
+  })
+}
