@@ -766,7 +766,7 @@ fn files_on(drive: TestDrive) -> List<FileCopy> { files_in(drive.name) }
 
 fn files_in(top: Str) -> List<FileCopy> {
   main_host().run_function(() => {
-    folder = io.Folder.open_to_read("./{top}")
+    folder = io.Folder.open_to_read(".").subfolder(top)
     var files = List<FileCopy>()
     for entry in folder.walk("", _ => true) {
       details = file_details.metadata_in(folder, entry.name) else panic("it was just listed")
@@ -3209,5 +3209,32 @@ test "one file can be fetched into a half-done rebuild, and the rest later" with
 
     expect ok("rebuild spare a --into half --resume") == "2 already there\n4 rebuilt, 0 lost\n"
     expect listing("half") == recorded
+  })
+}
+
+test "wherever a rebuild is resumed, it only passes for the drive once all of it is back"
+    with scenarios {
+  set_time_limit(120s)
+  with_two_manuals(_ => {
+    files = files_on(:a).map(file => copy file.contents)
+    if each(false, true) { wipe("a") }
+    into: Str = each("a/rescued", "b/rescued", "out")
+    leave_unfinished(into)
+    if each(false, true) { put("{into}/manuals/pump/notes", "in the way") }
+    if each(false, true) {
+      on_disk(() => io.Folder.open_to_edit(".").remove("{into}/index"))
+    }
+
+    if each(false, true) { on_disk(() => io.remove("b/maps")) }
+    only: Str = each("", " --only index", " --only manuals", " --only index --only manuals")
+    result = run_command("rebuild spare a --into {into} --resume{only}")
+
+    back = files_in(into).map(file => copy file.contents)
+    is_finished = only == "" and files.all(contents => back.has(contents))
+    expect names_in_tree(into).has(target.unfinished) == not is_finished
+    expect result.stderr.contains("{into} stays unfinished") == not is_finished
+
+    if into == "out" { _ = ok("relocate spare a out") }
+    expect run_command("update spare --allow-empty b").exit_code == if is_finished { 0 } else { 2 }
   })
 }
