@@ -5,9 +5,6 @@
   comes before "rebuild the rest": the file is left as it is, and the recorded one is named as lost,
   unless it's only what a power cut left of it. Anywhere else it's removed with a warning, and rebuilt,
   unless it was written over a minute after the rebuild stopped. That's an edit, and stops the run.
-- **Should `--resume --only` finish a folder in a lost drive's place, if all the rest is there?** It
-  doesn't, as in any rebuild with `--only`. One more `--resume`, without `--only`, finishes it.
-- **Does a name count as `already there` if it's only now been linked to a kept file?** It doesn't.
 
 ## Rules that must always hold
 1. After an update that exits with 0, any one drive comes back as it then was, with its names,
@@ -98,8 +95,10 @@
 - Names of one file that are found as separate copies are linked again, or else are `inexact`.
 - Once a disk has failed to sync a rebuild, no file in that folder is kept, since it may read well and
   yet not be on the disk.
-- Outside a lost drive's place, `--resume --only` also checks the rest of what's there, and gives that
-  its details. If any of it isn't as recorded, it says so, and the folder stays unfinished.
+- A name that's only now been linked to a kept file doesn't count as `already there`.
+- Wherever it is, an unfinished folder is only finished by a resume without `--only` that leaves out
+  nothing that the spare protects. Otherwise it stays unfinished, and says so. In a new or empty
+  folder, `--resume` is an ordinary rebuild.
 - `--resume` refuses a folder that has another drive's files, and none that's only this drive's.
 - A rebuild onto the lost drive's own place stays unfinished if it leaves out anything that the spare
   protects, as lost or by `--only`. It says so, and removing that folder accepts the loss. That place

@@ -1552,11 +1552,8 @@ test "a rebuild that was cut short in a folder on the new drive stops the update
 test "so does one file that's been rebuilt in the lost drive's place" with scenarios {
   with_archive(() => {
     wipe("b")
-    expect run_command("rebuild spare b --into b --only notes") == CommandResult {
-      stdout: "1 rebuilt, 0 lost\n",
-      stderr: "spare-drive: part of drive b isn't back, so updates will refuse it. To go on "
-        + "without that part, remove b/.spare-drive-unfinished\n",
-    }
+    expect run_command("rebuild spare b --into b --only notes")
+      == CommandResult { stdout: "1 rebuilt, 0 lost\n", stderr: stays_unfinished("b") }
 
     expect run_command("update spare").exit_code == 2
     on_disk(() => io.remove("b/.spare-drive-unfinished"))
@@ -2812,24 +2809,37 @@ test "a resumed rebuild doesn't join a run that's still going" with scenarios {
   })
 }
 
-test "a resumed rebuild of part of a drive only stays unfinished in the lost drive's place"
-    with scenarios {
+test "a resumed rebuild of part of a drive stays unfinished, wherever it is" with scenarios {
   with_two_manuals(_ => {
-    is_lost = each(false, true)
-    if is_lost { wipe("a") }
+    if each(false, true) { wipe("a") }
 
     // Most of the drive's files are in this folder, and it has the mark of a rebuild.
     into: Str = each("a/rescued", "a/some/way/down", "b/rescued", "out")
     leave_unfinished(into)
     result = run_command("rebuild spare a --into {into} --resume --only index --only manuals/gen")
     expect result.exit_code == 0 and result.stdout == "2 already there\n3 rebuilt, 0 lost\n"
+    expect names_in_tree(into).has(target.unfinished)
+  })
+}
+
+test "in a new or empty folder, it only stays unfinished in the lost drive's place" with scenarios {
+  with_two_manuals(_ => {
+    is_lost = each(false, true)
+    if is_lost { wipe("a") }
+    into: Str = each("a/rescued", "a/some/way/down", "b/rescued", "out")
+    if each(false, true) {
+      on_disk(() => io.Folder.open_to_edit(".").make_folders(into))
+    }
+
+    result = run_command("rebuild spare a --into {into} --resume --only index --only manuals/gen")
+    expect result.exit_code == 0 and result.stdout == "0 already there\n3 rebuilt, 0 lost\n"
     expect names_in_tree(into).has(target.unfinished) == (is_lost and into.starts_with("a/"))
   })
 }
 
 fn names_in_tree(top: Str) -> List<Text> { listing(top).map(line => copy line.cut(' ').0) }
 
-test "it stays unfinished there, though most of the drive is back" with scenarios {
+test "a folder stays unfinished there, though most of the drive is back" with scenarios {
   with_two_manuals(recorded => {
     lose_folder_of_a()
     expect run_command("rebuild spare a --into a --only manuals/gen --only index").exit_code == 0
@@ -3077,7 +3087,7 @@ test "nor is a later edit or a folder of other files given up, even off the driv
     leave_unfinished("out")
     wait(1h)
     put("out/index", "index, with a note\n")
-    for option in ["", " --only index", " --only manuals"] {
+    for option in ["", " --only index"] {
       expect run_command("rebuild spare a --into out --resume{option}")
         == refusal("out/index was changed after the rebuild stopped. Move it aside, and try again")
     }
@@ -3091,28 +3101,17 @@ test "nor is a later edit or a folder of other files given up, even off the driv
   })
 }
 
-test "what wasn't asked for isn't counted, but gets its details before the folder is finished"
-    with scenarios {
-  with_two_manuals(recorded => {
+test "what wasn't asked for isn't counted, and waits for a later resume" with scenarios {
+  with_two_manuals(_ => {
     leave_unfinished("out")
-    expect ok("rebuild spare a --into out --resume --only index")
-      == "1 already there\n1 rebuilt, 0 lost\n"
-    expect listing("out") == only(recorded, ["index", "manuals", "manuals/gen"])
-  })
-}
-
-test "and if it isn't as recorded, the folder isn't finished" with scenarios {
-  with_two_manuals(recorded => {
-    leave_unfinished("out")
-    put("out/index", "INDEX\n")
-    expect run_command("rebuild spare a --into out --resume --only manuals") == CommandResult {
-      stdout: "1 already there\n3 rebuilt, 0 lost\n",
-      stderr: "spare-drive: out/index has yet to be rebuilt, so the folder stays unfinished\n",
+    if each(false, true) { put("out/manuals/gen", "GEN manual\n") }
+    unasked = only(listing("out"), ["manuals", "manuals/gen"])
+    expect run_command("rebuild spare a --into out --resume --only index") == CommandResult {
+      stdout: "1 already there\n1 rebuilt, 0 lost\n",
+      stderr: stays_unfinished("out"),
     }
 
-    expect read_file_bytes("out/index") == "INDEX\n".bytes
-    expect run_command("rebuild spare a --into out --resume").exit_code == 0
-    expect listing("out") == recorded
+    expect only(listing("out"), ["manuals", "manuals/gen"]) == unasked
   })
 }
 
@@ -3235,6 +3234,7 @@ test "wherever a rebuild is resumed, it only passes for the drive once all of it
     expect result.stderr.contains("{into} stays unfinished") == not is_finished
 
     if into == "out" { _ = ok("relocate spare a out") }
-    expect run_command("update spare --allow-empty b").exit_code == if is_finished { 0 } else { 2 }
+    expect run_command("update spare --allow-empty a --allow-empty b").exit_code
+      == if is_finished { 0 } else { 2 }
   })
 }

@@ -74,15 +74,12 @@ pub fn run(spare_path: Path, name: Str, into: Path, only: [Text], resumes: Bool)
   is_in_place = drives.is_in_place_of_lost(into, drive, catalog.block_size)
   folder = Target.create(into, catalog.block_size, if resumes { :resume } else { :rebuild })
   var rebuild = Rebuild(spare, catalog, number)
-  if resumes {
-    rebuild.take_over(folder, chosen, is_in_place, into, catalog)
-  }
+  if resumes { rebuild.take_over(folder, chosen, into, catalog) }
 
   rebuilt = rebuild.add_all(folder, drive.tree.entries[1..], chosen)
-  (unasked, is_rest_sound) = check_unasked(rebuild.leftovers, folder, drive, chosen)
 
   // A folder's mode may keep us out of it, and its time moves with each change, so it comes last.
-  for entry in reverse rebuilt + unasked {
+  for entry in reverse rebuilt {
     // The count is how the result knows of what's been named.
     invariant (rebuild.problems() == 0) == has_named_nothing()
 
@@ -90,18 +87,24 @@ pub fn run(spare_path: Path, name: Str, into: Path, only: [Text], resumes: Bool)
   }
 
   // With some of its files back, the drive no longer appears empty, and an update would forget the
-  // rest.
-  lacks_part = is_in_place
-    and rebuilt.count(entry => rebuild.is_on_spare(entry))
-      < drive.tree.entries[1..].count(entry => rebuild.is_on_spare(entry))
-  if lacks_part {
+  // rest. A resumed folder may be meant for the drive wherever it is.
+  lacks_part = rebuilt.count(entry => rebuild.is_on_spare(entry))
+    < drive.tree.entries[1..].count(entry => rebuild.is_on_spare(entry))
+  stays_unfinished = if folder.was_unfinished {
+    lacks_part or not only.is_empty()
+  } else {
+    lacks_part and is_in_place
+  }
+
+  if stays_unfinished {
+    title = shown(into.display())
     warn(
-      "part of drive {shown(name)} isn't back, so updates will refuse it. To go on without that "
-        + "part, remove {shown(into.display())}/{target.unfinished}"
+      "{title} stays unfinished, and updates will refuse it, until a resume without --only leaves "
+        + "nothing out. To go on without what's missing, remove {title}/{target.unfinished}"
     )
   }
 
-  folder.finish(stays_unfinished: lacks_part or not is_rest_sound)
+  folder.finish(stays_unfinished)
   rebuild.set_details(folder, top)
   folder.sync_top()
 
@@ -135,17 +138,9 @@ fn Rebuild.is_on_spare(self, entry: Entry) -> Bool {
     and entry.blocks().all(block => @recovery.has_stripe_for(Member { drive: @number, block }))
 }
 
-// Finds what an earlier run has left, and clears what it may of that. In a lost drive's place, the
-// folder isn't finished without the rest, so just the chosen entries are read, under all their
-// names.
-fn Rebuild.take_over(
-  edit self,
-  folder: Target,
-  chosen: [Str],
-  is_in_place: Bool,
-  into: Path,
-  catalog: Catalog,
-) {
+// Finds what an earlier run has left of the chosen entries, under all their names, and clears what
+// it may of that.
+fn Rebuild.take_over(edit self, folder: Target, chosen: [Str], into: Path, catalog: Catalog) {
   // Nothing on a drive is removed, except what a power cut has torn.
   claim before Target.remove(_, path) {
     (last Target.is_torn(_, entry, _) returned true and entry.path == path)
@@ -159,7 +154,7 @@ fn Rebuild.take_over(
   }
 
   for entry in entries {
-    if not is_in_place or first_names.has(entry.first_name()) { wanted.push(entry) }
+    if first_names.has(entry.first_name()) { wanted.push(entry) }
   }
 
   @leftovers = Leftovers.find(folder, wanted)
@@ -174,31 +169,6 @@ fn Rebuild.take_over(
       if is_chosen(entry.path, chosen) { @leftovers.give_up(folder, entry) }
     }
   }
-}
-
-// A finished folder holds no wrong file, even one that this run wasn't asked for. Returns those of
-// an earlier run's entries that are kept though they weren't chosen, and whether that's all of
-// them.
-fn check_unasked(
-  leftovers: Leftovers,
-  folder: Target,
-  drive: Drive,
-  chosen: [Str],
-) -> (List<read Entry>, Bool) {
-  from drive
-
-  var kept = List<read Entry>(), is_all_kept = true
-  for entry in drive.tree.entries {
-    if leftovers.of(entry) is none or is_chosen(entry.path, chosen) { continue }
-    if leftovers.keeps(entry) {
-      kept.push(entry)
-    } else {
-      warn("{folder.title_of(entry.path)} has yet to be rebuilt, so the folder stays unfinished")
-      is_all_kept = false
-    }
-  }
-
-  (kept, is_all_kept)
 }
 
 // Returns the entries that were rebuilt or kept.

@@ -28,7 +28,12 @@ pub fn find_unfinished(tree: Tree) -> Str? {
 }
 
 // No other run can write in the folder while this is held, unless its file system has no locks.
-pub type Target { top: io.Folder, lock: io.Lock?, block_size: BlockSize }
+pub type Target {
+  top: io.Folder,
+  lock: io.Lock?,
+  block_size: BlockSize,
+  pub readonly was_unfinished: Bool,  // an earlier run had left its mark
+}
 
 pub type Purpose = spread | rebuild | resume
 
@@ -64,6 +69,7 @@ pub fn Target.create(path: Path, block_size: BlockSize, purpose: Purpose) -> Tar
 
   // Another run may have come and gone before we had the lock.
   refuse_unless_fit(top, purpose)
+  was_unfinished = top.exists(unfinished)
   top.make_folders(unfinished, mode: 0o700)
 
   // If modes can't be set here, that's reported when the recorded one is.
@@ -72,13 +78,14 @@ pub fn Target.create(path: Path, block_size: BlockSize, purpose: Purpose) -> Tar
     ..,
   } {}
 
-  Target { top, lock, block_size }
+  Target { top, lock, block_size, was_unfinished }
 }
 
 // Opens the folder only to read it. Returns none unless it holds an unfinished rebuild.
 pub fn Target.inspect(path: Path, block_size: BlockSize) -> Target? {
   top = io.Folder.open_to_read(path) catch io.Error { reason: :missing, .. } { return none }
-  if top.exists(unfinished) { Target { top, lock: none, block_size } } else { none }
+  if not top.exists(unfinished) { return none }
+  Target { top, lock: none, block_size, was_unfinished: true }
 }
 
 // Lists all that's in the folder. Those of these entries whose recorded modes may keep us out are
