@@ -3238,3 +3238,26 @@ test "wherever a rebuild is resumed, it only passes for the drive once all of it
       == if is_finished { 0 } else { 2 }
   })
 }
+
+const left_as_it_is = "what has its name isn't as recorded, and is left as it is"
+
+test "my own version of a file is left in a folder off the drives, until I rename it"
+    with scenarios {
+  with_two_manuals(recorded => {
+    leave_unfinished("out")
+    put("out/index", "my index\n")
+    expect run_command("rebuild spare a --into out --resume") == CommandResult {
+      exit_code: 1,
+      stdout: "lost: a/index: {left_as_it_is}\n1 already there\n3 rebuilt, 1 lost\n",
+      stderr: stays_unfinished("out"),
+    }
+
+    expect read_file_bytes("out/index") == "my index\n".bytes
+    expect read_file_bytes("out/manuals/pump") == "pump manual\n".bytes
+
+    move("out/index", "out/mine")
+    expect ok("rebuild spare a --into out --resume") == "2 already there\n4 rebuilt, 0 lost\n"
+    expect listing("out").filter(line => not line.starts_with("mine")) == recorded
+    expect read_file_bytes("out/mine") == "my index\n".bytes
+  })
+}
