@@ -3261,3 +3261,48 @@ test "my own version of a file is left in a folder off the drives, until I renam
     expect read_file_bytes("out/mine") == "my index\n".bytes
   })
 }
+
+// None of these leaves what a power cut could have.
+type Work = append | overwrite | cut | move_in_revision
+
+test "no resume undoes my work, wherever and whenever it was done" with scenarios {
+  set_time_limit(120s)
+  with_two_manuals(recorded => {
+    lose_folder_of_a()
+    into: Str = each("a", "b/from-a", "out")
+    put("{into}/revision", "gen manual, revised yesterday\n")
+    wait(24h)
+    leave_unfinished(into)
+    wait(each(0s, 65s))
+    (work, clears_draft) = (each(Work.all), each(false, true))
+    on_disk(() => {
+      here = io.Folder.open_to_edit(".")
+      path = "{into}/manuals/gen"
+      file_details.set_metadata(here, path, mode: 0o600)
+      match work {
+        :append => here.open_to_write(path).add("my notes\n")
+        :overwrite => here.open_to_write(path).write_at(0, "GEN")
+        :cut => here.open_to_write(path).resize(3)
+        :move_in_revision => here.rename("{into}/revision", path)
+      }
+
+      if clears_draft { here.remove("{into}/{target.unfinished}/draft") }
+    })
+
+    mine = only(listing(into), ["manuals/gen"])
+    command = "rebuild spare a --into {into} --resume"
+    if each(false, true) { expect run_command("{command} --only index").exit_code == 0 }
+    for kept in [1, 2] {
+      expect run_command(command) == CommandResult {
+        exit_code: 1,
+        stdout: "lost: a/manuals/gen: {left_as_it_is}\n{kept} already there\n3 rebuilt, 1 lost\n",
+        stderr: stays_unfinished(into),
+      }
+
+      expect only(listing(into), ["manuals/gen"]) == mine
+    }
+
+    others: List<Text> = ["index", "manuals/pump"]
+    expect only(listing(into), others) == only(recorded, others)
+  })
+}

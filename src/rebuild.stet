@@ -141,10 +141,9 @@ fn Rebuild.is_on_spare(self, entry: Entry) -> Bool {
 // Finds what an earlier run has left of the chosen entries, under all their names, and clears what
 // it may of that.
 fn Rebuild.take_over(edit self, folder: Target, chosen: [Str], into: Path, catalog: Catalog) {
-  // Nothing on a drive is removed, except what a power cut has torn.
+  // Wherever the folder is, nothing is removed except what a power cut has torn.
   claim before Target.remove(_, path) {
-    (last Target.is_torn(_, entry, _) returned true and entry.path == path)
-      or drives.is_overlapping_any(into, catalog) returned false
+    last Target.is_torn(_, entry, _) returned true and entry.path == path
   }
 
   entries = @drive.tree.entries[1..]
