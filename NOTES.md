@@ -1,10 +1,9 @@
 # Notes
 
 ## Open questions
-- **What should a resumed rebuild do with a file that isn't as recorded?** On any of the drives, rule 7
-  comes before "rebuild the rest": the file is left as it is, and the recorded one is named as lost,
-  unless it's only what a power cut left of it. Anywhere else it's removed with a warning, and rebuilt,
-  unless it was written over a minute after the rebuild stopped. That's an edit, and stops the run.
+- **Should a file that one resume has left as an edit be left by the next, if it looks torn?** Only the
+  time on the folder's mark says when a rebuild stopped, and a later resume moves that time, as does
+  removing the draft. So a file with mode 600 that was emptied long after the stop is then rebuilt.
 
 ## Rules that must always hold
 1. After an update that exits with 0, any one drive comes back as it then was, with its names,
@@ -27,6 +26,9 @@
 11. A file that a resumed rebuild keeps isn't written again.
 12. A resumed rebuild that's cut short can be resumed again. Once its mark is gone it's finished, and
     all that it can still lack is the top folder's own mode, owner and time.
+13. In any folder, a resume never removes or writes over a file that a power cut couldn't have left. That
+    leaves out a file that holds just what's recorded, and is replaced by the same: as a hard link, or
+    after a failed sync.
 
 ## Other rules
 - A file is damaged when it differs from the record for its own path, while its size and modification
@@ -89,9 +91,9 @@
 - A resumed rebuild keeps a file only if it reads it, and finds its recorded checksum. What it keeps
   gets its recorded mode, owner and time. It leaves alone whatever has a name that isn't recorded,
   and never removes a folder with something in it.
-- A file on a drive is only taken for what a power cut left if it differs from the recorded one by
-  whole sectors that are zeros or missing, has either its recorded time or mode 600, and wasn't written
-  over a minute after the rebuild last gave a file its name.
+- In any folder, a resume leaves whatever differs from the record, whenever it was written, names the
+  recorded one as lost, and rebuilds the rest. It only replaces what a power cut could have left, within
+  the limit in README.md.
 - Names of one file that are found as separate copies are linked again, or else are `inexact`.
 - Once a disk has failed to sync a rebuild, no file in that folder is kept, since it may read well and
   yet not be on the disk.

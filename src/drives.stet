@@ -215,10 +215,6 @@ pub fn is_overlapping(folder: Path, drive: Drive) -> Bool {
   are_overlapping(folder, path_of(drive)) catch _ { false }
 }
 
-pub fn is_overlapping_any(folder: Path, catalog: Catalog) -> Bool {
-  catalog.drives.any(drive => is_overlapping(folder, drive))
-}
-
 // Returns the titles and folders of the spare and the other drives.
 fn neighbors(catalog: Catalog, number: Size?, spare_path: Path) -> List<(Text, Path)> {
   var others: List<(Text, Path)> = [("the spare", spare_path)]

@@ -3,8 +3,8 @@ import system { FileTime, Stat }
 import ./catalog { Catalog }
 import ./contents { Block }
 import ./recovery { Lost }
-import ./report { Refusal, shown, warn }
-import ./target { Target, is_possible, unfinished }
+import ./report { Refusal, shown }
+import ./target { Target, unfinished }
 import ./trees { Drive, Entry }
 
 // What has a recorded entry's name.
@@ -100,29 +100,10 @@ pub fn Leftovers.remove_if_torn(
   entry: Entry,
   find: fn(Block) -> List<u8> fails Lost,
 ) {
-  if @of(entry) is some(:other) and folder.is_torn(entry, find) { @remove(folder, entry) }
-}
-
-// If the entry were only named as lost, the folder would be finished without it.
-pub fn Leftovers.refuse_if_edited(self, folder: Target, entry: Entry) {
-  if @of(entry) is some(:edited) {
-    title = folder.title_of(entry.path)
-    fail Refusal {
-      message: "{title} was changed after the rebuild stopped. Move it aside, and try again",
-    }
+  if @of(entry) is some(:other) and folder.is_torn(entry, find) {
+    folder.remove(entry.path)
+    _ = @by_path.swap_remove(entry.path)
   }
-}
-
-// Removes what has the entry's name, unless that's a folder with something in it.
-pub fn Leftovers.give_up(edit self, folder: Target, entry: Entry) {
-  if is_possible(() => @remove(folder, entry)) {
-    warn("{folder.title_of(entry.path)} wasn't as recorded, so it's been removed")
-  }
-}
-
-fn Leftovers.remove(edit self, folder: Target, entry: Entry) {
-  folder.remove(entry.path)
-  _ = @by_path.swap_remove(entry.path)
 }
 
 pub fn Leftovers.of(self, entry: Entry) -> Leftover? { try @by_path.get(entry.path) }

@@ -2926,12 +2926,14 @@ test "nor is it on a disk that ignores case" with scenarios {
   })
 }
 
-// Leaves drive a's manual as a killed rebuild in its place would, but with these contents.
-fn leave_pump_as(contents: [u8]) {
+// Leaves drive a's manual as a killed rebuild would, but with these contents, written so much
+// later.
+fn leave_pump_as(folder: Str, contents: [u8], after: Duration = 0s) {
   wipe("a")
-  on_disk(() => io.make_folders("a/{target.unfinished}"))
-  put("a/manuals/pump", contents)
-  on_disk(() => file_details.chmod("a/manuals/pump", 0o600))
+  on_disk(() => io.make_folders("./{folder}/{target.unfinished}"))
+  wait(after)
+  put("{folder}/manuals/pump", contents)
+  on_disk(() => file_details.chmod("./{folder}/manuals/pump", 0o600))
 }
 
 fn pump_with_zeros(from: Size, to: Size) -> List<u8> {
@@ -2939,7 +2941,7 @@ fn pump_with_zeros(from: Size, to: Size) -> List<u8> {
   whole[..from] + List.filled(to - from, u8(0)) + whole[to..]
 }
 
-test "what a power cut left of a file is rebuilt, even on a drive" with scenarios {
+test "what a power cut left of a file is rebuilt, in any folder" with scenarios {
   with_archive(() => {
     recorded = listing("a")
     torn: List<List<u8>> = [
@@ -2951,16 +2953,18 @@ test "what a power cut left of a file is rebuilt, even on a drive" with scenario
     ]
 
     contents = torn[each(0..torn.size)]
+    into: Str = each("a", "out")
     if each(true, false) {
-      leave_pump_as(contents)
+      leave_pump_as(into, contents)
     } else {
       // The power failed after it had got its mode and time.
-      on_disk(() => io.make_folders("a/{target.unfinished}"))
-      decay_silently("a/manuals/pump", contents)
+      if into == "out" { _ = ok("rebuild spare a --into out") }
+      on_disk(() => io.make_folders("./{into}/{target.unfinished}"))
+      decay_silently("{into}/manuals/pump", contents)
     }
 
-    expect ok("rebuild spare a --into a --resume") == "0 already there\n2 rebuilt, 0 lost\n"
-    expect listing("a") == recorded
+    expect ok("rebuild spare a --into {into} --resume") == "0 already there\n2 rebuilt, 0 lost\n"
+    expect listing(into) == recorded
   })
 }
 
@@ -2974,10 +2978,21 @@ test "but not one that was edited there after a kill, however slightly" with sce
     ]
 
     contents = edited[each(0..edited.size)]
-    leave_pump_as(contents)
-    result = run_command("rebuild spare a --into a --resume")
+    into: Str = each("a", "out")
+    leave_pump_as(into, contents)
+    result = run_command("rebuild spare a --into {into} --resume")
     expect result.exit_code == 1 and result.stdout.starts_with("lost: a/manuals/pump: ")
-    expect read_file_bytes("a/manuals/pump") == contents
+    expect read_file_bytes("{into}/manuals/pump") == contents
+  })
+}
+
+test "nor one that was emptied over a minute after the kill" with scenarios {
+  with_archive(() => {
+    into: Str = each("a", "out")
+    leave_pump_as(into, [], after: 65s)
+    result = run_command("rebuild spare a --into {into} --resume")
+    expect result.exit_code == 1 and result.stdout.starts_with("lost: a/manuals/pump: ")
+    expect read_file_bytes("{into}/manuals/pump") == []
   })
 }
 
@@ -3055,23 +3070,10 @@ fn Intruder.plant_in(self, folder: Str) -> Text {
   path
 }
 
-test "off the drives, what isn't as recorded is rebuilt" with scenarios {
-  with_two_manuals(recorded => {
-    leave_unfinished("out")
-    path = each(Intruder.all).plant_in("out")
-    expect run_command("rebuild spare a --into out --resume") == CommandResult {
-      stdout: "1 already there\n4 rebuilt, 0 lost\n",
-      stderr: "spare-drive: {path} wasn't as recorded, so it's been removed\n",
-    }
-
-    expect listing("out") == recorded and names_in("b") == ["maps"]
-  })
-}
-
-test "on any drive, it's left and named" with scenarios {
+test "in any folder, what isn't as recorded is left and named" with scenarios {
   with_two_manuals(_ => {
     lose_folder_of_a()
-    into: Str = each("a", "b/from-a")
+    into: Str = each("a", "b/from-a", "out")
     leave_unfinished(into)
     path = each(Intruder.all).plant_in(into)[into.size + 1..]
     before = only(listing(into), [path])
@@ -3082,18 +3084,17 @@ test "on any drive, it's left and named" with scenarios {
   })
 }
 
-test "nor is a later edit or a folder of other files given up, even off the drives" with scenarios {
+test "so is a later edit or a folder of other files, and the rest is rebuilt" with scenarios {
   with_two_manuals(recorded => {
     leave_unfinished("out")
     wait(1h)
     put("out/index", "index, with a note\n")
-    for option in ["", " --only index"] {
-      expect run_command("rebuild spare a --into out --resume{option}")
-        == refusal("out/index was changed after the rebuild stopped. Move it aside, and try again")
+    for (option, exit_code) in [("", 1), (" --only index", 1), (" --only manuals", 0)] {
+      expect run_command("rebuild spare a --into out --resume{option}").exit_code == exit_code
+      expect read_file_bytes("out/index") == "index, with a note\n".bytes
     }
 
     move("out/index", "notes")
-    put("out/{target.unfinished}/next", "")
     put("out/index/notes", "mine")
     expect run_command("rebuild spare a --into out --resume").stdout.starts_with("lost: a/index: ")
     expect read_file_bytes("out/index/notes") == "mine".bytes

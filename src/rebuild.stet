@@ -74,7 +74,7 @@ pub fn run(spare_path: Path, name: Str, into: Path, only: [Text], resumes: Bool)
   is_in_place = drives.is_in_place_of_lost(into, drive, catalog.block_size)
   folder = Target.create(into, catalog.block_size, if resumes { :resume } else { :rebuild })
   var rebuild = Rebuild(spare, catalog, number)
-  if resumes { rebuild.take_over(folder, chosen, into, catalog) }
+  if resumes { rebuild.take_over(folder, chosen) }
 
   rebuilt = rebuild.add_all(folder, drive.tree.entries[1..], chosen)
 
@@ -138,9 +138,9 @@ fn Rebuild.is_on_spare(self, entry: Entry) -> Bool {
     and entry.blocks().all(block => @recovery.has_stripe_for(Member { drive: @number, block }))
 }
 
-// Finds what an earlier run has left of the chosen entries, under all their names, and clears what
-// it may of that.
-fn Rebuild.take_over(edit self, folder: Target, chosen: [Str], into: Path, catalog: Catalog) {
+// Finds what an earlier run has left of the chosen entries, under all their names, and removes
+// what's torn.
+fn Rebuild.take_over(edit self, folder: Target, chosen: [Str]) {
   // Wherever the folder is, nothing is removed except what a power cut has torn.
   claim before Target.remove(_, path) {
     last Target.is_torn(_, entry, _) returned true and entry.path == path
@@ -162,11 +162,6 @@ fn Rebuild.take_over(edit self, folder: Target, chosen: [Str], into: Path, catal
     @leftovers.remove_if_torn(folder, entry, block => {
       @recovery.block(Member { drive: @number, block })
     })
-
-    if @leftovers.is_in_the_way(entry) and not drives.is_overlapping_any(into, catalog) {
-      @leftovers.refuse_if_edited(folder, entry)
-      if is_chosen(entry.path, chosen) { @leftovers.give_up(folder, entry) }
-    }
   }
 }
 

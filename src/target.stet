@@ -183,9 +183,6 @@ fn is_torn_from(bytes: [u8], whole: [u8]) -> Bool {
 
 fn is_zeros(bytes: [u8]) -> Bool { bytes.all(byte => byte == 0) }
 
-pub fn Target.title_of(self, path: Str) -> Text { shown(@top.name_of(path)) }
-
-// A folder is only removed if it's empty.
 pub fn Target.remove(self, path: Str) { @top.remove(path, durable: false) }
 
 pub fn Target.add(self, entry: Entry, replaces: Bool, find: fn(Block) -> List<u8> fails Lost) {
