@@ -3307,3 +3307,20 @@ test "no resume undoes my work, wherever and whenever it was done" with scenario
     expect only(listing(into), others) == only(recorded, others)
   })
 }
+
+test "a resume doesn't change a drive's file through a hard link in its folder" with scenarios {
+  with_two_manuals(_ => {
+    on_disk(() => {
+      io.make_folders("out/{target.unfinished}")
+      file_details.make_hard_link("a/index", "out/index")
+      file_details.chmod("a/index", 0o600)
+    })
+
+    expect run_command("rebuild spare a --into out --resume") == CommandResult {
+      exit_code: 1,
+      stdout: "inexact: a/index: couldn't restore its mode\n1 already there\n4 rebuilt, 0 lost\n",
+    }
+
+    expect details_of("a/index").0 == 0o600
+  })
+}
