@@ -3324,3 +3324,61 @@ test "a resume doesn't change a drive's file through a hard link in its folder" 
     expect details_of("a/index").0 == 0o600
   })
 }
+
+type Detail = mode | owner | time
+
+test "a resume changes nothing outside its folder, and names what that leaves inexact"
+    with scenarios {
+  set_time_limit(120s)
+  with_two_manuals(_ => {
+    on_disk(() => {
+      file_details.make_hard_link("a/index", "a/twin")
+      file_details.make_symlink("index", "a/link")
+      file_details.make_pipe("a/pipe", 0o640)
+      file_details.chmod("a/manuals/gen", 0o044)
+    })
+
+    as_root(() => { _ = ok("update spare") })
+    (path, names): (Str, List<Text>) = each(
+      ("index", ["twin", "index"]),
+      ("twin", ["twin", "index"]),
+      ("manuals/gen", ["manuals/gen"]),
+      ("link", ["link"]),
+      ("pipe", ["pipe"]),
+    )
+
+    changed: Detail? = each(none, :mode, :owner, :time)
+    if path == "link" and changed == :mode { return }
+    has_two_names_inside = each(false, true)
+    on_disk(() => {
+      here = io.Folder.open_to_edit(".")
+      for folder in [target.unfinished, "manuals"] { here.make_folders("out/{folder}") }
+      file_details.make_hard_link_in(here, "a/{path}", "out/{path}")
+      if has_two_names_inside { file_details.make_hard_link_in(here, "a/{path}", "out/mine") }
+      match changed {
+        some(:mode) => file_details.set_metadata(here, "a/{path}", mode: 0o400)
+        some(:owner) => file_details.set_metadata(here, "a/{path}", group: 7)
+        some(:time) =>
+          file_details.set_metadata(here, "a/{path}", modified: FileTime.from_seconds(9))
+        none => {}
+      }
+    })
+
+    as_root(() => {
+      before = listing("a")
+      result = run_command("rebuild spare a --into out --resume")
+      expect listing("a") == before
+
+      inexact = match changed {
+        some(detail) => names.map(name => "inexact: a/{name}: couldn't restore its {detail.name}\n")
+        none => []
+      }
+
+      kept = if path == "link" or path == "pipe" { 0 } else { 1 }
+      expect result == CommandResult {
+        exit_code: if changed is none { 0 } else { 1 },
+        stdout: inexact.join("") + "{kept} already there\n7 rebuilt, 0 lost\n",
+      }
+    })
+  })
+}
