@@ -89,8 +89,9 @@
   drive that has one anywhere, and a rebuild only goes on in such a folder with `--resume`. Only one
   run writes in a folder at a time, if its file system has locks.
 - A resumed rebuild keeps a file only if it reads it, and finds its recorded checksum. What it keeps
-  gets its recorded mode, owner and time. It leaves alone whatever has a name that isn't recorded,
-  and never removes a folder with something in it.
+  gets its recorded mode, owner and time. It leaves alone whatever has a name that isn't recorded.
+- A kept file, link or pipe that has a name outside the folder when the resume starts keeps its mode,
+  owner and time. If they aren't as recorded, each of its recorded names is `inexact`.
 - In any folder, a resume leaves whatever differs from the record, whenever it was written, names the
   recorded one as lost, and rebuilds the rest. It only replaces what a power cut could have left, within
   the limit in README.md.

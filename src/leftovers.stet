@@ -30,7 +30,7 @@ pub fn Leftovers.new() -> Leftovers { Leftovers {} }
 
 // A file can't be trusted for having its name, since a power cut may have taken its contents, or
 // someone may have edited it. So each is read.
-pub fn Leftovers.find(folder: Target, entries: [read Entry]) -> Leftovers {
+pub fn Leftovers.find(edit folder: Target, entries: [read Entry]) -> Leftovers {
   // A name is only kept if it was examined, and found to be as recorded.
   claim if succeeds {
     every path, leftover in result.by_path {

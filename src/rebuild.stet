@@ -72,9 +72,9 @@ pub fn run(spare_path: Path, name: Str, into: Path, only: [Text], resumes: Bool)
 
   if resumes { leftovers.refuse_if_anothers(into, catalog, drive) }
   is_in_place = drives.is_in_place_of_lost(into, drive, catalog.block_size)
-  folder = Target.create(into, catalog.block_size, if resumes { :resume } else { :rebuild })
+  var folder = Target.create(into, catalog.block_size, if resumes { :resume } else { :rebuild })
   var rebuild = Rebuild(spare, catalog, number)
-  if resumes { rebuild.take_over(folder, chosen) }
+  if resumes { rebuild.take_over(edit folder, chosen) }
 
   rebuilt = rebuild.add_all(folder, drive.tree.entries[1..], chosen)
 
@@ -140,7 +140,7 @@ fn Rebuild.is_on_spare(self, entry: Entry) -> Bool {
 
 // Finds what an earlier run has left of the chosen entries, under all their names, and removes
 // what's torn.
-fn Rebuild.take_over(edit self, folder: Target, chosen: [Str]) {
+fn Rebuild.take_over(edit self, edit folder: Target, chosen: [Str]) {
   // Wherever the folder is, nothing is removed except what a power cut has torn.
   claim before Target.remove(_, path) {
     last Target.is_torn(_, entry, _) returned true and entry.path == path
@@ -156,7 +156,7 @@ fn Rebuild.take_over(edit self, folder: Target, chosen: [Str]) {
     if first_names.has(entry.first_name()) { wanted.push(entry) }
   }
 
-  @leftovers = Leftovers.find(folder, wanted)
+  @leftovers = Leftovers.find(edit folder, wanted)
   @linkable = @leftovers.originals
   for entry in wanted {
     @leftovers.remove_if_torn(folder, entry, block => {

@@ -33,6 +33,8 @@ pub type Target {
   lock: io.Lock?,
   block_size: BlockSize,
   pub readonly was_unfinished: Bool,  // an earlier run had left its mark
+  // the devices and inodes of what was found here, but also has a name outside the folder
+  linked_outside: Set<(Int, Int)> = Set(),
 }
 
 pub type Purpose = spread | rebuild | resume
@@ -89,8 +91,8 @@ pub fn Target.inspect(path: Path, block_size: BlockSize) -> Target? {
 }
 
 // Lists all that's in the folder. Those of these entries whose recorded modes may keep us out are
-// made private again.
-pub fn Target.reopen(self, entries: [read Entry]) -> Map<Text, Stat> {
+// made private again, unless they have a name outside it.
+pub fn Target.reopen(edit self, entries: [read Entry]) -> Map<Text, Stat> {
   var folders = Set<Str>()
   for entry in entries {
     if entry.kind is :folder { folders.add(entry.path) }
@@ -108,10 +110,19 @@ pub fn Target.reopen(self, entries: [read Entry]) -> Map<Text, Stat> {
     (_, e) => if not is_about_one_name(e.reason) { fail e },
   )
 
+  var name_counts = Map<(Int, Int), Int>()
+  for found in listed { name_counts.increment((found.stat.device, found.stat.inode)) }
+
   stats = Map.of(listed, entry => (copy entry.name, entry.stat))
   for entry in entries {
-    stat = stats.get(entry.path) else continue
-    if stat.kind is :file and (entry.mode & 0o400) == 0 and stat.modified == entry.modified {
+    if not stats.has(entry.path) { continue }
+    found = @read_back(entry.path) else continue
+    identity = (found.device, found.inode)
+    if found.kind is not :folder and found.links > (name_counts.get(identity) else 0) {
+      @linked_outside.add(identity)
+    } else if found.kind is :file
+        and (entry.mode & 0o400) == 0
+        and found.modified == entry.modified {
       _ = is_possible(() => file_details.set_metadata(@top, entry.path, mode: draft_mode))
     }
   }
@@ -281,6 +292,13 @@ pub fn Target.set_details(self, entry: Entry) -> List<Text> {
       and (entry.kind is :symlink(_) or found.mode == entry.mode)
   }
 
+  // Its other name may be on a drive, or be anyone's.
+  if not @linked_outside.is_empty()
+      and @read_back(entry.path) is some(kept)
+      and @linked_outside.has((kept.device, kept.inode)) {
+    return differing_details(kept, entry)
+  }
+
   took_owner = is_possible(() => {
     file_details.set_metadata(@top, entry.path, user: entry.user, group: entry.group)
   })
@@ -304,6 +322,14 @@ pub fn Target.set_details(self, entry: Entry) -> List<Text> {
   if not took_time or found?.modified != entry.modified { missed.push("time") }
   if not took_mode or (has_mode and found?.mode != mode) { missed.push("mode") }
   missed
+}
+
+fn differing_details(found: Metadata, entry: Entry) -> List<Text> {
+  var details = List<Text>()
+  if not has_owner(found, entry) { details.push("owner") }
+  if found.modified != entry.modified { details.push("time") }
+  if entry.kind is not :symlink(_) and found.mode != entry.mode { details.push("mode") }
+  details
 }
 
 fn Target.read_back(self, path: Str) -> Metadata? {
