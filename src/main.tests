@@ -3382,3 +3382,21 @@ test "a resume changes nothing outside its folder, and names what that leaves in
     })
   })
 }
+
+test "a lost drive's place may be a link to a folder that the rebuild makes" with scenarios {
+  with_two_manuals(recorded => {
+    lose_folder_of_a()
+    on_disk(() => {
+      io.make_folders("disk2")
+      file_details.make_symlink("disk2/a", "a")
+    })
+
+    expect run_command("rebuild spare a --into disk2/a --only manuals")
+      == CommandResult { stdout: "3 rebuilt, 0 lost\n", stderr: stays_unfinished("disk2/a") }
+    expect run_command("update spare").exit_code == 2
+
+    expect ok("rebuild spare a --into disk2/a --resume") == "2 already there\n4 rebuilt, 0 lost\n"
+    expect listing("disk2/a") == recorded
+    expect ok("update spare").ends_with("\n0 blocks of parity written\n")
+  })
+}
