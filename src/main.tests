@@ -3400,3 +3400,46 @@ test "a lost drive's place may be a link to a folder that the rebuild makes" wit
     expect ok("update spare").ends_with("\n0 blocks of parity written\n")
   })
 }
+
+// Each leads from site/d to disk2/d, by links that are given as their targets and their names.
+const ways_to_disk2: List<List<(Text, Text)>> = [
+  [("../disk2/d", "site/d")],
+  [("/here/disk2/d/", "site/d")],
+  [("./.././disk2/d/.", "site/d")],
+  [("../alias", "site/d"), ("disk2/d", "alias")],
+  [("../alias/d", "site/d"), ("disk2", "alias")],
+  [("disk2", "site")],
+]
+
+test "however a lost drive's path is linked, nothing that's put there lets an update forget a file"
+    with scenarios {
+  set_time_limit(120s)
+  with_station(["b"], () => {
+    for path in ["index", "manuals/gen", "manuals/pump"] { put("site/d/{path}", path) }
+    _ = ok("add spare d site/d")
+    _ = ok("update spare")
+
+    links = ways_to_disk2[each(0..ways_to_disk2.size)]
+    existing: Str = each("tmp", "disk2", "disk2/d")
+    on_disk(() => {
+      here = io.Folder.open_to_edit(".")
+      here.remove_tree(if links[0].1 == "site" { "site" } else { "site/d" })
+      here.make_folders(existing)
+      for (to, name) in links {
+        file_details.make_symlink(system.any_path(to), system.any_path(name))
+      }
+    })
+
+    into: Str = each("disk2/d", "disk2/d/rescued", "elsewhere")
+    is_in_place = into != "elsewhere"
+    if each(true, false) {
+      expect run_command("rebuild spare d --into {into} --only manuals").exit_code == 0
+      expect names_in_tree(into).has(target.unfinished) == is_in_place
+    } else {
+      result = run_command("spread spare d --into {into} --room 8K --into other --room 4K")
+      expect (result == refusal("{into} overlaps drive d")) == is_in_place
+    }
+
+    expect run_command("update spare").exit_code == 2
+  })
+}
