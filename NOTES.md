@@ -106,6 +106,8 @@
 - A rebuild onto the lost drive's own place stays unfinished if it leaves out anything that the spare
   protects, as lost or by `--only`. It says so, and removing that folder accepts the loss. That place
   is any folder on a drive that's empty or nearly so, apart from what's in that folder.
+- If a lost drive's path has a link that leads nowhere yet, its place is where that would lead. That goes
+  for a spread too, which refuses a folder there.
 - If parity can't give a block, a rebuild takes it from any drive with a good copy, even the lost one.
 - An owner, mode, time or hard link that can't be restored is named as `inexact`, and the file is
   kept. A file whose owner can't be restored loses its set-ID bits.

@@ -1,6 +1,7 @@
 // Which folders the spare protects.
 import cli
 import cores
+import file_details
 import io
 import system
 import ./catalog { Catalog }
@@ -10,11 +11,29 @@ import ./report { Refusal, shown, warn }
 import ./scan { Depth, Scan, scan_tree }
 import ./spare { Spare }
 import ./target
-import ./trees { Drive, Entry, Tree, folder_of, is_within }
+import ./trees { Drive, Entry, Tree, folder_of, is_within, last_name }
 import ./whereabouts { Whereabouts }
 
 // The operator named this folder, when the drive was added.
 fn path_of(drive: Drive) -> Path { system.any_path(drive.folder) }
+
+// Returns where the drive would be, once the folders that its path leads to were made. Otherwise a
+// link that leads nowhere yet would be compared with other paths by its own name.
+fn place_of(drive: Drive) -> Path { system.any_path(follow_dead_links(drive.folder)) }
+
+// The path is absolute. This ends, since `stat` fails for links that form a loop.
+fn follow_dead_links(place: Str) -> Text {
+  path = system.any_path(place)
+  if place == "" or io.stat(path) is not none { return place }
+  if not io.exists(path) {
+    return "{follow_dead_links(folder_of(place))}/{last_name(place)}"
+  }
+
+  link = system.decode_file_name(file_details.link_target(path))
+  start = if link.starts_with("/") { "" } else { folder_of(place) }
+  names = link.split('/').filter(name => name != "" and name != ".")
+  follow_dead_links("{start}/{names.join("/")}")
+}
 
 pub fn open(drive: Drive) -> io.Folder { io.Folder.open_to_read(path_of(drive)) }
 
@@ -48,7 +67,7 @@ fn scan(drive: Drive, block_size: BlockSize, depth: Depth) -> Scan {
 // Returns whether this folder is on the drive, and the rest of the drive appears empty or nearly
 // so, or is being rebuilt. If that can't be told, yes is the safe answer.
 pub fn is_in_place_of_lost(folder: Path, drive: Drive, block_size: BlockSize) -> Bool {
-  is_on_drive = io.is_within(folder, path_of(drive)) catch _ { return true }
+  is_on_drive = io.is_within(folder, place_of(drive)) catch _ { return true }
   if not is_on_drive { return false }
   rest = scan_without(folder, drive, block_size) catch _ { return true }
   emptiness.of(drive.tree, rest) is not none or target.find_unfinished(rest) is not none
@@ -212,7 +231,7 @@ pub fn are_overlapping(one: Path, other: Path) -> Bool {
 
 // A failing drive's own path may not be readable, and then no path that leads through it is either.
 pub fn is_overlapping(folder: Path, drive: Drive) -> Bool {
-  are_overlapping(folder, path_of(drive)) catch _ { false }
+  are_overlapping(folder, place_of(drive)) catch _ { false }
 }
 
 // Returns the titles and folders of the spare and the other drives.
