@@ -3443,3 +3443,49 @@ test "however a lost drive's path is linked, nothing that's put there lets an up
     expect run_command("update spare").exit_code == 2
   })
 }
+
+// Reading the film takes an update more file operations than this.
+const film_blocks = 100
+
+// Runs a scene in which drive a has six files in archive and four in records. The next update has
+// to read a film on this drive.
+fn with_touched_film(drive: Str, scene: fn()) {
+  with_station([], () => {
+    for number in 0..6 { put("a/archive/{number}", "old {number}") }
+    for number in 0..4 { put("a/records/{number}", "new {number}") }
+    put("b/maps", "maps")
+    film = List.filled(film_blocks * 4096, u8(7))
+    put("{drive}/film", film)
+    for name in ["a", "b"] { expect run_command("add spare {name} {name}").exit_code == 0 }
+    wait(1m)
+    _ = ok("update spare")
+    put("{drive}/film", film)
+    wait(1m)
+    scene()
+  })
+}
+
+test "a drive that's wiped while the scan reads its film stops the update" with scenarios {
+  with_touched_film("a", () => {
+    before = spare_files()
+    expect run_disturbed("update spare", film_blocks, () => wipe("a")) == refusal(
+      "drive a appears empty: none of its files is in /here/a.\nNothing was updated, so it can still "
+        + "be rebuilt. If you emptied it on purpose, update with --allow-empty a"
+    )
+
+    expect spare_files() == before
+    expect ok("rebuild spare a --into new") == "13 rebuilt, 0 lost\n"
+  })
+}
+
+test "but not if that's allowed, or if it only loses its records" with scenarios {
+  with_touched_film("a", () => {
+    result = if each(true, false) {
+      run_disturbed("update spare --allow-empty a", film_blocks, () => wipe("a"))
+    } else {
+      run_disturbed("update spare", film_blocks, () => on_disk(() => io.remove_tree("a/records")))
+    }
+
+    expect result is some(done) and done.exit_code == 0 and done.stdout.contains(" 5 removed\n")
+  })
+}
