@@ -3489,3 +3489,55 @@ test "but not if that's allowed, or if it only loses its records" with scenarios
     expect result is some(done) and done.exit_code == 0 and done.stdout.contains(" 5 removed\n")
   })
 }
+
+// Each takes more than half of drive a's files off it.
+type Loss = wiped | unplugged | removed | cut_to_nothing | moved_off | replaced
+
+fn Loss.befall_a(self) {
+  on_disk(() => match self {
+    :wiped => for name in io.list_names("a") { io.remove_tree("a/{name}") }
+    :unplugged => io.rename("a", "away")
+    :removed => io.remove_tree("a/archive")
+    :cut_to_nothing => for number in 0..6 { io.open_to_write("a/archive/{number}").resize(0) }
+    :moved_off => io.rename("a/archive", "away")
+    :replaced => for number in 0..6 {
+      time = io.open("a/archive/{number}").stat().modified
+      io.remove("a/archive/{number}")
+      io.open_to_write("a/archive/new-{number}").add("NEW {number}")
+      file_details.set_times("a/archive/new-{number}", time, time)
+    }
+  })
+}
+
+test "a drive that loses most of its files before the last scan ends stops the update"
+    with scenarios {
+  set_time_limit(120s)
+  with_touched_film(each("a", "b"), () => {
+    (loss, operation) = (each(Loss.all), 3 * each(1..=most_operations / 3))
+    (recorded, before) = (listing("a"), spare_files())
+    result = run_disturbed("update spare", operation, () => loss.befall_a()) else return
+    expect operation < most_operations - 3
+
+    if operation <= film_blocks or result.exit_code == 2 {
+      expect result.exit_code == 2 and result.stderr.contains("drive a appears")
+      expect spare_files() == before
+    } else {
+      // It may have come after the scan, and then nothing is forgotten.
+      expect ok("rebuild spare a --into new") == "{recorded.size} rebuilt, 0 lost\n"
+    }
+  })
+}
+
+test "one that only has most of them renamed meanwhile doesn't" with scenarios {
+  set_time_limit(120s)
+  with_touched_film(each("a", "b"), () => {
+    (is_by_folder, operation) = (each(true, false), 3 * each(1..=most_operations / 3))
+    result = run_disturbed("update spare", operation, () => if is_by_folder {
+      move("a/archive", "a/old")
+    } else {
+      for number in 0..6 { move("a/archive/{number}", "a/records/old-{number}") }
+    }) else return
+
+    expect result.exit_code == 0 and result.stdout.ends_with("\n0 blocks of parity written\n")
+  })
+}
