@@ -14,7 +14,7 @@
    file's contents under a new file's name.
 3. Renaming a sound file never rewrites parity, even during an update.
 4. A drive that suddenly appears empty stops the update before anything on the spare changes. No
-   update goes on with more than half of a drive's files gone, unless I allowed it.
+   update goes on with more than half of a drive's files gone when its scan ends, unless I allowed it.
 5. An update that's cut short, even by a power failure, never costs me a file that I haven't changed.
    That leaves out what only damaged parity covered, when `--repair` is cut short.
 6. Damage on a drive never spreads into the parity that could repair it, within the limit below.
@@ -66,8 +66,10 @@
 - If what's moved has taken another's name, and the scan hasn't found it anywhere else, the update
   stops before anything on the spare changes, and says that the drive changed. So it may if an older
   file is moved in from outside the drive, over another.
-- Making, appending to or removing files during an update doesn't stop it. Where the file system
-  doesn't say when a file was made, one that takes another's name only counts as moved if its time is
+- A drive that's empty or nearly so when the scan of all the drives ends stops the update, as if it had
+  been so from the start. What can't be read by then counts as gone.
+- Otherwise, making, appending to or removing files during an update doesn't stop it. Where the file
+  system doesn't say when a file was made, one that takes another's name only counts as moved if its time is
   a recorded one. A file that's made during the scan may be recorded by that update, or wait for
   the next.
 - A file that changes or can't be read after the scan is named as damaged, and the update goes on. One

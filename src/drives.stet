@@ -64,6 +64,29 @@ fn scan(drive: Drive, block_size: BlockSize, depth: Depth) -> Scan {
   scan_tree(top, drive.tree, block_size, depth)
 }
 
+// A scan may take hours, and keeps all that it found, so a drive that's emptied meanwhile can pass
+// for sound. This looks at each drive again, by its path, in case it's been unmounted.
+pub fn refuse_if_emptied_since(recorded: Catalog, scanned: [Drive], allowed: [Text]) {
+  are_safe = cores.map(recorded.drives, drive => allowed.has(drive.name) or has_enough_names(drive))
+  for number, drive in recorded.drives {
+    if are_safe[number] { continue }
+    now = scan_tree(
+      open(drive),
+      scanned[number].tree,
+      recorded.block_size,
+    ) catch io.Error { reason: :missing, .. } {
+      Scan {}
+    }
+
+    emptiness.refuse_if_mostly_gone(drive, now.tree)
+  }
+}
+
+fn has_enough_names(drive: Drive) -> Bool {
+  top = open(drive) catch _ { return false }
+  emptiness.has_enough_names(drive.tree, path => top.stat(path) catch _ { none })
+}
+
 // Returns whether this folder is on the drive, and the rest of the drive appears empty or nearly
 // so, or is being rebuilt. If that can't be told, yes is the safe answer.
 pub fn is_in_place_of_lost(folder: Path, drive: Drive, block_size: BlockSize) -> Bool {

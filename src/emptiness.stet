@@ -1,4 +1,5 @@
 // Stops an update from taking a lost or unmounted drive for one whose files were all removed.
+import system { Stat }
 import ./contents { Checksum }
 import ./report { Refusal, shown }
 import ./trees { Drive, Entry, Kind, Tree }
@@ -142,6 +143,29 @@ fn is_telling(entry: Entry, had_data: Bool) -> Bool {
   if had_data { has_data(entry) } else { entry.kind is not :folder }
 }
 
+// Returns true if half of the recorded files still have their names, so that the drive can't appear
+// empty or nearly so. Otherwise it takes a scan to tell, since they may have been renamed.
+pub fn has_enough_names(was: Tree, find: fn(Str) -> Stat?) -> Bool {
+  if is_bare(was) { return true }
+  had_data = was.entries.any(has_data)
+  files = was.entries.count(entry => is_telling(entry, had_data))
+  var left = 0
+  for entry in was.entries {
+    if not is_telling(entry, had_data) { continue }
+    found = find(entry.path) else continue
+    is_left = if had_data {
+      found.kind is :file and found.size > 0
+    } else {
+      found.kind is not :folder
+    }
+
+    if is_left { left += 1 }
+    if 2 * left >= files { return true }
+  }
+
+  false
+}
+
 // `allowed` names the drives that the user has emptied on purpose.
 pub fn refuse_if_emptied(was: [Drive], now: [Drive], allowed: [Text]) {
   require was.size == now.size
@@ -164,18 +188,24 @@ pub fn refuse_if_emptied(was: [Drive], now: [Drive], allowed: [Text]) {
   }
 
   for number, drive in was {
-    if of(drive.tree, now[number].tree) is some(emptiness) and not allowed.has(drive.name) {
-      name = shown(drive.name)
-      finding = match emptiness {
-        :empty => "empty: none of its files is in {shown(drive.folder)}"
-        :nearly_empty(gone, files) => "nearly empty: {gone} of its {files} files are gone"
-      }
+    if not allowed.has(drive.name) { refuse_if_mostly_gone(drive, now[number].tree) }
+  }
+}
 
-      fail Refusal {
-        message: "drive {name} appears {finding}.\n"
-          + "Nothing was updated, so it can still be rebuilt. If you emptied it on purpose, "
-          + "update with --allow-empty {name}",
-      }
-    }
+pub fn refuse_if_mostly_gone(drive: Drive, now: Tree) {
+  claim fails == (is_emptied(drive.tree, now) or is_mostly_gone(drive.tree, now))
+  claim if is_wiped(drive.tree, now) { fails }
+
+  emptiness = of(drive.tree, now) else return
+  name = shown(drive.name)
+  finding = match emptiness {
+    :empty => "empty: none of its files is in {shown(drive.folder)}"
+    :nearly_empty(gone, files) => "nearly empty: {gone} of its {files} files are gone"
+  }
+
+  fail Refusal {
+    message: "drive {name} appears {finding}.\n"
+      + "Nothing was updated, so it can still be rebuilt. If you emptied it on purpose, "
+      + "update with --allow-empty {name}",
   }
 }

@@ -90,6 +90,7 @@ pub fn run(
   drives.check_still_apart(recorded, spare_path)
   var summaries = List<Text>()
   var current = current_drives(recorded, edit summaries)
+  drives.refuse_if_emptied_since(recorded, current, allowed_empty)
   refuse_if_emptied(recorded.drives, current, allowed_empty)
   unsound_copies = copies.check(recorded, current)
 

@@ -3,6 +3,7 @@
 one says when each file was made."""
 import glob
 import os
+import shutil
 import signal
 import subprocess
 import time
@@ -100,3 +101,8 @@ code, output = update_while(lambda: os.rename("a/work/fuel", "a/archive/fuel"))
 assert code == 1 and "damaged: a/archive/fuel\n" in output, output
 run("rebuild", "spare", "a", "--into", "mended", "--only", "archive/fuel")
 assert open("mended/archive/fuel", "rb").read() == sound
+
+# The drive is wiped when over half of it has been scanned.
+before = spare_files()
+code, output = update_while(lambda: [shutil.rmtree(path) for path in glob.glob("a/*")])
+assert code == 2 and "drive a appears empty" in output and spare_files() == before, output
