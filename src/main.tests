@@ -3541,3 +3541,21 @@ test "one that only has most of them renamed meanwhile doesn't" with scenarios {
     expect result.exit_code == 0 and result.stdout.ends_with("\n0 blocks of parity written\n")
   })
 }
+
+test "a new file with two names isn't taken for a removed one that had its inode" with scenarios {
+  with_touched_film("a", () => {
+    on_disk(() => file_details.make_hard_link("a/archive/0", "a/archive/twin"))
+    inode = inode_of("a/archive/0")
+    result = run_disturbed("update spare", film_blocks, () => on_disk(() => {
+      for name in ["0", "twin"] { io.remove("a/archive/{name}") }
+      io.open_to_write("a/records/fuel").add("Diesel: 40 drums")
+      file_details.make_hard_link("a/records/fuel", "a/records/fuel2")
+    }))
+
+    expect result?.exit_code == 0 and inode_of("a/records/fuel") == inode
+    wipe("a")
+    _ = ok("rebuild spare a --into new --only records")
+    expect read_file_bytes("new/records/fuel") == "Diesel: 40 drums".bytes
+    expect inode_of("new/records/fuel") == inode_of("new/records/fuel2")
+  })
+}
