@@ -72,6 +72,9 @@
   system doesn't say when a file was made, one that takes another's name only counts as moved if its time is
   a recorded one. A file that's made during the scan may be recorded by that update, or wait for
   the next.
+- A new file that gets a removed file's inode during a scan is recorded with its own contents. Where the
+  file system doesn't say when a file was made, the names of one that's edited during the scan may be
+  recorded as separate files, until the next update.
 - A file that changes or can't be read after the scan is named as damaged, and the update goes on. One
   that's only been moved is read from its new place.
 - An update has Linux write new and changed files out to their drives before their parity is saved.

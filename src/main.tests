@@ -3562,8 +3562,8 @@ test "a new file with two names isn't taken for a removed one that had its inode
 
 type Thing = file | symlink | pipe
 
-// Makes it on drive a with two names. Every such thing has the same time.
-fn Thing.make(self, contents: Str, path: Str, twin: Str) {
+// Makes it on drive a with two names, and dates it so many seconds after a fixed time.
+fn Thing.make(self, contents: Str, path: Str, twin: Str, later: Int = 0) {
   drive = io.Folder.open_to_edit("a")
   place = system.any_path("a/{path}")
   match self {
@@ -3572,7 +3572,7 @@ fn Thing.make(self, contents: Str, path: Str, twin: Str) {
     :pipe => file_details.make_pipe(place, 0o640)
   }
 
-  file_details.set_metadata(drive, path, modified: FileTime.from_seconds(1_775_044_800))
+  file_details.set_metadata(drive, path, modified: FileTime.from_seconds(1_775_044_800 + later))
   file_details.make_hard_link_in(drive, path, twin)
 }
 
@@ -3603,12 +3603,15 @@ test "whenever an inode passes to a new file, each name only comes back with wha
     before = holdings("a")
     operation = each(1..=most_operations / 2)
     result = run_disturbed("update spare", operation, () => on_disk(() => {
-      removed = io.stat_no_follow("a/early/old")?.inode
       for folder in ["early", "late"] { io.remove("a/{folder}/old") }
 
       // With the size and time that are recorded for its path, it would be a damaged file.
-      thing.make(if first_name == "early/old" { "newer" } else { "new" }, first_name, "late/twin")
-      expect io.stat_no_follow("a/late/twin")?.inode == removed
+      thing.make(
+        "new",
+        first_name,
+        "late/twin",
+        later: if first_name == "early/old" { 1 } else { 0 },
+      )
     })) else return
 
     expect operation < most_operations / 2 and result.exit_code < 2

@@ -6,7 +6,8 @@ import system { FileTime, FsError }
 import unix { Metadata }
 import ./contents { BlockSize, Checksum, Contents }
 import ./known { Known, Suspicion }
-import ./sightings { Sightings, has_left, time_of_creation }
+import ./links { Linked }
+import ./sightings { Sightings, clock_tick, has_left, time_of_creation }
 import ./trees { Drive, Entry, File, Kind, Time, Tree, folder_of }
 
 // If there are failures, the tree is incomplete. What was moved meanwhile may be in it twice.
@@ -37,9 +38,6 @@ pub fn Scan.fill_gaps(edit self, recorded: Tree) {
 // A quick look trusts sizes and times, and a thorough one reads every byte.
 pub type Depth = quick | thorough
 
-// The coarsest clock that a file system has, which is FAT's.
-const clock_tick = 2s
-
 // A busy drive may never stay the same for a whole walk. Something has to be moved during each of
 // these to be missed, so the third finds a file that was moved into a folder which then moved too.
 const most_walks = 3
@@ -51,9 +49,8 @@ type Scanner {
   settled_before: FileTime,
   tree: Tree,
   sightings: Sightings,
-  // the first entry of each device and inode with many names
-  linked: Map<(Int, Int), Size> = Map(),
-  suspects: Map<Text, Suspicion> = Map(),  // the files that may be damaged, by their first names
+  linked: Map<(Int, Int), Linked> = Map(),  // by device and inode
+  suspects: Map<Text, Suspicion> = Map(),   // the files that may be damaged, by their first names
 }
   claim @known.is_indexed()
 
@@ -97,9 +94,6 @@ pub fn scan_tree(
 fn Scanner.walk(edit self, top: io.Folder) -> List<Failure> {
   @sightings.start_walk(file_details.metadata_of(top))
 
-  // A file that's been removed since the last walk may have left its inode to a new one.
-  @linked.retain((identity, index) => not has_left(top, @tree.entries[index].path, identity))
-
   var failures = List<Failure>()
   file_trees.walk_in(top, found => {
     // The file system owns this folder, and only root can read it.
@@ -126,7 +120,7 @@ fn Scanner.visit(edit self, top: io.Folder, found: WalkEntry, path: Str) {
   metadata = file_trees.metadata_of(found) else return
   if not @sightings.meet(found, path, metadata) { return }
   @add(found, path, metadata) catch e {
-    if not has_left(top, path, (metadata.device, metadata.inode)) { fail e }
+    if not has_left(top, path, (metadata.device, metadata.inode), metadata.kind) { fail e }
   }
 }
 
@@ -183,28 +177,19 @@ fn entry_of(path: Str, take kind: Kind, metadata: Metadata) -> Entry {
 
 fn Scanner.add(edit self, found: WalkEntry, path: Str, metadata: Metadata) {
   // A name is only taken for a hard link to a file with the same inode on the same device.
-  claim every key, index in @linked {
-    (old @linked).get(key) == index
-      or (key == (metadata.device, metadata.inode) and index == old @tree.entries.size)
+  claim every key, link in @linked {
+    (old @linked).get(key)?.index == link.index
+      or (key == (metadata.device, metadata.inode) and link.index == old @tree.entries.size)
   }
 
   identity = (metadata.device, metadata.inode)
   has_other_names = metadata.links > 1 and metadata.kind is not :folder
-  if has_other_names and @linked.get(identity) is some(index) {
-    first = @tree.entries[index]
-
-    // Any of its names may be the one that was recorded. Its own record counts before another's.
-    if first.checksum() is some(holds)
-        and @known.suspicion(path, metadata, holds) is some(suspicion)
-        and (not @suspects.has(first.path) or suspicion.was.inode == metadata.inode) {
-      @suspects[first.path] = suspicion
-    }
-
-    @tree.entries.push(Entry { ..first, path, hard_link_to: first.path })
-    @sightings.add(path, metadata)
-    return
+  earlier: Linked? = if has_other_names { @linked.get(identity) } else { none }
+  if earlier is some(link) and link.is_surely_same(found, metadata) {
+    return @add_name(link.index, path, metadata)
   }
 
+  seen = Clock.now()
   kind: Kind = match metadata.kind {
     :folder => :folder
     :file => :file(@examine(found, path, metadata) else return)
@@ -213,8 +198,43 @@ fn Scanner.add(edit self, found: WalkEntry, path: Str, metadata: Metadata) {
     :socket | :char_device | :block_device | :unknown => :special
   }
 
-  if has_other_names { @linked[identity] = @tree.entries.size }
-  @tree.entries.push(entry_of(path, kind, metadata))
+  entry = entry_of(path, kind, metadata)
+  var index = @tree.entries.size
+  if earlier is some(link) and are_alike(@tree.entries[link.index], entry) {
+    index = link.index
+    @add_name(index, path, metadata)
+  } else {
+    @tree.entries.push(entry)
+    @sightings.add(path, metadata)
+  }
+
+  if has_other_names {
+    @linked[identity] = Linked { index, changed: metadata.changed, seen }
+  }
+}
+
+// The two hold the same, and were written at the same time.
+fn are_alike(one: Entry, other: Entry) -> Bool {
+  one.modified == other.modified
+    and if one.kind is :file(_) {
+      one.checksum() == other.checksum()
+    } else {
+      one.kind == other.kind
+    }
+}
+
+// Adds another name of the entry with this index.
+fn Scanner.add_name(edit self, index: Size, path: Str, metadata: Metadata) {
+  first = @tree.entries[index]
+
+  // Any of its names may be the one that was recorded. Its own record counts before another's.
+  if first.checksum() is some(holds)
+      and @known.suspicion(path, metadata, holds) is some(suspicion)
+      and (not @suspects.has(first.path) or suspicion.was.inode == metadata.inode) {
+    @suspects[first.path] = suspicion
+  }
+
+  @tree.entries.push(Entry { ..first, path, hard_link_to: first.path })
   @sightings.add(path, metadata)
 }
 

@@ -5,7 +5,7 @@
 import file_details
 import file_trees { WalkEntry }
 import io
-import system { FileTime }
+import system { FileKind, FileTime }
 import unix { FileInfo, Metadata }
 import ./known { is_coarse }
 import ./trees { Tree, folder_of }
@@ -34,7 +34,10 @@ fn Sighting.is_of_same_thing(self, other: Sighting) -> Bool {
 data Displacer { identity: Identity, modified: FileTime, created: FileTime? }
 
 // How far Linux's times for files may lag behind the clock.
-const kernel_tick = 10ms
+pub const kernel_tick = 10ms
+
+// The coarsest clock that a file system has, which is FAT's.
+pub const clock_tick = 2s
 
 pub type Sightings {
   began: Moment,
@@ -84,16 +87,18 @@ pub fn time_of_creation(file: io.File) -> FileTime? {
 }
 
 pub fn Sightings.has_folder_left(self, top: io.Folder, path: Str) -> Bool {
-  @folders.get(path) is some(sighting) and has_left(top, path, sighting.identity)
+  @folders.get(path) is some(sighting) and has_left(top, path, sighting.identity, :folder)
 }
 
 // Returns whether the path is known to lead to something else now, or to nothing.
-pub fn has_left(top: io.Folder, path: Str, identity: Identity) -> Bool {
+pub fn has_left(top: io.Folder, path: Str, identity: Identity, kind: FileKind) -> Bool {
   now = file_details.metadata_in(top, path) catch e {
     return e.reason is :missing | :not_folder | :link
   }
 
-  now is not some(metadata) or (metadata.device, metadata.inode) != identity
+  now is not some(metadata)
+    or (metadata.device, metadata.inode) != identity
+    or metadata.kind != kind
 }
 
 // Returns whether each folder is still as the latest walk found it.

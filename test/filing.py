@@ -102,6 +102,40 @@ assert code == 1 and "damaged: a/archive/fuel\n" in output, output
 run("rebuild", "spare", "a", "--into", "mended", "--only", "archive/fuel")
 assert open("mended/archive/fuel", "rb").read() == sound
 
+os.utime("a/archive/fuel")
+
+
+def reuse_an_inode_and_append():
+    inode = os.stat("a/archive/old").st_ino
+    os.remove("a/archive/old")
+    os.remove("a/archive/old2")
+
+    # On ext4, a new file in the same folder soon gets the inode.
+    for number in range(1000):
+        draft = f"a/archive/draft{number}"
+        write(draft)
+        if os.stat(draft).st_ino == inode:
+            break
+    os.rename(draft, "a/work/food")
+    for other in glob.glob("a/archive/draft*"):
+        os.remove(other)
+    os.link("a/work/food", "a/work/food2")
+    with open("a/archive/log", "ab") as file:
+        file.write(b"one more line")
+
+
+# A new file with two names isn't a removed one, but a log that grows is still one file.
+for name, twin in [("old", "archive/old2"), ("log", "work/log")]:
+    write(f"a/archive/{name}")
+    os.link(f"a/archive/{name}", f"a/{twin}")
+run("update", "spare")
+code, output = update_while(reuse_an_inode_and_append)
+assert code == 0, output
+run("rebuild", "spare", "a", "--into", "linked", "--only", "archive/log", "--only", "work")
+assert open("linked/work/food", "rb").read() == open("a/work/food", "rb").read()
+assert os.path.samefile("linked/work/food", "linked/work/food2")
+assert os.path.samefile("linked/archive/log", "linked/work/log")
+
 # The drive is wiped when over half of it has been scanned.
 before = spare_files()
 code, output = update_while(lambda: [shutil.rmtree(path) for path in glob.glob("a/*")])
