@@ -1,9 +1,12 @@
 # Notes
 
 ## Open questions
-- **Should a file that one resume has left as an edit be left by the next, if it looks torn?** Only the
-  time on the folder's mark says when a rebuild stopped, and a later resume moves that time, as does
-  removing the draft. So a file with mode 600 that was emptied long after the stop is then rebuilt.
+- **Should a file that looks torn be left, if it was written long after the rebuild first stopped?** It is
+  at first. But only the time on the folder's mark says when that was, and a later resume moves that time,
+  as does removing the draft. A file with mode 600 that has been emptied is then rebuilt.
+- **May a resume replace a file that holds just what's recorded?** It does in two cases, which rule 13
+  leaves out: to link a copy that should be a hard link, and after a failed sync, when the file may not
+  be on the disk.
 
 ## Rules that must always hold
 1. After an update that exits with 0, any one drive comes back as it then was, with its names,
@@ -69,8 +72,8 @@
 - A drive that's empty or nearly so when the scan of all the drives ends stops the update, as if it had
   been so from the start. What can't be read by then counts as gone.
 - Otherwise, making, appending to or removing files during an update doesn't stop it. Where the file
-  system doesn't say when a file was made, one that takes another's name only counts as moved if its time is
-  a recorded one. A file that's made during the scan may be recorded by that update, or wait for
+  system doesn't say when a file was made, one that takes another's name only counts as moved if its
+  time is a recorded one. A file that's made during the scan may be recorded by that update, or wait for
   the next.
 - A new file that gets a removed file's inode during a scan is recorded with its own contents. Where the
   file system doesn't say when a file was made, the names of one that's edited during the scan may be
