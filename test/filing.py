@@ -8,19 +8,7 @@ import signal
 import subprocess
 import time
 
-PROGRAM = os.environ["PROGRAM"]
-
-
-def run(*arguments):
-    done = subprocess.run([PROGRAM, *arguments], capture_output=True, text=True)
-    assert done.returncode == 0, done
-    return done.stdout
-
-
-def write(path):
-    os.makedirs(os.path.dirname(path), exist_ok=True)
-    with open(path, "wb") as file:
-        file.write(os.urandom(1000))
+from common import PROGRAM, run, write_noise
 
 
 def has_open(process, path):
@@ -56,10 +44,10 @@ def spare_files():
 
 
 for number in range(400):
-    write(f"a/archive/{number}")
+    write_noise(f"a/archive/{number}")
 for number in range(300):
-    write(f"a/work/pumps/{number}")
-write("a/work/stores")
+    write_noise(f"a/work/pumps/{number}")
+write_noise("a/work/stores")
 os.mkdir("a/incoming")
 run("init", "spare", "--block-kib", "4")
 run("add", "spare", "a", "a")
@@ -72,12 +60,12 @@ os.rename("a", "away")
 run("rebuild", "spare", "a", "--into", "new", "--only", "archive")
 subprocess.run(["diff", "-r", "new/archive", "away/archive"], check=True)
 os.rename("away", "a")
-assert run("update", "spare").endswith("\n0 blocks of parity written\n")
+assert run("update", "spare").stdout.endswith("\n0 blocks of parity written\n")
 
 
 def save_as_an_editor_does():
     for number in range(100):
-        write("a/archive/draft")
+        write_noise("a/archive/draft")
         os.rename("a/archive/draft", f"a/archive/{number}")
 
 
@@ -92,10 +80,10 @@ assert code == 2 and "drive a changed" in output and spare_files() == before, ou
 run("update", "spare")
 
 # A file decays, and is moved before the update gets to name it.
-write("a/work/fuel")
+write_noise("a/work/fuel")
 run("update", "spare")
 sound, was = open("a/work/fuel", "rb").read(), os.stat("a/work/fuel")
-write("a/work/fuel")
+write_noise("a/work/fuel")
 os.utime("a/work/fuel", ns=(was.st_atime_ns, was.st_mtime_ns))
 code, output = update_while(lambda: os.rename("a/work/fuel", "a/archive/fuel"))
 assert code == 1 and "damaged: a/archive/fuel\n" in output, output
@@ -113,7 +101,7 @@ def reuse_an_inode_and_append():
     # On ext4, a new file in the same folder soon gets the inode.
     for number in range(1000):
         draft = f"a/archive/draft{number}"
-        write(draft)
+        write_noise(draft)
         if os.stat(draft).st_ino == inode:
             break
     os.rename(draft, "a/work/food")
@@ -126,7 +114,7 @@ def reuse_an_inode_and_append():
 
 # A new file with two names isn't a removed one, but a log that grows is still one file.
 for name, twin in [("old", "archive/old2"), ("log", "work/log")]:
-    write(f"a/archive/{name}")
+    write_noise(f"a/archive/{name}")
     os.link(f"a/archive/{name}", f"a/{twin}")
 run("update", "spare")
 code, output = update_while(reuse_an_inode_and_append)

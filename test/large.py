@@ -3,36 +3,23 @@
 import os
 import subprocess
 
-MIB = 1 << 20
-
-
-def run(*arguments):
-    done = subprocess.run([os.environ["PROGRAM"], *arguments], capture_output=True, text=True)
-    assert done.returncode == 0, done
-    return done.stdout
-
-
-def write(path, size):
-    os.makedirs(os.path.dirname(path), exist_ok=True)
-    with open(path, "wb") as file:
-        file.write(os.urandom(size))
-
+from common import MIB, run, write_noise
 
 run("init", "spare", "--block-kib", "16")
 for drive, mib in zip("abcde", [96, 64, 32, 8, 1]):
-    write(f"{drive}/manual.pdf", mib * MIB + 1)
+    write_noise(f"{drive}/manual.pdf", mib * MIB + 1)
     for number in range(2000):
-        write(f"{drive}/records/{number % 20}/{number}.txt", 100 + number)
+        write_noise(f"{drive}/records/{number % 20}/{number}.txt", 100 + number)
     run("add", "spare", drive, drive)
 
 blocks = 96 * 64 + 1 + 2000
-assert run("update", "spare").endswith(f"{blocks:,} blocks of parity written\n")
+assert run("update", "spare").stdout.endswith(f"{blocks:,} blocks of parity written\n")
 
 os.rename("a/records", "a/archive")
-assert run("update", "spare").endswith("\n0 blocks of parity written\n")
+assert run("update", "spare").stdout.endswith("\n0 blocks of parity written\n")
 
 # However much changes, the parity outgrows the fullest drive by at most a batch.
-write("b/manual.pdf", 80 * MIB)
+write_noise("b/manual.pdf", 80 * MIB)
 run("update", "spare", "--batch", "500")
 assert os.path.getsize("spare/parity") <= (blocks + 500) * 16 * 1024
 

@@ -5,11 +5,7 @@ import shutil
 import subprocess
 import time
 
-
-def run(*arguments, code=0):
-    done = subprocess.run([os.environ["PROGRAM"], *arguments], capture_output=True, text=True)
-    assert done.returncode == code, done
-    return done
+from common import PROGRAM, run, write_noise
 
 
 def files(top):
@@ -28,7 +24,7 @@ def details(top):
 
 def kill_at(path, *options):
     """Returns whether it was in time, which it may not be on a busy machine."""
-    command = [os.environ["PROGRAM"], "rebuild", "spare", "a", "--into", "a", *options]
+    command = [PROGRAM, "rebuild", "spare", "a", "--into", "a", *options]
     with subprocess.Popen(command, stdout=subprocess.DEVNULL) as child:
         while child.poll() is None and not os.path.exists(path):
             time.sleep(0.001)
@@ -48,9 +44,7 @@ def kill_twice():
 run("init", "spare", "--block-kib", "16")
 for drive in "ab":
     for number in range(2000):
-        os.makedirs(f"{drive}/{number % 20:02}", exist_ok=True)
-        with open(f"{drive}/{number % 20:02}/{number}.txt", "wb") as file:
-            file.write(os.urandom(20 * number))
+        write_noise(f"{drive}/{number % 20:02}/{number}.txt", 20 * number)
     run("add", "spare", drive, drive)
 run("update", "spare")
 os.rename("a", "away")

@@ -5,26 +5,13 @@ import shutil
 import subprocess
 import time
 
-MIB = 1 << 20
-
-
-def run(*arguments, code=0):
-    done = subprocess.run([os.environ["PROGRAM"], *arguments], capture_output=True, text=True)
-    assert done.returncode == code, done
-    return done
-
-
-def write(path, size):
-    os.makedirs(os.path.dirname(path), exist_ok=True)
-    with open(path, "wb") as file:
-        file.write(os.urandom(size))
-
+from common import MIB, PROGRAM, run, write_noise
 
 run("init", "spare", "--block-kib", "16")
 for drive, mib in zip("abcd", [16, 64, 32, 1]):
-    write(f"{drive}/manuals/generator.pdf", mib * MIB + 1)
+    write_noise(f"{drive}/manuals/generator.pdf", mib * MIB + 1)
     for number in range(2000):
-        write(f"{drive}/records/{number % 20}/{number}.txt", 100 + number)
+        write_noise(f"{drive}/records/{number % 20}/{number}.txt", 100 + number)
     run("add", "spare", drive, drive)
 run("update", "spare")
 os.rename("b", "away")
@@ -41,7 +28,7 @@ def clear():
 
 def kill_in_second_folder():
     """Returns whether it was in time, which it may not be on a busy machine."""
-    command = [os.environ["PROGRAM"], *spread]
+    command = [PROGRAM, *spread]
     with subprocess.Popen(command, stdout=subprocess.PIPE, text=True) as child:
         while child.poll() is None and not os.path.exists("d/new/from-b/manuals"):
             time.sleep(0.001)

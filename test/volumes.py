@@ -5,29 +5,23 @@ import os
 import shutil
 import subprocess
 
-
-def run(*arguments):
-    done = subprocess.run([os.environ["PROGRAM"], *arguments], capture_output=True, text=True)
-    assert done.returncode == 0, done
-    return done.stdout
+from common import run, write
 
 
-def write(path, contents):
-    os.makedirs(os.path.dirname(path), exist_ok=True)
-    with open(path, "wb") as file:
-        file.write(contents)
+def write_dated(path, contents):
+    write(path, contents)
     os.utime(path, (1_775_044_800, 1_775_044_800))
 
 
 def copy_volume(folder):
     for page in range(200):
-        write(f"{folder}/p{page:03}.tif", os.urandom(60_000))
+        write_dated(f"{folder}/p{page:03}.tif", os.urandom(60_000))
 
 
-write("a/keep", b"keep\n")
-write("a/jan.txt", b"jan: diesel 86 drums\n")
-write("b/pump", b"pump manual\n")
-write("b/gen", b"gen manual\n")
+write_dated("a/keep", b"keep\n")
+write_dated("a/jan.txt", b"jan: diesel 86 drums\n")
+write_dated("b/pump", b"pump manual\n")
+write_dated("b/gen", b"gen manual\n")
 run("init", "spare")
 for drive in "ab":
     run("add", "spare", drive, drive)
@@ -37,7 +31,7 @@ copy_volume("a/vol1")
 run("update", "spare")
 shutil.rmtree("a/vol1")
 copy_volume("a/vol2")
-assert run("update", "spare", "--allow-empty", "a") == (
+assert run("update", "spare", "--allow-empty", "a").stdout == (
     "a: 201 added, 0 changed, 0 moved, 201 removed\n"
     "b: 0 added, 0 changed, 0 moved, 0 removed\n"
     "200 blocks of parity written\n"
