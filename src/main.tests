@@ -1,5 +1,4 @@
 // These tests run the real main on a simulated machine.
-import crc
 import file_details
 import io
 import random
@@ -8,7 +7,7 @@ import server/scenarios {
   read_file_bytes, run_command, write_file,
 }
 import sim
-import system { FileTime }
+import system { FileKind, FileTime }
 import tasks
 import unix { Metadata }
 import ./catalog { Catalog }
@@ -254,29 +253,42 @@ test "a stray file doesn't hide the loss of a drive of links and empty files" wi
   })
 }
 
-// Describes everything in a folder that a rebuild has to bring back.
-fn listing(top: Str) -> List<Text> {
+// All that a rebuild has to bring back of one name.
+data Item {
+  path: Text,        // within the folder that's listed
+  first_name: Text,  // the first path with the same inode
+  kind: FileKind,
+  mode: Int,
+  user: Int,
+  group: Int,
+  modified: FileTime,
+  contents: List<u8>,  // a link's are its target
+}
+
+fn items_with_inodes(top: Str) -> List<(Item, Int)> {
   main_host().run_function(() => {
     folder = io.Folder.open_to_read(".").subfolder(top)
-    var lines = List<Text>(), first_names = Map<Int, Text>()
+    var items = List<(Item, Int)>(), first_names = Map<Int, Text>()
     for entry in folder.walk("", _ => true) {
-      details = file_details.metadata_in(folder, entry.name) else panic("it was just listed")
-      contents: List<u8> = match details.kind {
-        :file => folder.read(entry.name)
-        :link => file_details.link_target_in(folder, entry.name)
+      path = entry.name
+      details = file_details.metadata_in(folder, path) else panic("it was just listed")
+      Metadata { kind, mode, user, group, modified, inode, .. } = details
+      contents: List<u8> = match kind {
+        :file => folder.read(path)
+        :link => file_details.link_target_in(folder, path)
         else => []
       }
 
-      first_name = first_names.get_or_insert(details.inode, entry.name)
-      lines.push(
-        "{entry.name} = {first_name} {details.kind} {details.mode} {details.user}:{details.group} "
-          + "{details.modified} {crc.crc32(0, contents)}"
-      )
+      first_name = first_names.get_or_insert(inode, path)
+      items.push((Item { path, first_name, kind, mode, user, group, modified, contents }, inode))
     }
 
-    lines
+    items
   })
 }
+
+// Lists everything in a folder, at any depth.
+fn listing(top: Str) -> List<Item> { items_with_inodes(top).map(found => copy found.0) }
 
 fn names_in(folder: Str) -> List<Text> {
   main_host().run_function(() => io.list_names("./{folder}"))
@@ -764,19 +776,16 @@ data FileCopy { path: Text, inode: Int, contents: List<u8> }
 
 fn files_on(drive: TestDrive) -> List<FileCopy> { files_in(drive.name) }
 
+// Their paths begin with `top`.
 fn files_in(top: Str) -> List<FileCopy> {
-  main_host().run_function(() => {
-    folder = io.Folder.open_to_read(".").subfolder(top)
-    var files = List<FileCopy>()
-    for entry in folder.walk("", _ => true) {
-      details = file_details.metadata_in(folder, entry.name) else panic("it was just listed")
-      if details.kind is not :file { continue }
-      contents = folder.read(entry.name)
-      files.push(FileCopy { path: "{top}/{entry.name}", inode: details.inode, contents })
+  var files = List<FileCopy>()
+  for (item, inode) in take items_with_inodes(top) {
+    if item.kind is :file {
+      files.push(FileCopy { path: "{top}/{item.path}", inode, contents: item.contents })
     }
+  }
 
-    files
-  })
+  files
 }
 
 // It has at most been renamed and appended to, or there's a copy of it on one of the drives.
@@ -805,11 +814,10 @@ fn expect_rebuild_after(changes: [Step], lost: TestDrive) {
   spare = spare_files()
   result = run_command("rebuild spare {lost.name} --into {lost.name}")
 
-  var rebuilt = List<Text>(), lines = result.stdout.lines()
-  for entry in recorded {
-    path = entry.cut(' ').0
-    at = lines.find_where(line => line.starts_with("lost: {lost.name}/{path}: ")) else {
-      rebuilt.push(entry)
+  var rebuilt = List<Item>(), lines = result.stdout.lines()
+  for item in recorded {
+    at = lines.find_where(line => line.starts_with("lost: {lost.name}/{item.path}: ")) else {
+      rebuilt.push(item)
       continue
     }
 
@@ -1925,13 +1933,13 @@ fn Filing.carry_out(self) {
 
 // Counts the things in a folder by kind, mode and contents, wherever they are. It leaves out the
 // log that a rotation starts, and counts the damaged file as its sound version if asked.
-fn things_in(top: Str, mends: Bool = false) -> Map<Text, Int> {
-  var things = Map<Text, Int>()
-  for line in listing(top) {
-    [_, _, _, kind, mode, _, _, sum] = line.words().list() else panic("no name has a space")
-    is_mended = mends and sum == "{crc.crc32(0, january_decayed)}"
-    if kind.contains("file") and sum == "0" { continue }
-    things.increment("{kind} {mode} {if is_mended { "{crc.crc32(0, january)}" } else { sum }}")
+fn things_in(top: Str, mends: Bool = false) -> Map<(FileKind, Int, List<u8>), Int> {
+  var things = Map<(FileKind, Int, List<u8>), Int>()
+  for item in listing(top) {
+    if item.kind is :file and item.contents.is_empty() { continue }
+    is_mended = mends and item.contents == january_decayed.bytes
+    contents = if is_mended { copy january.bytes } else { copy item.contents }
+    things.increment((item.kind, item.mode, contents))
   }
 
   things
@@ -2130,9 +2138,7 @@ const three_way_plan = """
 
   """
 
-fn only(lines: [Text], paths: [Text]) -> List<Text> {
-  lines.filter(line => paths.has(line.cut(' ').0))
-}
+fn only(items: [Item], paths: [Text]) -> List<Item> { items.filter(item => paths.has(item.path)) }
 
 fn details_of(path: Path) -> (Int, Int, Int, FileTime) {
   found = main_host().run_function(() => file_details.metadata(path, false)) else panic("missing")
@@ -2256,7 +2262,7 @@ test "a spread names what it can't rebuild, and rebuilds the rest" with scenario
         + "lost: a/index: it needs b/maps, which is changed, gone or unreadable\n7 rebuilt, 1 lost\n",
     }
 
-    expect listing("b/two").map(line => copy line.cut(' ').0) == ["manuals", "manuals/gen"]
+    expect names_in_tree("b/two") == ["manuals", "manuals/gen"]
   })
 }
 
@@ -2278,7 +2284,7 @@ test "with no rooms given, folders share 95% of their file system's free space" 
 const across_two = "spread spare a --into b/from-a --room 8K --into c/from-a --room 12K"
 
 // Runs a scene in which drive a is lost. Spread across two, its manuals go to c and the rest to b.
-fn with_lost_drive(scene: fn(List<Text>)) {
+fn with_lost_drive(scene: fn(List<Item>)) {
   with_archive(() => {
     put("a/index", noise(4, 5000))
     _ = ok("update spare")
@@ -2601,9 +2607,8 @@ test "whatever cuts a retirement short, each drive's files come back, even the r
     } else {
       // An update goes on past a block that it can't read, and names what that leaves unprotected.
       back = listing(lost.name)
-      for entry in recorded {
-        expect back.has(entry)
-          or result.stdout.contains("unprotected: {lost.name}/{entry.cut(' ').0}\n")
+      for item in recorded {
+        expect back.has(item) or result.stdout.contains("unprotected: {lost.name}/{item.path}\n")
       }
 
       if lost is :a {
@@ -2685,7 +2690,7 @@ test "two rebuilds in one folder act as if one ran after the other" with scenari
 }
 
 // Runs a scene in which drive a has an index and two manuals, and passes it that drive's listing.
-fn with_two_manuals(scene: fn(List<Text>)) {
+fn with_two_manuals(scene: fn(List<Item>)) {
   with_station(["b"], () => {
     put("a/index", "index\n")
     for name in ["gen", "pump"] { put("a/manuals/{name}", "{name} manual\n") }
@@ -2837,7 +2842,7 @@ test "in a new or empty folder, it only stays unfinished in the lost drive's pla
   })
 }
 
-fn names_in_tree(top: Str) -> List<Text> { listing(top).map(line => copy line.cut(' ').0) }
+fn names_in_tree(top: Str) -> List<Text> { listing(top).map(item => copy item.path) }
 
 test "a folder stays unfinished there, though most of the drive is back" with scenarios {
   with_two_manuals(recorded => {
@@ -2854,7 +2859,7 @@ test "a folder stays unfinished there, though most of the drive is back" with sc
 }
 
 // Runs a scene in which drive a's index is also named manuals/index, and the drive is lost.
-fn with_linked_index(scene: fn(List<Text>)) {
+fn with_linked_index(scene: fn(List<Item>)) {
   with_two_manuals(_ => {
     on_disk(() => file_details.make_hard_link("a/index", "a/manuals/index"))
     _ = ok("update spare")
@@ -2997,11 +3002,12 @@ test "nor one that was emptied over a minute after the kill" with scenarios {
 }
 
 // Leaves out a symbolic link's own time, since a link can't be opened to sync that.
-fn lasting(lines: [Text]) -> List<Text> {
-  lines.map(line => {
-    var words = line.words().list()
-    if words[3] == "link" { words[6] = "" }
-    words.join(" ")
+fn lasting(items: [Item]) -> List<Item> {
+  items.map(item => {
+    Item {
+      ..item,
+      modified: if item.kind is :link { FileTime.from_seconds(0) } else { item.modified },
+    }
   })
 }
 
@@ -3130,7 +3136,7 @@ test "one drive's rebuild isn't finished as another's" with scenarios {
     // A copy of another drive's file doesn't make it that drive's.
     put("a/maps", "maps\n")
     expect ok("rebuild spare a --into a --resume") == "2 already there\n4 rebuilt, 0 lost\n"
-    expect listing("a").filter(line => not line.starts_with("maps")) == recorded
+    expect listing("a").filter(item => item.path != "maps") == recorded
   })
 }
 
@@ -3258,7 +3264,7 @@ test "my own version of a file is left in a folder off the drives, until I renam
 
     move("out/index", "out/mine")
     expect ok("rebuild spare a --into out --resume") == "2 already there\n4 rebuilt, 0 lost\n"
-    expect listing("out").filter(line => not line.starts_with("mine")) == recorded
+    expect listing("out").filter(item => item.path != "mine") == recorded
     expect read_file_bytes("out/mine") == "my index\n".bytes
   })
 }
@@ -3577,11 +3583,8 @@ fn Thing.make(self, contents: Str, path: Str, twin: Str, later: Int = 0) {
 }
 
 // Gives each name with its kind and contents.
-fn holdings(top: Str) -> List<(Text, Text, Text)> {
-  listing(top).map(line => {
-    [name, _, _, kind, _, _, _, sum] = line.words().list() else panic("no name has a space")
-    (copy name, copy kind, copy sum)
-  })
+fn holdings(top: Str) -> List<(Text, FileKind, List<u8>)> {
+  listing(top).map(item => (copy item.path, item.kind, copy item.contents))
 }
 
 // Runs a scene in which drive a has this thing, with a name in each of two folders.
@@ -3636,6 +3639,6 @@ test "names of one file stay linked, whenever it gets another name or owner" wit
     wipe("a")
     _ = ok("rebuild spare a --into new")
     names = only(listing("new"), ["early/old", "late/old", "late/twin"])
-    expect names.size >= 2 and names.all(line => line.contains(" = early/old "))
+    expect names.size >= 2 and names.all(item => item.first_name == "early/old")
   })
 }
