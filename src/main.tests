@@ -181,6 +181,16 @@ fn spare_files() -> List<List<u8>?> {
   ["catalog", "catalog.copy", "parity"].map(name => read_file_bytes("spare/{name}"))
 }
 
+fn saved_catalog() -> Catalog {
+  Catalog.decode(read_file_bytes("spare/catalog") else []) else panic("no catalog")
+}
+
+fn copy_spare(to: Str) {
+  for name in names_in("spare") {
+    write_file("{to}/{name}", read_file_bytes("spare/{name}") else panic("it was just listed"))
+  }
+}
+
 // Removes everything from a drive, as if it weren't mounted.
 fn wipe(drive: Str) {
   as_root(
@@ -338,7 +348,7 @@ test "a file whose parity can't be used is named, and the others are rebuilt" wi
 
 test "a file that doesn't match its checksum is refused, even if its blocks do" with scenarios {
   with_archive(() => {
-    var catalog = Catalog.decode(read_file_bytes("spare/catalog") else []) else panic("no catalog")
+    var catalog = saved_catalog()
     if edit catalog.drives[2].tree.entries[1].kind is :file(file) { file.contents.checksum[0] ^= 1 }
     write_file("spare/catalog", catalog.encode())
 
@@ -413,9 +423,7 @@ test "a rebuilt drive takes over with no change to the parity" with scenarios {
 test "a rebuild that was cut short isn't taken for the drive" with scenarios {
   with_archive(() => {
     wipe("b")
-    main_host().edit_disk(disk => { disk.free_bytes = 4500 })
-    expect run_command("rebuild spare b --into b").exit_code == 2
-    main_host().edit_disk(disk => { disk.free_bytes = 1 << 30 })
+    expect run_with_room("rebuild spare b --into b", 4500).exit_code == 2
 
     expect run_command("update spare")
       == refusal("drive b holds an unfinished rebuild, so nothing was updated")
@@ -1329,10 +1337,7 @@ test "a damaged file stays rebuildable through an update, though a log on anothe
 
 // Runs an update in batches of one block, until the spare fails after this many syncs.
 fn cut_update_short(syncs: Int) {
-  main_host().edit_disk(disk => { disk.syncs_before_failure = syncs })
-  _ = run_command("update spare --batch 1 --allow-empty b --allow-empty c")
-  main_host().edit_disk(disk => { disk.syncs_before_failure = none })
-  power_loss()
+  run_until_sync_fails("update spare --batch 1 --allow-empty b --allow-empty c", syncs)
 }
 
 test "an update that's cut short costs no file, though logs on the other drives grew"
@@ -1376,7 +1381,7 @@ type Syncs = Int where 0 <= it < 30
 
 // Damages each stripe's parity where drive a's block doesn't need it, if there's such a place.
 fn decay_parity_past_drive_a() {
-  catalog = Catalog.decode(read_file_bytes("spare/catalog") else []) else panic("no catalog")
+  catalog = saved_catalog()
   for slot in 0..catalog.stripes.size {
     stripe = catalog.stripes[slot] else continue
     size = stripe.members.first_where(member => member.drive == 0)?.block.size else 0
@@ -1398,10 +1403,7 @@ fn expect_update_to_cost_nothing(changes: [Step], hindrance: Hindrance) {
   }
 
   if hindrance is :damaged_files_and_parity { decay_parity_past_drive_a() }
-  for name in names_in("spare") {
-    write_file("earlier/{name}", read_file_bytes("spare/{name}") else panic("it was just listed"))
-  }
-
+  copy_spare(to: "earlier")
   if hindrance is :cut_short(syncs) {
     cut_update_short(syncs)
   } else {
@@ -1538,12 +1540,20 @@ test "nor does one after parity was kept, whatever came next" with scenarios {
   ])
 }
 
-// Runs a rebuild on a disk with this much room.
-fn rebuild_with_room(arguments: Str, free_bytes: Int) -> CommandResult {
+// Runs a command on disks with this much room.
+fn run_with_room(arguments: Str, free_bytes: Int) -> CommandResult {
   main_host().edit_disk(disk => { disk.free_bytes = free_bytes })
-  result = run_command("rebuild {arguments}")
+  result = run_command(arguments)
   main_host().edit_disk(disk => { disk.free_bytes = 1 << 30 })
   result
+}
+
+// Runs a command on disks that fail after this many syncs, and then cuts the power.
+fn run_until_sync_fails(arguments: Str, syncs: Int) {
+  main_host().edit_disk(disk => { disk.syncs_before_failure = syncs })
+  _ = run_command(arguments)
+  main_host().edit_disk(disk => { disk.syncs_before_failure = none })
+  power_loss()
 }
 
 test "a rebuild that was cut short in a folder on the new drive stops the update" with scenarios {
@@ -1551,7 +1561,7 @@ test "a rebuild that was cut short in a folder on the new drive stops the update
     put("b/index", "it comes first")
     _ = ok("update spare")
     wipe("b")
-    expect rebuild_with_room("spare b --into b/rescued", 4500).exit_code == 2
+    expect run_with_room("rebuild spare b --into b/rescued", 4500).exit_code == 2
     expect run_command("update spare")
       == refusal("drive b holds an unfinished rebuild in rescued, so nothing was updated")
   })
@@ -1616,7 +1626,7 @@ test "no rebuild in a lost drive's place lets an update forget a file that it le
     if each(false, true) { decay("a/manuals/pump", 4100) }
     into: Str = each("b", "b/rescued", "b/some/way/down")
     only: Str = each("", " --only index", " --only notes --only log --only index")
-    _ = rebuild_with_room("spare b --into {into}{only}", each(0, 4500, 1 << 30))
+    _ = run_with_room("rebuild spare b --into {into}{only}", each(0, 4500, 1 << 30))
 
     rebuilt = files_on(:b).map(file => copy file.contents)
     is_whole = files.all(file => rebuilt.has(file.contents))
@@ -1963,10 +1973,7 @@ fn expect_nothing_forgotten(result: CommandResult, spare_before: [List<u8>?]) {
   }
 
   expect_no_other_problem(result)
-  for name in names_in("spare") {
-    write_file("later/{name}", read_file_bytes("spare/{name}") else panic("it was just listed"))
-  }
-
+  copy_spare(to: "later")
   later = run_command("update later")
   expect_no_other_problem(later)
   expect later.stdout.ends_with("\n0 blocks of parity written\n")
@@ -2273,10 +2280,9 @@ test "with no rooms given, folders share 95% of their file system's free space" 
 
     // 95% of this is just over 8 KiB, and a byte less isn't enough.
     command = "spread spare a --into b/one --into b/new/two --into c --plan"
-    main_host().edit_disk(disk => { disk.free_bytes = 8624 })
-    expect ok(command) == "a/i -> b/one (4 KiB)\na/j -> b/one (4 KiB)\na/k -> c (4 KiB)\n"
-    main_host().edit_disk(disk => { disk.free_bytes = 8623 })
-    expect run_command(command).stdout
+    expect run_with_room(command, 8624)
+      == CommandResult { stdout: "a/i -> b/one (4 KiB)\na/j -> b/one (4 KiB)\na/k -> c (4 KiB)\n" }
+    expect run_with_room(command, 8623).stdout
       == "a/i -> b/one (4 KiB)\na/j -> c (4 KiB)\nno room: a/k (4 KiB)\n"
   })
 }
@@ -2317,9 +2323,7 @@ test "whatever cuts a spread short, no folder of it passes for a whole one" with
 test "an update refuses the drive with a spread's first folder, if its second wasn't written"
     with scenarios {
   with_lost_drive(_ => {
-    main_host().edit_disk(disk => { disk.free_bytes = 10_000 })
-    expect run_command(across_two).exit_code == 2
-    main_host().edit_disk(disk => { disk.free_bytes = 1 << 30 })
+    expect run_with_room(across_two, 10_000).exit_code == 2
 
     expect read_file_bytes("b/from-a/index") == noise(4, 5000)
     expect run_command("update spare --allow-empty a")
@@ -2341,7 +2345,7 @@ test "no update can run during a spread" with scenarios {
 test "a stripe's block from a retired drive is taken from a copy, even one that grew"
     with scenarios {
   with_archive(() => {
-    var catalog = Catalog.decode(read_file_bytes("spare/catalog") else []) else panic("no catalog")
+    var catalog = saved_catalog()
     catalog.set_aside(0)
     write_file("spare/catalog", Catalog { ..catalog, retiring: none }.encode())
     before = listing("b")
@@ -2624,10 +2628,7 @@ test "a retirement that's cut short is finished by another, or undone by a plain
   with_archive(() => {
     _ = ok("spread spare a --into b/from-a")
     syncs = each(0..40)
-    main_host().edit_disk(disk => { disk.syncs_before_failure = syncs })
-    _ = run_command("update spare --retire a --batch 1")
-    main_host().edit_disk(disk => { disk.syncs_before_failure = none })
-    power_loss()
+    run_until_sync_fails("update spare --retire a --batch 1", syncs)
 
     is_known = run_command("relocate spare a a").exit_code == 0
     if syncs == 39 { expect not is_known }
