@@ -552,7 +552,8 @@ test "update --repair keeps damaged parity that can still give back a damaged fi
   })
 }
 
-test "but it doesn't keep parity that's of no use to the file" with scenarios {
+test "update --repair doesn't keep damaged parity that's of no use to the damaged file"
+    with scenarios {
   with_archive(() => {
     decay("b/notes", 0)
     decay("spare/parity", 2 * 4096 + 3)
@@ -878,7 +879,8 @@ fn each_two_changes() -> List<Step> {
   [changes[each(0..changes.size)], changes[each(0..changes.size)]]
 }
 
-test "so does one that fails after any two changes to one file on another" with scenarios {
+test "a drive comes back, but for what's named, after any two changes to one file on another"
+    with scenarios {
   set_time_limit(120s)
   with_station(() => {
     furnish()
@@ -926,7 +928,7 @@ test "an update doesn't build on space that the parity gained before a failed sy
 }
 
 // This leaves out errors, since an update goes on past a block that it can't read, and names the
-// file. The test above has them.
+// file. The simulations of an update that's cut short have them.
 test "a crash leaves an update of one batch either done or undone" with scenarios {
   set_time_limit(120s)
   with_archive(() => {
@@ -1289,7 +1291,8 @@ test "among files of one size and time, each comes back with its own contents" (
   expect_right_contents(mishaps)
 }
 
-test "histories that are too long to be drawn often" with scenarios {
+test "files of one size and time keep their own contents, in histories that are seldom drawn"
+    with scenarios {
   one = Page { shelf: :left, name: :one }
   two = Page { shelf: :left, name: :two }
   free = Page { shelf: :left, name: :three }
@@ -1429,7 +1432,8 @@ test "an update that can't finish its work costs no file that could be rebuilt b
   })
 }
 
-test "nor does one after any two changes to one file on another drive" with scenarios {
+test "an update that can't finish costs no file, after any two changes to one on another drive"
+    with scenarios {
   set_time_limit(120s)
   with_station(() => {
     // These come first on their drive, and are shorter than the blocks in their stripes.
@@ -1527,7 +1531,8 @@ test "no update exits with 0 while parity has damage that one has met" (steps: L
   expect_known_damage_to_be_mended(steps + [:restore_file, :update])
 }
 
-test "nor does one after parity was kept, whatever came next" with scenarios {
+test "whatever follows the keeping of damaged parity, no update exits with 0 until it's mended"
+    with scenarios {
   harm: Repair = each(:spoil_parity, :cut_parity)
   expect_known_damage_to_be_mended([
     :spoil_file,
@@ -1567,7 +1572,7 @@ test "a rebuild that was cut short in a folder on the new drive stops the update
   })
 }
 
-test "so does one file that's been rebuilt in the lost drive's place" with scenarios {
+test "one file that's been rebuilt in the lost drive's place stops the update" with scenarios {
   with_archive(() => {
     wipe("b")
     expect run_command("rebuild spare b --into b --only notes")
@@ -1579,7 +1584,8 @@ test "so does one file that's been rebuilt in the lost drive's place" with scena
   })
 }
 
-test "so does a second such rebuild, once the first has been removed" with scenarios {
+test "a second partial rebuild in the drive's place stops the update, once the first is removed"
+    with scenarios {
   with_archive(() => {
     wipe("b")
     for folder in ["first", "second"] {
@@ -1592,7 +1598,8 @@ test "so does a second such rebuild, once the first has been removed" with scena
   })
 }
 
-test "but not one that's been rebuilt on a drive that's still there" with scenarios {
+test "a file that's been rebuilt on a drive that's still there doesn't stop the update"
+    with scenarios {
   with_archive(() => {
     _ = ok("rebuild spare b --into b/rescued --only notes")
     _ = ok("update spare")
@@ -2521,7 +2528,8 @@ test "a retiring drive isn't read, even through a link in another drive's place"
   })
 }
 
-test "nor when damaged parity is weighed, which a damaged file may need" with scenarios {
+test "a retiring drive isn't read to weigh damaged parity, which a damaged file may need"
+    with scenarios {
   with_archive(() => {
     _ = ok("spread spare a --into c/from-a")
     decay("b/notes", 0)
@@ -2828,7 +2836,8 @@ test "a resumed rebuild of part of a drive stays unfinished, wherever it is" wit
   })
 }
 
-test "in a new or empty folder, it only stays unfinished in the lost drive's place" with scenarios {
+test "a resume in a new or empty folder only stays unfinished in the lost drive's place"
+    with scenarios {
   with_two_manuals(_ => {
     is_lost = each(false, true)
     if is_lost { wipe("a") }
@@ -2845,7 +2854,8 @@ test "in a new or empty folder, it only stays unfinished in the lost drive's pla
 
 fn names_in_tree(top: Str) -> List<Text> { listing(top).map(item => copy item.path) }
 
-test "a folder stays unfinished there, though most of the drive is back" with scenarios {
+test "a folder in the lost drive's place stays unfinished, though most of the drive is back"
+    with scenarios {
   with_two_manuals(recorded => {
     lose_folder_of_a()
     expect run_command("rebuild spare a --into a --only manuals/gen --only index").exit_code == 0
@@ -2918,7 +2928,8 @@ test "one file isn't kept as two that are recorded apart" with scenarios {
   })
 }
 
-test "nor is it on a disk that ignores case" with scenarios {
+test "on a disk that ignores case, one file isn't kept as two that are recorded apart"
+    with scenarios {
   with_two_manuals(_ => {
     put("a/inDEX", "INDEX\n")
     _ = ok("update spare")
@@ -2974,7 +2985,7 @@ test "what a power cut left of a file is rebuilt, in any folder" with scenarios 
   })
 }
 
-test "but not one that was edited there after a kill, however slightly" with scenarios {
+test "a file that was edited after a kill, however slightly, isn't taken as torn" with scenarios {
   with_archive(() => {
     edited: List<List<u8>> = [
       noise(1, 8999),
@@ -2992,7 +3003,7 @@ test "but not one that was edited there after a kill, however slightly" with sce
   })
 }
 
-test "nor one that was emptied over a minute after the kill" with scenarios {
+test "a file that was emptied over a minute after a kill isn't taken as torn" with scenarios {
   with_archive(() => {
     into: Str = each("a", "out")
     leave_pump_as(into, [], after: 65s)
@@ -3091,7 +3102,8 @@ test "in any folder, what isn't as recorded is left and named" with scenarios {
   })
 }
 
-test "so is a later edit or a folder of other files, and the rest is rebuilt" with scenarios {
+test "a later edit or a folder of other files is left and named, and the rest is rebuilt"
+    with scenarios {
   with_two_manuals(recorded => {
     leave_unfinished("out")
     wait(1h)
@@ -3485,7 +3497,8 @@ test "a drive that's wiped while the scan reads its film stops the update" with 
   })
 }
 
-test "but not if that's allowed, or if it only loses its records" with scenarios {
+test "an update goes on if a wipe during its scan is allowed, or if under half of the files go"
+    with scenarios {
   with_touched_film("a", () => {
     result = if each(true, false) {
       run_disturbed("update spare --allow-empty a", film_blocks, () => wipe("a"))
@@ -3535,7 +3548,8 @@ test "a drive that loses most of its files before the last scan ends stops the u
   })
 }
 
-test "one that only has most of them renamed meanwhile doesn't" with scenarios {
+test "a drive that has most of its files renamed during the scans doesn't stop the update"
+    with scenarios {
   set_time_limit(120s)
   with_touched_film(each("a", "b"), () => {
     (is_by_folder, operation) = (each(true, false), 3 * each(1..=most_operations / 3))

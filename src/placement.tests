@@ -59,7 +59,8 @@ fn is_under(path: Str, folder: Str) -> Bool {
   folder == "" or path == folder or path.starts_with("{folder}/")
 }
 
-// The ticket's rule, step by step.
+// README.md's rule, step by step: the largest piece goes whole to the first folder with room, and a
+// folder that fits nowhere is split.
 fn model_pieces(tree: Tree, rooms: [Int]) -> List<Piece> {
   var left = copy rooms, waiting: List<Text> = [""], pieces = List<Piece>()
   while waiting.find_min_by(path => (-model_kib(tree, path), path[..])) is some(largest) {

@@ -264,7 +264,7 @@ test "a file that an older catalog has as damaged stays so, and is brought up to
   expect file.contents.checksum == sha256.sha256("one")
 }
 
-test "under another name, it's told from a new file by when it was created" {
+test "a renamed file that an older catalog has as damaged is known by when it was created" {
   recorded = older_damaged_drive()
   named_at = file_at(recorded, "a/one").changed.to_nanos() else panic("out of range")
   io.rename("drive/a/one", "drive/a/other")
