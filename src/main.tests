@@ -1,27 +1,25 @@
 // These tests run the real main on a simulated machine.
 import file_details
 import io
-import random
-import server/scenarios {
-  check_all_or_nothing, check_concurrent, power_loss, wait, CommandResult, main_host,
-  read_file_bytes, run_command, write_file,
-}
 import sim
 import system { FileKind, FileTime }
 import tasks
 import unix { Metadata }
+import server/scenarios {
+  CommandResult, check_all_or_nothing, check_concurrent, main_host, power_loss, read_file_bytes,
+  run_command, wait, write_file,
+}
 import ./catalog { Catalog }
 import ./target
-
-// Runs a command that has to succeed, and returns what it prints.
-fn ok(arguments: Str) -> Text {
-  result = run_command(arguments)
-  expect result == CommandResult { stdout: result.stdout }
-  result.stdout
+import ./scenes/helpers/commands {
+  most_operations, ok, refusal, run_disturbed, run_until_sync_fails, run_with_room,
+  stays_unfinished,
 }
-
-fn refusal(message: Str) -> CommandResult {
-  CommandResult { exit_code: 2, stderr: "spare-drive: {message}\n" }
+import ./scenes/helpers/disk {
+  as_root, decay, decay_silently, move, noise, on_disk, put, put_dated, wipe,
+}
+import ./scenes/helpers/listings {
+  FileCopy, Item, details_of, files_in, inode_of, listing, names_in, names_in_tree, only,
 }
 
 // Runs a scene with empty drives and a spare, each on a file system of its own.
@@ -82,20 +80,6 @@ test "a damaged catalog is replaced from its copy" with scenarios {
   })
 }
 
-// Returns this many bytes, in blocks that no other seed's have.
-fn noise(seed: Int, size: Size) -> List<u8> {
-  var rng = random.new(seed)
-  List.filled_by(size, _ => u8(rng.below(256)))
-}
-
-// Writes a file a little later than anything that's happened so far.
-fn put(path: Str, contents: [u8]) {
-  wait(1s)
-  main_host().edit_disk(disk => disk.write_file(path, contents))
-}
-
-fn on_disk(change: fn()) { main_host().run_function(change) }
-
 // Runs a scene in which these files have been protected, in three stripes.
 fn with_archive(scene: fn()) {
   with_station(() => {
@@ -106,17 +90,6 @@ fn with_archive(scene: fn()) {
     wait(1m)
     expect ok("update spare").ends_with("3 blocks of parity written\n")
     scene()
-  })
-}
-
-// Changes a byte of a file, and leaves its size and modification time.
-fn decay(path: Path, at: Size) {
-  on_disk(() => {
-    file = io.open_to_write(path)
-    time = file.stat().modified
-    byte = file.read_exact(at, 1) else panic("past the end")
-    file.write_at(at, [~byte[0]])
-    file_details.set_times(path, time, time)
   })
 }
 
@@ -191,15 +164,6 @@ fn copy_spare(to: Str) {
   }
 }
 
-// Removes everything from a drive, as if it weren't mounted.
-fn wipe(drive: Str) {
-  as_root(
-    () => on_disk(
-      () => for name in io.list_names("./{drive}") { io.remove_tree("./{drive}/{name}") }
-    )
-  )
-}
-
 type Remains = nothing | lost_and_found | folders | truncated_files | stray_file
 
 test "a drive that appears empty stops the update" with scenarios {
@@ -261,47 +225,6 @@ test "a stray file doesn't hide the loss of a drive of links and empty files" wi
     expect result.exit_code == 2 and result.stderr.contains("drive a appears empty")
     expect spare_files() == before
   })
-}
-
-// All that a rebuild has to bring back of one name.
-data Item {
-  path: Text,        // within the folder that's listed
-  first_name: Text,  // the first path with the same inode
-  kind: FileKind,
-  mode: Int,
-  user: Int,
-  group: Int,
-  modified: FileTime,
-  contents: List<u8>,  // a link's are its target
-}
-
-fn items_with_inodes(top: Str) -> List<(Item, Int)> {
-  main_host().run_function(() => {
-    folder = io.Folder.open_to_read(".").subfolder(top)
-    var items = List<(Item, Int)>(), first_names = Map<Int, Text>()
-    for entry in folder.walk("", _ => true) {
-      path = entry.name
-      details = file_details.metadata_in(folder, path) else panic("it was just listed")
-      Metadata { kind, mode, user, group, modified, inode, .. } = details
-      contents: List<u8> = match kind {
-        :file => folder.read(path)
-        :link => file_details.link_target_in(folder, path)
-        else => []
-      }
-
-      first_name = first_names.get_or_insert(inode, path)
-      items.push((Item { path, first_name, kind, mode, user, group, modified, contents }, inode))
-    }
-
-    items
-  })
-}
-
-// Lists everything in a folder, at any depth.
-fn listing(top: Str) -> List<Item> { items_with_inodes(top).map(found => copy found.0) }
-
-fn names_in(folder: Str) -> List<Text> {
-  main_host().run_function(() => io.list_names("./{folder}"))
 }
 
 test "any one drive comes back with its names, links, modes, owners and times" with scenarios {
@@ -662,13 +585,6 @@ fn Spot.move(self, to: Spot) {
   file_details.move(@path(), to.path())
 }
 
-// The person at the keyboard isn't kept out by a mode, though the program is.
-fn as_root(change: fn()) {
-  main_host().edit_disk(disk => { disk.ignores_modes = true })
-  change()
-  main_host().edit_disk(disk => { disk.ignores_modes = false })
-}
-
 fn change_files(step: Step) {
   match step {
     :write(spot, first, second, tail) => {
@@ -781,21 +697,7 @@ test "a folder like /tmp comes back, with others' files and hard links in it" wi
   })
 }
 
-data FileCopy { path: Text, inode: Int, contents: List<u8> }
-
 fn files_on(drive: TestDrive) -> List<FileCopy> { files_in(drive.name) }
-
-// Their paths begin with `top`.
-fn files_in(top: Str) -> List<FileCopy> {
-  var files = List<FileCopy>()
-  for (item, inode) in take items_with_inodes(top) {
-    if item.kind is :file {
-      files.push(FileCopy { path: "{top}/{item.path}", inode, contents: item.contents })
-    }
-  }
-
-  files
-}
 
 // It has at most been renamed and appended to, or there's a copy of it on one of the drives.
 fn FileCopy.is_kept(self, among: [FileCopy]) -> Bool {
@@ -1036,18 +938,6 @@ const january = "jan: diesel 86 drums\n"
 const january_decayed = "jan: diesel 8X drums\n"
 const february = "feb: diesel 90 drums\n"
 
-// Writes a file and gives it the time that all such files have, as a copy from a disc would.
-fn put_dated(path: Str, contents: [u8]) {
-  put(path, contents)
-  noon = FileTime.from_seconds(1_775_044_800)
-  on_disk(() => file_details.set_metadata(io.Folder.open_to_edit("."), path, modified: noon))
-}
-
-// Changes what a file holds, with nothing written to it, so that none of its times moves.
-fn decay_silently(path: Str, contents: [u8]) {
-  main_host().edit_disk(disk => { disk.files[path] = contents })
-}
-
 fn with_fuel_records(scene: fn()) {
   with_station(["a", "b"], () => {
     put("a/keep", "keep\n")
@@ -1066,8 +956,6 @@ fn rebuilt_text(path: Str) -> Text? {
   _ = ok("rebuild spare a --into new")
   scenarios.read_file("new/{path}")
 }
-
-fn inode_of(path: Path) -> Int? { main_host().run_function(() => io.stat(path)?.inode) }
 
 test "a new file isn't taken for a removed one with its size, time and inode" with scenarios {
   with_fuel_records(() => {
@@ -1545,22 +1433,6 @@ test "whatever follows the keeping of damaged parity, no update exits with 0 unt
   ])
 }
 
-// Runs a command on disks with this much room.
-fn run_with_room(arguments: Str, free_bytes: Int) -> CommandResult {
-  main_host().edit_disk(disk => { disk.free_bytes = free_bytes })
-  result = run_command(arguments)
-  main_host().edit_disk(disk => { disk.free_bytes = 1 << 30 })
-  result
-}
-
-// Runs a command on disks that fail after this many syncs, and then cuts the power.
-fn run_until_sync_fails(arguments: Str, syncs: Int) {
-  main_host().edit_disk(disk => { disk.syncs_before_failure = syncs })
-  _ = run_command(arguments)
-  main_host().edit_disk(disk => { disk.syncs_before_failure = none })
-  power_loss()
-}
-
 test "a rebuild that was cut short in a folder on the new drive stops the update" with scenarios {
   with_archive(() => {
     put("b/index", "it comes first")
@@ -1835,25 +1707,6 @@ test "part of a rebuild onto a nearly empty drive stays unfinished" with scenari
   })
 }
 
-// Runs a command, and makes a change just before its nth file operation. Returns none if it had
-// fewer, and nothing was changed.
-fn run_disturbed(arguments: Str, operation: Int, change: concurrent fn()) -> CommandResult? {
-  (result, changed) = sim.pause_at_file_operation(
-    operation,
-    1m,
-    () => run_command(arguments),
-    _ => {
-      wait(1s)
-      change()
-      true
-    },
-  )
-
-  if changed is none { none } else { result }
-}
-
-fn move(from: Str, to: Str) { on_disk(() => io.Folder.open_to_edit(".").rename(from, to)) }
-
 test "a folder that's moved while an update reads a large file isn't taken as removed"
     with scenarios {
   with_station(["a"], () => {
@@ -1991,8 +1844,6 @@ fn expect_nothing_forgotten(result: CommandResult, spare_before: [List<u8>?]) {
   rebuilt = things_in("new")
   expect things.filter((thing, count) => (rebuilt.get(thing) else 0) < count) == Map()
 }
-
-const most_operations = 250
 
 test "whatever is moved, at whatever moment of an update, keeps its parity" with scenarios {
   set_time_limit(120s)
@@ -2151,13 +2002,6 @@ const three_way_plan = """
   a/records -> b/one (8 KiB)
 
   """
-
-fn only(items: [Item], paths: [Text]) -> List<Item> { items.filter(item => paths.has(item.path)) }
-
-fn details_of(path: Path) -> (Int, Int, Int, FileTime) {
-  found = main_host().run_function(() => file_details.metadata(path, false)) else panic("missing")
-  (found.mode, found.user, found.group, found.modified)
-}
 
 test "a spread keeps each piece's path, and the details of the folders above it" with scenarios {
   with_manuals(() => {
@@ -2852,8 +2696,6 @@ test "a resume in a new or empty folder only stays unfinished in the lost drive'
   })
 }
 
-fn names_in_tree(top: Str) -> List<Text> { listing(top).map(item => copy item.path) }
-
 test "a folder in the lost drive's place stays unfinished, though most of the drive is back"
     with scenarios {
   with_two_manuals(recorded => {
@@ -3209,12 +3051,6 @@ test "after any history, a rebuild that stops any number of times ends as it wou
 
     expect listing(into) == recorded
   })
-}
-
-fn stays_unfinished(folder: Str) -> Text {
-  "spare-drive: {folder} stays unfinished, and updates will refuse it, until a resume without "
-    + "--only leaves nothing out. To go on without what's missing, remove "
-    + "{folder}/.spare-drive-unfinished\n"
 }
 
 test "one file can be fetched into a half-done rebuild, and the rest later" with scenarios {
