@@ -21,22 +21,14 @@ import ./scenes/helpers/disk {
 import ./scenes/helpers/listings {
   FileCopy, Item, details_of, files_in, inode_of, listing, names_in, names_in_tree, only,
 }
-
-// Runs a scene with empty drives and a spare, each on a file system of its own.
-fn with_station(drive_names: [Text] = ["a", "b", "c"], scene: fn()) {
-  scenarios.run(main, autostart: false, () => {
-    main_host().edit_disk(
-      disk => for name in drive_names + ["spare"] {
-        disk.folders[name] = true
-        disk.mount(name)
-      }
-    )
-
-    _ = ok("init spare --block-kib 4")
-    for name in drive_names { _ = ok("add spare {name} {name}") }
-    scene()
-  })
+import ./scenes/helpers/stations {
+  across_two, copy_spare, february, film_blocks, january, january_decayed, leave_unfinished,
+  lose_and_rebuild, lose_folder_of_a, saved_catalog, spare_files, three_ways, with_archive,
+  with_lost_drive, with_manuals, with_station, with_stray_log, with_touched_film, with_two_manuals,
 }
+
+// Runs a scene on a machine with an empty disk, where commands run the real main.
+pub fn with_machine(scene: fn()) { scenarios.run(main, autostart: false, scene) }
 
 test "a spare isn't set up twice, or with an odd block size" with scenarios {
   with_station(() => {
@@ -77,19 +69,6 @@ test "a damaged catalog is replaced from its copy" with scenarios {
 
     for name in ["catalog", "catalog.copy"] { write_file("spare/{name}", "noise") }
     expect run_command("add spare e d").stderr.contains("no catalog that can be read")
-  })
-}
-
-// Runs a scene in which these files have been protected, in three stripes.
-fn with_archive(scene: fn()) {
-  with_station(() => {
-    put("a/manuals/pump", noise(1, 9000))
-    put("b/log", noise(2, 5000))
-    put("b/notes", "cold")
-    put("c/stores", noise(3, 100))
-    wait(1m)
-    expect ok("update spare").ends_with("3 blocks of parity written\n")
-    scene()
   })
 }
 
@@ -148,20 +127,6 @@ test "a stripe with a damaged block is left as it is, and that's reported" with 
     )
     expect read_file_bytes("spare/parity") == before
   })
-}
-
-fn spare_files() -> List<List<u8>?> {
-  ["catalog", "catalog.copy", "parity"].map(name => read_file_bytes("spare/{name}"))
-}
-
-fn saved_catalog() -> Catalog {
-  Catalog.decode(read_file_bytes("spare/catalog") else []) else panic("no catalog")
-}
-
-fn copy_spare(to: Str) {
-  for name in names_in("spare") {
-    write_file("{to}/{name}", read_file_bytes("spare/{name}") else panic("it was just listed"))
-  }
 }
 
 type Remains = nothing | lost_and_found | folders | truncated_files | stray_file
@@ -499,14 +464,6 @@ test "any update rewrites parity that's missing or cut off" with scenarios {
     _ = ok("update spare")
     _ = ok("check spare")
   })
-}
-
-// Wipes a drive, rebuilds it in the same place, and expects it to be just as it was.
-fn lose_and_rebuild(drive: Str) {
-  before = listing(drive)
-  wipe(drive)
-  _ = ok("rebuild spare {drive} --into {drive}")
-  expect listing(drive) == before
 }
 
 // There are few names and few different blocks, so that steps often meet.
@@ -933,10 +890,6 @@ test "on a disk without links, a symbolic link is named as lost" with scenarios 
     expect result.stdout.ends_with("\n1 rebuilt, 1 lost\n") and names_in("new") == ["stores"]
   })
 }
-
-const january = "jan: diesel 86 drums\n"
-const january_decayed = "jan: diesel 8X drums\n"
-const february = "feb: diesel 90 drums\n"
 
 fn with_fuel_records(scene: fn()) {
   with_station(["a", "b"], () => {
@@ -1614,20 +1567,6 @@ test "whatever check can't read, it names just that, and still lists real change
   })
 }
 
-// Runs a scene in which drive a had a log and three manuals, and now has just a new log.
-fn with_stray_log(scene: fn()) {
-  with_station(["a"], () => {
-    put("a/log", "mon\n")
-    for name in ["pump", "gen", "radio"] { put("a/{name}", "{name} manual\n") }
-    expect ok("update spare")
-      == "a: 4 added, 0 changed, 0 moved, 0 removed\n4 blocks of parity written\n"
-
-    put("bare/log", "tuesday\n")
-    _ = ok("relocate spare a bare")
-    scene()
-  })
-}
-
 test "a log that's written again on a bare mount point doesn't let the update go on"
     with scenarios {
   with_stray_log(() => {
@@ -1974,26 +1913,6 @@ test "update --repair keeps parity that a damaged file needs, whenever another f
   })
 }
 
-// Runs a scene in which drive a has two folders and a file, and drive b has one file.
-fn with_manuals(scene: fn()) {
-  with_station(["a", "b"], () => {
-    for name in ["pump", "gen", "radio"] { put("a/manuals/{name}", "{name} manual\n") }
-    for name in ["fuel", "food"] { put("a/records/{name}", "{name} record\n") }
-    put("a/index", "index\n")
-    put("b/maps", "maps\n")
-    expect ok("update spare") == """
-      a: 8 added, 0 changed, 0 moved, 0 removed
-      b: 1 added, 0 changed, 0 moved, 0 removed
-      6 blocks of parity written
-
-      """
-    scene()
-  })
-}
-
-const three_ways =
-  "spread spare a --into b/one --room 8K --into b/two --room 8K --into b/three --room 10K"
-
 const three_way_plan = """
   a/index -> b/two (4 KiB)
   a/manuals/gen -> b/two (4 KiB)
@@ -2135,19 +2054,6 @@ test "with no rooms given, folders share 95% of their file system's free space" 
       == CommandResult { stdout: "a/i -> b/one (4 KiB)\na/j -> b/one (4 KiB)\na/k -> c (4 KiB)\n" }
     expect run_with_room(command, 8623).stdout
       == "a/i -> b/one (4 KiB)\na/j -> c (4 KiB)\nno room: a/k (4 KiB)\n"
-  })
-}
-
-const across_two = "spread spare a --into b/from-a --room 8K --into c/from-a --room 12K"
-
-// Runs a scene in which drive a is lost. Spread across two, its manuals go to c and the rest to b.
-fn with_lost_drive(scene: fn(List<Item>)) {
-  with_archive(() => {
-    put("a/index", noise(4, 5000))
-    _ = ok("update spare")
-    recorded = listing("a")
-    wipe("a")
-    scene(recorded)
   })
 }
 
@@ -2541,27 +2447,6 @@ test "two rebuilds in one folder act as if one ran after the other" with scenari
     ])
   })
 }
-
-// Runs a scene in which drive a has an index and two manuals, and passes it that drive's listing.
-fn with_two_manuals(scene: fn(List<Item>)) {
-  with_station(["b"], () => {
-    put("a/index", "index\n")
-    for name in ["gen", "pump"] { put("a/manuals/{name}", "{name} manual\n") }
-    put("b/maps", "maps\n")
-    _ = ok("add spare a a")
-    expect ok("update spare").ends_with("\n3 blocks of parity written\n")
-    scene(listing("a"))
-  })
-}
-
-// Leaves what a rebuild of that drive would, if it were killed in its last file.
-fn leave_unfinished(folder: Str) {
-  put("{folder}/{target.unfinished}/draft", "pump m")
-  put("{folder}/index", "index\n")
-  put("{folder}/manuals/gen", "gen manual\n")
-}
-
-fn lose_folder_of_a() { as_root(() => on_disk(() => io.remove_tree("a"))) }
 
 test "an unfinished rebuild is only carried on with --resume, and a finished one isn't"
     with scenarios {
@@ -3296,27 +3181,6 @@ test "however a lost drive's path is linked, nothing that's put there lets an up
     }
 
     expect run_command("update spare").exit_code == 2
-  })
-}
-
-// Reading the film takes an update more file operations than this.
-const film_blocks = 100
-
-// Runs a scene in which drive a has six files in archive and four in records. The next update has
-// to read a film on this drive.
-fn with_touched_film(drive: Str, scene: fn()) {
-  with_station([], () => {
-    for number in 0..6 { put("a/archive/{number}", "old {number}") }
-    for number in 0..4 { put("a/records/{number}", "new {number}") }
-    put("b/maps", "maps")
-    film = List.filled(film_blocks * 4096, u8(7))
-    put("{drive}/film", film)
-    for name in ["a", "b"] { expect run_command("add spare {name} {name}").exit_code == 0 }
-    wait(1m)
-    _ = ok("update spare")
-    put("{drive}/film", film)
-    wait(1m)
-    scene()
   })
 }
 
