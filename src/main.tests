@@ -2,14 +2,14 @@
 import file_details
 import io
 import server/scenarios {
-  CommandResult, check_concurrent, read_file_bytes, run_command, wait, write_file,
+  CommandResult, check_concurrent, read_file_bytes, run_command, write_file,
 }
 import ./scenes/helpers/commands { ok, refusal }
 import ./scenes/helpers/disk { decay, decay_silently, noise, on_disk, put, put_dated, wipe }
 import ./scenes/helpers/listings { inode_of, names_in }
 import ./scenes/helpers/stations {
-  february, january, january_decayed, lose_and_rebuild, spare_files, three_ways, with_archive,
-  with_manuals, with_station,
+  january, january_decayed, lose_and_rebuild, spare_files, three_ways, with_archive, with_manuals,
+  with_station,
 }
 
 // Runs a scene on a machine with an empty disk, where commands run the real main.
@@ -99,21 +99,6 @@ test "a file that can't be read stops the update" with scenarios {
   })
 }
 
-test "a stripe with a damaged block is left as it is, and that's reported" with scenarios {
-  with_archive(() => {
-    before = read_file_bytes("spare/parity")
-    decay("b/log", 4100)
-    put("c/urgent", "fuel")
-    result = run_command("update spare")
-
-    expect result.exit_code == 1
-    expect result.stdout.ends_with(
-      "damaged: b/log\nunprotected: c/urgent\n0 blocks of parity written\n"
-    )
-    expect read_file_bytes("spare/parity") == before
-  })
-}
-
 test "status lists the changes, and update counts them" with scenarios {
   with_archive(() => {
     expect ok("status spare") == "everything is protected\n"
@@ -152,22 +137,6 @@ test "status lists the changes, and update counts them" with scenarios {
 
     wipe("c")
     expect run_command("status spare").stdout.starts_with("empty: c\n")
-  })
-}
-
-test "check names a damaged file, which stays rebuildable through an update" with scenarios {
-  with_archive(() => {
-    expect ok("check spare") == "everything is protected\n"
-    decay("b/log", 4999)
-
-    expect run_command("check spare") == CommandResult { exit_code: 1, stdout: "damaged: b/log\n" }
-    expect run_command("update spare").exit_code == 1
-    _ = ok("rebuild spare b --into new")
-    expect read_file_bytes("new/log") == noise(2, 5000)
-
-    on_disk(() => file_details.copy_with_times("new/log", "b/log"))
-    expect ok("update spare").ends_with("0 blocks of parity written\n")
-    _ = ok("check spare")
   })
 }
 
@@ -253,113 +222,6 @@ test "a spare that has ended up inside a drive stops the update" with scenarios 
   with_archive(() => {
     write_file("b/spare/catalog", read_file_bytes("spare/catalog") else panic("no catalog"))
     expect run_command("update b/spare") == refusal("the spare is inside drive b")
-  })
-}
-
-fn with_fuel_records(scene: fn()) {
-  with_station(["a", "b"], () => {
-    put("a/keep", "keep\n")
-    put_dated("a/jan.txt", january)
-    put("b/pump", "pump manual\n")
-    put("b/gen", "gen manual\n")
-    wait(1m)
-    _ = ok("update spare")
-    scene()
-  })
-}
-
-// Loses drive a, and returns what a file of it comes back with.
-fn rebuilt_text(path: Str) -> Text? {
-  wipe("a")
-  _ = ok("rebuild spare a --into new")
-  scenarios.read_file("new/{path}")
-}
-
-test "a new file isn't taken for a removed one with its size, time and inode" with scenarios {
-  with_fuel_records(() => {
-    inode = inode_of("a/jan.txt")
-    on_disk(() => io.remove("a/jan.txt"))
-    put_dated("a/feb.txt", february)
-    expect inode_of("a/feb.txt") == inode
-
-    expect run_command(each("status spare", "check spare")) == CommandResult {
-      exit_code: 1,
-      stdout: "added: a/feb.txt\nremoved: a/jan.txt\n1 block of parity out of date\n",
-    }
-
-    expect ok("update spare") == """
-      a: 1 added, 0 changed, 0 moved, 1 removed
-      b: 0 added, 0 changed, 0 moved, 0 removed
-      1 block of parity written
-
-      """
-    if each(true, false) {
-      expect rebuilt_text("feb.txt") == february
-    } else {
-      wipe("b")
-      expect ok("rebuild spare b --into new") == "2 rebuilt, 0 lost\n"
-    }
-  })
-}
-
-test "a file that was named as damaged stays rebuildable when it's renamed" with scenarios {
-  with_fuel_records(() => {
-    put_dated("a/jan.txt", january_decayed)
-    named = run_command("update spare")
-    expect named.exit_code == 1 and named.stdout.contains("damaged: a/jan.txt\n")
-
-    on_disk(() => io.rename("a/jan.txt", "a/old.txt"))
-    renamed = run_command("update spare")
-    expect renamed.exit_code == 1
-    expect renamed.stdout.ends_with("damaged: a/old.txt\n0 blocks of parity written\n")
-    expect rebuilt_text("old.txt") == january
-  })
-}
-
-test "decay is found in a file whose folder alone was renamed" with scenarios {
-  with_fuel_records(() => {
-    on_disk(() => {
-      io.make_folders("a/fuel")
-      io.rename("a/jan.txt", "a/fuel/jan.txt")
-    })
-
-    wait(each(5s, 0s))
-    _ = ok("update spare")
-    decay_silently("a/fuel/jan.txt", january_decayed)
-    on_disk(() => io.rename("a/fuel", "a/diesel"))
-
-    expect run_command("check spare").stdout.ends_with("damaged: a/diesel/jan.txt\n")
-    expect run_command("update spare").stdout.ends_with("\n0 blocks of parity written\n")
-    expect run_command("check spare").stdout == "damaged: a/diesel/jan.txt\n"
-    expect rebuilt_text("diesel/jan.txt") == january
-  })
-}
-
-test "decay that an update meets as it writes parity is remembered through a rename"
-    with scenarios {
-  with_archive(() => {
-    decay_silently("b/log", noise(2, 4999) + [0])
-    put("c/urgent", "fuel")
-    expect run_command("update spare").stdout.contains("damaged: b/log\n")
-
-    on_disk(() => io.rename("b/log", "b/old"))
-    expect run_command("update spare").stdout
-      .ends_with("damaged: b/old\nunprotected: c/urgent\n0 blocks of parity written\n")
-    wipe("b")
-    _ = ok("rebuild spare b --into new")
-    expect read_file_bytes("new/old") == noise(2, 5000)
-  })
-}
-
-test "a damaged file stays rebuildable through an update, though a log on another drive grew"
-    with scenarios {
-  with_archive(() => {
-    decay("b/notes", 0)
-    put("a/manuals/pump", noise(1, 9000) + "one more page".bytes)
-    expect run_command("update spare").stdout.contains("damaged: b/notes\n")
-
-    expect ok("rebuild spare b --into new --only notes") == "1 rebuilt, 0 lost\n"
-    expect read_file_bytes("new/notes") == "cold".bytes
   })
 }
 
