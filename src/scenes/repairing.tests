@@ -190,3 +190,50 @@ test "whatever follows the keeping of damaged parity, no update exits with 0 unt
     :update,
   ])
 }
+
+test "after edits on two drives and harm to the spare, each command says what's wrong" {
+  with_station(["a", "b"], () => {
+    put("a/index", "index\n")
+    put("a/manuals/gen", "gen manual\n")
+    put("a/manuals/pump", "pump manual\n".repeat(400))
+    put("b/maps", "maps\n")
+    expect ok("update spare --batch 1") == """
+      a: 4 added, 0 changed, 0 moved, 0 removed
+      b: 1 added, 0 changed, 0 moved, 0 removed
+      4 blocks of parity written
+
+      """
+    expect ok("spread spare a --into x --room 12K --into y --room 1M --plan") == "a -> y (16 KiB)\n"
+
+    put("a/index", "new index\n")
+    put("b/maps", "new maps\n")
+    expect run_command("rebuild spare a --into y") == CommandResult {
+      exit_code: 1,
+      stdout: """
+        lost: a/index: it needs b/maps, which is changed, gone or unreadable
+        3 rebuilt, 1 lost
+
+        """,
+    }
+
+    for name in ["catalog.copy", "parity"] { write_file("spare/{name}", "noise") }
+    expect run_command("check spare") == CommandResult {
+      exit_code: 1,
+      stdout: """
+        changed: a/index
+        changed: b/maps
+        spare/catalog.copy is damaged, which update mends
+        4 blocks of parity damaged, which update --repair mends
+        1 block of parity out of date
+
+        """,
+    }
+
+    expect ok("update spare --repair") == """
+      a: 0 added, 1 changed, 0 moved, 0 removed
+      b: 0 added, 1 changed, 0 moved, 0 removed
+      4 blocks of parity written
+
+      """
+  })
+}
