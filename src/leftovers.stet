@@ -1,10 +1,8 @@
 // What an unfinished rebuild has left in its folder, for the run that resumes it.
-import system { FileTime, Stat }
+import system { Stat }
 import ./catalog { Catalog }
-import ./contents { Block }
-import ./recovery { Lost }
 import ./report { Refusal, shown }
-import ./target { Target, unfinished }
+import ./target { Target }
 import ./trees { Drive, Entry }
 
 // What has a recorded entry's name.
@@ -12,11 +10,7 @@ pub type Leftover =
   | sound      // the entry itself, though perhaps without its mode, owner and time
   | duplicate  // the same, but it should be a hard link to another name
   | unsynced   // a file that reads as it should, but may not be on the disk
-  | edited     // something else, which was written after the rebuild had stopped
-  | other
-
-// A power cut may undo this much of the time on a rebuild's mark.
-const unsynced_time = 1m
+  | different  // anything else, which is in the entry's way
 
 pub type Leftovers {
   by_path: Map<Text, Leftover> = Map(),
@@ -30,35 +24,25 @@ pub fn Leftovers.new() -> Leftovers { Leftovers {} }
 
 // A file can't be trusted for having its name, since a power cut may have taken its contents, or
 // someone may have edited it. So each is read.
-pub fn Leftovers.find(edit folder: Target, entries: [read Entry]) -> Leftovers {
+pub fn Leftovers.find(folder: Target, entries: [read Entry], listed: Map<Text, Stat>) -> Leftovers {
   // A name is only kept if it was examined, and found to be as recorded.
   claim if succeeds {
     every path, leftover in result.by_path {
-      leftover is :edited
-        or any Leftovers.examine(_, _, entry, _) returned found {
-          entry.path == path and found == leftover
-        }
+      any Leftovers.examine(_, _, entry, _) returned found {
+        entry.path == path and found == leftover
+      }
     }
   }
 
-  listed = folder.reopen(entries)
   var leftovers = Leftovers { has_failed_to_sync: folder.has_failed_to_sync() }
   for entry in entries {
     stat = listed.get(entry.path) else continue
     if entry.kind is :special { continue }
     leftover = leftovers.examine(folder, entry, stat)
-    is_edited = leftover is :other and is_written_since(listed.get(unfinished), stat, entry)
-    leftovers.by_path[entry.path] = if is_edited { :edited } else { leftover }
+    leftovers.by_path[entry.path] = leftover
   }
 
   leftovers
-}
-
-// The mark's time moves whenever a file gets its name.
-fn is_written_since(mark: read Stat?, stat: Stat, entry: Entry) -> Bool {
-  stat.modified != entry.modified
-    and mark is some(stopped)
-    and stat.modified > FileTime.of(stopped.modified.moment() + unsynced_time)
 }
 
 fn Leftovers.examine(edit self, folder: Target, entry: Entry, stat: Stat) -> Leftover {
@@ -78,10 +62,10 @@ fn Leftovers.examine(edit self, folder: Target, entry: Entry, stat: Stat) -> Lef
 
   first_name = entry.first_name()
   if @inodes.get((stat.device, stat.inode)) is some((name, leftover)) {
-    return if name == first_name { leftover } else { :other }
+    return if name == first_name { leftover } else { :different }
   }
 
-  if not folder.holds(entry) { return :other }
+  if not folder.holds(entry) { return :different }
   leftover: Leftover = if entry.kind is :file(_) and @has_failed_to_sync {
     :unsynced
   } else if @originals.get_or_insert(first_name, entry.path) == entry.path {
@@ -94,23 +78,16 @@ fn Leftovers.examine(edit self, folder: Target, entry: Entry, stat: Stat) -> Lef
   leftover
 }
 
-pub fn Leftovers.remove_if_torn(
-  edit self,
-  folder: Target,
-  entry: Entry,
-  find: fn(Block) -> List<u8> fails Lost,
-) {
-  if @of(entry) is some(:other) and folder.is_torn(entry, find) {
-    folder.remove(entry.path)
-    _ = @by_path.swap_remove(entry.path)
-  }
+pub fn Leftovers.remove(edit self, folder: Target, entry: Entry) {
+  folder.remove(entry.path)
+  _ = @by_path.swap_remove(entry.path)
 }
 
 pub fn Leftovers.of(self, entry: Entry) -> Leftover? { try @by_path.get(entry.path) }
 
 pub fn Leftovers.keeps(self, entry: Entry) -> Bool { @of(entry) is some(:sound | :duplicate) }
 
-pub fn Leftovers.is_in_the_way(self, entry: Entry) -> Bool { @of(entry) is some(:edited | :other) }
+pub fn Leftovers.is_in_the_way(self, entry: Entry) -> Bool { @of(entry) is some(:different) }
 
 // The mark doesn't say whose rebuild it is. To finish another drive's would mix the two trees, and
 // in that drive's place, it would let an update forget what's still missing.

@@ -1,6 +1,7 @@
 // Rebuilds a drive's tree in a new folder, or carries on with an unfinished one.
 import io
 import ./catalog { Catalog }
+import ./contents { Block }
 import ./drives
 import ./leftovers { Leftovers }
 import ./recovery { Lost, Recovery }
@@ -132,6 +133,10 @@ pub spec fn Rebuild.problems(self) -> Int { @lost + @inexact }
 
 pub fn Rebuild.is_exact(self) -> Bool { @lost == 0 and @inexact == 0 }
 
+fn Rebuild.recover(edit self, block: Block) -> List<u8> {
+  @recovery.block(Member { drive: @number, block })
+}
+
 // Returns whether the spare has its share of what it takes to rebuild the entry.
 fn Rebuild.is_on_spare(self, entry: Entry) -> Bool {
   entry.kind is not :special
@@ -143,7 +148,7 @@ fn Rebuild.is_on_spare(self, entry: Entry) -> Bool {
 fn Rebuild.take_over(edit self, edit folder: Target, chosen: [Str]) {
   // Wherever the folder is, nothing is removed except what a power cut has torn.
   claim before Target.remove(_, path) {
-    last Target.is_torn(_, entry, _) returned true and entry.path == path
+    last Target.is_torn(_, entry, _, _) returned true and entry.path == path
   }
 
   entries = @drive.tree.entries[1..]
@@ -156,12 +161,13 @@ fn Rebuild.take_over(edit self, edit folder: Target, chosen: [Str]) {
     if first_names.has(entry.first_name()) { wanted.push(entry) }
   }
 
-  @leftovers = Leftovers.find(edit folder, wanted)
+  listed = folder.reopen(wanted)
+  @leftovers = Leftovers.find(folder, wanted, listed)
   @linkable = @leftovers.originals
   for entry in wanted {
-    @leftovers.remove_if_torn(folder, entry, block => {
-      @recovery.block(Member { drive: @number, block })
-    })
+    if @leftovers.is_in_the_way(entry) and folder.is_torn(entry, listed, block => @recover(block)) {
+      @leftovers.remove(folder, entry)
+    }
   }
 }
 
@@ -247,7 +253,7 @@ pub fn Rebuild.add(edit self, folder: Target, entry: Entry) -> Bool {
 
   if is_kept { return true }
 
-  folder.add(entry, replaces, block => @recovery.block(Member { drive: @number, block })) catch e {
+  folder.add(entry, replaces, block => @recover(block)) catch e {
     reason = match e {
       Lost(lost) => lost.reason
       io.Error(error) if target.is_about_one_name(error.reason) => error.unquoted()

@@ -1,7 +1,9 @@
 // The new folder that a drive is rebuilt in.
+part torn
+
 import file_details
 import io
-import system { FsError, Stat }
+import system { FileTime, FsError, Stat }
 import unix { FileControl, Metadata }
 import ./contents { Block, BlockSize, Contents }
 import ./recovery { Lost }
@@ -13,9 +15,6 @@ pub const unfinished = ".spare-drive-unfinished"
 const draft = "{unfinished}/draft"
 const failed_sync = "{unfinished}/failed-sync"
 const draft_mode = 0o600
-
-// A power cut loses what wasn't synced in pieces of this size.
-const sector_size = 512
 
 // Returns a folder in the tree that holds an unfinished rebuild.
 pub fn find_unfinished(tree: Tree) -> Str? {
@@ -156,40 +155,6 @@ pub fn Target.holds(self, entry: Entry) -> Bool {
 fn Target.has_contents(self, path: Str, recorded: Contents) -> Bool {
   file = @top.open(path) catch io.Error { reason: :denied, .. } { return false }
   Contents.read(file, file.size(), @block_size).checksum == recorded.checksum
-}
-
-// Returns whether the file is only what a power cut left of a rebuilt one. It then holds nothing
-// that the recorded file doesn't, and nobody seems to have written to it since it was given its
-// details.
-pub fn Target.is_torn(self, entry: Entry, find: fn(Block) -> List<u8> fails Lost) -> Bool {
-  :file(recorded) = entry.kind else return false
-  found = @read_back(entry.path) else return false
-  size = recorded.contents.size
-  has_torn_size = found.size == size or (found.size < size and found.size % sector_size == 0)
-  is_untouched = found.mode == draft_mode or found.modified == entry.modified
-  if not (found.kind is :file and has_torn_size and is_untouched) { return false }
-
-  file = @top.open(entry.path) catch io.Error { reason: :denied, .. } { return false }
-  var at = 0
-  for block in recorded.contents.blocks {
-    if at >= found.size { break }
-    bytes = file.read_exact(at, min(block.size, found.size - at)) else return false
-    at += block.size
-    if is_zeros(bytes) or Block.of(bytes) == block { continue }
-    whole = find(block) catch _ { return false }
-    if not is_torn_from(bytes, whole) { return false }
-  }
-
-  true
-}
-
-fn is_torn_from(bytes: [u8], whole: [u8]) -> Bool {
-  for at in 0..bytes.size by sector_size {
-    sector = bytes[at..].first_items(sector_size)
-    if not is_zeros(sector) and not whole[at..].starts_with(sector) { return false }
-  }
-
-  true
 }
 
 fn is_zeros(bytes: [u8]) -> Bool { bytes.all(byte => byte == 0) }
