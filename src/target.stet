@@ -1,5 +1,5 @@
 // The new folder that a drive is rebuilt in.
-part torn
+part reopening, torn
 
 import file_details
 import io
@@ -82,84 +82,7 @@ pub fn Target.create(path: Path, block_size: BlockSize, purpose: Purpose) -> Tar
   Target { top, lock, block_size, was_unfinished }
 }
 
-// Opens the folder only to read it. Returns none unless it holds an unfinished rebuild.
-pub fn Target.inspect(path: Path, block_size: BlockSize) -> Target? {
-  top = io.Folder.open_to_read(path) catch io.Error { reason: :missing, .. } { return none }
-  if not top.exists(unfinished) { return none }
-  Target { top, lock: none, block_size, was_unfinished: true }
-}
-
-// Lists all that's in the folder. Those of these entries whose recorded modes may keep us out are
-// made private again, unless they have a name outside it.
-pub fn Target.reopen(edit self, entries: [read Entry]) -> Map<Text, Stat> {
-  var folders = Set<Str>()
-  for entry in entries {
-    if entry.kind is :folder { folders.add(entry.path) }
-  }
-
-  listed = @top.walk(
-    "",
-    path => {
-      if folders.has(path) {
-        _ = is_possible(() => file_details.set_metadata(@top, path, mode: 0o700))
-      }
-
-      true
-    },
-    (_, e) => if not is_about_one_name(e.reason) { fail e },
-  )
-
-  var name_counts = Map<(Int, Int), Int>()
-  for found in listed { name_counts.increment((found.stat.device, found.stat.inode)) }
-
-  stats = Map.of(listed, entry => (copy entry.name, entry.stat))
-  for entry in entries {
-    if not stats.has(entry.path) { continue }
-    found = @read_back(entry.path) else continue
-    identity = (found.device, found.inode)
-    if found.kind is not :folder and found.links > (name_counts.get(identity) else 0) {
-      @linked_outside.add(identity)
-    } else if found.kind is :file
-        and (entry.mode & 0o400) == 0
-        and found.modified == entry.modified {
-      _ = is_possible(() => file_details.set_metadata(@top, entry.path, mode: draft_mode))
-    }
-  }
-
-  stats
-}
-
-// Returns whether the entry is there as it's recorded, leaving aside its mode, owner and time.
-pub fn Target.holds(self, entry: Entry) -> Bool {
-  // A file is only there if what was read from its name has the recorded checksum.
-  claim if succeeds and result and entry.kind is :file(file) {
-    last io.Folder.open(_, opened) returned _
-      and opened == entry.path
-      and last Contents.read returned contents
-      and contents.checksum == file.contents.checksum
-  }
-
-  found = @read_back(entry.path) else return false
-  match entry.kind {
-    :folder => found.kind is :folder
-    :file(file) => found.kind is :file
-      and found.size == file.contents.size
-      and @has_contents(entry.path, file.contents)
-    :symlink(target) =>
-      found.kind is :link and file_details.link_target_in(@top, entry.path) == target
-    :pipe => found.kind is :pipe
-    :special => false
-  }
-}
-
-fn Target.has_contents(self, path: Str, recorded: Contents) -> Bool {
-  file = @top.open(path) catch io.Error { reason: :denied, .. } { return false }
-  Contents.read(file, file.size(), @block_size).checksum == recorded.checksum
-}
-
 fn is_zeros(bytes: [u8]) -> Bool { bytes.all(byte => byte == 0) }
-
-pub fn Target.remove(self, path: Str) { @top.remove(path, durable: false) }
 
 pub fn Target.add(self, entry: Entry, replaces: Bool, find: fn(Block) -> List<u8> fails Lost) {
   // A file is only reported as added once it's been accepted, as the recorded file of that name.
@@ -338,7 +261,5 @@ pub fn Target.sync_tree(self) {
     fail e
   }
 }
-
-pub fn Target.has_failed_to_sync(self) -> Bool { @top.exists(failed_sync) }
 
 pub fn Target.sync_top(self) { @top.sync() }
