@@ -184,40 +184,52 @@ pub fn Target.set_details(self, entry: Entry) -> List<Text> {
   if not @linked_outside.is_empty()
       and @read_back(entry.path) is some(kept)
       and @linked_outside.has((kept.device, kept.inode)) {
-    return differing_details(kept, entry)
+    return missed_details(kept, entry, Attempt {})
   }
 
-  took_owner = is_possible(() => {
+  attempt = @try_to_set_details(entry)
+  missed_details(@read_back(entry.path), entry, attempt)
+}
+
+// What went wrong as an entry's details were set.
+data Attempt {
+  failed_owner: Bool = false,
+  drops_set_id: Bool = false,
+  failed_time: Bool = false,
+  failed_mode: Bool = false,
+}
+
+fn Target.try_to_set_details(self, entry: Entry) -> Attempt {
+  failed_owner = not is_possible(() => {
     file_details.set_metadata(@top, entry.path, user: entry.user, group: entry.group)
   })
 
   // The program would run as whoever rebuilt it.
   drops_set_id = entry.kind is :file(_)
     and (entry.mode & 0o6000) != 0
-    and not (took_owner and has_owner(@read_back(entry.path), entry))
-  mode = if drops_set_id { entry.mode & 0o1777 } else { entry.mode }
-  has_mode = entry.kind is not :symlink(_)
-  took_time =
-    is_possible(() => file_details.set_metadata(@top, entry.path, modified: entry.modified))
-  took_mode =
-    not has_mode or is_possible(() => file_details.set_metadata(@top, entry.path, mode: mode))
-
-  // A file system may accept a change, and then round it or ignore it.
-  found = @read_back(entry.path)
-  var missed = List<Text>()
-  if not took_owner or not has_owner(found, entry) { missed.push("owner") }
-  if drops_set_id { missed.push("set-ID bits") }
-  if not took_time or found?.modified != entry.modified { missed.push("time") }
-  if not took_mode or (has_mode and found?.mode != mode) { missed.push("mode") }
-  missed
+    and (failed_owner or not has_owner(@read_back(entry.path), entry))
+  failed_time =
+    not is_possible(() => file_details.set_metadata(@top, entry.path, modified: entry.modified))
+  failed_mode = mode_for(entry, drops_set_id) is some(mode)
+    and not is_possible(() => file_details.set_metadata(@top, entry.path, mode: mode))
+  Attempt { failed_owner, drops_set_id, failed_time, failed_mode }
 }
 
-fn differing_details(found: Metadata, entry: Entry) -> List<Text> {
-  var details = List<Text>()
-  if not has_owner(found, entry) { details.push("owner") }
-  if found.modified != entry.modified { details.push("time") }
-  if entry.kind is not :symlink(_) and found.mode != entry.mode { details.push("mode") }
-  details
+// A link has no mode of its own.
+fn mode_for(entry: Entry, drops_set_id: Bool) -> Int? {
+  if entry.kind is :symlink(_) { return none }
+  if drops_set_id { entry.mode & 0o1777 } else { entry.mode }
+}
+
+// A file system may accept a change, and then round it or ignore it, so what's found counts too.
+fn missed_details(found: Metadata?, entry: Entry, attempt: Attempt) -> List<Text> {
+  var missed = List<Text>()
+  if attempt.failed_owner or not has_owner(found, entry) { missed.push("owner") }
+  if attempt.drops_set_id { missed.push("set-ID bits") }
+  if attempt.failed_time or found?.modified != entry.modified { missed.push("time") }
+  has_other_mode = mode_for(entry, attempt.drops_set_id) is some(mode) and found?.mode != mode
+  if attempt.failed_mode or has_other_mode { missed.push("mode") }
+  missed
 }
 
 fn Target.read_back(self, path: Str) -> Metadata? {
