@@ -16,7 +16,6 @@ pub type Rebuild {
   number: Size,  // the drive's
   recovery: Recovery,
   linkable: Map<Text, Text> = Map(),  // a rebuilt name for each inode, by its first recorded name
-  elsewhere: Set<Text> = Set(),  // the first recorded names of what's in a spread's earlier folders
   leftovers: Leftovers = Leftovers(),
   lost: Size = 0,
   inexact: Size = 0,
@@ -121,7 +120,7 @@ pub fn run(spare_path: Path, name: Str, into: Path, only: [Text], resumes: Bool)
 pub spec fn is_accounted_for(entry: Entry) -> Bool {
   Target.add(entry: entry) returned _
     or Target.add_hard_link(path: entry.path) returned _
-    or Leftovers.keeps(entry: entry) returned true
+    or Leftovers.of(entry: entry) returned some(:sound | :duplicate)
     or Rebuild.report_lost(entry: entry) called
 }
 
@@ -235,24 +234,38 @@ pub fn Rebuild.add(edit self, folder: Target, entry: Entry) -> Bool {
       or (name == entry.first_name() and path == entry.path and Target.add(entry: entry) returned _)
   }
 
-  leftover = @leftovers.of(entry)
-  is_kept = @leftovers.keeps(entry)
-  if is_kept and leftover is some(:sound) { return true }
-  if @leftovers.is_in_the_way(entry) {
-    @report_lost(entry, "what has its name isn't as recorded, and is left as it is")
-    return false
+  leftover = @leftovers.of(entry) else return @make(folder, entry, replaces: false)
+
+  // It may be hours since that was read, so it's only replaced if it still holds the same.
+  match leftover {
+    :sound => true
+    :duplicate => {
+      _ = @link(folder, entry, replaces: folder.holds(entry))
+      true
+    }
+    :unsynced => @make(folder, entry, replaces: folder.holds(entry))
+    :different => {
+      @report_lost(entry, "what has its name isn't as recorded, and is left as it is")
+      false
+    }
   }
+}
 
-  // It may be hours since that was read, and only a file with the same contents may be replaced.
-  replaces = leftover is not none and folder.holds(entry)
-  first_name = entry.first_name()
-  if @linkable.get(first_name) is some(other) {
-    if target.is_possible(() => folder.add_hard_link(entry.path, other, replaces)) { return true }
-    @report_inexact(entry, "hard link")
-  }
+fn Rebuild.make(edit self, folder: Target, entry: Entry, replaces: Bool) -> Bool {
+  @link(folder, entry, replaces) or @write(folder, entry, replaces)
+}
 
-  if is_kept { return true }
+// Returns whether the entry is now a hard link to another of its names. If one is there and can't
+// be linked to, that's reported.
+fn Rebuild.link(edit self, folder: Target, entry: Entry, replaces: Bool) -> Bool {
+  other = @linkable.get(entry.first_name()) else return false
+  is_linked = target.is_possible(() => folder.add_hard_link(entry.path, other, replaces))
+  if not is_linked { @report_unlinked(entry) }
+  is_linked
+}
 
+// Returns whether the entry was written, and names it as lost if it wasn't.
+fn Rebuild.write(edit self, folder: Target, entry: Entry, replaces: Bool) -> Bool {
   folder.add(entry, replaces, block => @recover(block)) catch e {
     reason = match e {
       Lost(lost) => lost.reason
@@ -264,17 +277,12 @@ pub fn Rebuild.add(edit self, folder: Target, entry: Entry) -> Bool {
     return false
   }
 
-  is_parted = @elsewhere.has(first_name) and not @linkable.has(first_name)
-  if is_parted and entry.kind is not :folder { @report_inexact(entry, "hard link") }
-  @linkable[first_name] = entry.path
+  @linkable[entry.first_name()] = entry.path
   true
 }
 
 // What's been rebuilt so far can't be linked to from the next folder.
-pub fn Rebuild.leave_folder(edit self) {
-  @elsewhere.extend(@linkable.keys())
-  @linkable = Map()
-}
+pub fn Rebuild.leave_folder(edit self) { @linkable = Map() }
 
 pub fn Rebuild.set_details(edit self, folder: Target, entry: Entry) {
   claim @problems() >= (old self).problems()
@@ -292,6 +300,8 @@ fn Rebuild.report_lost(edit self, entry: Entry, reason: Str) {
   Console.print("lost: {@drive.title_of(entry.path)}: {reason}")
   @lost += 1
 }
+
+pub fn Rebuild.report_unlinked(edit self, entry: Entry) { @report_inexact(entry, "hard link") }
 
 fn Rebuild.report_inexact(edit self, entry: Entry, missed: Str) {
   Console.print("inexact: {@drive.title_of(entry.path)}: couldn't restore its {missed}")

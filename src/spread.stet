@@ -80,6 +80,20 @@ fn describe(piece: Piece, drive: Drive, into: [cli.File]) -> Text {
   }
 }
 
+// What has become of the entries so far.
+data Written {
+  lost: Set<Size> = Set(),                // by position, since a split folder may be lost twice
+  latest_homes: Map<Text, Size> = Map(),  // by first recorded name
+}
+
+// Notes that the entry is in this folder. Returns whether it's the first name here of a file that's
+// in an earlier one, and so is a copy.
+fn Written.note_home(edit self, entry: Entry, home: Size) -> Bool {
+  if entry.kind is :folder { return false }
+  edit latest = @latest_homes.get_or_insert(entry.first_name(), home)
+  replace(edit latest, home) != home
+}
+
 fn write(
   spare: Spare,
   catalog: Catalog,
@@ -124,7 +138,7 @@ fn write(
     )
   }
 
-  var rebuild = Rebuild(spare, catalog, number), lost = Set<Size>()
+  var rebuild = Rebuild(spare, catalog, number), written = Written {}
   for home in 0..folders.size {
     invariant (rebuild.problems() == 0) == has_named_nothing()
     invariant every at in 1..entries.size {
@@ -134,7 +148,7 @@ fn write(
     }
 
     folder = folders[home] else continue
-    fill(edit rebuild, folder, home, entries, homes, edit lost)
+    fill(edit rebuild, folder, home, entries, homes, edit written)
   }
 
   for slot in folders {
@@ -146,7 +160,8 @@ fn write(
     folder.sync_top()
   }
 
-  Console.print("{entries.size - 1 - lost.size} rebuilt, {lost.size} lost")
+  lost = written.lost.size
+  Console.print("{entries.size - 1 - lost} rebuilt, {lost} lost")
   rebuild.is_exact()
 }
 
@@ -156,14 +171,14 @@ spec fn is_all_written(entries: [Entry], homes: [List<Size>]) -> Bool {
   every at in 1..entries.size { homes[at].is_empty() or is_accounted_for(entries[at]) }
 }
 
-// Writes one folder's share, and adds the positions of the entries that it can't rebuild to `lost`.
+// Writes one folder's share.
 fn fill(
   edit rebuild: Rebuild,
   folder: Target,
   home: Size,
   entries: [Entry],
   homes: [List<Size>],
-  edit lost: Set<Size>,
+  edit written: Written,
 ) {
   require homes.size == entries.size
   claim if succeeds {
@@ -188,7 +203,14 @@ fn fill(
     }
 
     if not homes[at].has(home) { continue }
-    if rebuild.add(folder, entries[at]) { rebuilt.push(entries[at]) } else { lost.add(at) }
+    if not rebuild.add(folder, entries[at]) {
+      written.lost.add(at)
+      continue
+    }
+
+    rebuilt.push(entries[at])
+    is_parted = written.note_home(entries[at], home)
+    if is_parted { rebuild.report_unlinked(entries[at]) }
   }
 
   for entry in reverse rebuilt {

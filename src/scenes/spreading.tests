@@ -142,6 +142,24 @@ test "names that land together are linked, and a copy elsewhere is named" {
   })
 }
 
+test "each later folder that gets a name of one file has a copy, which is named once" {
+  with_station(["a", "b"], () => {
+    put("a/d/i", "one file")
+    on_disk(
+      () => for name in ["j", "k", "l"] { file_details.make_hard_link("a/d/i", "a/d/{name}") }
+    )
+    _ = ok("update spare")
+    result = run_command("spread spare a --into x --room 4K --into y --room 8K --into z --room 4K")
+    expect result.exit_code == 1 and result.stdout.ends_with("""
+      a/d/l -> z (4 KiB)
+      inexact: a/d/j: couldn't restore its hard link
+      inexact: a/d/l: couldn't restore its hard link
+      5 rebuilt, 0 lost
+
+      """)
+  })
+}
+
 test "a spread names what it can't rebuild, and rebuilds the rest" {
   with_manuals(() => {
     wipe("a")
