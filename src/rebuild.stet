@@ -62,13 +62,7 @@ pub fn run(spare_path: Path, name: Str, into: Path, only: [Text], resumes: Bool)
   number = catalog.drive_number(name)
   drive = catalog.drives[number]
   top = top_of(drive)
-
-  chosen = only.map(path => path.trim_prefix("./").trim_suffix("/"))
-  for path in chosen {
-    if not drive.tree.entries.any(entry => entry.path == path) {
-      fail Refusal { message: "{drive.title_of(path)} isn't recorded" }
-    }
-  }
+  chosen = chosen_paths(only, drive)
 
   if resumes { leftovers.refuse_if_anothers(into, catalog, drive) }
   is_in_place = drives.is_in_place_of_lost(into, drive, catalog.block_size)
@@ -86,35 +80,55 @@ pub fn run(spare_path: Path, name: Str, into: Path, only: [Text], resumes: Bool)
     rebuild.set_details(folder, entry)
   }
 
-  // With some of its files back, the drive no longer appears empty, and an update would forget the
-  // rest. A resumed folder may be meant for the drive wherever it is.
-  lacks_part = rebuilt.count(entry => rebuild.is_on_spare(entry))
-    < drive.tree.entries[1..].count(entry => rebuild.is_on_spare(entry))
-  stays_unfinished = if folder.was_unfinished {
-    lacks_part or not only.is_empty()
-  } else {
-    lacks_part and is_in_place
-  }
-
-  if stays_unfinished {
-    title = shown(into.display())
-    warn(
-      "{title} stays unfinished, and updates will refuse it, until a resume without --only leaves "
-        + "nothing out. To go on without what's missing, remove {title}/{target.unfinished}"
-    )
-  }
-
+  lacks_part = rebuild.lacks_part(rebuilt)
+  stays_unfinished =
+    must_stay_unfinished(folder.was_unfinished, is_in_place, has_only: only.size > 0, lacks_part)
+  if stays_unfinished { warn_of_unfinished(into) }
   folder.finish(stays_unfinished)
   rebuild.set_details(folder, top)
   folder.sync_top()
 
   if resumes {
-    kept = rebuilt.count(entry => entry.kind is :file(_) and rebuild.leftovers.keeps(entry))
-    Console.print("{kept} already there")
+    Console.print("{rebuild.count_kept_files(rebuilt)} already there")
   }
 
   Console.print("{rebuilt.size} rebuilt, {rebuild.lost} lost")
   rebuild.is_exact()
+}
+
+fn chosen_paths(only: [Text], drive: Drive) -> List<Str> {
+  from only
+
+  chosen = only.map(path => path.trim_prefix("./").trim_suffix("/"))
+  for path in chosen {
+    if not drive.tree.entries.any(entry => entry.path == path) {
+      fail Refusal { message: "{drive.title_of(path)} isn't recorded" }
+    }
+  }
+
+  chosen
+}
+
+// With some of its files back, a lost drive no longer appears empty, and an update would forget the
+// rest. A folder that was already unfinished may be meant for the drive wherever it is.
+table must_stay_unfinished(
+  was_unfinished: Bool,
+  is_in_place: Bool,
+  has_only: Bool,
+  lacks_part: Bool,
+) -> Bool {
+  true  | _    | true | _    => true
+  true  | _    | _    | true => true
+  false | true | _    | true => true
+  _     | _    | _    | _    => false
+}
+
+fn warn_of_unfinished(into: Path) {
+  title = shown(into.display())
+  warn(
+    "{title} stays unfinished, and updates will refuse it, until a resume without --only leaves "
+      + "nothing out. To go on without what's missing, remove {title}/{target.unfinished}"
+  )
 }
 
 pub spec fn is_accounted_for(entry: Entry) -> Bool {
@@ -134,6 +148,16 @@ pub fn Rebuild.is_exact(self) -> Bool { @lost == 0 and @inexact == 0 }
 
 fn Rebuild.recover(edit self, block: Block) -> List<u8> {
   @recovery.block(Member { drive: @number, block })
+}
+
+fn Rebuild.count_kept_files(self, rebuilt: [read Entry]) -> Size {
+  rebuilt.count(entry => entry.kind is :file(_) and @leftovers.keeps(entry))
+}
+
+// Returns whether these entries leave out any that the spare protects.
+fn Rebuild.lacks_part(self, rebuilt: [read Entry]) -> Bool {
+  rebuilt.count(entry => @is_on_spare(entry))
+    < @drive.tree.entries[1..].count(entry => @is_on_spare(entry))
 }
 
 // Returns whether the spare has its share of what it takes to rebuild the entry.
