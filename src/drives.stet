@@ -5,14 +5,13 @@ import file_details
 import io
 import system
 import ./catalog { Catalog }
-import ./contents { BlockSize, Checksum, Contents }
+import ./contents { BlockSize }
 import ./emptiness
 import ./report { Refusal, shown, warn }
-import ./scan { Depth, Scan, scan_tree }
+import ./scan { Scan, scan_tree }
 import ./spare { Spare }
 import ./target
-import ./trees { Drive, Entry, Tree, folder_of, is_within, last_name }
-import ./whereabouts { Whereabouts }
+import ./trees { Drive, Tree, folder_of, is_within, last_name }
 
 // The operator named this folder, when the drive was added.
 fn path_of(drive: Drive) -> Path { system.any_path(drive.folder) }
@@ -47,21 +46,6 @@ pub fn open_nearest(folder: cli.File) -> io.Folder {
   }
 
   io.Folder.open_to_read(if folder.text().starts_with("/") { "/" } else { "." })
-}
-
-// Scans the drives side by side, since each is a disk of its own.
-pub fn scan_all(catalog: Catalog, depth: Depth) -> List<Scan> {
-  cores.map(catalog.drives, drive => scan(drive, catalog.block_size, depth))
-}
-
-// A drive whose folder is missing has a tree with no entries.
-fn scan(drive: Drive, block_size: BlockSize, depth: Depth) -> Scan {
-  top = open(drive) catch io.Error { reason: :missing, .. } {
-    warn("drive {shown(drive.name)} is missing from {shown(drive.folder)}")
-    return Scan {}
-  }
-
-  scan_tree(top, drive.tree, block_size, depth)
 }
 
 // A scan may take hours, and keeps all that it found, so a drive that's emptied meanwhile can pass
@@ -107,82 +91,6 @@ fn scan_without(folder: Path, drive: Drive, block_size: BlockSize) -> Tree {
   }
 
   tree
-}
-
-// Makes the files with new blocks durable, with their names. If a power cut undid one after it had
-// gone into the parity, the other blocks of its stripes couldn't be rebuilt.
-pub fn sync_new_blocks(was: Drive, now: Drive) {
-  claim never uses files except [files.read, io.Folder.sync]
-
-  recorded = was.tree.blocks()
-  var files = List<Text>()
-  for entry in now.tree.entries {
-    if not entry.blocks().all(block => recorded.has(block)) { files.push(entry.path) }
-  }
-
-  sync_with_folders(now, files)
-  var whereabouts = Whereabouts(now)
-  sync_with_folders(now, files.filter_map(path => whereabouts.moved_to(path)))
-}
-
-fn sync_with_folders(drive: Drive, files: [Text]) {
-  var paths = Set<Str>()
-  for file in files {
-    var path: Str = file
-    while not paths.has(path) {
-      paths.add(path)
-      path = folder_of(path)
-    }
-  }
-
-  for path in paths {
-    // A disc has nothing to sync, and a file that's gone since the scan is named when it's read.
-    open(drive).sync(path) catch e {
-      if e.reason is :other | :full | :too_many | :busy | :canceled { fail e }
-    }
-  }
-}
-
-// Records what these files hold, if they've decayed, so that they're still known after a rename.
-pub fn note_damage(edit drive: Drive, paths: Set<Text>, block_size: BlockSize) {
-  claim drive.is_same_but_for_new_damage(old drive)
-
-  // No other file is touched.
-  claim every at, was in (old drive).tree.entries {
-    paths.has(was.first_name()) or drive.tree.entries[at] == was
-  }
-
-  for index in 0..drive.tree.entries.size {
-    entry = drive.tree.entries[index]
-    if entry.is_damaged() or not paths.has(entry.first_name()) { continue }
-
-    // One that can't be read has been named all the same, and its record stays as it is.
-    holds = decayed_checksum(drive, entry, block_size) catch _ { none }
-    if holds is some(checksum) and edit drive.tree.entries[index].kind is :file(file) {
-      file.standing = :damaged_to(checksum)
-    }
-  }
-}
-
-// Returns none if the file is as recorded, or has been edited.
-fn decayed_checksum(drive: Drive, entry: Entry, block_size: BlockSize) -> Checksum? {
-  claim if succeeds and result is some(holds) {
-    holds != entry.checksum() and last Contents.read returned found and found.checksum == holds
-  }
-
-  claim if succeeds and result is not none {
-    last io.File.stat returned stat
-      and stat.modified == entry.modified
-      and entry.kind is :file(was)
-      and stat.size == was.contents.size
-  }
-
-  :file(was) = entry.kind else return none
-  file = open(drive).open(entry.path)
-  found = Contents.read(file, was.contents.size, block_size)
-  stat = file.stat()
-  is_edited = stat.size != was.contents.size or stat.modified != entry.modified
-  if is_edited or found.checksum == was.contents.checksum { none } else { found.checksum }
 }
 
 // Nothing that a rebuild needs has changed.

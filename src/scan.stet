@@ -1,12 +1,16 @@
 // Finds what's on a drive now, reading only the files that may have changed since it was recorded.
+import cores
 import file_details
 import file_trees { WalkEntry }
 import io
 import system { FileTime, FsError }
 import unix { Metadata }
+import ./catalog { Catalog }
 import ./contents { BlockSize, Checksum, Contents }
+import ./drives
 import ./known { Known, Suspicion }
 import ./links { Linked }
+import ./report { shown, warn }
 import ./sightings { Sightings, clock_tick, has_left, time_of_creation }
 import ./trees { Drive, Entry, File, Kind, Time, Tree, folder_of }
 
@@ -53,6 +57,21 @@ type Scanner {
   suspects: Map<Text, Suspicion> = Map(),   // the files that may be damaged, by their first names
 }
   claim @known.is_indexed()
+
+// Scans the drives side by side, since each is a disk of its own.
+pub fn scan_all(catalog: Catalog, depth: Depth) -> List<Scan> {
+  cores.map(catalog.drives, drive => scan_one(drive, catalog.block_size, depth))
+}
+
+// A drive whose folder is missing has a tree with no entries.
+fn scan_one(drive: Drive, block_size: BlockSize, depth: Depth) -> Scan {
+  top = drives.open(drive) catch io.Error { reason: :missing, .. } {
+    warn("drive {shown(drive.name)} is missing from {shown(drive.folder)}")
+    return Scan {}
+  }
+
+  scan_tree(top, drive.tree, block_size, depth)
+}
 
 pub fn scan_tree(
   top: io.Folder,

@@ -1,10 +1,9 @@
 // Reports what an update would find, and changes nothing.
 import ./changes { Change }
-import ./drives
 import ./emptiness
 import ./parity_file
 import ./report { shown }
-import ./scan { Depth }
+import ./scan { Depth, scan_all }
 import ./spare { Spare }
 import ./stripes
 import ./trees { Drive }
@@ -16,7 +15,7 @@ pub fn run(spare_path: Path, depth: Depth) -> Bool {
   spare = Spare.open_to_read(spare_path)
   recorded = spare.load()
   var current = List<Drive>(), lines = List<Text>()
-  for number, scan in take drives.scan_all(recorded, depth) {
+  for number, scan in take scan_all(recorded, depth) {
     drive = recorded.drives[number]
     var found = scan
     for failure in found.failures { lines.push("unreadable: {failure.describe(drive)}") }

@@ -1,19 +1,19 @@
 // Brings the parity up to date with the drives.
 import ./catalog { Catalog }
 import ./changes
-import ./copies
+import ./copies { Unsound }
+import ./decay
 import ./drives
 import ./emptiness { refuse_if_emptied }
 import ./parity_file { Writer }
 import ./progress { are_enough, are_safe, is_attempted, is_done, loses_nothing }
 import ./recovery
 import ./report { Refusal, shown, warn }
-import ./scan { Depth }
+import ./scan { Depth, scan_all }
 import ./sources { Sources }
 import ./spare { Spare }
-import ./stripes {
-  Job, Member, Stripe, are_on_different_drives, is_current, is_held, is_placed, stripe_at,
-}
+import ./stripes { Job, Member, Stripe, is_current, is_held, is_placed, stripe_at }
+import ./syncing
 import ./target
 import ./trees { Drive }
 
@@ -33,7 +33,7 @@ pub fn run(
   claim never uses files except [
     files.read,
     Spare.open_to_edit,
-    drives.sync_new_blocks,
+    syncing.sync_new_blocks,
     Writer.open,
     Writer.write,
     Writer.commit,
@@ -103,7 +103,7 @@ pub fn run(
     for line in summaries { Console.print(line) }
   }
 
-  for number, drive in current { drives.sync_new_blocks(recorded.drives[number], drive) }
+  for number, drive in current { syncing.sync_new_blocks(recorded.drives[number], drive) }
 
   var sources = Sources(current)
   unsound = parity_file.damaged_slots(spare, recorded, parity_depth)
@@ -121,7 +121,7 @@ pub fn run(
     invariant have_same_records(checked, current)
     invariant current == checked or any other in failed { not other.is_empty() }
 
-    drives.note_damage(edit current[number], paths, writer.catalog.block_size)
+    decay.note_damage(edit current[number], paths, writer.catalog.block_size)
   }
 
   writer.forget_retiring()
@@ -155,7 +155,7 @@ fn starting_catalog(spare: Spare, allowed_empty: [Text], retired: Text?) -> Cata
   catalog
 }
 
-fn add_failures(edit failed: List<Set<Text>>, files: [copies.Unsound]) {
+fn add_failures(edit failed: List<Set<Text>>, files: [Unsound]) {
   claim failed.size == old failed.size
   claim every at, paths in old failed { failed[at].size >= paths.size }
   claim if (any paths in old failed { not paths.is_empty() }) {
@@ -282,7 +282,7 @@ fn default_batch(stripe_count: Size) -> Batch { max(stripe_count / 32, 256) }
 // Adds a line for each drive to the summaries.
 fn current_drives(recorded: Catalog, edit summaries: List<Text>) -> List<Drive> {
   var current = List<Drive>(), failures = 0
-  for number, found in take drives.scan_all(recorded, :quick) {
+  for number, found in take scan_all(recorded, :quick) {
     drive = recorded.drives[number]
     if target.find_unfinished(found.tree) is some(folder) {
       place = if folder == "" { "" } else { " in {shown(folder)}" }
