@@ -4,5 +4,5 @@ stet 55 sha384:26ddffcae810c9e652173bd82c143449b901fbec22662ef3d37be99e9c436ea6b
 limits src/main.stet
   may read anything  // The catalog says where the drives are.
   may edit $1, $--into, each $--into
-  only src/drives may use system.any_path
+  only src/locations may use system.any_path
   only src/target may use FileControl.any_link_in

@@ -2,8 +2,8 @@
 import system
 import ./catalog { Catalog }
 import ./contents { BlockSize, Checksum, Contents }
-import ./drives
 import ./emptiness
+import ./locations
 import ./report { Refusal, shown }
 import ./trees { Drive, Entry, Kind }
 import ./whereabouts { Whereabouts }
@@ -124,6 +124,6 @@ fn is_sound(
 }
 
 fn checksum_at(drive: Drive, path: Str, block_size: BlockSize) -> Checksum {
-  file = drives.open(drive).open(path)
+  file = locations.open(drive).open(path)
   Contents.read(file, file.size(), block_size).checksum
 }

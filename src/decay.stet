@@ -1,7 +1,7 @@
 // Records the damage that an update only meets after its scan, as it reads blocks or copies.
 import io
 import ./contents { BlockSize, Checksum, Contents }
-import ./drives
+import ./locations
 import ./trees { Drive, Entry }
 
 // Records what these files hold, if they've decayed, so that they're still known after a rename.
@@ -39,7 +39,7 @@ fn decayed_checksum(drive: Drive, entry: Entry, block_size: BlockSize) -> Checks
   }
 
   :file(was) = entry.kind else return none
-  file = drives.open(drive).open(entry.path)
+  file = locations.open(drive).open(entry.path)
   found = Contents.read(file, was.contents.size, block_size)
   stat = file.stat()
   is_edited = stat.size != was.contents.size or stat.modified != entry.modified

@@ -5,7 +5,7 @@
 import io
 import sha256 { Sha256 }
 import ./contents { Block, BlockSize }
-import ./drives
+import ./locations
 import ./trees { Drive, Tree }
 
 pub data Found { block: Block, path: Text, offset: Size }
@@ -50,7 +50,7 @@ pub fn Search.look_for(edit self, block: Block) -> List<Found> {
   var found = List<Found>()
   while @wanted.has(block) and @candidates.pop() is some(candidate) {
     // What can't be read just isn't found.
-    file = drives.open(@drive).open(candidate.path) catch _ { continue }
+    file = locations.open(@drive).open(candidate.path) catch _ { continue }
     for start in @wanted_starts(file, candidate) {
       if @wanted.swap_remove(start.block) { found.push(start) }
     }

@@ -2,8 +2,8 @@
 import io
 import ./catalog { Catalog }
 import ./contents { Block }
-import ./drives
 import ./leftovers { Leftovers }
+import ./lost_drive
 import ./recovery { Lost, Recovery }
 import ./report { Refusal, shown, warn }
 import ./spare { Spare }
@@ -65,7 +65,7 @@ pub fn run(spare_path: Path, name: Str, into: Path, only: [Text], resumes: Bool)
   chosen = chosen_paths(only, drive)
 
   if resumes { leftovers.refuse_if_anothers(into, catalog, drive) }
-  is_in_place = drives.is_in_place_of_lost(into, drive, catalog.block_size)
+  is_in_place = lost_drive.is_in_place_of_lost(into, drive, catalog.block_size)
   var folder = Target.create(into, catalog.block_size, if resumes { :resume } else { :rebuild })
   var rebuild = Rebuild(spare, catalog, number)
   if resumes { rebuild.take_over(edit folder, chosen) }

@@ -1,7 +1,7 @@
 // How much a spread may put in each of its folders.
 import cli
 import file_details
-import ./drives
+import ./locations
 import ./report { Refusal, shown }
 
 // Returns each folder's room in KiB.
@@ -23,7 +23,7 @@ pub fn of(into: [cli.File], sizes: [Text]) -> List<Int> {
 fn free_rooms(into: [cli.File]) -> List<Int> {
   var rooms = List<Int>(), devices = Set<Int>()
   for folder in into {
-    nearest = drives.open_nearest(folder)
+    nearest = locations.open_nearest(folder)
     free = match Disk.free_space(nearest.handle) {
       :ok(bytes) => bytes
       :failed(reason) => fail Refusal {

@@ -7,9 +7,9 @@ import system { FileTime, FsError }
 import unix { Metadata }
 import ./catalog { Catalog }
 import ./contents { BlockSize, Checksum, Contents }
-import ./drives
 import ./known { Known, Suspicion }
 import ./links { Linked }
+import ./locations
 import ./report { shown, warn }
 import ./sightings { Sightings, clock_tick, has_left, time_of_creation }
 import ./trees { Drive, Entry, File, Kind, Time, Tree, folder_of }
@@ -65,7 +65,7 @@ pub fn scan_all(catalog: Catalog, depth: Depth) -> List<Scan> {
 
 // A drive whose folder is missing has a tree with no entries.
 fn scan_one(drive: Drive, block_size: BlockSize, depth: Depth) -> Scan {
-  top = drives.open(drive) catch io.Error { reason: :missing, .. } {
+  top = locations.open(drive) catch io.Error { reason: :missing, .. } {
     warn("drive {shown(drive.name)} is missing from {shown(drive.folder)}")
     return Scan {}
   }

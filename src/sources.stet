@@ -1,7 +1,7 @@
 // Finds blocks on the drives, and gives out only those that match their checksums.
 import io
 import ./contents { Block, BlockSize }
-import ./drives
+import ./locations
 import ./outgrown { Found }
 import ./scan { scan_tree }
 import ./stripes { Member, is_held }
@@ -88,7 +88,7 @@ fn Source.learn(edit self, entry: Entry) {
 // returns what it found. What can't be read just isn't found.
 pub fn Sources.rescan(edit self, drive: Size, block_size: BlockSize) -> Tree {
   edit source = @by_drive[drive]
-  found = scan_tree(drives.open(source.drive), source.drive.tree, block_size) catch _ {
+  found = scan_tree(locations.open(source.drive), source.drive.tree, block_size) catch _ {
     return Tree {}
   }
 
@@ -185,7 +185,7 @@ fn Source.read_following(edit self, place: Place, block: Block) -> List<u8>? {
 
 fn Source.read_at(edit self, place: Place, path: Str, size: Size) -> List<u8>? {
   if @latest?.0 != place.file or @latest?.1 != path {
-    @latest = (place.file, path, drives.open(@drive).open(path))
+    @latest = (place.file, path, locations.open(@drive).open(path))
   }
 
   (_, _, file) = @latest else panic("it was just opened")

@@ -3,6 +3,7 @@ import cli
 import io
 import ./catalog { Catalog }
 import ./drives
+import ./locations
 import ./placement { Piece }
 import ./rebuild { Rebuild, has_named_nothing, is_accounted_for }
 import ./report { Refusal, shown }
@@ -66,7 +67,7 @@ fn check_folders(into: [cli.File], spare_path: Path, drive: Drive) {
     }
 
     // This fails for a link that leads nowhere, which another of the folders could bring to life.
-    nearest = drives.open_nearest(folder)
+    nearest = locations.open_nearest(folder)
     if io.exists(folder.path()) { target.refuse_unless_fit(nearest, :spread) }
   }
 }

@@ -1,6 +1,6 @@
 // Has Linux write a drive's new files out, before an update puts them in the parity.
 import io
-import ./drives
+import ./locations
 import ./trees { Drive, folder_of }
 import ./whereabouts { Whereabouts }
 
@@ -32,7 +32,7 @@ fn sync_with_folders(drive: Drive, files: [Text]) {
 
   for path in paths {
     // A disc has nothing to sync, and a file that's gone since the scan is named when it's read.
-    drives.open(drive).sync(path) catch e {
+    locations.open(drive).sync(path) catch e {
       if e.reason is :other | :full | :too_many | :busy | :canceled { fail e }
     }
   }

@@ -2,7 +2,7 @@
 // guess wrong, so whatever is read from a place that it gives has to be checked.
 import file_trees
 import system { FileTime }
-import ./drives
+import ./locations
 import ./trees { Drive, last_name }
 
 data Place { path: Text, inode: Int, size: Int }
@@ -43,7 +43,7 @@ pub fn Whereabouts.moved_to(edit self, path: Str) -> Text? {
 fn Whereabouts.last_seen(self, path: Str) -> Place? { (try @places).get(path) }
 
 fn Whereabouts.is_in(self, place: Place) -> Bool {
-  (drives.open(@drive).stat(place.path)?.inode == place.inode) catch _ { false }
+  (locations.open(@drive).stat(place.path)?.inode == place.inode) catch _ { false }
 }
 
 // `find` is given each file's recorded place and modification time.
@@ -63,7 +63,7 @@ fn Whereabouts.locate(self, find: fn(Place, FileTime) -> Place?) -> Map<Text, Pl
 fn Whereabouts.look_around(self) -> Map<Clue, Place> {
   var places = Map<Clue, Place>()
   for _ in 0..2 {
-    file_trees.walk_in(drives.open(@drive), found => {
+    file_trees.walk_in(locations.open(@drive), found => {
       if found.event is not :found(:file) { return :enter }
       metadata = (file_trees.metadata_of(found) catch _ { none }) else return :enter
       path = system.decode_file_name(found.relative_path)
