@@ -1,8 +1,9 @@
-// Tells whether a rebuild is in the place of the drive that it's rebuilding.
+// Tells whether a folder is in the place of the drive that's being rebuilt or spread.
 import io
 import ./contents { BlockSize }
 import ./emptiness
 import ./locations
+import ./overlaps
 import ./scan { scan_tree }
 import ./target
 import ./trees { Drive, Tree }
@@ -27,4 +28,11 @@ fn scan_without(folder: Path, drive: Drive, block_size: BlockSize) -> Tree {
   }
 
   tree
+}
+
+// Returns whether the folder is inside or around where the drive would be, even behind a dead link.
+// Errors count as no: if a failing drive's own path can't be read, nor can any that leads through
+// it.
+pub fn is_known_to_meet(folder: Path, drive: Drive) -> Bool {
+  overlaps.are_nested(folder, locations.place_of(drive)) catch _ { false }
 }

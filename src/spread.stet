@@ -2,8 +2,9 @@
 import cli
 import io
 import ./catalog { Catalog }
-import ./drives
 import ./locations
+import ./lost_drive
+import ./overlaps { Neighbor }
 import ./placement { Piece }
 import ./rebuild { Rebuild, has_named_nothing, is_accounted_for }
 import ./report { Refusal, shown }
@@ -53,22 +54,18 @@ pub fn run(spare_path: Path, name: Str, into: [cli.File], sizes: [Text], is_plan
 }
 
 fn check_folders(into: [cli.File], spare_path: Path, drive: Drive) {
-  for at, folder in into {
-    var others: List<(Text, Path)> = [("the spare", spare_path)]
-    for other in into[..at] { others.push((shown(other.text()), other.path())) }
-    for (title, path) in others {
-      if drives.are_overlapping(folder.path(), path) {
-        fail Refusal { message: "{shown(folder.text())} overlaps {title}" }
-      }
-    }
-
-    if drives.is_overlapping(folder.path(), drive) {
-      fail Refusal { message: "{shown(folder.text())} overlaps drive {shown(drive.name)}" }
+  var neighbors: List<Neighbor> = [Neighbor.spare(spare_path)]
+  for folder in into {
+    title = shown(folder.text())
+    overlaps.refuse_if_nested(title, folder.path(), neighbors)
+    if lost_drive.is_known_to_meet(folder.path(), drive) {
+      fail Refusal { message: "{title} overlaps drive {shown(drive.name)}" }
     }
 
     // This fails for a link that leads nowhere, which another of the folders could bring to life.
     nearest = locations.open_nearest(folder)
     if io.exists(folder.path()) { target.refuse_unless_fit(nearest, :spread) }
+    neighbors.push(Neighbor { title, path: folder.path() })
   }
 }
 

@@ -5,6 +5,7 @@ import ./copies { Unsound }
 import ./decay
 import ./drives
 import ./emptiness { refuse_if_emptied }
+import ./overlaps
 import ./parity_file { Writer }
 import ./progress { are_enough, are_safe, is_attempted, is_done, loses_nothing }
 import ./recovery
@@ -87,7 +88,7 @@ pub fn run(
 
   spare = Spare.open_to_edit(spare_path)
   var recorded = starting_catalog(spare, allowed_empty, retired)
-  drives.check_still_apart(recorded, spare_path)
+  overlaps.check_still_apart(recorded, spare_path)
   var summaries = List<Text>()
   var current = current_drives(recorded, edit summaries)
   drives.refuse_if_emptied_since(recorded, current, allowed_empty)
