@@ -5,8 +5,8 @@
 part damage_rules
 
 import io
-import system { FileTime }
-import unix { FileInfo, Metadata }
+import unix { Metadata }
+import ./clocks { is_change_time_unique, time_of_creation }
 import ./contents { Checksum }
 import ./trees { Entry, File, Standing, Time, Tree, last_name }
 
@@ -61,15 +61,6 @@ fn Known.untouched(self, path: Str, metadata: Metadata) -> Record? {
   if is_same_file { record } else { none }
 }
 
-// Whether a later file with the same inode would have another time of change. With a coarse clock,
-// that needs the tick to have passed. FAT's clocks are coarse, at 10 ms or more, and it gives the
-// modification time as the time of change, so a copy can have any.
-fn is_change_time_unique(changed: Time, modified: Time, standing: Standing) -> Bool {
-  not is_coarse(changed) or (standing is :settled and changed != modified)
-}
-
-pub fn is_coarse(time: FileTime) -> Bool { time.subsecond_nanos % 10_000_000 == 0 }
-
 // Some file systems renumber their inodes at each mount, so the last name has to match too.
 fn Record.looks_untouched(self, path: Str, metadata: Metadata) -> Bool {
   @file.inode == metadata.inode
@@ -103,13 +94,7 @@ pub fn Known.learn_older_damage(edit self, file: io.File, metadata: Metadata, ho
 
   index = @older_damage.get(metadata.inode) else return
   record = @lookalike(index, metadata) else return
-  created = match FileInfo.id_of(file.handle) {
-    :ok(identity) => identity.created else return
-    :unsupported => return
-    :failed(reason) => fail file.error(reason)
-  }
-
-  if FileTime.from_nanos(created) <= record.file.changed {
+  if time_of_creation(file) is some(created) and created <= record.file.changed {
     @by_damage[(metadata.inode, holds)] = index
   }
 }

@@ -4,8 +4,7 @@
 import file_trees { WalkEntry }
 import system { FileTime }
 import unix { Metadata }
-import ./known { is_coarse }
-import ./sightings { clock_tick, kernel_tick, time_of_creation }
+import ./clocks { may_be_since, time_of_creation }
 
 // What had an inode with several names. `index` is its first entry in the tree, and it was last
 // examined just after `seen`.
@@ -13,17 +12,11 @@ pub data Linked { index: Size, changed: FileTime, seen: Moment }
 
 // Returns whether its times show that what has the inode now already had it then.
 pub fn Linked.is_surely_same(self, found: WalkEntry, metadata: Metadata) -> Bool {
-  if metadata.changed == @changed and not @is_since_seen(@changed) { return true }
+  if metadata.changed == @changed and not may_be_since(@changed, @seen) { return true }
   if metadata.kind is not :file { return false }
   file = file_trees.open_entry(found) else return false
   file.stat().inode == metadata.inode
-    and time_of_creation(file) is some(created)
+    and (time_of_creation(file) catch _ { none }) is some(created)
     and created <= @changed
-    and not @is_since_seen(created)
-}
-
-// Returns whether a file that's been made since could have this time.
-fn Linked.is_since_seen(self, time: FileTime) -> Bool {
-  tick = if is_coarse(time) { clock_tick } else { kernel_tick }
-  FileTime.of(@seen - tick) <= time <= FileTime.of(Clock.now() + tick)
+    and not may_be_since(created, @seen)
 }

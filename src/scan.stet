@@ -6,12 +6,13 @@ import io
 import system { FileTime, FsError }
 import unix { Metadata }
 import ./catalog { Catalog }
+import ./clocks { coarsest_tick, time_of_creation }
 import ./contents { BlockSize, Checksum, Contents }
 import ./known { Known, Suspicion }
 import ./links { Linked }
 import ./locations
 import ./report { shown, warn }
-import ./sightings { Sightings, clock_tick, has_left, time_of_creation }
+import ./sightings { Sightings, has_left }
 import ./trees { Drive, Entry, File, Kind, Time, Tree, folder_of }
 
 // If there are failures, the tree is incomplete. What was moved meanwhile may be in it twice.
@@ -85,7 +86,7 @@ pub fn scan_tree(
     block_size,
     depth,
     known: Known.of(recorded),
-    settled_before: FileTime.of(began - clock_tick),
+    settled_before: FileTime.of(began - coarsest_tick),
     tree: Tree { entries: [entry_of("", :folder, metadata)] },
     sightings: Sightings(metadata, began),
   }

@@ -274,6 +274,13 @@ test "a renamed file that an older catalog has as damaged is known by when it wa
   expect file_at(scan_drive(recorded).tree, "a/other").contents.checksum == sha256.sha256(expected)
 }
 
+test "a file that an older catalog has as damaged is unreadable if its time of creation is" {
+  recorded = older_damaged_drive()
+  FileInfo.id_of.answer_next(:failed(:other))
+
+  expect scan_drive(recorded).failures == [Failure { path: "a/one", reason: :other }]
+}
+
 test "on a drive that's in use, a moved file is told from a new one by when it was created" {
   recorded = settled_drive()
   recorded_at = file_at(recorded, "a/one").changed.to_nanos() else panic("out of range")

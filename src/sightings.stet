@@ -6,8 +6,8 @@ import file_details
 import file_trees { WalkEntry }
 import io
 import system { FileKind, FileTime }
-import unix { FileInfo, Metadata }
-import ./known { is_coarse }
+import unix { Metadata }
+import ./clocks { is_coarse, kernel_tick, time_of_creation }
 import ./trees { Tree, folder_of }
 
 type Identity = (Int, Int)  // a device and an inode
@@ -32,12 +32,6 @@ fn Sighting.is_of_same_thing(self, other: Sighting) -> Bool {
 
 // Something that can't be added, since an earlier walk found another thing in its place.
 data Displacer { identity: Identity, modified: FileTime, created: FileTime? }
-
-// How far Linux's times for files may lag behind the clock.
-pub const kernel_tick = 10ms
-
-// The coarsest clock that a file system has, which is FAT's.
-pub const clock_tick = 2s
 
 pub type Sightings {
   began: Moment,
@@ -75,15 +69,14 @@ pub fn Sightings.meet(edit self, found: WalkEntry, path: Str, metadata: Metadata
     none
   }
 
-  created = if file is some(opened) { time_of_creation(opened) } else { none }
+  created = if file is some(opened) {
+    time_of_creation(opened) catch _ { none }
+  } else {
+    none
+  }
+
   @displacers.push(Displacer { identity: sighting.identity, modified: metadata.modified, created })
   false
-}
-
-// Returns none if it can't be told.
-pub fn time_of_creation(file: io.File) -> FileTime? {
-  :ok(identity) = FileInfo.id_of(file.handle) else return none
-  FileTime.from_nanos(try identity.created)
 }
 
 pub fn Sightings.has_folder_left(self, top: io.Folder, path: Str) -> Bool {

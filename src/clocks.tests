@@ -1,5 +1,3 @@
-import system { FileTime }
-
 fn at_ms(ms: Int, nanos: Int = 0) -> Time { FileTime.from_nanos(ms * 1_000_000 + nanos) }
 
 test is_change_time_unique {
