@@ -2,6 +2,7 @@
 import system { Stat }
 import ./catalog { Catalog }
 import ./report { Refusal, shown }
+import ./sameness { Identity }
 import ./target { Target }
 import ./trees { Drive, Entry }
 
@@ -14,9 +15,8 @@ pub type Leftover =
 
 pub type Leftovers {
   by_path: Map<Text, Leftover> = Map(),
-  pub readonly originals: Map<Text, Text> = Map(),  // a sound name, by the first recorded name
-  // what each was found to be, by device and inode
-  inodes: Map<(Int, Int), (Text, Leftover)> = Map(),
+  pub readonly originals: Map<Text, Text> = Map(),    // a sound name, by the first recorded name
+  examined: Map<Identity, (Text, Leftover)> = Map(),  // its first recorded name, and what it is
   has_failed_to_sync: Bool = false,
 }
 
@@ -49,7 +49,8 @@ fn Leftovers.examine(edit self, folder: Target, entry: Entry, stat: Stat) -> Lef
   // Nothing is kept unread, unless it's another name of a file that was examined before.
   claim if succeeds and result is :sound | :duplicate {
     Target.holds(entry: entry) returned true
-      or (old @inodes).get((stat.device, stat.inode)) == (entry.first_name(), result)
+      or (old @examined).get(Identity { device: stat.device, inode: stat.inode })
+        == (entry.first_name(), result)
   }
 
   // Nor does a hard link lead to anything else.
@@ -61,7 +62,7 @@ fn Leftovers.examine(edit self, folder: Target, entry: Entry, stat: Stat) -> Lef
   }
 
   first_name = entry.first_name()
-  if @inodes.get((stat.device, stat.inode)) is some((name, leftover)) {
+  if @examined.get(Identity.of_stat(stat)) is some((name, leftover)) {
     return if name == first_name { leftover } else { :different }
   }
 
@@ -74,7 +75,7 @@ fn Leftovers.examine(edit self, folder: Target, entry: Entry, stat: Stat) -> Lef
     :duplicate
   }
 
-  @inodes[(stat.device, stat.inode)] = (first_name, leftover)
+  @examined[Identity.of_stat(stat)] = (first_name, leftover)
   leftover
 }
 

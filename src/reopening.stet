@@ -45,13 +45,13 @@ fn Target.find_outside_links(
   self,
   entries: [read Entry],
   listed: Map<Text, Stat>,
-) -> Set<(Int, Int)> {
-  var name_counts = Map<(Int, Int), Int>(), outside = Set<(Int, Int)>()
-  for _, stat in listed { name_counts.increment((stat.device, stat.inode)) }
+) -> Set<Identity> {
+  var name_counts = Map<Identity, Int>(), outside = Set<Identity>()
+  for _, stat in listed { name_counts.increment(Identity.of_stat(stat)) }
   for entry in entries {
     if not listed.has(entry.path) { continue }
     found = @read_back(entry.path) else continue
-    identity = (found.device, found.inode)
+    identity = Identity.of(found)
     if found.kind is not :folder and found.links > (name_counts.get(identity) else 0) {
       outside.add(identity)
     }
@@ -66,7 +66,7 @@ fn Target.needs_readable_mode(self, entry: Entry) -> Bool {
     and @read_back(entry.path) is some(found)
     and found.kind is :file
     and found.modified == entry.modified
-    and not @linked_outside.has((found.device, found.inode))
+    and not @linked_outside.has(Identity.of(found))
 }
 
 fn Target.try_to_set_mode(self, path: Str, mode: Int) {

@@ -12,6 +12,7 @@ import ./known { Known, Suspicion }
 import ./links { Linked }
 import ./locations
 import ./report { shown, warn }
+import ./sameness { Identity }
 import ./sightings { Sightings, has_left }
 import ./trees { Drive, Entry, File, Kind, Time, Tree, folder_of }
 
@@ -54,8 +55,8 @@ type Scanner {
   settled_before: FileTime,
   tree: Tree,
   sightings: Sightings,
-  linked: Map<(Int, Int), Linked> = Map(),  // by device and inode
-  suspects: Map<Text, Suspicion> = Map(),   // the files that may be damaged, by their first names
+  linked: Map<Identity, Linked> = Map(),
+  suspects: Map<Text, Suspicion> = Map(),  // the files that may be damaged, by their first names
 }
   claim @known.is_indexed()
 
@@ -140,7 +141,7 @@ fn Scanner.visit(edit self, top: io.Folder, found: WalkEntry, path: Str) {
   metadata = file_trees.metadata_of(found) else return
   if not @sightings.meet(found, path, metadata) { return }
   @add(found, path, metadata) catch e {
-    if not has_left(top, path, (metadata.device, metadata.inode), metadata.kind) { fail e }
+    if not has_left(top, path, Identity.of(metadata), metadata.kind) { fail e }
   }
 }
 
@@ -199,10 +200,11 @@ fn Scanner.add(edit self, found: WalkEntry, path: Str, metadata: Metadata) {
   // A name is only taken for a hard link to a file with the same inode on the same device.
   claim every key, link in @linked {
     (old @linked).get(key)?.index == link.index
-      or (key == (metadata.device, metadata.inode) and link.index == old @tree.entries.size)
+      or (key == Identity { device: metadata.device, inode: metadata.inode }
+        and link.index == old @tree.entries.size)
   }
 
-  identity = (metadata.device, metadata.inode)
+  identity = Identity.of(metadata)
   has_other_names = metadata.links > 1 and metadata.kind is not :folder
   earlier: Linked? = if has_other_names { @linked.get(identity) } else { none }
   if earlier is some(link) and link.is_surely_same(found, metadata) {

@@ -8,16 +8,15 @@ import io
 import system { FileKind, FileTime }
 import unix { Metadata }
 import ./clocks { is_coarse, kernel_tick, time_of_creation }
+import ./sameness { Identity }
 import ./trees { Tree, folder_of }
-
-type Identity = (Int, Int)  // a device and an inode
 
 data Sighting { identity: Identity, changed: FileTime, is_folder: Bool, names: Int }
 
 fn Sighting.of(metadata: Metadata) -> Sighting {
   is_folder = metadata.kind is :folder
   Sighting {
-    identity: (metadata.device, metadata.inode),
+    identity: Identity.of(metadata),
     changed: metadata.changed,
     is_folder,
     names: if is_folder { 1 } else { metadata.links },
@@ -89,9 +88,7 @@ pub fn has_left(top: io.Folder, path: Str, identity: Identity, kind: FileKind) -
     return e.reason is :missing | :not_folder | :link
   }
 
-  now is not some(metadata)
-    or (metadata.device, metadata.inode) != identity
-    or metadata.kind != kind
+  now is not some(metadata) or Identity.of(metadata) != identity or metadata.kind != kind
 }
 
 // Returns whether each folder is still as the latest walk found it.

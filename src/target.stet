@@ -8,6 +8,7 @@ import unix { FileControl, Metadata }
 import ./contents { Block, BlockSize, Contents }
 import ./recovery { Lost }
 import ./report { Refusal, shown }
+import ./sameness { Identity }
 import ./trees { Entry, Tree }
 
 // This folder is there for as long as the rebuild is incomplete, and holds the file being written.
@@ -31,9 +32,8 @@ pub type Target {
   top: io.Folder,
   lock: io.Lock?,
   block_size: BlockSize,
-  pub readonly was_unfinished: Bool,  // an earlier run had left its mark
-  // the devices and inodes of what was found here, but also has a name outside the folder
-  linked_outside: Set<(Int, Int)> = Set(),
+  pub readonly was_unfinished: Bool,      // an earlier run had left its mark
+  linked_outside: Set<Identity> = Set(),  // what was found here, but also has a name outside
 }
 
 pub type Purpose = spread | rebuild | resume
@@ -183,7 +183,7 @@ pub fn Target.set_details(self, entry: Entry) -> List<Text> {
   // Its other name may be on a drive, or be anyone's.
   if not @linked_outside.is_empty()
       and @read_back(entry.path) is some(kept)
-      and @linked_outside.has((kept.device, kept.inode)) {
+      and @linked_outside.has(Identity.of(kept)) {
     return missed_details(kept, entry, Attempt {})
   }
 
