@@ -1,13 +1,11 @@
 // Matches the files on a drive with their records, to tell which are unchanged and which damaged.
-//
-// A size, a modification time and an inode don't identify a file. Copies from one disc can share
-// the first two, and a new file often gets the inode of one that was just removed.
 part damage_rules
 
 import io
 import unix { Metadata }
-import ./clocks { is_change_time_unique, time_of_creation }
+import ./clocks { is_change_time_unique }
 import ./contents { Checksum }
+import ./sameness { Record }
 import ./trees { Entry, File, Standing, Time, Tree, last_name }
 
 // The recorded files, by each of the ways to recognize one.
@@ -38,14 +36,9 @@ pub fn Known.of(recorded: Tree) -> Known {
   known
 }
 
-data Record { path: Str, file: read File }
-
 // Returns this record, if it has the file's size and modification time.
 fn Known.lookalike(self, index: Size?, metadata: Metadata) -> Record? {
-  entry = @recorded.entries[try index]
-  :file(file) = entry.kind else return none
-  if file.contents.size != metadata.size or entry.modified != metadata.modified { return none }
-  Record { path: entry.path, file }
+  Record.of_lookalike(@recorded.entries[try index], metadata)
 }
 
 fn Known.at_path(self, path: Str, metadata: Metadata) -> Record? {
@@ -56,16 +49,7 @@ fn Known.at_path(self, path: Str, metadata: Metadata) -> Record? {
 fn Known.untouched(self, path: Str, metadata: Metadata) -> Record? {
   index = @by_last_change.get((metadata.inode, Time(metadata.changed)))
   record = try @lookalike(index, metadata)
-  is_same_file = record.looks_untouched(path, metadata)
-    and is_change_time_unique(record.file.changed, Time(metadata.modified), record.file.standing)
-  if is_same_file { record } else { none }
-}
-
-// Some file systems renumber their inodes at each mount, so the last name has to match too.
-fn Record.looks_untouched(self, path: Str, metadata: Metadata) -> Bool {
-  @file.inode == metadata.inode
-    and @file.changed == metadata.changed
-    and last_name(@path) == last_name(path)
+  if record.is_surely_untouched(path, metadata) { record } else { none }
 }
 
 // Returns the record of a file that a quick scan needn't read.
@@ -94,7 +78,7 @@ pub fn Known.learn_older_damage(edit self, file: io.File, metadata: Metadata, ho
 
   index = @older_damage.get(metadata.inode) else return
   record = @lookalike(index, metadata) else return
-  if time_of_creation(file) is some(created) and created <= record.file.changed {
+  if sameness.existed_when_recorded(file, record.file) {
     @by_damage[(metadata.inode, holds)] = index
   }
 }

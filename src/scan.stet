@@ -6,14 +6,13 @@ import io
 import system { FileTime, FsError }
 import unix { Metadata }
 import ./catalog { Catalog }
-import ./clocks { coarsest_tick, time_of_creation }
-import ./contents { BlockSize, Checksum, Contents }
+import ./clocks { coarsest_tick }
+import ./contents { BlockSize, Contents }
 import ./known { Known, Suspicion }
-import ./links { Linked }
 import ./locations
 import ./report { shown, warn }
-import ./sameness { Identity }
-import ./sightings { Sightings, has_left }
+import ./sameness { Identity, Linked, Twin }
+import ./sightings { Sightings }
 import ./trees { Drive, Entry, File, Kind, Time, Tree, folder_of }
 
 // If there are failures, the tree is incomplete. What was moved meanwhile may be in it twice.
@@ -141,7 +140,7 @@ fn Scanner.visit(edit self, top: io.Folder, found: WalkEntry, path: Str) {
   metadata = file_trees.metadata_of(found) else return
   if not @sightings.meet(found, path, metadata) { return }
   @add(found, path, metadata) catch e {
-    if not has_left(top, path, Identity.of(metadata), metadata.kind) { fail e }
+    if not sameness.has_left(top, path, Identity.of(metadata), metadata.kind) { fail e }
   }
 }
 
@@ -149,11 +148,11 @@ fn Scanner.visit(edit self, top: io.Folder, found: WalkEntry, path: Str) {
 // damaged in the second as in the first.
 fn Scanner.judge_as_first_seen(edit self) {
   if @suspects.is_empty() { return }
-  var first_paths = Map<(Int, Checksum, Time), Text>()
+  var first_paths = Map<Twin, Text>()
   for entry in @tree.entries {
     :file(file) = entry.kind else continue
-    key = (file.inode, file.contents.checksum, entry.modified)
-    first = first_paths.get_or_insert(key, entry.first_name())
+    twin = Twin { inode: file.inode, holds: file.contents.checksum, modified: entry.modified }
+    first = first_paths.get_or_insert(twin, entry.first_name())
     match @suspects.get(first) {
       some(suspicion) => @suspects[entry.first_name()] = suspicion
       none => _ = @suspects.swap_remove(entry.first_name())
@@ -175,20 +174,12 @@ fn Scanner.suspect_moved_files(edit self, top: io.Folder, recorded: Tree) {
     :file(file) = entry.kind else continue
     was = records.get((file.inode, file.contents.size, entry.modified)) else continue
     if was.contents.checksum == file.contents.checksum { continue }
-    has_decayed = is_unedited_since(was, top, entry) catch _ { false }
+    has_decayed = sameness.is_unedited_since(was, top, entry) catch _ { false }
     if has_decayed {
       // The inodes may have been renumbered, so it could still be another recorded file.
       _ = @suspects.get_or_insert(entry.first_name(), Suspicion { was, is_same_file: false })
     }
   }
-}
-
-// The file was there when this record was made, and wasn't edited as the scan read it.
-fn is_unedited_since(was: File, top: io.Folder, entry: Entry) -> Bool {
-  file = top.open(entry.path)
-  time_of_creation(file) is some(created)
-    and created <= was.changed
-    and file.stat().modified == entry.modified
 }
 
 fn entry_of(path: Str, take kind: Kind, metadata: Metadata) -> Entry {
@@ -222,7 +213,7 @@ fn Scanner.add(edit self, found: WalkEntry, path: Str, metadata: Metadata) {
 
   entry = entry_of(path, kind, metadata)
   var index = @tree.entries.size
-  if earlier is some(link) and are_alike(@tree.entries[link.index], entry) {
+  if earlier is some(link) and sameness.are_alike(@tree.entries[link.index], entry) {
     index = link.index
     @add_name(index, path, metadata)
   } else {
@@ -233,16 +224,6 @@ fn Scanner.add(edit self, found: WalkEntry, path: Str, metadata: Metadata) {
   if has_other_names {
     @linked[identity] = Linked { index, changed: metadata.changed, seen }
   }
-}
-
-// The two hold the same, and were written at the same time.
-fn are_alike(one: Entry, other: Entry) -> Bool {
-  one.modified == other.modified
-    and if one.kind is :file(_) {
-      one.checksum() == other.checksum()
-    } else {
-      one.kind == other.kind
-    }
 }
 
 // Adds another name of the entry with this index.
@@ -283,7 +264,7 @@ fn Scanner.examine(edit self, found: WalkEntry, path: Str, metadata: Metadata) -
   if @depth is :quick and @known.unchanged(path, metadata) is some(was) { return was }
 
   file = try file_trees.open_entry(found)
-  if file.stat().inode != metadata.inode { fail file.error(:changed) }
+  if not sameness.is_as_listed(file, metadata) { fail file.error(:changed) }
   contents = Contents.read(file, metadata.size, @block_size)
   @known.learn_older_damage(file, metadata, contents.checksum)
   if @known.suspicion(path, metadata, contents.checksum) is some(suspicion)

@@ -5,29 +5,11 @@
 import file_details
 import file_trees { WalkEntry }
 import io
-import system { FileKind, FileTime }
+import system { FileTime }
 import unix { Metadata }
-import ./clocks { is_coarse, kernel_tick, time_of_creation }
-import ./sameness { Identity }
+import ./clocks { kernel_tick, time_of_creation }
+import ./sameness { Identity, Sighting, has_left }
 import ./trees { Tree, folder_of }
-
-data Sighting { identity: Identity, changed: FileTime, is_folder: Bool, names: Int }
-
-fn Sighting.of(metadata: Metadata) -> Sighting {
-  is_folder = metadata.kind is :folder
-  Sighting {
-    identity: Identity.of(metadata),
-    changed: metadata.changed,
-    is_folder,
-    names: if is_folder { 1 } else { metadata.links },
-  }
-}
-
-// FAT may renumber its inodes at any time, and is known by its coarse clock.
-fn Sighting.is_of_same_thing(self, other: Sighting) -> Bool {
-  @is_folder == other.is_folder
-    and (@identity == other.identity or (@changed == other.changed and is_coarse(@changed)))
-}
 
 // Something that can't be added, since an earlier walk found another thing in its place.
 data Displacer { identity: Identity, modified: FileTime, created: FileTime? }
@@ -80,15 +62,6 @@ pub fn Sightings.meet(edit self, found: WalkEntry, path: Str, metadata: Metadata
 
 pub fn Sightings.has_folder_left(self, top: io.Folder, path: Str) -> Bool {
   @folders.get(path) is some(sighting) and has_left(top, path, sighting.identity, :folder)
-}
-
-// Returns whether the path is known to lead to something else now, or to nothing.
-pub fn has_left(top: io.Folder, path: Str, identity: Identity, kind: FileKind) -> Bool {
-  now = file_details.metadata_in(top, path) catch e {
-    return e.reason is :missing | :not_folder | :link
-  }
-
-  now is not some(metadata) or Identity.of(metadata) != identity or metadata.kind != kind
 }
 
 // Returns whether each folder is still as the latest walk found it.
