@@ -23,6 +23,10 @@ pub fn shown(name: Str) -> Text {
   text
 }
 
+pub fn print_lines(lines: [Text]) {
+  for line in lines { Console.print(line) }
+}
+
 pub fn warn(message: Str) { io.print_error("spare-drive: {message}") }
 
 expect shown("Ålesund/log 1.txt") == "Ålesund/log 1.txt"

@@ -2,7 +2,7 @@
 import ./changes { Change }
 import ./emptiness
 import ./parity_file
-import ./report { shown }
+import ./report { print_lines, shown }
 import ./scan { Depth, scan_all }
 import ./spare { Spare }
 import ./stripes
@@ -52,7 +52,7 @@ pub fn run(spare_path: Path, depth: Depth) -> Bool {
     lines.push("{due.with_noun("block", "blocks")} of parity out of date")
   }
 
-  for line in lines { Console.print(line) }
+  print_lines(lines)
   if lines.is_empty() { Console.print("everything is protected") }
   lines.is_empty()
 }

@@ -1,6 +1,5 @@
 // Brings the parity up to date with the drives.
 import ./catalog { Catalog }
-import ./changes
 import ./copies { Unsound }
 import ./decay
 import ./drives
@@ -9,14 +8,15 @@ import ./overlaps
 import ./parity_file { Writer }
 import ./progress { are_enough, are_safe, is_attempted, is_done, loses_nothing }
 import ./recovery
-import ./report { Refusal, shown, warn }
-import ./scan { Depth, scan_all }
+import ./report { Refusal, print_lines, shown, warn }
+import ./scan { Depth, Scan, scan_all }
 import ./sources { Sources }
 import ./spare { Spare }
 import ./stripes { Job, Member, Stripe, is_current, is_held, is_placed, stripe_at }
 import ./syncing
 import ./target
 import ./trees { Drive }
+import ./update_report { has_no_damage, problems_of, summary_of }
 
 pub type Batch = Int where it >= 1
 
@@ -41,6 +41,12 @@ pub fn run(
   ]
   claim before refuse_if_emptied(was, _, allowed) {
     allowed == allowed_empty and last starting_catalog returned saved and was == saved.drives
+  }
+
+  claim before current_drives(_, found) {
+    last scan_all returned scans
+      and found == scans
+      and last refuse_if_incomplete(_, scans) returned _
   }
 
   claim before refuse_if_emptied(_, now, _) { last current_drives returned found and now == found }
@@ -89,20 +95,17 @@ pub fn run(
   spare = Spare.open_to_edit(spare_path)
   var recorded = starting_catalog(spare, allowed_empty, retired)
   overlaps.check_still_apart(recorded, spare_path)
-  var summaries = List<Text>()
-  var current = current_drives(recorded, edit summaries)
+
+  scans = scan_all(recorded, :quick)
+  refuse_if_incomplete(recorded.drives, scans)
+  summary = summary_of(recorded, scans)
+  var current = current_drives(recorded.drives, scans)
   drives.refuse_if_emptied_since(recorded, current, allowed_empty)
   refuse_if_emptied(recorded.drives, current, allowed_empty)
   unsound_copies = copies.check(recorded, current)
 
   // A drive is only said to be retired once it is.
-  var lines = List<Text>()
-  if recorded.retiring is some(retiring) {
-    lines = summaries
-    lines.insert(retiring.number, "{shown(retiring.drive.name)}: retired")
-  } else {
-    for line in summaries { Console.print(line) }
-  }
+  if retired is none { print_lines(summary) }
 
   for number, drive in current { syncing.sync_new_blocks(recorded.drives[number], drive) }
 
@@ -127,14 +130,10 @@ pub fn run(
 
   writer.forget_retiring()
   writer.commit(spare, current)
-  var problems = problems_of(writer.catalog, failed)
-  if kept > 0 {
-    problems.push(
-      "{kept.with_noun("block", "blocks")} of damaged parity kept, until those files are rebuilt"
-    )
-  }
+  if retired is not none { print_lines(summary) }
 
-  for line in lines + problems { Console.print(line) }
+  problems = problems_of(writer.catalog, failed, kept)
+  print_lines(problems)
   Console.print("{written.with_noun("block", "blocks")} of parity written")
   problems.is_empty()
 }
@@ -154,6 +153,43 @@ fn starting_catalog(spare: Spare, allowed_empty: [Text], retired: Text?) -> Cata
   for name in allowed_empty { _ = catalog.drive_number(name) }
   if retired is some(name) { catalog.set_aside(catalog.drive_number(name)) }
   catalog
+}
+
+// Whatever a scan missed or couldn't read would be taken for having been removed, and so would the
+// rest of an unfinished rebuild.
+fn refuse_if_incomplete(recorded: [Drive], scans: [Scan]) {
+  for number, found in scans {
+    name = shown(recorded[number].name)
+    if target.find_unfinished(found.tree) is some(folder) {
+      place = if folder == "" { "" } else { " in {shown(folder)}" }
+      fail Refusal {
+        message: "drive {name} holds an unfinished rebuild{place}, so nothing was updated",
+      }
+    }
+
+    if found.missed_a_move {
+      fail Refusal {
+        message: "drive {name} changed while it was being scanned, so nothing was updated. Run the "
+          + "update again",
+      }
+    }
+
+    for failure in found.failures { warn(failure.describe(recorded[number])) }
+  }
+
+  if scans.any(found => found.failures.size > 0) {
+    fail Refusal { message: "some files can't be read, so nothing was updated" }
+  }
+}
+
+fn current_drives(recorded: [Drive], take scans: List<Scan>) -> List<Drive> {
+  var current = List<Drive>()
+  for number, found in take scans {
+    drive = recorded[number]
+    current.push(Drive { name: drive.name, folder: drive.folder, tree: found.tree })
+  }
+
+  current
 }
 
 fn add_failures(edit failed: List<Set<Text>>, files: [Unsound]) {
@@ -265,12 +301,6 @@ spec fn keeps_sound_stripes(loaded: [Stripe?], unsound: [Size], saved: Catalog) 
   }
 }
 
-spec fn has_no_damage(all: [Drive]) -> Bool {
-  every drive in all {
-    every entry in drive.tree.entries { not entry.is_damaged() }
-  }
-}
-
 spec fn have_same_records(checked: [Drive], committed: [Drive]) -> Bool {
   committed.size == checked.size
     and every at in 0..checked.size { committed[at].is_same_but_for_new_damage(checked[at]) }
@@ -278,40 +308,6 @@ spec fn have_same_records(checked: [Drive], committed: [Drive]) -> Bool {
 
 // Each batch takes that much extra room on the spare, and ends by saving the whole catalog.
 fn default_batch(stripe_count: Size) -> Batch { max(stripe_count / 32, 256) }
-
-// Refuses if anything was missed or can't be read, since it would be taken for having been removed.
-// Adds a line for each drive to the summaries.
-fn current_drives(recorded: Catalog, edit summaries: List<Text>) -> List<Drive> {
-  var current = List<Drive>(), failures = 0
-  for number, found in take scan_all(recorded, :quick) {
-    drive = recorded.drives[number]
-    if target.find_unfinished(found.tree) is some(folder) {
-      place = if folder == "" { "" } else { " in {shown(folder)}" }
-      fail Refusal {
-        message: "drive {shown(drive.name)} holds an unfinished rebuild{place}, so nothing was updated",
-      }
-    }
-
-    if found.missed_a_move {
-      fail Refusal {
-        message: "drive {shown(drive.name)} changed while it was being scanned, so nothing was "
-          + "updated. Run the update again",
-      }
-    }
-
-    differences = changes.between(drive.tree, found.tree, moves_anything: found.was_in_use)
-    summaries.push("{shown(drive.name)}: {changes.summary(differences)}")
-    for failure in found.failures { warn(failure.describe(drive)) }
-    failures += found.failures.size
-    current.push(Drive { name: drive.name, folder: drive.folder, tree: found.tree })
-  }
-
-  if failures > 0 {
-    fail Refusal { message: "some files can't be read, so nothing was updated" }
-  }
-
-  current
-}
 
 // Returns whether it wrote any parity.
 fn carry_out(job: Job, edit sources: Sources, edit writer: Writer) -> Bool {
@@ -371,39 +367,4 @@ fn carry_out(job: Job, edit sources: Sources, edit writer: Writer) -> Bool {
 
 spec fn knows_members(sources: Sources, job: Job) -> Bool {
   every member in job.members { sources.knows(member) }
-}
-
-fn problems_of(catalog: Catalog, failed: [Set<Text>]) -> List<Text> {
-  claim if result.is_empty() {
-    (every paths in failed { paths.is_empty() }) and has_no_damage(catalog.drives)
-  }
-
-  var damaged = Set<Text>(), unprotected = List<Text>()
-  for number, paths in failed {
-    spec had = damaged.size
-    for path in paths {
-      invariant damaged.size >= had
-        and (damaged.size > 0 or every other in paths { _rest.has(other) })
-
-      damaged.add(catalog.drives[number].title_of(path))
-    }
-  }
-
-  protected = stripes.protected(catalog.stripes, catalog.drives)
-  for number, drive in catalog.drives {
-    invariant damaged.size > 0
-      or ((every paths in failed { paths.is_empty() }) and has_no_damage(catalog.drives[..number]))
-
-    for at, entry in drive.tree.entries {
-      invariant damaged.size > 0 or every seen in drive.tree.entries[..at] { not seen.is_damaged() }
-
-      name = drive.title_of(entry.path)
-      if entry.is_damaged() { damaged.add(name) }
-      if not entry.blocks().all(block => protected.has(Member { drive: number, block })) {
-        unprotected.push(name)
-      }
-    }
-  }
-
-  damaged.keys().map(name => "damaged: {name}") + unprotected.map(name => "unprotected: {name}")
 }

@@ -50,6 +50,20 @@ test "a file that can't be read stops the update" {
   })
 }
 
+test "an update names what it can't read on one drive, before it refuses the next" {
+  with_archive(() => {
+    on_disk(() => {
+      file_details.chmod("b/log", 0)
+      io.make_folders("c/.spare-drive-unfinished")
+    })
+
+    expect run_command("update spare") == refusal(
+      "b/log: access is denied\n"
+        + "spare-drive: drive c holds an unfinished rebuild, so nothing was updated"
+    )
+  })
+}
+
 test "status lists the changes, and update counts them" {
   with_archive(() => {
     expect ok("status spare") == "everything is protected\n"
