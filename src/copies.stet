@@ -16,7 +16,7 @@ fn essence_of(entry: Entry) -> Essence {
 }
 
 // A file that the scan took for a copy, but that didn't read as one.
-pub data Unsound { drive: Size, path: Text }
+pub data BadCopy { drive: Size, path: Text }
 
 spec fn has_copy(original: Entry) -> Bool {
   any is_sound(_, entry, _, _) returned true {
@@ -30,7 +30,7 @@ spec fn has_copy(original: Entry) -> Bool {
 }
 
 // Names the files that have no copy, and then refuses. `current` is what the scan found.
-pub fn check(catalog: Catalog, current: [Drive]) -> List<Unsound> {
+pub fn check(catalog: Catalog, current: [Drive]) -> List<BadCopy> {
   claim if succeeds and catalog.retiring is some(retiring) {
     every entry in retiring.drive.tree.entries {
       if emptiness.is_file_of(entry, retiring.drive.tree) { has_copy(entry) }
@@ -48,9 +48,15 @@ pub fn check(catalog: Catalog, current: [Drive]) -> List<Unsound> {
   )
 }
 
-// Like `check`, but only for the files whose copies are among these, which have failed since.
-pub fn check_again(catalog: Catalog, current: [Drive], failed: [Set<Text>]) -> List<Unsound> {
-  retiring = catalog.retiring else return []
+// Like `check`, but only for the files whose copies are among `failed`, which didn't read as
+// recorded since. Then adds the bad copies that either check found, so that they're named too.
+pub fn check_again(
+  catalog: Catalog,
+  current: [Drive],
+  found_before: [BadCopy],
+  edit failed: List<Set<Text>>,
+) {
+  retiring = catalog.retiring else return
   var doubted = Set<Essence>()
   for number, drive in current {
     for entry in drive.tree.entries {
@@ -59,7 +65,18 @@ pub fn check_again(catalog: Catalog, current: [Drive], failed: [Set<Text>]) -> L
   }
 
   files = emptiness.files_of(retiring.drive.tree).filter(file => doubted.has(essence_of(file)))
-  refuse_without(retiring.drive, files, current, catalog.block_size)
+  found_now = refuse_without(retiring.drive, files, current, catalog.block_size)
+  add_failures(edit failed, found_before + found_now)
+}
+
+fn add_failures(edit failed: List<Set<Text>>, files: [BadCopy]) {
+  claim failed.size == old failed.size
+  claim every at, paths in old failed { failed[at].size >= paths.size }
+  claim if (any paths in old failed { not paths.is_empty() }) {
+    any paths in failed { not paths.is_empty() }
+  }
+
+  for file in files { failed[file.drive].add(file.path) }
 }
 
 fn refuse_without(
@@ -67,14 +84,14 @@ fn refuse_without(
   files: [Entry],
   others: [Drive],
   block_size: BlockSize,
-) -> List<Unsound> {
+) -> List<BadCopy> {
   claim if succeeds {
     every file in files { has_copy(file) }
   }
 
   claim before is_sound(other, entry, _, _) { others.has(other) and other.tree.entries.has(entry) }
 
-  var wanted = Set.of(files.map(essence_of)), unsound = List<Unsound>()
+  var wanted = Set.of(files.map(essence_of)), bad_copies = List<BadCopy>()
   for number, other in others {
     invariant every file in files { wanted.has(essence_of(file)) or has_copy(file) }
 
@@ -84,12 +101,12 @@ fn refuse_without(
       if is_sound(other, entry, edit whereabouts, block_size) {
         _ = wanted.swap_remove(essence_of(entry))
       } else {
-        unsound.push(Unsound { drive: number, path: entry.path })
+        bad_copies.push(BadCopy { drive: number, path: entry.path })
       }
     }
   }
 
-  if wanted.is_empty() { return unsound }
+  if wanted.is_empty() { return bad_copies }
   var paths = files.filter(file => wanted.has(essence_of(file))).map(file => copy file.path)
   paths.sort_by(path => system.raw_name_bytes(path))
   for path in paths { Console.print("no copy: {drive.title_of(path)}") }

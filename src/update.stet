@@ -1,6 +1,7 @@
 // Brings the parity up to date with the drives.
 import ./catalog { Catalog }
-import ./copies { Unsound }
+import ./contents { BlockSize }
+import ./copies
 import ./decay
 import ./drives
 import ./emptiness { refuse_if_emptied }
@@ -72,8 +73,8 @@ pub fn run(
   // such.
   claim before Spare.save(_, saved) {
     last starting_catalog returned loaded
-      and last parity_file.damaged_slots returned unsound
-      and keeps_sound_stripes(loaded.stripes, unsound, saved)
+      and last parity_file.damaged_slots returned damaged
+      and keeps_sound_stripes(loaded.stripes, damaged, saved)
   }
 
   // If all is well, the saved parity covers just what the drives hold, and no file is damaged.
@@ -87,9 +88,9 @@ pub fn run(
   // Parity that's sound and up to date isn't written again.
   claim before Writer.write(_, _, _) {
     last starting_catalog returned loaded
-      and last parity_file.damaged_slots returned unsound
+      and last parity_file.damaged_slots returned damaged
       and last current_drives returned found
-      and not (unsound.is_empty() and is_current(loaded.stripes, found))
+      and not (damaged.is_empty() and is_current(loaded.stripes, found))
   }
 
   spare = Spare.open_to_edit(spare_path)
@@ -102,7 +103,7 @@ pub fn run(
   var current = current_drives(recorded.drives, scans)
   drives.refuse_if_emptied_since(recorded, current, allowed_empty)
   refuse_if_emptied(recorded.drives, current, allowed_empty)
-  unsound_copies = copies.check(recorded, current)
+  bad_copies = copies.check(recorded, current)
 
   // A drive is only said to be retired once it is.
   if retired is none { print_lines(summary) }
@@ -110,24 +111,16 @@ pub fn run(
   for number, drive in current { syncing.sync_new_blocks(recorded.drives[number], drive) }
 
   var sources = Sources(current)
-  unsound = parity_file.damaged_slots(spare, recorded, parity_depth)
-  kept = forget_stripes(edit recorded, unsound, spare, edit sources)
+  damaged_slots = parity_file.damaged_slots(spare, recorded, parity_depth)
+  kept = forget_stripes(edit recorded, damaged_slots, spare, edit sources)
 
   var writer = Writer.open(spare, recorded)
   written = write_stripes(edit writer, edit sources, spare, current, batch)
 
   var failed = sources.into_failed_paths()
-  unsound_since = copies.check_again(writer.catalog, current, failed)
-  add_failures(edit failed, unsound_copies + unsound_since)
+  copies.check_again(writer.catalog, current, bad_copies, edit failed)
   prove is_current(writer.catalog.stripes, current) or any paths in failed { not paths.is_empty() }
-  spec checked = current
-  for number, paths in failed {
-    invariant have_same_records(checked, current)
-    invariant current == checked or any other in failed { not other.is_empty() }
-
-    decay.note_damage(edit current[number], paths, writer.catalog.block_size)
-  }
-
+  note_failures(edit current, failed, writer.catalog.block_size)
   writer.forget_retiring()
   writer.commit(spare, current)
   if retired is not none { print_lines(summary) }
@@ -192,32 +185,34 @@ fn current_drives(recorded: [Drive], take scans: List<Scan>) -> List<Drive> {
   current
 }
 
-fn add_failures(edit failed: List<Set<Text>>, files: [Unsound]) {
-  claim failed.size == old failed.size
-  claim every at, paths in old failed { failed[at].size >= paths.size }
-  claim if (any paths in old failed { not paths.is_empty() }) {
-    any paths in failed { not paths.is_empty() }
-  }
+fn note_failures(edit current: List<Drive>, failed: [Set<Text>], block_size: BlockSize) {
+  claim have_same_records(old current, current)
+  claim current == old current or any paths in failed { not paths.is_empty() }
 
-  for file in files { failed[file.drive].add(file.path) }
+  for number, paths in failed {
+    invariant have_same_records(old current, current)
+    invariant current == old current or any other in failed { not other.is_empty() }
+
+    decay.note_damage(edit current[number], paths, block_size)
+  }
 }
 
 // Once a damaged stripe is forgotten, its blocks are planned for like new ones. Returns how many
 // had to be kept, since nothing else can give back a damaged file.
 fn forget_stripes(
   edit catalog: Catalog,
-  unsound: [Size],
+  damaged_slots: [Size],
   spare: Spare,
   edit sources: Sources,
 ) -> Size {
   claim catalog.drives == old catalog.drives and catalog.stripes.size == old catalog.stripes.size
   claim every slot, stripe in (old catalog).stripes {
-    catalog.stripes[slot] == stripe or unsound.has(slot)
+    catalog.stripes[slot] == stripe or damaged_slots.has(slot)
   }
 
   // One that's kept is recorded as damaged, so that later updates know.
   claim if succeeds {
-    every slot in unsound {
+    every slot in damaged_slots {
       if stripe_at(catalog.stripes, slot) is some(stripe) { stripe.parity is none and result > 0 }
     }
   }
@@ -226,9 +221,9 @@ fn forget_stripes(
     if (old sources).knows(member) { sources.knows(member) }
   }
 
-  needed = recovery.last_resorts(spare, catalog, unsound, edit sources)
+  needed = recovery.last_resorts(spare, catalog, damaged_slots, edit sources)
   var kept = 0
-  for slot in unsound {
+  for slot in damaged_slots {
     if needed.has(slot) and edit catalog.stripes[slot] is some(stripe) {
       stripe.mark_damaged()
       kept += 1
@@ -291,9 +286,9 @@ fn write_stripes(
   written
 }
 
-spec fn keeps_sound_stripes(loaded: [Stripe?], unsound: [Size], saved: Catalog) -> Bool {
+spec fn keeps_sound_stripes(loaded: [Stripe?], damaged_slots: [Size], saved: Catalog) -> Bool {
   every slot in 0..loaded.size {
-    if loaded[slot] is some(stripe) and not unsound.has(slot) {
+    if loaded[slot] is some(stripe) and not damaged_slots.has(slot) {
       every member in stripe.members {
         if is_held(saved.drives, member) { is_placed(saved.stripes, member) }
       }
