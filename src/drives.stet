@@ -1,37 +1,11 @@
 // Which folders the spare protects.
-import cores
 import io
 import ./catalog { Catalog }
-import ./emptiness
 import ./locations
 import ./overlaps
 import ./report { Refusal, shown, warn }
-import ./scan { Scan, scan_tree }
 import ./spare { Spare }
 import ./trees { Drive }
-
-// A scan may take hours, and keeps all that it found, so a drive that's emptied meanwhile can pass
-// for sound. This looks at each drive again, by its path, in case it's been unmounted.
-pub fn refuse_if_emptied_since(recorded: Catalog, scanned: [Drive], allowed: [Text]) {
-  are_safe = cores.map(recorded.drives, drive => allowed.has(drive.name) or has_enough_names(drive))
-  for number, drive in recorded.drives {
-    if are_safe[number] { continue }
-    now = scan_tree(
-      locations.open(drive),
-      scanned[number].tree,
-      recorded.block_size,
-    ) catch io.Error { reason: :missing, .. } {
-      Scan {}
-    }
-
-    emptiness.refuse_if_mostly_gone(drive, now.tree)
-  }
-}
-
-fn has_enough_names(drive: Drive) -> Bool {
-  top = locations.open(drive) catch _ { return false }
-  emptiness.has_enough_names(drive.tree, path => top.stat(path) catch _ { none })
-}
 
 // Nothing that a rebuild needs has changed.
 spec fn keeps_records(was: Catalog, now: Catalog) -> Bool {

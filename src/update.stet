@@ -3,8 +3,7 @@ import ./catalog { Catalog }
 import ./contents { BlockSize }
 import ./copies
 import ./decay
-import ./drives
-import ./emptiness { refuse_if_emptied }
+import ./emptiness
 import ./overlaps
 import ./parity_file { Writer }
 import ./progress { are_enough, are_safe, is_attempted, is_done, loses_nothing }
@@ -31,7 +30,7 @@ pub fn run(
 ) -> Bool {
   // Nothing on the spare changes until the drives have been checked against the saved catalog, and
   // the drives that are saved are the ones that were checked, but for damage that's noted since.
-  claim before Writer.open(_, _) { refuse_if_emptied returned _ }
+  claim before Writer.open(_, _) { emptiness.check_scans returned _ }
   claim never uses files except [
     files.read,
     Spare.open_to_edit,
@@ -40,7 +39,7 @@ pub fn run(
     Writer.write,
     Writer.commit,
   ]
-  claim before refuse_if_emptied(was, _, allowed) {
+  claim before emptiness.check_scans(was, _, allowed) {
     allowed == allowed_empty and last starting_catalog returned saved and was == saved.drives
   }
 
@@ -50,9 +49,12 @@ pub fn run(
       and last refuse_if_incomplete(_, scans) returned _
   }
 
-  claim before refuse_if_emptied(_, now, _) { last current_drives returned found and now == found }
+  claim before emptiness.check_scans(_, now, _) {
+    last current_drives returned found and now == found
+  }
+
   claim before Writer.commit(_, _, committed) {
-    any refuse_if_emptied(_, now, _) returned _ { have_same_records(now, committed) }
+    any emptiness.check_scans(_, now, _) returned _ { have_same_records(now, committed) }
   }
 
   // Nor does it change until a retiring drive's files have copies on those drives. That drive is in
@@ -101,8 +103,8 @@ pub fn run(
   refuse_if_incomplete(recorded.drives, scans)
   summary = summary_of(recorded, scans)
   var current = current_drives(recorded.drives, scans)
-  drives.refuse_if_emptied_since(recorded, current, allowed_empty)
-  refuse_if_emptied(recorded.drives, current, allowed_empty)
+  emptiness.look_again(recorded, current, allowed_empty)
+  emptiness.check_scans(recorded.drives, current, allowed_empty)
   bad_copies = copies.check(recorded, current)
 
   // A drive is only said to be retired once it is.
