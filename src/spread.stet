@@ -196,6 +196,8 @@ fn fill(
 
   var rebuilt = List<read Entry>()
   for at in 1..entries.size {
+    invariant rebuild.problems() >= (old rebuild).problems()
+    invariant (rebuild.problems() == (old rebuild).problems()) == has_named_nothing()
     invariant every seen in 1..at {
       if homes[seen].has(home) { is_accounted_for(entries[seen]) }
     }

@@ -107,7 +107,7 @@ pub fn run(
   emptiness.check_scans(recorded.drives, current, allowed_empty)
   bad_copies = copies.check(recorded, current)
 
-  // A drive is only said to be retired once it is.
+  // A drive is only said to be retired once it is, so then the summary waits for the last commit.
   if retired is none { print_lines(summary) }
 
   for number, drive in current { syncing.sync_new_blocks(recorded.drives[number], drive) }
