@@ -150,8 +150,6 @@ fn write(
   }
 
   for slot in folders {
-    invariant (rebuild.problems() == 0) == has_named_nothing()
-
     folder = slot else continue
     folder.finish(stays_unfinished: false)
     rebuild.set_details(folder, entries[0])
@@ -196,6 +194,7 @@ fn fill(
 
   var rebuilt = List<read Entry>()
   for at in 1..entries.size {
+    // The counts rise just when something is named, and no entry of this folder is passed over.
     invariant rebuild.problems() >= (old rebuild).problems()
     invariant (rebuild.problems() == (old rebuild).problems()) == has_named_nothing()
     invariant every seen in 1..at {

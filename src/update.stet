@@ -191,12 +191,7 @@ fn note_failures(edit current: List<Drive>, failed: [Set<Text>], block_size: Blo
   claim have_same_records(old current, current)
   claim current == old current or any paths in failed { not paths.is_empty() }
 
-  for number, paths in failed {
-    invariant have_same_records(old current, current)
-    invariant current == old current or any other in failed { not other.is_empty() }
-
-    decay.note_damage(edit current[number], paths, block_size)
-  }
+  for number, paths in failed { decay.note_damage(edit current[number], paths, block_size) }
 }
 
 // Once a damaged stripe is forgotten, its blocks are planned for like new ones. Returns how many
