@@ -38,7 +38,7 @@ data Truth { files: Map<Text, TrueFile> = Map(), record: Map<Text, Int> = Map(),
 
 fn page_text(number: Int) -> Text { "page {number.zero_pad(6)}" }
 
-// The rules in NOTES.md: what a file should come back with, after an update.
+// The rules in README.md: what a file should come back with, after an update.
 fn Truth.due(self, path: Str, file: TrueFile) -> Int {
   if file.recorded is some(own) and (own == file.holds or file.is_named or not file.is_handled) {
     return own
